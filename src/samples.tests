@@ -1,9 +1,49 @@
 // Hypergraphs for the tests of other modules.
-import ./hypergraph { Hypergraph, Nets, Part }
+import random
+import ./hypergraph { Bay, Hypergraph, Nets, Part }
 
 // Each net is given as its weight and its pins.
 pub fn graph_of(part_weights: [Int], nets: [(Int, List<Part>)]) -> Hypergraph {
   var built = Nets()
   for (weight, pins) in nets { built.add(weight, Set.of(pins).keys().sorted()) }
   Hypergraph(part_weights, built)
+}
+
+// The numbers from which a test's generated hypergraph is made. They're small, so that nets
+// overlap.
+pub data Sketch { first_weight: Small, more_weights: List<Small>, nets: List<SketchedNet> }
+pub data SketchedNet { weight: Small, first_pin: u8, more_pins: List<u8> }
+pub type Small = Int where 0 <= it <= 9
+
+pub fn Sketch.graph(self) -> Hypergraph {
+  weights = ([@first_weight] + @more_weights).map(weight => Int(weight))
+  graph_of(weights, @nets.map(net => {
+    (Int(net.weight), ([net.first_pin] + net.more_pins).map(pin => Part(pin % weights.size)))
+  }))
+}
+
+pub fn random_bays(graph: Hypergraph, bay_count: Int, seed: Int) -> List<Bay> {
+  var rng = random.new(seed)
+  List.filled_by(graph.part_count(), _ => Bay(rng.below(bay_count)))
+}
+
+// These two are the slow and obvious counts, which share nothing with the program's.
+pub fn plain_cost(graph: Hypergraph, bay_of: [Bay]) -> Int {
+  var cost = 0
+  for net, weight in graph.nets.weights {
+    cost += weight * (Set.of(graph.pins(net).map(part => bay_of[part])).size - 1)
+  }
+
+  cost
+}
+
+pub fn plain_loads(graph: Hypergraph, bay_of: [Bay], bay_count: Int) -> List<Int> {
+  List.filled_by(bay_count, bay => {
+    var load = 0
+    for part, home in bay_of {
+      if home == bay { load += graph.part_weights[part] }
+    }
+
+    load
+  })
 }
