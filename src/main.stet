@@ -1,13 +1,20 @@
 // The command line, the files and the exit codes. Nothing else uses a port.
 import cli
+import cores
 import io
 import system
 import ./aircraft
 import ./hmetis
+import ./hypergraph { Hypergraph }
+import ./partitioner
+import ./plan { Plan }
+
+const default_slack_percent = 3
 
 // Divides wired aircraft parts among equipment bays, with little wiring between the bays.
 type Command =
-  | generate(Generate)  // make up an aircraft's parts and nets
+  | generate(Generate)    // make up an aircraft's parts and nets
+  | partition(Partition)  // put each part in a bay
 
 data Generate {
   parts: aircraft.PartCount = 1_000_000,  // how many parts
@@ -15,10 +22,38 @@ data Generate {
   out: cli.File?,                         // where to write it, if not to standard output
 }
 
+data Partition {
+  file: cli.File?,             // the parts and nets, in hMETIS format, if not on standard input
+  bays: BayCount,              // how many bays
+  capacities: List<Capacity>,  // the most that a bay holds: give one for all, or one for each
+  slack: u32?,                 // or else how much more than an even share it holds (3 by default)
+  seed: u64 = 1,               // the same input and seed give the same plan
+  threads: ThreadCount?,       // use at most this many threads
+  out: cli.File?,              // where to write the plan, if not to standard output
+}
+  where capacities.size <= 1 or capacities.size == bays,
+    "give --capacity once, or once for each bay",
+    capacities.is_empty() or slack is none, "give --capacity or --slack, but not both"
+
+type BayCount = Int where 1 <= it <= hypergraph.max_bays
+type Capacity = Int where it >= 0
+type ThreadCount = Int where it >= 1
+
 Command is cli.Cli
 Generate is cli.Cli { parts as "-n --parts", out as "-o --out" }
 
+Partition is cli.Cli {
+  file as "FILE",
+  bays as "-k --bays",
+  capacities as "-c --capacity WEIGHT",
+  slack as "--slack PERCENT",
+  threads as "-t --threads",
+  out as "-o --out"
+}
+
 table Exit    | code: u8 {
+  no_plan     | 1
+  bad_input   | 2
   lost_output | 3
 }
 
@@ -38,7 +73,55 @@ fn run(command: Command) {
     :generate(options) => {
       write(options.out, hmetis.format(aircraft.generate(options.parts, options.seed)))
     }
+    :partition(options) => run_partition(options)
   }
+}
+
+fn run_partition(options: Partition) {
+  if options.threads is some(count) { cores.at_most(count) }
+  graph = read_hypergraph(options)
+  capacities = options.capacities_for(graph)
+  found = partitioner.partition(graph, capacities, options.seed) catch reason {
+    fail Stop { exit: :no_plan, message: "found no plan: {reason.message}" }
+  }
+
+  write(options.out, hmetis.format_assignment(found.bay_of))
+  io.print_error(summary(graph, capacities, found))
+}
+
+fn read_hypergraph(options: Partition) -> Hypergraph {
+  text = {
+    if options.file is some(file)
+        and options.out is some(out)
+        and io.is_same_file(file.path(), out.path()) {
+      fail Stop { exit: :bad_input, message: "--out is the input file" }
+    }
+
+    io.reader_or_stdin(options.file?.path()).read_all()
+  } catch io.Error(error) {
+    fail Stop { exit: :bad_input, message: "{error}" }
+  }
+
+  hmetis.parse(text) catch error {
+    fail Stop { exit: :bad_input, message: "line {error.line_number}: {error.problem.message}" }
+  }
+}
+
+fn Partition.capacities_for(self, graph: Hypergraph) -> List<Int> {
+  match @capacities {
+    [] => {
+      slack = @slack else default_slack_percent
+      List.filled(@bays, partitioner.even_capacity(graph.total_weight(), @bays, slack))
+    }
+    [for_all] => List.filled(@bays, Int(for_all))
+    else => @capacities.map(capacity => Int(capacity))
+  }
+}
+
+fn summary(graph: Hypergraph, capacities: [Int], found: Plan) -> Text {
+  var text = "parts {graph.part_count()}, nets {graph.net_count()}, pins {graph.pin_count()}\n"
+  for bay, load in found.loads { text.add("bay {bay} holds {load} of {capacities[bay]}\n") }
+  text + "wiring cost {found.cost}"
 }
 
 fn write(out: cli.File?, text: [u8]) {

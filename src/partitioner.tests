@@ -1,0 +1,44 @@
+import ./samples { Sketch, graph_of, plain_cost, plain_loads }
+
+test "any plan is within its capacities, and has the cost that it states" (
+  sketch: Sketch,
+  first_capacity: u8,
+  more_capacities: List<u8>,
+  seed: u64,
+) {
+  graph = sketch.graph()
+  capacities = ([first_capacity] + more_capacities).map(capacity => Int(capacity))
+  found = partition(graph, capacities, seed) catch _ {
+    // If the bays could each waste the heaviest part's weight, a plan is easy to find.
+    expect capacities.sum(capacity => max(capacity - 9, 0)) <= graph.total_weight()
+    return
+  }
+
+  expect found.bay_of.size == graph.part_count() and found.bay_of.all(bay => bay < capacities.size)
+  expect found.loads == plain_loads(graph, found.bay_of, capacities.size)
+  for bay, load in found.loads { expect load <= capacities[bay] }
+  expect found.cost == plain_cost(graph, found.bay_of)
+}
+
+test "it says why there's no plan" {
+  graph = graph_of([3, 3, 3], [])
+  expect partition(graph, [2, 2, 2, 2, 2], 1) fails :part_too_heavy
+  expect partition(graph, [4, 4], 1) fails :total_too_heavy
+  expect partition(graph, [5, 4], 1) fails :not_found
+  expect partition(graph, [6, 3], 1).loads == [6, 3]
+}
+
+test "no parts, weightless parts and huge numbers all get a plan" {
+  expect partition(graph_of([], []), [0, 0], 1).loads == [0, 0]
+  expect partition(graph_of([0, 0, 0], [(1, [0, 1, 2])]), [0, 0], 1).cost == 0
+
+  heaviest = hypergraph.max_weight
+  graph = graph_of(List.filled(3, heaviest), List.filled(5, (heaviest, [0, 1, 2])))
+  expect partition(graph, List.filled(3, heaviest), 1).cost == 10 * heaviest
+  expect partition(graph, List.filled(3, Int.max_value()), 1).cost == 0
+}
+
+test "an even capacity has room for every part" {
+  expect even_capacity(1000, 4, 3) == 257 and even_capacity(7, 2, 0) == 4
+  expect even_capacity(1000, 4, u32.max_value()) == 1000 and even_capacity(0, 4, 3) == 0
+}
