@@ -1,7 +1,9 @@
 // Finds a plan.
 import ./hypergraph { Hypergraph }
+import ./layout { Layout }
 import ./packing
 import ./plan { Plan }
+import ./refinement
 
 // The first two show that there's no plan. After `not_found` there may still be one.
 pub table NoPlan  | message: LogLine {
@@ -11,13 +13,18 @@ pub table NoPlan  | message: LogLine {
 }
 
 // It uses no port, so it can't see the time or the number of threads.
-pub fn partition(graph: Hypergraph, capacities: [Int], _seed: u64) -> Plan uses nothing {
+pub fn partition(graph: Hypergraph, capacities: [Int], seed: u64) -> Plan uses nothing {
   require 1 <= capacities.size <= hypergraph.max_bays, capacities.all(capacity => capacity >= 0)
   claim if succeeds { plan.is_true_account(result, graph, capacities) }
 
   if obstacle(graph, capacities) is some(reason) { fail reason }
   bay_of = packing.pack(graph.part_weights, capacities) else fail NoPlan.not_found
-  plan.audit(graph, capacities, bay_of) else panic("the search returned an invalid assignment")
+  var layout = Layout(graph, capacities.size, bay_of)
+  refinement.refine(graph, capacities, seed, edit layout)
+
+  found = plan.audit(graph, capacities, layout.bay_of) else panic("the assignment is invalid")
+  if found.cost != layout.cost { panic("the running cost differs from a fresh count") }
+  found
 }
 
 fn obstacle(graph: Hypergraph, capacities: [Int]) -> NoPlan? {

@@ -47,3 +47,14 @@ pub fn plain_loads(graph: Hypergraph, bay_of: [Bay], bay_count: Int) -> List<Int
     load
   })
 }
+
+// Each part weighs 1, and is wired to those beside, above and below it.
+pub fn grid(width: Int, height: Int) -> Hypergraph {
+  var nets = Nets()
+  for part in 0..width * height {
+    if part % width < width - 1 { nets.add(1, [Part(part), Part(part + 1)]) }
+    if part / width < height - 1 { nets.add(1, [Part(part), Part(part + width)]) }
+  }
+
+  Hypergraph(List.filled(width * height, 1), nets)
+}
