@@ -28,6 +28,12 @@ pub fn Nets.add(edit self, weight: Int, pins: [Part]) {
   @pins.push(pins)
 }
 
+pub fn Nets.add_weight(edit self, net: Int, weight: Int) {
+  require weight >= 0
+
+  @weights[net] += weight
+}
+
 pub fn Nets.append(edit self, more: Nets) {
   @weights.extend(more.weights)
   @pins.append(more.pins)

@@ -1,0 +1,28 @@
+import ./aircraft
+import ./samples { Sketch, graph_of, plain_cost, plain_loads, random_bays }
+
+test "inner nets are dropped, equal ones are merged, and parts can be left out" {
+  graph = graph_of([1, 2, 4, 8], [(1, [0, 1]), (2, [0, 2]), (4, [0, 1, 2, 3]), (8, [2, 3])])
+  expect contract(graph, Clustering { cluster_of: [1, 1, 0, left_out], cluster_count: 2 })
+    == graph_of([4, 3], [(6, [0, 1])])
+}
+
+fn expect_faithful(graph: Hypergraph, cluster_count: Size, seed: u8) {
+  cluster_of = random_bays(graph, cluster_count, seed).map(cluster => Part(cluster))
+  coarse = contract(graph, Clustering { cluster_of, cluster_count })
+  coarse_bays = random_bays(coarse, 3, seed)
+  fine_bays = cluster_of.map(cluster => coarse_bays[cluster])
+  expect plain_cost(coarse, coarse_bays) == plain_cost(graph, fine_bays)
+  expect plain_loads(coarse, coarse_bays, 3) == plain_loads(graph, fine_bays, 3)
+
+  pin_lists = List.filled_by(coarse.net_count(), net => coarse.pins(net).list())
+  expect Set.of(pin_lists).size == pin_lists.size
+}
+
+test "an assignment has the same cost and loads at both levels" (sketch: Sketch, seed: u8) {
+  expect_faithful(sketch.graph(), each(1, 3, 6), seed)
+}
+
+test "that holds when the work is in several shares" {
+  expect_faithful(aircraft.generate(pins_per_share, 1), 50, 1)
+}
