@@ -1,0 +1,90 @@
+// Partitions the smallest hypergraph, by splitting its parts and its bays in two again and again.
+import arrays
+import parallel
+import ./coarsening
+import ./contraction { Clustering }
+import ./halves { Goal, Halves, Side }
+import ./hypergraph { Bay, Hypergraph, Part }
+import ./mixing { mix }
+
+// Each split coarsens its own hypergraph to this size, and grows a side from several parts there.
+const smallest_size = 100
+const max_tries = 8
+const pins_for_all_tries = 100_000
+
+// The result may overfill some bays.
+pub fn assign(graph: Hypergraph, capacities: [Int], seed: u64) -> List<Bay> {
+  require capacities.size >= 1
+
+  if capacities.size == 1 or graph.part_count() == 0 {
+    return List.filled(graph.part_count(), Bay(0))
+  }
+
+  first_bays = [0, capacities.size / 2, capacities.size]
+  side_of = bisect(graph, goal_for(graph.total_weight(), capacities, first_bays[1]), seed).side_of
+  bays_by_side = parallel.filled_by(2, side => {
+    half = contraction.contract(graph, parts_on(Side(side), side_of))
+    assign(half, capacities[first_bays[side]..first_bays[side + 1]], mix(seed, side))
+  })
+
+  var next = [0, 0], bay_of = List<Bay>()
+  for side in side_of {
+    bay_of.push(Bay(first_bays[side] + bays_by_side[side][next[side]]))
+    next[side] += 1
+  }
+
+  bay_of
+}
+
+// Side 0 gets the bays below `middle`. The targets are in proportion to the sides' capacities. Each
+// side may use only a share of its spare room, to leave the rest for the splits that follow.
+fn goal_for(total_weight: Int, capacities: [Int], middle: Int) -> Goal {
+  groups = [capacities[..middle], capacities[middle..]]
+  rooms = groups.map(group => group.sum(capacity => i128(min(capacity, total_weight))))
+  first_target = Int(mul_fraction(total_weight, rooms[0], rooms[0] + rooms[1]))
+  targets = [first_target, total_weight - first_target]
+  limits = arrays.map([0, 1], side => {
+    splits_left = 1 + (groups[side].size - 1).bit_width()
+    spare = max(rooms[side] - targets[side], 0) / splits_left
+    Int(min(targets[side] + spare, i128(total_weight)))
+  })
+
+  Goal { targets, limits }
+}
+
+// Returns about amount * part / whole. That product might not fit even in an i128.
+fn mul_fraction(amount: Int, part: i128, whole: i128) -> i128 {
+  scale = whole / Int.max_value() + 1
+  if whole == 0 { 0 } else { amount * (part / scale) / (whole / scale) }
+}
+
+fn bisect(graph: Hypergraph, goal: Goal, seed: u64) -> Halves {
+  level = coarsening.coarsen(graph, smallest_size, seed) else return best_try(graph, goal, seed)
+  var halves = Halves(graph, level.expand(bisect(level.graph, goal, mix(seed, 2)).side_of))
+  halves.improve(graph, goal)
+  halves
+}
+
+fn best_try(graph: Hypergraph, goal: Goal, seed: u64) -> Halves {
+  count = (pins_for_all_tries / (graph.pin_count() + 1)).clamp(1, max_tries)
+  tries = List.filled_by(min(count, graph.part_count()), number => {
+    var halves = Halves.grown_from(graph, goal, Part(mix(seed, number) % u64(graph.part_count())))
+    halves.improve(graph, goal)
+    halves
+  })
+
+  tries.min_by(halves => halves.rank(goal)) else panic("there's a part to grow from")
+}
+
+// Keeps one side's parts, in order. A net that was cut keeps its pins on that side, since cutting
+// it there again costs one more bay.
+fn parts_on(side: Side, side_of: [Side]) -> Clustering {
+  var cluster_of = List.filled(side_of.size, contraction.left_out), cluster_count: Size = 0
+  for part, its_side in side_of {
+    if its_side != side { continue }
+    cluster_of[part] = Part(cluster_count)
+    cluster_count += 1
+  }
+
+  Clustering { cluster_of, cluster_count }
+}
