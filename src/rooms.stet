@@ -15,6 +15,8 @@ pub fn Rooms.new(rooms: [Int]) -> Rooms {
   Rooms { most }
 }
 
+pub fn Rooms.of(self, bay: Bay) -> Int { @most[@most.size / 2 + bay] }
+
 pub fn Rooms.add(edit self, bay: Bay, amount: Int) {
   var node = @most.size / 2 + bay
   @most[node] += amount

@@ -1,0 +1,65 @@
+// Moves parts out of overfull bays, at the least cost in wiring that it can find.
+import parallel
+import ./hypergraph { Bay, Hypergraph, Part }
+import ./layout { Gains, Layout }
+import ./rooms { Rooms }
+
+const parts_per_piece = 4096
+
+type Candidate { part: Part, loss_per_weight: F64 }
+
+// It never adds to a bay beyond its capacity. It ends when no part of an overfull bay fits in any
+// other bay, so some may still be overfull.
+pub fn rebalance(graph: Hypergraph, capacities: [Int], edit layout: Layout) {
+  while not layout.fits(capacities) and move_out(graph, capacities, edit layout) {}
+}
+
+// Tries each part of the overfull bays once. Returns whether any moved.
+fn move_out(graph: Hypergraph, capacities: [Int], edit layout: Layout) -> Bool {
+  var rooms = Rooms(List.filled_by(capacities.size, bay => capacities[bay] - layout.loads[bay]))
+  var gains = Gains(capacities.size), has_moved = false
+  for Candidate { part, .. } in rank_candidates(graph, capacities, layout, rooms) {
+    (from, weight) = (layout.bay_of[part], graph.part_weights[part])
+    if rooms.of(from) >= 0 { continue }
+
+    // Earlier moves may have changed its gains, or filled the bay that it was ranked by.
+    gains.estimate(graph, layout, part)
+    to = destination(weight, gains, rooms) else continue
+    layout.move(graph, part, to)
+    rooms.add(from, weight)
+    rooms.add(to, -weight)
+    has_moved = true
+  }
+
+  has_moved
+}
+
+// Returns the parts that could relieve an overfull bay, with those that lose least first.
+fn rank_candidates(
+  graph: Hypergraph,
+  capacities: [Int],
+  layout: Layout,
+  rooms: Rooms,
+) -> List<Candidate> {
+  buffers = parallel.filled_by(graph.part_count().ceil_div(parts_per_piece), piece => {
+    var gains = Gains(capacities.size), candidates = List<Candidate>()
+    for part in piece * parts_per_piece..min((piece + 1) * parts_per_piece, graph.part_count()) {
+      weight = graph.part_weights[part]
+      if rooms.of(layout.bay_of[part]) >= 0 or weight == 0 { continue }
+      gains.estimate(graph, layout, part)
+      to = destination(weight, gains, rooms) else continue
+      loss_per_weight = F64(-gains.of_moving_to(to)) / F64(weight)
+      candidates.push(Candidate { part: Part(part), loss_per_weight })
+    }
+
+    candidates
+  })
+
+  var candidates = buffers.flatten()
+  parallel.sort_with(edit candidates, (a, b) => a.loss_per_weight < b.loss_per_weight)
+  candidates
+}
+
+fn destination(weight: Int, gains: Gains, rooms: Rooms) -> Bay? {
+  gains.best_neighbor(bay => rooms.of(bay) >= weight) else rooms.roomiest_for(weight)
+}
