@@ -1,9 +1,17 @@
-// Finds a plan.
-import ./hypergraph { Hypergraph }
+// Finds a plan by the multilevel method: it coarsens the hypergraph until it's small, partitions
+// that, and then rebalances and refines the assignment at each level on the way back.
+import ./bisection
+import ./coarsening
+import ./hypergraph { Bay, Hypergraph }
 import ./layout { Layout }
+import ./mixing { mix }
 import ./packing
 import ./plan { Plan }
+import ./rebalancing
 import ./refinement
+
+// Coarsening stops at this size.
+const smallest_parts_per_bay = 160
 
 // The first two show that there's no plan. After `not_found` there may still be one.
 pub table NoPlan  | message: LogLine {
@@ -18,13 +26,33 @@ pub fn partition(graph: Hypergraph, capacities: [Int], seed: u64) -> Plan uses n
   claim if succeeds { plan.is_true_account(result, graph, capacities) }
 
   if obstacle(graph, capacities) is some(reason) { fail reason }
-  bay_of = packing.pack(graph.part_weights, capacities) else fail NoPlan.not_found
-  var layout = Layout(graph, capacities.size, bay_of)
-  refinement.refine(graph, capacities, seed, edit layout)
+  var layout = search(graph, capacities, seed)
+  if not layout.fits(capacities) {
+    packed = packing.pack(graph.part_weights, capacities) else fail NoPlan.not_found
+    layout = improved(graph, capacities, seed, packed)
+  }
 
   found = plan.audit(graph, capacities, layout.bay_of) else panic("the assignment is invalid")
   if found.cost != layout.cost { panic("the running cost differs from a fresh count") }
   found
+}
+
+// The result may have overfull bays. A coarse level's often does, until its clusters come apart.
+fn search(graph: Hypergraph, capacities: [Int], seed: u64) -> Layout {
+  enough = smallest_parts_per_bay * capacities.size
+  bay_of = match coarsening.coarsen(graph, enough, mix(seed, 0)) {
+    some(level) => level.expand(search(level.graph, capacities, mix(seed, 1)).bay_of)
+    none => bisection.assign(graph, capacities, mix(seed, 2))
+  }
+
+  improved(graph, capacities, mix(seed, 3), bay_of)
+}
+
+fn improved(graph: Hypergraph, capacities: [Int], seed: u64, take bay_of: List<Bay>) -> Layout {
+  var layout = Layout(graph, capacities.size, bay_of)
+  rebalancing.rebalance(graph, capacities, edit layout)
+  refinement.refine(graph, capacities, seed, edit layout)
+  layout
 }
 
 fn obstacle(graph: Hypergraph, capacities: [Int]) -> NoPlan? {

@@ -42,3 +42,19 @@ test "an even capacity has room for every part" {
   expect even_capacity(1000, 4, 3) == 257 and even_capacity(7, 2, 0) == 4
   expect even_capacity(1000, 4, u32.max_value()) == 1000 and even_capacity(0, 4, 3) == 0
 }
+
+test "groups that are wired loosely to each other get a bay each" {
+  // Part p is in group p % 4. Each group is a ring with chords, and a light net joins it to the
+  // next.
+  var nets = List<(Int, List<u32>)>()
+  for part in 0..2000 {
+    nets.push((5, [part, part + 4, part + 124].map(pin => u32(pin % 2000))))
+  }
+
+  for group in 0..3 { nets.push((1, [u32(group), u32(group + 1)])) }
+  expect partition(graph_of(List.filled(2000, 1), nets), List.filled(4, 515), 1).cost == 3
+}
+
+test "a grid's plan is close to the four squares that cost 80" {
+  expect partition(samples.grid(40, 40), List.filled(4, 412), each(u64(1), 2)).cost <= 92
+}
