@@ -59,9 +59,10 @@ fn mul_fraction(amount: Int, part: i128, whole: i128) -> i128 {
 }
 
 fn bisect(graph: Hypergraph, goal: Goal, seed: u64) -> Halves {
-  level = coarsening.coarsen(graph, smallest_size, seed) else return best_try(graph, goal, seed)
+  loose = goal.loosened(graph)
+  level = coarsening.coarsen(graph, smallest_size, seed) else return best_try(graph, loose, seed)
   var halves = Halves(graph, level.expand(bisect(level.graph, goal, mix(seed, 2)).side_of))
-  halves.improve(graph, goal)
+  halves.improve(graph, loose)
   halves
 }
 

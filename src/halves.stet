@@ -1,5 +1,6 @@
 // A split of a small hypergraph into sides 0 and 1, and the method of Fiduccia and Mattheyses for
 // improving it. That moves one part at a time, so it can climb out of a dip that batches can't.
+import arrays
 import ./hypergraph { Hypergraph, Part }
 
 const max_passes = 8
@@ -11,6 +12,18 @@ pub type Side = u8 where it <= 1
 
 // What each side should weigh, and the most that it may.
 pub data Goal { targets: [Int; 2], limits: [Int; 2] }
+
+// The room that a side or a bay needs above this load, for parts to be able to come and go.
+pub fn leeway(load: Int, heaviest_part: Int) -> Int { min(heaviest_part, load / 100) }
+
+// Balancing coarse clusters exactly would spoil the cut, and finer levels can do it cheaply.
+pub fn Goal.loosened(self, graph: Hypergraph) -> Goal {
+  limits = arrays.map([0, 1], side => {
+    max(@limits[side], @targets[side] + leeway(@targets[side], graph.heaviest_weight()))
+  })
+
+  Goal { ..self, limits }
+}
 
 pub type Halves {
   pub readonly side_of: List<Side>,

@@ -63,3 +63,6 @@ pub inline fn Hypergraph.pins(self, net: Int) -> [Part] { @nets.pins.row(net) }
 pub inline fn Hypergraph.nets_of(self, part: Int) -> [u32] { @nets_by_part.row(part) }
 
 pub fn Hypergraph.total_weight(self) -> Int { @part_weights.sum() }
+
+// It's 0 if there are no parts.
+pub fn Hypergraph.heaviest_weight(self) -> Int { @part_weights.max() else 0 }

@@ -2,6 +2,7 @@
 // that, and then rebalances and refines the assignment at each level on the way back.
 import ./bisection
 import ./coarsening
+import ./halves
 import ./hypergraph { Bay, Hypergraph }
 import ./layout { Layout }
 import ./mixing { mix }
@@ -27,6 +28,7 @@ pub fn partition(graph: Hypergraph, capacities: [Int], seed: u64) -> Plan uses n
 
   if obstacle(graph, capacities) is some(reason) { fail reason }
   var layout = search(graph, capacities, seed)
+  if not layout.fits(capacities) { layout = improved(graph, capacities, seed, layout.bay_of) }
   if not layout.fits(capacities) {
     packed = packing.pack(graph.part_weights, capacities) else fail NoPlan.not_found
     layout = improved(graph, capacities, seed, packed)
@@ -45,7 +47,15 @@ fn search(graph: Hypergraph, capacities: [Int], seed: u64) -> Layout {
     none => bisection.assign(graph, capacities, mix(seed, 2))
   }
 
-  improved(graph, capacities, mix(seed, 3), bay_of)
+  improved(graph, loosened(capacities, graph), mix(seed, 3), bay_of)
+}
+
+// Parts can't move among bays that are all nearly full. So while it searches, each bay gets a
+// little room beyond its share of the weight, even if that's over its capacity.
+fn loosened(capacities: [Int], graph: Hypergraph) -> List<Int> {
+  spare = (capacities.sum(capacity => i128(capacity)) - graph.total_weight()) / capacities.size
+  heaviest = graph.heaviest_weight()
+  capacities.map(capacity => capacity + Int(max(halves.leeway(capacity, heaviest) - spare, 0)))
 }
 
 fn improved(graph: Hypergraph, capacities: [Int], seed: u64, take bay_of: List<Bay>) -> Layout {
@@ -56,10 +66,8 @@ fn improved(graph: Hypergraph, capacities: [Int], seed: u64, take bay_of: List<B
 }
 
 fn obstacle(graph: Hypergraph, capacities: [Int]) -> NoPlan? {
-  if graph.part_weights.max() is some(heaviest) and capacities.all(room => room < heaviest) {
-    return :part_too_heavy
-  }
-
+  heaviest = graph.heaviest_weight()
+  if capacities.all(capacity => capacity < heaviest) { return :part_too_heavy }
   if graph.total_weight() > capacities.sum(capacity => i128(capacity)) { return :total_too_heavy }
   none
 }

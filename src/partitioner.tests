@@ -1,3 +1,4 @@
+import ./aircraft
 import ./samples { Sketch, graph_of, plain_cost, plain_loads }
 
 test "any plan is within its capacities, and has the cost that it states" (
@@ -57,4 +58,13 @@ test "groups that are wired loosely to each other get a bay each" {
 
 test "a grid's plan is close to the four squares that cost 80" {
   expect partition(samples.grid(40, 40), List.filled(4, 412), each(u64(1), 2)).cost <= 92
+}
+
+test "bays with no room to spare cost little more wiring than roomy ones" {
+  graph = aircraft.generate(3000, 1)
+  cost_at = [u32(0), 3].map(slack => {
+    partition(graph, List.filled(4, even_capacity(graph.total_weight(), 4, slack)), 1).cost
+  })
+
+  expect cost_at[0] <= cost_at[1] * 120 / 100
 }
