@@ -10,6 +10,7 @@ import ./packing
 import ./plan { Plan }
 import ./rebalancing
 import ./refinement
+import ./trading
 
 // Coarsening stops at this size.
 const smallest_parts_per_bay = 160
@@ -27,13 +28,7 @@ pub fn partition(graph: Hypergraph, capacities: [Int], seed: u64) -> Plan uses n
   claim if succeeds { plan.is_true_account(result, graph, capacities) }
 
   if obstacle(graph, capacities) is some(reason) { fail reason }
-  var layout = search(graph, capacities, seed)
-  if not layout.fits(capacities) { layout = improved(graph, capacities, seed, layout.bay_of) }
-  if not layout.fits(capacities) {
-    packed = packing.pack(graph.part_weights, capacities) else fail NoPlan.not_found
-    layout = improved(graph, capacities, seed, packed)
-  }
-
+  layout = made_to_fit(graph, capacities, seed, search(graph, capacities, seed))
   found = plan.audit(graph, capacities, layout.bay_of) else panic("the assignment is invalid")
   if found.cost != layout.cost { panic("the running cost differs from a fresh count") }
   found
@@ -47,7 +42,26 @@ fn search(graph: Hypergraph, capacities: [Int], seed: u64) -> Layout {
     none => bisection.assign(graph, capacities, mix(seed, 2))
   }
 
-  improved(graph, loosened(capacities, graph), mix(seed, 3), bay_of)
+  loose = loosened(capacities, graph)
+  var layout = Layout(graph, capacities.size, bay_of)
+  rebalancing.rebalance(graph, loose, edit layout)
+  refinement.refine(graph, loose, mix(seed, 3), edit layout)
+  layout
+}
+
+// Tries ever blunter ways to get every bay within its capacity.
+fn made_to_fit(graph: Hypergraph, capacities: [Int], seed: u64, take layout: Layout) -> Layout {
+  if layout.fits(capacities) { return layout }
+
+  rebalancing.rebalance(graph, capacities, edit layout)
+  if not layout.fits(capacities) { trading.trade(graph, capacities, edit layout) }
+  if not layout.fits(capacities) {
+    packed = packing.pack(graph.part_weights, capacities) else fail NoPlan.not_found
+    layout = Layout(graph, capacities.size, packed)
+  }
+
+  refinement.refine(graph, capacities, mix(seed, 4), edit layout)
+  layout
 }
 
 // Parts can't move among bays that are all nearly full. So while it searches, each bay gets a
@@ -56,13 +70,6 @@ fn loosened(capacities: [Int], graph: Hypergraph) -> List<Int> {
   spare = (capacities.sum(capacity => i128(capacity)) - graph.total_weight()) / capacities.size
   heaviest = graph.heaviest_weight()
   capacities.map(capacity => capacity + Int(max(halves.leeway(capacity, heaviest) - spare, 0)))
-}
-
-fn improved(graph: Hypergraph, capacities: [Int], seed: u64, take bay_of: List<Bay>) -> Layout {
-  var layout = Layout(graph, capacities.size, bay_of)
-  rebalancing.rebalance(graph, capacities, edit layout)
-  refinement.refine(graph, capacities, seed, edit layout)
-  layout
 }
 
 fn obstacle(graph: Hypergraph, capacities: [Int]) -> NoPlan? {

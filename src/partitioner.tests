@@ -68,3 +68,10 @@ test "bays with no room to spare cost little more wiring than roomy ones" {
 
   expect cost_at[0] <= cost_at[1] * 120 / 100
 }
+
+test "heavy parts fill their bays exactly, where plain packing fails" {
+  weights = List.filled_by(400, part => 500 + part * part % 499)
+  capacities = List.filled(4, even_capacity(weights.sum(), 4, 0))
+  expect packing.pack(weights, capacities) is none
+  expect partition(Hypergraph(weights, samples.grid(20, 20).nets), capacities, 1).cost < 100
+}
