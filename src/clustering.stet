@@ -30,7 +30,8 @@ pub fn cluster(graph: Hypergraph, max_weight: Int, enough: Int, seed: u64) -> Cl
 
   for parts in rounds {
     if clusters.count <= enough { break }
-    buffers = parallel.map(parts.chunks(parts_per_piece).list(), piece => {
+    alone = parallel.filter(parts, part => clusters.is_alone(part))
+    buffers = parallel.map(alone.chunks(parts_per_piece).list(), piece => {
       propose(graph, clusters, piece, seed)
     })
 
@@ -84,8 +85,8 @@ fn Clusters.numbered(self) -> Clustering {
 // get, over how many they are, so that clusters grow evenly. A hash breaks ties.
 fn propose(graph: Hypergraph, clusters: Clusters, parts: [Part], seed: u64) -> List<Proposal> {
   var proposals = List<Proposal>(), scores = Scores()
-  for part in parts {
-    if not clusters.is_alone(part) { continue }
+  for index, part in parts {
+    clusters.prefetch(graph, parts[index..])
     for net in graph.nets_of(part) {
       pins = graph.pins(net)
       if not 2 <= pins.size <= largest_scored_net { continue }
@@ -109,6 +110,22 @@ fn propose(graph: Hypergraph, clusters: Clusters, parts: [Part], seed: u64) -> L
   }
 
   proposals
+}
+
+inline fn Clusters.prefetch(self, graph: Hypergraph, upcoming: [Part]) {
+  graph.prefetch_nets(upcoming, net => {
+    graph.nets.pins.starts.prefetch(net)
+    graph.nets.weights.prefetch(net)
+  })
+
+  if upcoming.size <= 4 { return }
+  for net in graph.nets_of(upcoming[4]) {
+    graph.nets.pins.items.prefetch(graph.nets.pins.starts[net])
+  }
+
+  for net in graph.nets_of(upcoming[2]) {
+    for pin in graph.pins(net).first_items(8) { @nodes.prefetch(pin) }
+  }
 }
 
 // A small hash table from a leader to a total, with open addressing. It stays in the cache, which

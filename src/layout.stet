@@ -118,6 +118,13 @@ inline fn add_pin(edit slots: [Share], edit used: u32, bay: Bay) {
   slots[at].pin_count += 1
 }
 
+// Starts to fetch what estimating or moving the next few parts will read.
+pub inline fn Layout.prefetch(self, graph: Hypergraph, upcoming: [Part]) {
+  graph.prefetch_nets(upcoming, net => @spreads.prefetch(net))
+  if upcoming.size <= 3 { return }
+  for net in graph.nets_of(upcoming[3]) { @shares.prefetch(@spreads[net].start) }
+}
+
 // One thread's scratch space, which holds the gains of the part that it last looked at.
 pub type Gains {
   // The other bays that the part's nets reach.

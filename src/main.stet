@@ -60,6 +60,7 @@ table Exit    | code: u8 {
 type Stop { exit: Exit, message: Text }
 
 fn main() -> u8 {
+  cores.use_huge_pages()
   command = cli.read<Command>("bays") catch error { return cli.report(error) }
   run(command) catch stop {
     return io.report(stop.exit.code, "bays: {system.unquoted_line(stop.message)}")

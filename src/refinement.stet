@@ -6,12 +6,12 @@ import ./hypergraph { Hypergraph, Part }
 import ./layout { Gains, Layout, Move }
 import ./mixing { mix }
 
-const parts_per_piece = 4096
+const parts_per_piece = 1024
 const max_batches = 96
 
 // Refinement ends after this many batches in a row that each save under a share of the cost.
 const patience = 8
-const negligible_share = 5000
+const negligible_share = 1500
 
 // A move wakes the other pins of its nets, unless a net has more than this.
 const largest_waking_net = 64
@@ -53,16 +53,21 @@ fn propose(
 ) -> List<Move> {
   var buffers = List.filled(awake.size.ceil_div(parts_per_piece), List<Move>())
   parallel.each_index(buffers.size, piece => {
-    var gains = Gains(layout.loads.size)
-    for offset, edit is_awake in awake.chunk_up_to(piece, parts_per_piece) {
-      part = piece * parts_per_piece + offset
-      if not is_awake or mix(seed, part) % sparseness != 0 { continue }
+    edit is_awake = awake.chunk_up_to(piece, parts_per_piece)
+    first = piece * parts_per_piece
+    var parts = List<Part>(), gains = Gains(layout.loads.size)
+    for part in first..first + is_awake.size {
+      if is_awake[part - first] and mix(seed, part) % sparseness == 0 { parts.push(Part(part)) }
+    }
+
+    for index, part in parts {
+      layout.prefetch(graph, parts[index..])
       gains.estimate(graph, layout, part)
       if gains.best_neighbor(bay => gains.of_moving_to(bay) >= 0) is some(to) {
         from = layout.bay_of[part]
-        buffers[piece].push(Move { part: Part(part), from, to, gain: gains.of_moving_to(to) })
+        buffers[piece].push(Move { part, from, to, gain: gains.of_moving_to(to) })
       } else {
-        is_awake = false
+        is_awake[part - first] = false
       }
     }
   })
@@ -115,7 +120,12 @@ fn admit(moves: [Move], weights: [Int], loads_before: [Int], capacities: [Int]) 
 // Returns whether the batch was kept.
 fn apply_unless_harmful(graph: Hypergraph, batch: [Move], edit layout: Layout) -> Bool {
   cost_before = layout.cost
-  for move in batch { layout.move(graph, move.part, move.to) }
+  parts = batch.map(move => move.part)
+  for index, move in batch {
+    layout.prefetch(graph, parts[index..])
+    layout.move(graph, move.part, move.to)
+  }
+
   if layout.cost <= cost_before { return true }
 
   for move in reverse batch { layout.move(graph, move.part, move.from) }
