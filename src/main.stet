@@ -79,6 +79,9 @@ fn run(command: Command) {
 }
 
 fn run_partition(options: Partition) {
+  // Nothing is written unless a plan was found, and so has passed its audit.
+  claim before write(_, _) { partitioner.partition returned _ }
+
   if options.threads is some(count) { cores.at_most(count) }
   graph = read_hypergraph(options)
   capacities = options.capacities_for(graph)

@@ -75,3 +75,40 @@ test "heavy parts fill their bays exactly, where plain packing fails" {
   expect packing.pack(weights, capacities) is none
   expect partition(Hypergraph(weights, samples.grid(20, 20).nets), capacities, 1).cost < 100
 }
+
+// Tries every assignment, and returns the lowest cost of those that fit.
+fn best_cost(graph: Hypergraph, capacities: [Int]) -> Int? {
+  count = capacities.size
+  costs = List.filled_by(count.pow(graph.part_count()), code => {
+    bay_of = List.filled_by(graph.part_count(), part => Bay(code / count.pow(part) % count))
+    loads = plain_loads(graph, bay_of, count)
+    if every bay in 0..count { loads[bay] <= capacities[bay] } {
+      plain_cost(graph, bay_of)
+    } else {
+      none
+    }
+  })
+
+  costs.filter_map(cost => cost).min()
+}
+
+test "on tiny, tight inputs, it's close to trying every assignment" {
+  var possible = 0, found = 0, best_total = 0, found_total = 0
+  for seed in 0..100 {
+    graph = aircraft.generate(7, u64(seed))
+    capacities = List.filled(3, even_capacity(graph.total_weight(), 3, 10))
+    best = best_cost(graph, capacities)
+    possible += Int(best is not none)
+    cost = partition(graph, capacities, 1).cost catch reason {
+      expect reason == :not_found or best is none
+      continue
+    }
+
+    found += 1
+    found_total += cost
+    best_total += best else panic("there's a plan that trying everything missed")
+  }
+
+  expect possible >= 50 and found >= possible * 95 / 100
+  expect best_total <= found_total <= best_total * 110 / 100
+}
