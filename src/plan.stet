@@ -33,7 +33,6 @@ fn count_loads(weights: [Int], bay_of: [Bay], bay_count: Size) -> List<Int> {
 
   var loads = List.filled(bay_count, 0)
   for part, weight in weights {
-    invariant loads.size == bay_count
     invariant every bay in 0..bay_count { loads[bay] == load_of(bay, weights, bay_of, part) }
 
     loads[bay_of[part]] += weight
@@ -65,8 +64,6 @@ fn count_bays(pins: [Part], bay_of: [Bay], net: Int, edit last_net_in: [Int]) ->
 
   var count = 0
   for at, part in pins {
-    invariant every last in last_net_in { last <= net }
-    invariant count == bays_reached(pins[..at], bay_of).size
     invariant every bay in 0..last_net_in.size {
       (last_net_in[bay] == net) == bays_reached(pins[..at], bay_of).has(bay)
     }
