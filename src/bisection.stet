@@ -1,5 +1,4 @@
 // Partitions the smallest hypergraph, by splitting its parts and its bays in two again and again.
-import arrays
 import parallel
 import ./coarsening
 import ./contraction { Clustering }
@@ -43,13 +42,13 @@ fn goal_for(total_weight: Int, capacities: [Int], middle: Int) -> Goal {
   rooms = groups.map(group => group.sum(capacity => i128(min(capacity, total_weight))))
   first_target = Int(mul_fraction(total_weight, rooms[0], rooms[0] + rooms[1]))
   targets = [first_target, total_weight - first_target]
-  limits = arrays.map([0, 1], side => {
+  limits = List.filled_by(2, side => {
     splits_left = 1 + (groups[side].size - 1).bit_width()
     spare = max(rooms[side] - targets[side], 0) / splits_left
     Int(min(targets[side] + spare, i128(total_weight)))
   })
 
-  Goal { targets, limits }
+  Goal { targets, limits: [limits[0], limits[1]] }
 }
 
 // Returns about amount * part / whole. That product might not fit even in an i128.

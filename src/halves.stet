@@ -1,6 +1,5 @@
 // A split of a small hypergraph into sides 0 and 1, and the method of Fiduccia and Mattheyses for
 // improving it. That moves one part at a time, so it can climb out of a dip that batches can't.
-import arrays
 import ./hypergraph { Hypergraph, Part }
 
 const max_passes = 8
@@ -18,9 +17,11 @@ pub fn leeway(load: Int, heaviest_part: Int) -> Int { min(heaviest_part, load / 
 
 // Balancing coarse clusters exactly would spoil the cut, and finer levels can do it cheaply.
 pub fn Goal.loosened(self, graph: Hypergraph) -> Goal {
-  limits = arrays.map([0, 1], side => {
-    max(@limits[side], @targets[side] + leeway(@targets[side], graph.heaviest_weight()))
-  })
+  heaviest = graph.heaviest_weight()
+  var limits = @limits
+  for side, target in @targets {
+    limits[side] = max(limits[side], target + leeway(target, heaviest))
+  }
 
   Goal { ..self, limits }
 }
