@@ -11,10 +11,31 @@ const smallest_size = 100
 const max_tries = 8
 const pins_for_all_tries = 100_000
 
+// A bay is left empty only if the others have this much room to spare.
+const spare_percent = 5
+
 // The result may overfill some bays.
 pub fn assign(graph: Hypergraph, capacities: [Int], seed: u64) -> List<Bay> {
   require capacities.size >= 1
 
+  bays = bays_to_use(graph, capacities)
+  divide(graph, bays.map(bay => capacities[bay]), seed).map(index => bays[index])
+}
+
+// Fewer bays need less wiring, so it takes only as many of the largest as hold the parts with ease.
+fn bays_to_use(graph: Hypergraph, capacities: [Int]) -> List<Bay> {
+  heaviest = graph.heaviest_weight()
+  var bays = List<Bay>(), needed = i128(graph.total_weight()) * (100 + spare_percent) / 100
+  for bay in capacities.sorted_indexes((a, b) => a > b) {
+    bays.push(Bay(bay))
+    needed -= max(capacities[bay] - heaviest, 0)
+    if needed <= 0 { break }
+  }
+
+  bays.sorted()
+}
+
+fn divide(graph: Hypergraph, capacities: [Int], seed: u64) -> List<Bay> {
   if capacities.size == 1 or graph.part_count() == 0 {
     return List.filled(graph.part_count(), Bay(0))
   }
@@ -23,7 +44,7 @@ pub fn assign(graph: Hypergraph, capacities: [Int], seed: u64) -> List<Bay> {
   side_of = bisect(graph, goal_for(graph.total_weight(), capacities, first_bays[1]), seed).side_of
   bays_by_side = parallel.filled_by(2, side => {
     half = contraction.contract(graph, parts_on(Side(side), side_of))
-    assign(half, capacities[first_bays[side]..first_bays[side + 1]], mix(seed, side))
+    divide(half, capacities[first_bays[side]..first_bays[side + 1]], mix(seed, side))
   })
 
   var next = [0, 0], bay_of = List<Bay>()

@@ -24,3 +24,9 @@ test "the largest weights and capacities don't overflow" {
   goal = goal_for(total, List.filled(1024, Int.max_value()), 512)
   expect (goal.targets[0] - total / 2).abs() <= 1 and goal.limits == [total, total]
 }
+
+test "bays that aren't needed stay empty" {
+  graph = samples.grid(4, 60)
+  bay_of = assign(graph, [50, 150, 50, 50, 150, 50], 1)
+  expect Set.of(bay_of) == Set.of([1, 4]) and plain_cost(graph, bay_of) == 4
+}
