@@ -1,5 +1,6 @@
 // Finds a plan by the multilevel method: it coarsens the hypergraph until it's small, partitions
 // that, and then rebalances and refines the assignment at each level on the way back.
+import parallel
 import ./bisection
 import ./coarsening
 import ./halves
@@ -14,6 +15,10 @@ import ./trading
 
 // Coarsening stops at this size.
 const smallest_parts_per_bay = 160
+
+// The smallest hypergraph is partitioned several times, as long as its parts and pins are few.
+const max_starts = 4
+const size_of_all_starts = 400_000
 
 // The first two show that there's no plan. After `not_found` there may still be one.
 pub table NoPlan  | message: LogLine {
@@ -37,15 +42,30 @@ pub fn partition(graph: Hypergraph, capacities: [Int], seed: u64) -> Plan uses n
 // The result may have overfull bays. A coarse level's often does, until its clusters come apart.
 fn search(graph: Hypergraph, capacities: [Int], seed: u64) -> Layout {
   enough = smallest_parts_per_bay * capacities.size
-  bay_of = match coarsening.coarsen(graph, enough, mix(seed, 0)) {
-    some(level) => level.expand(search(level.graph, capacities, mix(seed, 1)).bay_of)
-    none => bisection.assign(graph, capacities, mix(seed, 2))
-  }
+  level =
+    coarsening.coarsen(graph, enough, mix(seed, 0)) else return best_start(graph, capacities, seed)
+  coarse_bays = search(level.graph, capacities, mix(seed, 1)).bay_of
+  improved(graph, capacities, mix(seed, 2), level.expand(coarse_bays))
+}
 
+// Finer levels only adjust the boundaries that are drawn here, so it's worth several tries.
+fn best_start(graph: Hypergraph, capacities: [Int], seed: u64) -> Layout {
+  count = (size_of_all_starts / (graph.part_count() + graph.pin_count() + 1)).clamp(1, max_starts)
+  starts = parallel.filled_by(count, number => {
+    start_seed = mix(seed, 4 + number)
+    improved(graph, capacities, start_seed, bisection.assign(graph, capacities, start_seed))
+  })
+
+  loose = loosened(capacities, graph)
+  starts.min_by(layout => (not layout.fits(loose), layout.cost))
+    else panic("there's at least one start")
+}
+
+fn improved(graph: Hypergraph, capacities: [Int], seed: u64, take bay_of: List<Bay>) -> Layout {
   loose = loosened(capacities, graph)
   var layout = Layout(graph, capacities.size, bay_of)
   rebalancing.rebalance(graph, loose, edit layout)
-  refinement.refine(graph, loose, mix(seed, 3), edit layout)
+  refinement.refine(graph, loose, seed, edit layout)
   layout
 }
 
@@ -60,7 +80,7 @@ fn made_to_fit(graph: Hypergraph, capacities: [Int], seed: u64, take layout: Lay
     layout = Layout(graph, capacities.size, packed)
   }
 
-  refinement.refine(graph, capacities, mix(seed, 4), edit layout)
+  refinement.refine(graph, capacities, mix(seed, 3), edit layout)
   layout
 }
 
