@@ -13,3 +13,12 @@
 4. The wiring cost that I'm told is what a fresh count over my original nets gives.
 5. A batch of refinement moves never leaves the wiring worse than it was, or overfills a bay.
 6. A million parts take seconds.
+
+## Other rules
+- A bay may be left empty. Fewer bays need less wiring, so spare capacity isn't spread evenly.
+- `--slack` rounds the even share up and the margin down, and never gives more than the total weight.
+- A part that's named twice on a net counts once. A net with one part costs nothing, and one with
+  none is refused.
+- Input with more or fewer lines than its header promises is refused. Blank lines are skipped.
+- `--out` can't be the input file. If no plan is found, an earlier file of that name is left alone.
+- `generate` makes from 2 to 400 million parts.
