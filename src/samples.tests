@@ -58,3 +58,24 @@ pub fn grid(width: Int, height: Int) -> Hypergraph {
 
   Hypergraph(List.filled(width * height, 1), nets)
 }
+
+// Has what an aircraft lacks: nets of every size, equal nets, weights of 0 and perhaps huge ones.
+pub fn tangle(part_count: Int, seed: Int) -> Hypergraph {
+  var rng = random.new(seed)
+  scale = if rng.below(3) == 0 { hypergraph.max_weight / 4 } else { 1 }
+  least = rng.below(2)
+  part_weights = List.filled_by(part_count, _ => scale * rng.between(least, 4))
+  nets = List.filled_by(part_count * rng.between(1, 3), _ => {
+    size = match rng.below(60) {
+      0 => rng.between(60, 200)
+      1..=3 => rng.between(7, 20)
+      else => rng.between(1, 5)
+    }
+
+    first = rng.below(part_count)
+    pins = List.filled_by(size, _ => Part((first + rng.below(2 * size)) % part_count))
+    (rng.between(least, 4) * if rng.below(2) == 0 { scale } else { 1 }, pins)
+  })
+
+  graph_of(part_weights, nets)
+}

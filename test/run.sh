@@ -31,13 +31,15 @@ recount() {
     }' "$2" "$1"
 }
 
-# Takes an input, a number of bays, their capacity and the highest acceptable cost. Each run should
-# take a few seconds at most, so the time limit leaves room for a slow machine.
+# Takes an input, a number of bays, their capacity, the highest acceptable cost and the checksum of
+# the plan that earlier releases gave. Each run should take a few seconds at most, so the time limit
+# leaves room for a slow machine.
 check() {
   timeout 60 "$PROGRAM" partition "$1" -k "$2" -c "$3" --threads 1 --out plan 2> report
   recount "$1" plan "$2" "$3" > expected || fail "$*: the plan is invalid"
   diff expected report
   [ "$(sed -n 's/^wiring cost //p' report)" -le "$4" ] || fail "$*: $(tail -n 1 report)"
+  [ "$(cksum < plan | cut -d ' ' -f 1)" = "$5" ] || fail "$*: the seed's plan has changed"
 
   for threads in 2 3 4; do
     STET_CORES=$threads timeout 60 "$PROGRAM" partition -k "$2" -c "$3" < "$1" > again 2> report
@@ -54,11 +56,11 @@ even_share() {
 
 "$PROGRAM" generate --out million.hgr
 STET_CORES=1 "$PROGRAM" generate | cmp - million.hgr
-check million.hgr 16 $(($(even_share million.hgr 16) * 103 / 100)) 40000
+check million.hgr 16 $(($(even_share million.hgr 16) * 103 / 100)) 40000 886079969
 
 # With no room to spare, rebalancing has work to do as well.
 "$PROGRAM" generate --parts 100000 --seed 2 --out small.hgr
-check small.hgr 37 "$(even_share small.hgr 37)" 13500
+check small.hgr 37 "$(even_share small.hgr 37)" 13500 674346882
 
 code=0
 "$PROGRAM" partition small.hgr -k 2 -c 1000 --out none 2> report || code=$?
