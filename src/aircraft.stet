@@ -2,7 +2,8 @@
 // few wires run far, and a few buses join hundreds of parts.
 import parallel
 import random { Rng }
-import ./hypergraph { Hypergraph, Nets, Part }
+import ./hypergraph { Hypergraph, Part }
+import ./nets { Nets, sort_and_dedup }
 
 // There are under four pins for each part on average, which keeps the pins within their limit.
 pub type PartCount = Int where 2 <= it <= hypergraph.max_count / 5
@@ -33,9 +34,7 @@ pub fn generate(part_count: PartCount, seed: u64) -> Hypergraph {
     nets
   })
 
-  var nets = Nets()
-  for piece in pieces { nets.append(piece) }
-  Hypergraph(part_weights, nets)
+  Hypergraph(part_weights, Nets.joined(pieces))
 }
 
 // The parts are shuffled, so that their numbers don't give a good plan away.
@@ -60,7 +59,7 @@ fn Fuselage.draw_pins(self, place: Int, shape: NetShape, edit rng: Rng, edit pin
     if @part_at.get((z * @width + y) * @width + x) is some(part) { pins.push(part) }
   }
 
-  hypergraph.sort_and_dedup(edit pins)
+  sort_and_dedup(edit pins)
 }
 
 fn draw_near(center: Int, reach: Int, size: Int, edit rng: Rng) -> Int {

@@ -90,7 +90,7 @@ fn propose(graph: Hypergraph, clusters: Clusters, parts: [Part], seed: u64) -> L
     for net in graph.nets_of(part) {
       pins = graph.pins(net)
       if not 2 <= pins.size <= largest_scored_net { continue }
-      portion = F32(graph.nets.weights[net]) / F32(pins.size - 1)
+      portion = F32(graph.nets.weight(net)) / F32(pins.size - 1)
       for pin in pins {
         if pin != part { scores.add(clusters.nodes[pin].leader, portion) }
       }
@@ -113,16 +113,8 @@ fn propose(graph: Hypergraph, clusters: Clusters, parts: [Part], seed: u64) -> L
 }
 
 inline fn Clusters.prefetch(self, graph: Hypergraph, upcoming: [Part]) {
-  graph.prefetch_nets(upcoming, net => {
-    graph.nets.pins.starts.prefetch(net)
-    graph.nets.weights.prefetch(net)
-  })
-
-  if upcoming.size <= 4 { return }
-  for net in graph.nets_of(upcoming[4]) {
-    graph.nets.pins.items.prefetch(graph.nets.pins.starts[net])
-  }
-
+  graph.prefetch_nets(upcoming, net => graph.nets.words.prefetch(net))
+  if upcoming.size <= 2 { return }
   for net in graph.nets_of(upcoming[2]) {
     for pin in graph.pins(net).first_items(8) { @nodes.prefetch(pin) }
   }

@@ -1,8 +1,9 @@
 // Builds a smaller hypergraph whose parts are clusters of a larger one's. Any assignment of the
 // clusters costs the same in both.
 import parallel
-import ./hypergraph { Hypergraph, Nets, Part }
+import ./hypergraph { Hypergraph, Part }
 import ./mixing { mix }
+import ./nets { Nets, sort_and_dedup }
 
 // A part with this for its cluster is left out, as are its pins.
 pub const left_out: Part = 0xffff_ffff
@@ -18,29 +19,25 @@ pub data Clustering { cluster_of: List<Part>, cluster_count: Size }
 // then have the same outbox number, and one thread merges all the outboxes with that number.
 pub fn contract(graph: Hypergraph, clustering: Clustering) -> Hypergraph {
   share_count = (graph.pin_count() / pins_per_share).clamp(1, max_shares)
-  outboxes = parallel.filled_by(share_count, share => {
+  bounds = graph.nets.bounds(graph.nets.words.size / share_count + 1)
+  outboxes = parallel.filled_by(bounds.size - 1, share => {
     var outbox = List.filled(share_count, Nets()), pins = List<Part>()
-    first = graph.net_count() * share / share_count
-    for net in first..graph.net_count() * (share + 1) / share_count {
+    graph.nets.each_in(bounds[share], bounds[share + 1], (net, parts) => {
       pins.clear()
-      for part in graph.pins(net) {
+      for part in parts {
         cluster = clustering.cluster_of[part]
         if cluster != left_out { pins.push(cluster) }
       }
 
-      hypergraph.sort_and_dedup(edit pins)
-      if pins.size < 2 { continue }
-      outbox[Int(hash(pins).mul_high(u64(share_count)))].add(graph.nets.weights[net], pins)
-    }
+      sort_and_dedup(edit pins)
+      if pins.size < 2 { return }
+      outbox[Int(hash(pins).mul_high(u64(share_count)))].add(graph.nets.weight(net), pins)
+    })
 
     outbox
   })
 
-  var nets = Nets()
-  for piece in parallel.filled_by(share_count, share => merge(outboxes, share)) {
-    nets.append(piece)
-  }
-
+  nets = Nets.joined(parallel.filled_by(share_count, share => merge(outboxes, share)))
   var weights = List.filled(clustering.cluster_count, 0)
   for part, cluster in clustering.cluster_of {
     if cluster != left_out { weights[cluster] += graph.part_weights[part] }
@@ -53,23 +50,23 @@ pub fn contract(graph: Hypergraph, clustering: Clustering) -> Hypergraph {
 // hash's low bits, since the high ones chose the outbox.
 fn merge(outboxes: [List<Nets>], share: Int) -> Nets {
   vacant = u32.max_value()
-  net_count = outboxes.sum(outbox => outbox[share].weights.size)
+  net_count = outboxes.sum(outbox => Int(outbox[share].count))
   var merged = Nets(), slots = List.filled(2 << net_count.bit_width(), vacant)
   for outbox in outboxes {
-    for net, weight in outbox[share].weights {
-      pins = outbox[share].pins.row(net)
+    outbox[share].each((net, pins) => {
+      weight = outbox[share].weight(net)
       var at = Int(hash(pins) & u64(slots.size - 1))
-      while slots[at] != vacant and merged.pins.row(slots[at]) != pins {
+      while slots[at] != vacant and merged.pins(slots[at]) != pins {
         at = (at + 1) & (slots.size - 1)
       }
 
       if slots[at] == vacant {
-        slots[at] = u32(merged.weights.size)
+        slots[at] = u32(merged.words.size)
         merged.add(weight, pins)
       } else {
-        merged.add_weight(slots[at], weight)
+        merged.set_weight(slots[at], merged.weight(slots[at]) + weight)
       }
-    }
+    })
   }
 
   merged

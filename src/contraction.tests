@@ -15,7 +15,7 @@ fn expect_faithful(graph: Hypergraph, cluster_count: Size, seed: u8) {
   expect plain_cost(coarse, coarse_bays) == plain_cost(graph, fine_bays)
   expect plain_loads(coarse, coarse_bays, 3) == plain_loads(graph, fine_bays, 3)
 
-  pin_lists = List.filled_by(coarse.net_count(), net => coarse.pins(net).list())
+  pin_lists = samples.listed(coarse.nets).map(((_, pins)) => pins)
   expect Set.of(pin_lists).size == pin_lists.size
 }
 

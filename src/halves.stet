@@ -39,13 +39,14 @@ pub fn Halves.new(graph: Hypergraph, take side_of: List<Side>) -> Halves {
   for part, side in side_of { loads[side] += graph.part_weights[part] }
 
   var cut = 0, gains = List.filled(graph.part_count(), 0)
-  var pins_on = List.filled(graph.net_count(), [u32(0); 2])
-  for net, weight in graph.nets.weights {
-    edit counts = pins_on[net]
+  var pins_on = List.filled(graph.nets.words.size / 2, [u32(0); 2])
+  graph.nets.each((net, _) => {
+    weight = graph.nets.weight(net)
+    edit counts = pins_on[net / 2]
     for part in graph.pins(net) { counts[side_of[part]] += 1 }
     if counts[0] > 0 and counts[1] > 0 { cut += weight }
     for part in graph.pins(net) { gains[part] += weight * gain_from(counts, side_of[part]) }
-  }
+  })
 
   Halves { side_of, loads, cut, pins_on, gains }
 }
@@ -100,11 +101,11 @@ inline fn Halves.flip(edit self, graph: Hypergraph, part: Part, on_rise: fn(Part
   from = @side_of[part]
   to: Side = 1 - from
   for net in graph.nets_of(part) {
-    before = @pins_on[net]
+    before = @pins_on[net / 2]
     var after = before
     after[from] -= 1
     after[to] += 1
-    @pins_on[net] = after
+    @pins_on[net / 2] = after
 
     changes = [
       gain_from(after, 0) - gain_from(before, 0),
@@ -113,7 +114,7 @@ inline fn Halves.flip(edit self, graph: Hypergraph, part: Part, on_rise: fn(Part
     if changes == [0, 0] { continue }
     for other in graph.pins(net) {
       if other == part { continue }
-      @gains[other] += graph.nets.weights[net] * changes[@side_of[other]]
+      @gains[other] += graph.nets.weight(net) * changes[@side_of[other]]
       if changes[@side_of[other]] > 0 { on_rise(other) }
     }
   }

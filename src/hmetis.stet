@@ -1,6 +1,7 @@
 // The text formats of hMETIS, which most hypergraph partitioners share. README.md describes them.
 import parallel
-import ./hypergraph { Bay, Hypergraph, Nets, Part, max_count, max_weight }
+import ./hypergraph { Bay, Hypergraph, Part, max_count, max_weight }
+import ./nets { Nets, sort_and_dedup }
 
 pub table Problem | message: LogLine {
   bad_header      | "expected the number of nets, the number of parts, and perhaps 0, 1, 10 or 11"
@@ -61,8 +62,8 @@ fn read_nets(edit lines: Lines, header: Header) -> Nets {
     }
 
     if pins.is_empty() { fail Problem.empty_net }
-    hypergraph.sort_and_dedup(edit pins)
-    if nets.pins.items.size + pins.size > max_count { fail Problem.too_many }
+    sort_and_dedup(edit pins)
+    if nets.pin_count() + pins.size > max_count { fail Problem.too_many }
     nets.add(weight, pins)
   }
 
@@ -106,19 +107,27 @@ fn Lines.advance(edit self) -> Bool {
 
 pub fn format(graph: Hypergraph) -> List<u8> {
   header = "{graph.net_count()} {graph.part_count()} 11\n"
-  nets = format_lines(graph.net_count(), (net, edit line) => {
-    line.extend_number(graph.nets.weights[net], 10)
-    for part in graph.pins(net) {
-      line.push(' ')
-      line.extend_number(Int(part) + 1, 10)
-    }
+  bounds = graph.nets.bounds(65_536)
+  nets = parallel.filled_by(bounds.size - 1, share => {
+    var text = List<u8>()
+    graph.nets.each_in(bounds[share], bounds[share + 1], (net, pins) => {
+      text.extend_number(graph.nets.weight(net), 10)
+      for part in pins {
+        text.push(' ')
+        text.extend_number(Int(part) + 1, 10)
+      }
+
+      text.push('\n')
+    })
+
+    text
   })
 
   weights = format_lines(graph.part_count(), (part, edit line) => {
     line.extend_number(graph.part_weights[part], 10)
   })
 
-  concat([header, nets, weights])
+  concat([header, nets.flatten(), weights])
 }
 
 // Line i has the bay of part i.

@@ -1,9 +1,6 @@
 // An assignment that's being improved. It keeps its loads and its cost up to date as parts move,
 // and may have overfull bays.
-import parallel
 import ./hypergraph { Bay, Hypergraph, Part }
-
-const nets_per_piece = 8192
 
 // Estimates leave out a net that reaches more bays than this. One move hardly ever changes its
 // cost, and each of its pins would have to look through all of those bays.
@@ -33,27 +30,17 @@ pub fn Layout.new(graph: Hypergraph, bay_count: Size, take bay_of: List<Bay>) ->
   var loads = List.filled(bay_count, 0)
   for part, bay in bay_of { loads[bay] += graph.part_weights[part] }
 
-  starts = graph.nets.pins.starts
-  bounds = List.filled_by(graph.net_count().ceil_div(nets_per_piece) + 1, piece => {
-    Int(starts[min(piece * nets_per_piece, graph.net_count())])
+  var shares = List.filled(graph.nets.words.size, Share { bay: 0, pin_count: 0 }), cost = 0
+  var spreads = List.filled(shares.size / 2, Spread { start: 0, bay_count: 0, weight: 0 })
+  var bays = List<Bay>()
+  graph.nets.each((net, pins) => {
+    bays.clear()
+    for part in pins { bays.push(bay_of[part]) }
+    reached = tally(edit bays, edit shares[net..])
+    spreads[net / 2] = Spread { start: net, bay_count: reached, weight: graph.nets.weight(net) }
+    cost += graph.nets.weight(net) * (reached - 1)
   })
 
-  var shares = List.filled(graph.pin_count(), Share { bay: 0, pin_count: 0 })
-  spreads = parallel
-    .map_parts(edit shares, bounds, (piece, edit slots) => {
-      first = piece * nets_per_piece
-      var bays = List<Bay>()
-      List.filled_by(min(nets_per_piece, graph.net_count() - first), index => {
-        net = first + index
-        bays.clear()
-        for part in graph.pins(net) { bays.push(bay_of[part]) }
-        reached = tally(edit bays, edit slots[starts[net] - bounds[piece]..])
-        Spread { start: starts[net], bay_count: reached, weight: graph.nets.weights[net] }
-      })
-    })
-    .flatten()
-
-  cost = spreads.sum(spread => spread.weight * (spread.bay_count - 1))
   Layout { bay_of, loads, cost, spreads, shares }
 }
 
@@ -78,7 +65,7 @@ fn tally(edit bays: [Bay], edit slots: [Share]) -> u32 {
   count
 }
 
-pub inline fn Layout.is_cut(self, net: Int) -> Bool { @spreads[net].bay_count > 1 }
+pub inline fn Layout.is_cut(self, net: Int) -> Bool { @spreads[net / 2].bay_count > 1 }
 
 pub fn Layout.fits(self, capacities: [Int]) -> Bool {
   every bay in 0..@loads.size { @loads[bay] <= capacities[bay] }
@@ -90,7 +77,7 @@ pub fn Layout.move(edit self, graph: Hypergraph, part: Part, to: Bay) {
   @loads[from] -= graph.part_weights[part]
   @loads[to] += graph.part_weights[part]
   for net in graph.nets_of(part) {
-    edit spread = @spreads[net]
+    edit spread = @spreads[net / 2]
     bays_before = Int(spread.bay_count)
     remove_pin(edit @shares[spread.start..], edit spread.bay_count, from)
     add_pin(edit @shares[spread.start..], edit spread.bay_count, to)
@@ -120,9 +107,9 @@ inline fn add_pin(edit slots: [Share], edit used: u32, bay: Bay) {
 
 // Starts to fetch what estimating or moving the next few parts will read.
 pub inline fn Layout.prefetch(self, graph: Hypergraph, upcoming: [Part]) {
-  graph.prefetch_nets(upcoming, net => @spreads.prefetch(net))
+  graph.prefetch_nets(upcoming, net => @spreads.prefetch(net / 2))
   if upcoming.size <= 3 { return }
-  for net in graph.nets_of(upcoming[3]) { @shares.prefetch(@spreads[net].start) }
+  for net in graph.nets_of(upcoming[3]) { @shares.prefetch(@spreads[net / 2].start) }
 }
 
 // One thread's scratch space, which holds the gains of the part that it last looked at.
@@ -144,7 +131,7 @@ pub fn Gains.estimate(edit self, graph: Hypergraph, layout: Layout, part: Int) {
 
   home = layout.bay_of[part]
   for net in graph.nets_of(part) {
-    spread = layout.spreads[net]
+    spread = layout.spreads[net / 2]
     if spread.bay_count > widest_estimated_net or spread.weight == 0 { continue }
     for share in layout.shares[spread.start..spread.start + spread.bay_count] {
       if share.bay != home {

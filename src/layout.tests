@@ -24,7 +24,7 @@ test "the cost, the loads and the gains stay exact as parts move" (
 }
 
 test "a layout that's built in several pieces has the right cost" {
-  graph = aircraft.generate(3 * nets_per_piece, 1)
+  graph = aircraft.generate(25_000, 1)
   bay_of = random_bays(graph, 300, 1)
   expect Layout(graph, 300, bay_of).cost == plain_cost(graph, bay_of)
 }

@@ -1,6 +1,7 @@
 // The last word on an assignment. The search is fast and intricate, and isn't trusted: a Plan can
 // only come from `audit`, which counts everything again from the original parts and nets.
 import ./hypergraph { Bay, Hypergraph, Part }
+import ./nets { Nets, is_head }
 
 pub type Plan {
   pub readonly bay_of: List<Bay>,
@@ -42,14 +43,16 @@ fn count_loads(weights: [Int], bay_of: [Bay], bay_count: Size) -> List<Int> {
 }
 
 fn count_cost(graph: Hypergraph, bay_of: [Bay], bay_count: Size) -> Int {
-  claim result == cost_of(graph, bay_of, graph.net_count())
+  tested claim result == cost_of(graph.nets, bay_of, graph.nets.words.size)
 
   var last_net_in = List.filled(bay_count, -1), cost = 0
-  for net, weight in graph.nets.weights {
-    invariant cost == cost_of(graph, bay_of, net)
+  for net, word in graph.nets.words {
+    invariant cost == cost_of(graph.nets, bay_of, net)
     invariant every last in last_net_in { last < net }
 
-    cost += weight * (count_bays(graph.pins(net), bay_of, net, edit last_net_in) - 1)
+    if not is_head(word) { continue }
+    pins = graph.nets.words[net + 1..graph.nets.next_head(net + 1)]
+    cost += graph.nets.weight(net) * (count_bays(pins, bay_of, net, edit last_net_in) - 1)
   }
 
   cost
@@ -88,7 +91,7 @@ pub spec fn is_valid(graph: Hypergraph, capacities: [Int], bay_of: [Bay]) -> Boo
 // The plan is valid, and the loads and the cost that it states are the real ones.
 pub spec fn is_true_account(plan: Plan, graph: Hypergraph, capacities: [Int]) -> Bool {
   is_valid(graph, capacities, plan.bay_of)
-    and plan.cost == cost_of(graph, plan.bay_of, graph.nets.weights.size)
+    and plan.cost == cost_of(graph.nets, plan.bay_of, graph.nets.words.size)
     and plan.loads.size == capacities.size
     and every bay in 0..capacities.size {
       plan.loads[bay] == load_of(bay, graph.part_weights, plan.bay_of, plan.bay_of.size)
@@ -102,17 +105,26 @@ spec fn load_of(bay: Int, weights: [Int], bay_of: [Bay], part_count: Int) -> Int
   })
 }
 
-// What the first net_count nets cost. Each pays its weight for every bay beyond its first.
-spec fn cost_of(graph: Hypergraph, bay_of: [Bay], net_count: Int) -> Int {
-  range_list(0, net_count).sum(net => {
-    (graph.nets.weights.get(net) else 0) * (bays_reached(pins_of(graph, net), bay_of).size - 1)
+// What the nets that begin before this word cost. Each pays its weight for every bay beyond its
+// first.
+spec fn cost_of(nets: Nets, bay_of: [Bay], end: Int) -> Int {
+  range_list(0, end).sum(net => {
+    weight_at(nets, net) * (bays_reached(pins_from(nets.words, net + 1), bay_of).size - 1)
   })
 }
 
-spec fn pins_of(graph: Hypergraph, net: Int) -> [Part] {
-  start = graph.nets.pins.starts.get(net) else return []
-  end = graph.nets.pins.starts.get(net + 1) else return []
-  graph.nets.pins.items.slice(start, end) else []
+// It's 0 if no net begins at this word.
+spec fn weight_at(nets: Nets, net: Int) -> Int {
+  head = nets.words.get(net) else return 0
+  if head < 0x8000_0000 { return 0 }
+  weight = Int(head) / 128 % 0x100_0000
+  if weight < 0xff_ffff { weight } else { nets.heavy_weights.get(net / 2) else 0 }
+}
+
+// The words from this one up to the next head.
+spec fn pins_from(words: [u32], first: Int) -> [Part] {
+  rest = words.slice(first, words.size) else return []
+  rest.first_items(rest.find_where(word => word >= 0x8000_0000) else rest.size)
 }
 
 // The bays that hold these parts, each listed once.

@@ -20,9 +20,7 @@ const largest_waking_net = 64
 pub fn refine(graph: Hypergraph, capacities: [Int], seed: u64, edit layout: Layout) {
   // Only a part on a cut net can gain. One that has no move sleeps until a neighbor moves.
   var awake = List.filled(graph.part_count(), false)
-  for net in 0..graph.net_count() {
-    if layout.is_cut(net) { wake(graph.pins(net), edit awake) }
-  }
+  graph.nets.each((net, pins) => if layout.is_cut(net) { wake(pins, edit awake) })
 
   // One part in `sparseness` may propose. The fewer that do, the less their moves interfere.
   var sparseness: u64 = 2, idle_batches = 0

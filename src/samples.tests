@@ -1,12 +1,19 @@
 // Hypergraphs for the tests of other modules.
 import random
-import ./hypergraph { Bay, Hypergraph, Nets, Part }
+import ./hypergraph { Bay, Hypergraph, Part }
+import ./nets { Nets }
 
 // Each net is given as its weight and its pins.
 pub fn graph_of(part_weights: [Int], nets: [(Int, List<Part>)]) -> Hypergraph {
   var built = Nets()
   for (weight, pins) in nets { built.add(weight, Set.of(pins).keys().sorted()) }
   Hypergraph(part_weights, built)
+}
+
+pub fn listed(nets: Nets) -> List<(Int, List<Part>)> {
+  var list = List<(Int, List<Part>)>()
+  nets.each((net, pins) => list.push((nets.weight(net), pins.list())))
+  list
 }
 
 // The numbers from which a test's generated hypergraph is made. They're small, so that nets
@@ -30,8 +37,8 @@ pub fn random_bays(graph: Hypergraph, bay_count: Int, seed: Int) -> List<Bay> {
 // These two are the slow and obvious counts, which share nothing with the program's.
 pub fn plain_cost(graph: Hypergraph, bay_of: [Bay]) -> Int {
   var cost = 0
-  for net, weight in graph.nets.weights {
-    cost += weight * (Set.of(graph.pins(net).map(part => bay_of[part])).size - 1)
+  for (weight, pins) in listed(graph.nets) {
+    cost += weight * (Set.of(pins.map(part => bay_of[part])).size - 1)
   }
 
   cost

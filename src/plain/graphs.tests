@@ -2,6 +2,7 @@
 // which plan a seed gives, and the tests hold the fast version to exactly its answers.
 import /src/hypergraph { Hypergraph, Part }
 import /src/mixing { mix }
+import /src/samples { listed }
 
 pub data Net { weight: Int, pins: List<Part> }
 pub data Graph { weights: List<Int>, nets: List<Net>, nets_of: List<List<Int>> }
@@ -16,9 +17,7 @@ pub fn Graph.new(take weights: List<Int>, take nets: List<Net>) -> Graph {
 }
 
 pub fn Graph.of(graph: Hypergraph) -> Graph {
-  Graph(graph.part_weights, List.filled_by(graph.net_count(), net => {
-    Net { weight: graph.nets.weights[net], pins: graph.pins(net) }
-  }))
+  Graph(graph.part_weights, listed(graph.nets).map(((weight, pins)) => Net { weight, pins }))
 }
 
 pub fn Graph.pin_count(self) -> Int { @nets.sum(net => net.pins.size) }

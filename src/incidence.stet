@@ -1,0 +1,139 @@
+// The nets that each part is on, in rising order.
+import parallel
+import ./nets { Net, Nets, is_head }
+
+// Fewer words than this are indexed on one thread, which is half the work.
+const words_for_threads = 200_000
+
+// A cell has 16 bits for a net's place in its share, and 16 for a part's place in its group.
+const share_size = 1 << 16
+const max_group_bits = 16
+
+// A group's pins should fit in the cache, unless that takes too many groups.
+const pins_per_group = 32_768
+const max_groups = 512
+
+// Part p is on nets[starts[p]..starts[p + 1]].
+pub type Incidence { pub readonly starts: List<u32>, pub readonly nets: List<Net> }
+
+// The pins of the nets that begin at `first`. Group g's are cells[starts[g]..starts[g + 1]].
+type Share { first: Net, starts: List<u32>, cells: List<u32> }
+
+pub inline fn Incidence.of(self, part: Int) -> [Net] { @nets[@starts[part]..@starts[part + 1]] }
+
+pub fn Incidence.new(nets: Nets, part_count: Size) -> Incidence {
+  lists = if nets.words.size < words_for_threads {
+    indexed_directly(nets, part_count)
+  } else {
+    indexed_by_groups(nets, part_count, share_size)
+  }
+
+  if lists.starts[part_count] != nets.pin_count() { panic("a pin isn't one of the parts") }
+  lists
+}
+
+fn indexed_directly(nets: Nets, part_count: Size) -> Incidence {
+  (starts, sorted) = sorted_pins(nets.words, part_count, 0, (net, _) => net)
+  Incidence { starts, nets: sorted }
+}
+
+// Does a counting sort of the pins by their groups of 2^shift parts. Returns where each group
+// starts, and a cell for each pin. The heads go to one more group, which saves a branch.
+inline fn sorted_pins(
+  words: [u32],
+  group_count: Size,
+  shift: Int,
+  cell_for: fn(u32, u32) -> u32,
+) -> (List<u32>, List<u32>) {
+  require 0 <= shift <= max_group_bits
+
+  var starts = List.filled(group_count + 2, u32(0))
+  for word in words { starts[group_of(word, shift, group_count) + 1] += 1 }
+
+  // While it's being filled, group g's next free place is starts[g + 1].
+  var total: u32 = 0
+  for edit start in starts { (start, total) = (total, total + start) }
+
+  pin_count = starts[group_count + 1]
+  var cells = List.filled(pin_count + 1, u32(0)), net: u32 = 0
+  for at, word in words {
+    net = max(net, u32.wrap(at) * (word >> 31))
+    edit next = starts[group_of(word, shift, group_count) + 1]
+    cells[next] = cell_for(net, word)
+    next += u32(Int(not is_head(word)))
+  }
+
+  starts.truncate(group_count + 1)
+  cells.truncate(pin_count)
+  (starts, cells)
+}
+
+inline fn group_of(word: u32, shift: Int, group_count: Size) -> Int {
+  require 0 <= shift <= max_group_bits
+
+  min(Int(word >> shift), group_count)
+}
+
+// Threads can't all write to one array. So each first sorts a share of the pins by the group of
+// parts that they're in, and then each fills in the lists of one group.
+fn indexed_by_groups(nets: Nets, part_count: Size, words_per_share: Int) -> Incidence {
+  wanted_groups = (nets.words.size / pins_per_group).clamp(8, max_groups)
+  shift = min((part_count / wanted_groups).bit_width(), max_group_bits)
+  width = 1 << shift
+  group_count = part_count.ceil_div(width)
+  bounds = nets.bounds(words_per_share)
+  shares = parallel.filled_by(bounds.size - 1, index => {
+    words = nets.words[bounds[index]..bounds[index + 1]]
+    mask = u32(width - 1)
+    (starts, cells) =
+      sorted_pins(words, group_count, shift, (net, part) => (net <<% 16) | (part & mask))
+    Share { first: Net(bounds[index]), starts, cells }
+  })
+
+  var group_starts = List.filled(group_count + 1, 0)
+  for share in shares {
+    for group, start in share.starts { group_starts[group] += start }
+  }
+
+  var starts = List.filled(part_count + 1, u32(0))
+  starts[1..].parallel_chunks(width, (first, edit ends) => {
+    find_ends(shares, first >> shift, u32(group_starts[first >> shift]), edit ends)
+  })
+
+  var sorted = List.filled(nets.pin_count(), Net(0))
+  parallel.parts(edit sorted, group_starts, (group, edit lists) => {
+    fill_lists(shares, group, starts[group * width..].first_items(width), edit lists)
+  })
+
+  Incidence { starts, nets: sorted }
+}
+
+inline fn each_cell(shares: [Share], group: Int, visit: fn(Net, Int)) {
+  for index, share in shares {
+    if shares.get(index + 2) is some(later) {
+      for line in 0..4 { later.cells.prefetch(later.starts[group] + 16 * line) }
+    }
+
+    first = share.first
+    for cell in share.cells[share.starts[group]..share.starts[group + 1]] {
+      visit(first + (cell >> 16), Int(cell & 0xffff))
+    }
+  }
+}
+
+fn find_ends(shares: [Share], group: Int, start: u32, edit ends: [u32]) {
+  each_cell(shares, group, (_, part) => { ends[part] += 1 })
+  var total = start
+  for edit end in ends {
+    total += end
+    end = total
+  }
+}
+
+fn fill_lists(shares: [Share], group: Int, starts: [u32], edit lists: [Net]) {
+  var next = starts.map(start => start - starts[0])
+  each_cell(shares, group, (net, part) => {
+    lists[next[part]] = net
+    next[part] += 1
+  })
+}
