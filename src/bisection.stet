@@ -43,7 +43,7 @@ fn divide(graph: Hypergraph, capacities: [Int], seed: u64) -> List<Bay> {
   first_bays = [0, capacities.size / 2, capacities.size]
   side_of = bisect(graph, goal_for(graph.total_weight(), capacities, first_bays[1]), seed).side_of
   bays_by_side = parallel.filled_by(2, side => {
-    half = contraction.contract(graph, parts_on(Side(side), side_of))
+    half = contraction.contract(graph, parts_on(graph, Side(side), side_of))
     divide(half, capacities[first_bays[side]..first_bays[side + 1]], mix(seed, side))
   })
 
@@ -99,13 +99,13 @@ fn best_try(graph: Hypergraph, goal: Goal, seed: u64) -> Halves {
 
 // Keeps one side's parts, in order. A net that was cut keeps its pins on that side, since cutting
 // it there again costs one more bay.
-fn parts_on(side: Side, side_of: [Side]) -> Clustering {
-  var cluster_of = List.filled(side_of.size, contraction.left_out), cluster_count: Size = 0
+fn parts_on(graph: Hypergraph, side: Side, side_of: [Side]) -> Clustering {
+  var cluster_of = List.filled(side_of.size, contraction.left_out), weights = List<Int>()
   for part, its_side in side_of {
     if its_side != side { continue }
-    cluster_of[part] = Part(cluster_count)
-    cluster_count += 1
+    cluster_of[part] = Part(weights.size)
+    weights.push(graph.part_weights[part])
   }
 
-  Clustering { cluster_of, cluster_count }
+  Clustering { cluster_of, weights }
 }

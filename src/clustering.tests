@@ -1,3 +1,5 @@
+import ./aircraft
+import ./plain/graphs { Graph }
 import ./samples { Sketch, Small, graph_of }
 
 test "parts join those that they're most tightly wired to" (seed: u64) {
@@ -10,33 +12,31 @@ test "every part has a cluster, and none is too heavy" (sketch: Sketch, limit: S
   graph = sketch.graph()
   enough = each(1, 3)
   clustering = cluster(graph, 2 * limit, enough, seed)
-  var members = List.filled(clustering.cluster_count, List<Int>())
+  var members = List.filled(clustering.weights.size, List<Int>())
   for part, weight in graph.part_weights { members[clustering.cluster_of[part]].push(weight) }
 
-  expect clustering.cluster_count >= min(enough, graph.part_count())
+  expect clustering.weights.size >= min(enough, graph.part_count())
+  expect clustering.weights == members.map(weights => weights.sum())
   expect members.all(
     weights => weights.size == 1 or (weights.size > 1 and weights.sum() <= 2 * limit)
   )
 }
 
-test "conflicts are settled in order" {
-  var clusters = Clusters([1, 1, 1, 1], 3)
-  expect clusters.join(Proposal { part: 0, target: 1 })
-  expect not clusters.join(Proposal { part: 1, target: 0 })  // They chose each other.
-  expect not clusters.join(Proposal { part: 1, target: 3 })  // It has been joined.
-  expect clusters.join(Proposal { part: 2, target: 0 })      // It follows 0 to 1.
-  expect not clusters.join(Proposal { part: 3, target: 1 })  // The cluster is full.
-  expect clusters.numbered() == Clustering { cluster_of: [0, 0, 0, 1], cluster_count: 2 }
+fn expect_plain_clusters(graph: Hypergraph, max_weight: Int, enough: Int, seed: u64) {
+  expect cluster(graph, max_weight, enough, seed).cluster_of.map(cluster => Int(cluster))
+    == graphs.cluster(Graph.of(graph), max_weight, enough, seed)
 }
 
-test "scores add up as in a Map, while the table grows" (leaders: List<u8>) {
-  var scores = Scores(2), expected = Map<Part, F32>(), drained = List<(Part, F32)>()
-  for leader in leaders {
-    scores.add(leader, 0.5)
-    expected.get_or_insert(leader, 0.0) += 0.5
-  }
+test "a tangle's clusters are the plain version's" (seed: u16, limit: u8) {
+  graph = samples.tangle(150, seed)
+  expect_plain_clusters(graph, graph.heaviest_weight() * limit / 32, 1 + seed % 100, seed)
+}
 
-  scores.drain((leader, total) => drained.push((leader, total)))
-  expect drained == expected.map((leader, total) => (leader, total))
-  expect scores.slots.all(slot => slot == vacant)
+test "so are those of a tangle whose parts have hundreds of neighbors" (seed: u16) {
+  graph = samples.tangle(60, seed, density: 12)
+  expect_plain_clusters(graph, graph.total_weight() / each(2, 20), 1, seed)
+}
+
+test "so are an aircraft's, when there are several proposers" {
+  expect_plain_clusters(aircraft.generate(pins_per_proposer * 3 / 4, 1), each(30, 5000), 1, 1)
 }

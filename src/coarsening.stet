@@ -20,7 +20,7 @@ pub fn coarsen(graph: Hypergraph, enough: Int, seed: u64) -> Level? {
   max_weight = (3 * graph.total_weight()).ceil_div(2 * enough)
   fewest = max(enough, graph.part_count() * least_kept_percent / 100)
   clusters = clustering.cluster(graph, max_weight, fewest, seed)
-  if 100 * clusters.cluster_count > most_kept_percent * graph.part_count() { return none }
+  if 100 * clusters.weights.size > most_kept_percent * graph.part_count() { return none }
   Level { graph: contraction.contract(graph, clusters), cluster_of: clusters.cluster_of }
 }
 

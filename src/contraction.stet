@@ -12,7 +12,8 @@ pub const left_out: Part = 0xffff_ffff
 const pins_per_share = 16_384
 const max_shares = 32
 
-pub data Clustering { cluster_of: List<Part>, cluster_count: Size }
+// Each part's cluster, and each cluster's weight.
+pub data Clustering { cluster_of: List<Part>, weights: List<Int> }
 
 // A net that's inside one cluster is dropped, and nets with the same pins become one. Each thread
 // rewrites a share of the nets, and sorts them into outboxes by a hash of their pins. Equal nets
@@ -38,12 +39,7 @@ pub fn contract(graph: Hypergraph, clustering: Clustering) -> Hypergraph {
   })
 
   nets = Nets.joined(parallel.filled_by(share_count, share => merge(outboxes, share)))
-  var weights = List.filled(clustering.cluster_count, 0)
-  for part, cluster in clustering.cluster_of {
-    if cluster != left_out { weights[cluster] += graph.part_weights[part] }
-  }
-
-  Hypergraph(weights, nets)
+  Hypergraph(clustering.weights, nets)
 }
 
 // Finds equal nets by a hash table with open addressing, which is at most half full. It takes a

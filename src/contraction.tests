@@ -3,13 +3,14 @@ import ./samples { Sketch, graph_of, plain_cost, plain_loads, random_bays }
 
 test "inner nets are dropped, equal ones are merged, and parts can be left out" {
   graph = graph_of([1, 2, 4, 8], [(1, [0, 1]), (2, [0, 2]), (4, [0, 1, 2, 3]), (8, [2, 3])])
-  expect contract(graph, Clustering { cluster_of: [1, 1, 0, left_out], cluster_count: 2 })
+  expect contract(graph, Clustering { cluster_of: [1, 1, 0, left_out], weights: [4, 3] })
     == graph_of([4, 3], [(6, [0, 1])])
 }
 
 fn expect_faithful(graph: Hypergraph, cluster_count: Size, seed: u8) {
   cluster_of = random_bays(graph, cluster_count, seed).map(cluster => Part(cluster))
-  coarse = contract(graph, Clustering { cluster_of, cluster_count })
+  weights = plain_loads(graph, random_bays(graph, cluster_count, seed), cluster_count)
+  coarse = contract(graph, Clustering { cluster_of, weights })
   coarse_bays = random_bays(coarse, 3, seed)
   fine_bays = cluster_of.map(cluster => coarse_bays[cluster])
   expect plain_cost(coarse, coarse_bays) == plain_cost(graph, fine_bays)

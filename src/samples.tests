@@ -67,12 +67,12 @@ pub fn grid(width: Int, height: Int) -> Hypergraph {
 }
 
 // Has what an aircraft lacks: nets of every size, equal nets, weights of 0 and perhaps huge ones.
-pub fn tangle(part_count: Int, seed: Int) -> Hypergraph {
+pub fn tangle(part_count: Int, seed: Int, density: Int = 1) -> Hypergraph {
   var rng = random.new(seed)
   scale = if rng.below(3) == 0 { hypergraph.max_weight / 4 } else { 1 }
   least = rng.below(2)
   part_weights = List.filled_by(part_count, _ => scale * rng.between(least, 4))
-  nets = List.filled_by(part_count * rng.between(1, 3), _ => {
+  nets = List.filled_by(part_count * density * rng.between(1, 3), _ => {
     size = match rng.below(60) {
       0 => rng.between(60, 200)
       1..=3 => rng.between(7, 20)
