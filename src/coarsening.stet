@@ -8,7 +8,7 @@ import ./hypergraph { Hypergraph, Part }
 const least_kept_percent = 33
 const most_kept_percent = 95
 
-pub type Level { pub readonly graph: Hypergraph, cluster_of: List<Part> }
+pub data Level { graph: Hypergraph, cluster_of: List<Part> }
 
 // Returns none if the hypergraph has no more than `enough` parts, or will hardly shrink.
 pub fn coarsen(graph: Hypergraph, enough: Int, seed: u64) -> Level? {

@@ -36,13 +36,3 @@ pub fn Hypergraph.total_weight(self) -> Int { @part_weights.sum() }
 
 // It's 0 if there are no parts.
 pub fn Hypergraph.heaviest_weight(self) -> Int { @part_weights.max() else 0 }
-
-// A part's neighbors are at the end of a chain of lookups, and each is likely to miss the cache. A
-// loop over parts calls this with those that are still to come. It fetches one link for each of a
-// few of them, ending with whatever `fetch` does for a net that's about to be needed.
-pub inline fn Hypergraph.prefetch_nets(self, upcoming: [Part], fetch: fn(u32)) {
-  if upcoming.size <= 12 { return }
-  @incidence.starts.prefetch(upcoming[12])
-  @incidence.nets.prefetch(@incidence.starts[upcoming[9]])
-  for net in @nets_of(upcoming[6]) { fetch(net) }
-}

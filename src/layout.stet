@@ -1,6 +1,17 @@
 // An assignment that's being improved. It keeps its loads and its cost up to date as parts move,
 // and may have overfull bays.
+import hint
+import masks
+import parallel
 import ./hypergraph { Bay, Hypergraph, Part }
+import ./nets { Net, Nets, head_bit, is_head, long_size, short_size }
+import ./rows { lanes, load, look_up, row_of, store, use_vectors }
+
+const words_per_share = 8192
+
+// A net of up to this many pins is small, and its pins' bays are looked up whenever they're needed.
+// A larger one keeps a count for each bay.
+pub const largest_small_net = lanes
 
 // Estimates leave out a net that reaches more bays than this. One move hardly ever changes its
 // cost, and each of its pins would have to look through all of those bays.
@@ -9,117 +20,267 @@ const widest_estimated_net = 128
 // How many of a net's pins are in one bay.
 type Share { bay: Bay, pin_count: u32 }
 
-// A net's shares are shares[start..start + bay_count], sorted by bay. It has a slot for each of its
-// pins, so memory doesn't grow with the number of bays. The weight is here to save a cache miss.
-type Spread { start: u32, bay_count: u32, weight: Int }
-
 pub type Layout {
-  pub readonly bay_of: List<Bay>,
+  // A place has a part's bay in its low half, and the bay that it's about to move to in its high
+  // half. They're the same, except while a batch is being measured.
+  pub readonly places: List<u32>,
   pub readonly loads: List<Int>,
   pub readonly cost: Int,
-  spreads: List<Spread>,
-  shares: List<Share>,
+  // A large net's shares, sorted by bay, are spreads[spread_at[net / largest_small_net]].
+  spreads: List<List<Share>>,
+  spread_at: List<u32>,
+  // What `notable_nets` returns, if no part has moved since it was found.
+  notable: List<List<Net>>?,
 }
 
 // The gain is how much the cost would fall, if no other part moved.
-pub data Move { part: Part, from: Bay, to: Bay, gain: Int }
+pub data Move { part: Part, from: Bay, to: Bay, gain: Int, weight: Int }
 
-pub fn Layout.new(graph: Hypergraph, bay_count: Size, take bay_of: List<Bay>) -> Layout {
+// The notable nets in one share of the words, and their cost. The large ones have their spreads.
+type Survey { nets: List<Net> = [], large_nets: List<(Net, List<Share>)> = [], cost: Int = 0 }
+
+inline fn place_of(bay: Bay, next: Bay) -> u32 { u32(bay) | (u32(next) << 16) }
+
+pub inline fn bay_at(place: u32) -> u32 { place & 0xffff }
+
+pub inline fn next_bay_at(place: u32) -> u32 { place >> 16 }
+
+pub fn Layout.new(graph: Hypergraph, bay_count: Size, bay_of: [Bay]) -> Layout {
   require bay_of.size == graph.part_count()
 
   var loads = List.filled(bay_count, 0)
   for part, bay in bay_of { loads[bay] += graph.part_weights[part] }
-
-  var shares = List.filled(graph.nets.words.size, Share { bay: 0, pin_count: 0 }), cost = 0
-  var spreads = List.filled(shares.size / 2, Spread { start: 0, bay_count: 0, weight: 0 })
-  var bays = List<Bay>()
-  graph.nets.each((net, pins) => {
-    bays.clear()
-    for part in pins { bays.push(bay_of[part]) }
-    reached = tally(edit bays, edit shares[net..])
-    spreads[net / 2] = Spread { start: net, bay_count: reached, weight: graph.nets.weight(net) }
-    cost += graph.nets.weight(net) * (reached - 1)
-  })
-
-  Layout { bay_of, loads, cost, spreads, shares }
+  surveyed(graph, bay_of.map(bay => place_of(bay, bay)), loads)
 }
 
-// Writes a share for each of the bays that a net's pins are in, and returns how many there are.
-fn tally(edit bays: [Bay], edit slots: [Share]) -> u32 {
-  if bays.all(bay => bay == bays[0]) {
-    slots[0] = Share { bay: bays[0], pin_count: u32(bays.size) }
-    return 1
+// Returns the layout of a finer hypergraph, in which each part has its cluster's bay.
+pub fn Layout.expanded(take self, graph: Hypergraph, take cluster_of: List<Part>) -> Layout {
+  places = take @places
+  cluster_of.parallel_chunks(words_per_share, (_, edit clusters) => {
+    for edit cluster in clusters { cluster = places[cluster] }
+  })
+
+  surveyed(graph, cluster_of, take @loads)
+}
+
+fn surveyed(graph: Hypergraph, take places: List<u32>, take loads: List<Int>) -> Layout {
+  surveys = survey_all(graph.nets, places, loads.size)
+  var spreads = List<List<Share>>(), notable = List<List<Net>>(), cost = 0
+  var spread_at = List.filled(graph.nets.words.size.ceil_div(largest_small_net), u32(0))
+  for survey in take surveys {
+    cost += survey.cost
+    notable.push(take survey.nets)
+    for (net, shares) in take survey.large_nets {
+      spread_at[net / largest_small_net] = u32(spreads.size)
+      spreads.push(shares)
+    }
   }
 
-  bays.sort()
-  var count: u32 = 0
-  for index, bay in bays {
-    if index == 0 or bay != bays[index - 1] {
-      slots[count] = Share { bay, pin_count: 0 }
-      count += 1
+  Layout { places, loads, cost, spreads, spread_at, notable }
+}
+
+fn survey_all(nets: Nets, places: [u32], bay_count: Size) -> List<Survey> {
+  bounds = nets.bounds(words_per_share)
+  parallel.filled_by(bounds.size - 1, share => {
+    survey(nets, bounds[share], bounds[share + 1], places, bay_count)
+  })
+}
+
+// Looks up every pin's place in one sweep, and marks each word that makes its net notable in
+// another, so that the many nets that are inside one bay take no branches.
+simd fn survey(nets: Nets, first: Int, end: Int, places: [u32], bay_count: Size) -> Survey {
+  use_vectors()
+  count = end - first
+
+  // Word i is at i + 1, with a head before the first and a row of them after the last.
+  var seen = List.filled(count + 2 * lanes + 1, ~u32(0))
+  seen[1..count + 1].copy_from(nets.words[first..end])
+  var bays = List.filled(seen.size, u32(0))
+  for at in 1..count + 1 by lanes {
+    words = load(seen, at)
+    found = look_up(places, row_of(u32(0), k => if is_head(words[k]) { 0 } else { words[k] }))
+    store(edit bays, at, row_of(u32(0), k => if is_head(words[k]) {
+      head_bit
+    } else {
+      bay_at(found[k])
+    }))
+  }
+
+  var found = Survey {}, last_head = 0, next = 0
+  for at in 0..count by lanes {
+    (words, these, previous) = (load(seen, at + 1), load(bays, at + 1), load(bays, at))
+    heads = u64(masks.bitmask_x16(k => is_head(words[k])))
+    var marks = u64(masks.bitmask_x16(k => {
+      is_cut = (these[k] != previous[k]) & ((these[k] | previous[k]) < head_bit)
+      is_cut | (is_head(words[k]) & is_odd(words[k]))
+    }))
+
+    while marks != 0 {
+      lane = masks.first_set_bit(marks)
+      marks = masks.clear_first_set_bit(marks)
+      if not next <= at + lane < count { continue }
+      earlier_heads = heads & ((u64(2) << (lane & 15)) - 1)
+      head = if earlier_heads == 0 { last_head } else { at + earlier_heads.bit_width() - 1 }
+      size = nets.size_of(first + head)
+      next = head + size + 1
+      reached = if size <= largest_small_net {
+        count_bays(load(bays, head + 2), size)
+      } else {
+        found.add_large(Net(first + head), bays[head + 2..next + 1], bay_count)
+      }
+
+      found.nets.push(Net(first + head))
+      found.cost += nets.weight(first + head) * (reached - 1)
     }
 
-    slots[count - 1].pin_count += 1
+    last_head = if heads == 0 { last_head } else { at + heads.bit_width() - 1 }
   }
 
+  found
+}
+
+// Whether a head's net is large, has one pin or weighs nothing.
+inline fn is_odd(head: u32) -> Bool {
+  ((head & long_size) -% 2 > largest_small_net - 2) | (head <= head_bit + long_size)
+}
+
+inline fn count_bays(bays: [u32; lanes], size: Int) -> Int {
+  var count = 0
+  each_bay(bays, first_lanes(size), (_, _) => { count += 1 })
   count
 }
 
-pub inline fn Layout.is_cut(self, net: Int) -> Bool { @spreads[net / 2].bay_count > 1 }
+pub inline fn first_lanes(count: Int) -> u64 {
+  require 0 <= count <= lanes
+
+  (u64(1) << count) - 1
+}
+
+pub inline fn lanes_with(bays: [u32; lanes], bay: u32) -> u64 {
+  u64(masks.bitmask_x16(k => bays[k] == bay))
+}
+
+// Visits each bay that's in some of these lanes, with the lanes that have it.
+pub inline fn each_bay(bays: [u32; lanes], some_lanes: u64, visit: fn(u32, u64)) {
+  var left = some_lanes
+  while left != 0 {
+    bay = bays[masks.first_set_bit(left)]
+    its_lanes = lanes_with(bays, bay) & left
+    visit(bay, its_lanes)
+    left ^= its_lanes
+  }
+}
+
+// Returns how many bays the net reaches.
+fn Survey.add_large(edit self, net: Net, bays: [u32], bay_count: Size) -> Int {
+  hint.no_inline()
+  var shares = List<Share>()
+  if bay_count <= 4 * bays.size {
+    var counts = List.filled(bay_count, u32(0))
+    for bay in bays { counts[bay] += 1 }
+    for bay, pin_count in counts {
+      if pin_count > 0 { shares.push(Share { bay: Bay(bay), pin_count }) }
+    }
+  } else {
+    for same in bays.sorted().chunks_by(bay => bay) {
+      shares.push(Share { bay: Bay(same[0]), pin_count: u32(same.size) })
+    }
+  }
+
+  reached = shares.size
+  @large_nets.push((net, shares))
+  reached
+}
+
+// Returns the nets that are cut, large or weightless, or have one pin, in several lists. Any other
+// net costs a part at least 1 to leave, and draws it nowhere.
+pub fn Layout.notable_nets(edit self, graph: Hypergraph) -> List<List<Net>> {
+  @notable.take() else survey_all(graph.nets, @places, @loads.size).map(survey => survey.nets)
+}
+
+pub inline fn Layout.bay_of(self, part: Int) -> Bay { Bay(bay_at(@places[part])) }
+
+pub fn Layout.assignment(self) -> List<Bay> { parallel.map(@places, place => Bay(bay_at(place))) }
+
+pub inline fn Layout.bays_reached_by_large(self, net: Int) -> Int { @spread(net).size }
+
+inline fn Layout.spread(self, net: Int) -> [Share] { @spreads[@spread_at[net / largest_small_net]] }
 
 pub fn Layout.fits(self, capacities: [Int]) -> Bool {
   every bay in 0..@loads.size { @loads[bay] <= capacities[bay] }
 }
 
 pub fn Layout.move(edit self, graph: Hypergraph, part: Part, to: Bay) {
-  from = @bay_of[part]
-  @bay_of[part] = to
-  @loads[from] -= graph.part_weights[part]
-  @loads[to] += graph.part_weights[part]
+  from = @bay_of(part)
+  var rise = 0
   for net in graph.nets_of(part) {
-    edit spread = @spreads[net / 2]
-    bays_before = Int(spread.bay_count)
-    remove_pin(edit @shares[spread.start..], edit spread.bay_count, from)
-    add_pin(edit @shares[spread.start..], edit spread.bay_count, to)
-    @cost += spread.weight * (spread.bay_count - bays_before)
-  }
-}
+    pins = graph.pins(net)
+    more_bays = if pins.size > largest_small_net {
+      @move_pin(net, from, to)
+    } else {
+      Int(pins.any(pin => pin != part and @bay_of(pin) == from))
+        - Int(pins.any(pin => pin != part and @bay_of(pin) == to))
+    }
 
-inline fn remove_pin(edit slots: [Share], edit used: u32, bay: Bay) {
-  at = slots[..used].partition_point(share => share.bay < bay)
-  slots[at].pin_count -= 1
-  if slots[at].pin_count == 0 {
-    used -= 1
-    slots.copy_items(at + 1, at, used - at)
-  }
-}
-
-inline fn add_pin(edit slots: [Share], edit used: u32, bay: Bay) {
-  at = slots[..used].partition_point(share => share.bay < bay)
-  if at == used or slots[at].bay != bay {
-    slots.copy_items(at, at + 1, used - at)
-    slots[at] = Share { bay, pin_count: 0 }
-    used += 1
+    rise += graph.nets.weight(net) * more_bays
   }
 
-  slots[at].pin_count += 1
+  @finish([Move { part, from, to, gain: -rise, weight: graph.part_weights[part] }], rise)
 }
 
-// Starts to fetch what estimating or moving the next few parts will read.
-pub inline fn Layout.prefetch(self, graph: Hypergraph, upcoming: [Part]) {
-  graph.prefetch_nets(upcoming, net => @spreads.prefetch(net / 2))
-  if upcoming.size <= 3 { return }
-  for net in graph.nets_of(upcoming[3]) { @shares.prefetch(@spreads[net / 2].start) }
+// A batch is made in steps, so that threads can measure it. `begin` marks its moves in the places,
+// `move_pin` is called for each of their pins on a large net, and then it's finished or abandoned.
+pub fn Layout.begin(edit self, batch: [Move]) {
+  @set_places(batch, move => place_of(move.from, move.to))
+}
+
+// Returns how many more bays the large net reaches.
+pub fn Layout.move_pin(edit self, net: Net, from: Bay, to: Bay) -> Int {
+  edit shares = @spreads[@spread_at[net / largest_small_net]]
+  before = shares.size
+  left = shares.partition_point(share => share.bay < from)
+  shares[left].pin_count -= 1
+  if shares[left].pin_count == 0 { shares.remove(left) }
+
+  joined = shares.partition_point(share => share.bay < to)
+  if shares.get(joined)?.bay != to { shares.insert(joined, Share { bay: to, pin_count: 0 }) }
+  shares[joined].pin_count += 1
+  shares.size - before
+}
+
+pub fn Layout.finish(edit self, batch: [Move], rise_in_cost: Int) {
+  @set_places(batch, move => place_of(move.to, move.to))
+  for move in batch {
+    @loads[move.from] -= move.weight
+    @loads[move.to] += move.weight
+  }
+
+  @cost += rise_in_cost
+  @notable = none
+}
+
+// The caller has to move the large nets' pins back too.
+pub fn Layout.abandon(edit self, batch: [Move]) {
+  @set_places(batch, move => place_of(move.from, move.from))
+}
+
+inline fn Layout.set_places(edit self, batch: [Move], place_for: fn(Move) -> u32) {
+  for index, move in batch {
+    if batch.get(index + 32) is some(later) { @places.prefetch(later.part) }
+    @places[move.part] = place_for(move)
+  }
 }
 
 // One thread's scratch space, which holds the gains of the part that it last looked at.
 pub type Gains {
-  // The other bays that the part's nets reach.
+  // The other bays that the part's nets reach, in the order of the nets and then of the bays.
   pub readonly neighbors: List<Bay> = [],
   // For each bay, the weight of the part's nets that reach it already.
   pull: List<Int>,
   // The gain of a move to a bay that none of them reaches.
   pub readonly of_leaving: Int = 0,
+  // The other bays that one small net reaches.
+  bays: List<Bay> = [],
 }
 
 pub fn Gains.new(bay_count: Size) -> Gains { Gains { pull: List.filled(bay_count, 0) } }
@@ -129,19 +290,39 @@ pub fn Gains.estimate(edit self, graph: Hypergraph, layout: Layout, part: Int) {
   @neighbors.clear()
   @of_leaving = 0
 
-  home = layout.bay_of[part]
+  home = layout.bay_of(part)
   for net in graph.nets_of(part) {
-    spread = layout.spreads[net / 2]
-    if spread.bay_count > widest_estimated_net or spread.weight == 0 { continue }
-    for share in layout.shares[spread.start..spread.start + spread.bay_count] {
-      if share.bay != home {
-        if @pull[share.bay] == 0 { @neighbors.push(share.bay) }
-        @pull[share.bay] += spread.weight
-      } else if share.pin_count > 1 {
-        @of_leaving -= spread.weight
+    weight = graph.nets.weight(net)
+    if weight == 0 { continue }
+    if short_size(graph.nets.words[net]) <= largest_small_net {
+      @add_small(graph.pins(net), weight, layout, home)
+    } else if layout.spread(net).size <= widest_estimated_net {
+      for share in layout.spread(net) {
+        if share.bay != home {
+          @add_pull(share.bay, weight)
+        } else if share.pin_count > 1 {
+          @of_leaving -= weight
+        }
       }
     }
   }
+}
+
+inline fn Gains.add_small(edit self, pins: [Part], weight: Int, layout: Layout, home: Bay) {
+  @bays.clear()
+  var at_home = 0
+  for pin in pins {
+    if layout.bay_of(pin) == home { at_home += 1 } else { @bays.push_unique(layout.bay_of(pin)) }
+  }
+
+  if at_home > 1 { @of_leaving -= weight }
+  if @bays.size > 1 { @bays.sort() }
+  for index in 0..@bays.size { @add_pull(@bays[index], weight) }
+}
+
+inline fn Gains.add_pull(edit self, bay: Bay, weight: Int) {
+  if @pull[bay] == 0 { @neighbors.push(bay) }
+  @pull[bay] += weight
 }
 
 pub inline fn Gains.of_moving_to(self, bay: Bay) -> Int { @of_leaving + @pull[bay] }

@@ -11,15 +11,15 @@ test "the cost, the loads and the gains stay exact as parts move" (
   graph = sketch.graph()
   var layout = Layout(graph, bay_count, random_bays(graph, bay_count, seed))
   var gains = Gains(bay_count)
-  expect layout.cost == plain_cost(graph, layout.bay_of)
+  expect layout.cost == plain_cost(graph, layout.assignment())
   for (part_choice, bay_choice) in moves {
     (part, to) = (Part(part_choice % graph.part_count()), Bay(bay_choice % bay_count))
     gains.estimate(graph, layout, part)
-    expected = layout.cost - if to == layout.bay_of[part] { 0 } else { gains.of_moving_to(to) }
+    expected = layout.cost - if to == layout.bay_of(part) { 0 } else { gains.of_moving_to(to) }
     layout.move(graph, part, to)
-    expect layout.bay_of[part] == to and layout.cost == expected
-    expect layout.cost == plain_cost(graph, layout.bay_of)
-    expect layout.loads == plain_loads(graph, layout.bay_of, bay_count)
+    expect layout.bay_of(part) == to and layout.cost == expected
+    expect layout.cost == plain_cost(graph, layout.assignment())
+    expect layout.loads == plain_loads(graph, layout.assignment(), bay_count)
   }
 }
 

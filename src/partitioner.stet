@@ -4,7 +4,7 @@ import parallel
 import ./bisection
 import ./coarsening
 import ./halves
-import ./hypergraph { Bay, Hypergraph }
+import ./hypergraph { Hypergraph }
 import ./layout { Layout }
 import ./mixing { mix }
 import ./packing
@@ -34,7 +34,7 @@ pub fn partition(graph: Hypergraph, capacities: [Int], seed: u64) -> Plan uses n
 
   if obstacle(graph, capacities) is some(reason) { fail reason }
   layout = made_to_fit(graph, capacities, seed, search(graph, capacities, seed))
-  found = plan.audit(graph, capacities, layout.bay_of) else panic("the assignment is invalid")
+  found = plan.audit(graph, capacities, layout.assignment()) else panic("the assignment is invalid")
   if found.cost != layout.cost { panic("the running cost differs from a fresh count") }
   found
 }
@@ -44,8 +44,10 @@ fn search(graph: Hypergraph, capacities: [Int], seed: u64) -> Layout {
   enough = smallest_parts_per_bay * capacities.size
   level =
     coarsening.coarsen(graph, enough, mix(seed, 0)) else return best_start(graph, capacities, seed)
-  coarse_bays = search(level.graph, capacities, mix(seed, 1)).bay_of
-  improved(graph, capacities, mix(seed, 2), level.expand(coarse_bays))
+  coarse = search(level.graph, capacities, mix(seed, 1))
+  cluster_of = take level.cluster_of
+  _ = take level.graph
+  improved(graph, capacities, mix(seed, 2), coarse.expanded(graph, cluster_of))
 }
 
 // Finer levels only adjust the boundaries that are drawn here, so it's worth several tries.
@@ -53,7 +55,8 @@ fn best_start(graph: Hypergraph, capacities: [Int], seed: u64) -> Layout {
   count = (size_of_all_starts / (graph.part_count() + graph.pin_count() + 1)).clamp(1, max_starts)
   starts = parallel.filled_by(count, number => {
     start_seed = mix(seed, 4 + number)
-    improved(graph, capacities, start_seed, bisection.assign(graph, capacities, start_seed))
+    bay_of = bisection.assign(graph, capacities, start_seed)
+    improved(graph, capacities, start_seed, Layout(graph, capacities.size, bay_of))
   })
 
   loose = loosened(capacities, graph)
@@ -61,9 +64,8 @@ fn best_start(graph: Hypergraph, capacities: [Int], seed: u64) -> Layout {
     else panic("there's at least one start")
 }
 
-fn improved(graph: Hypergraph, capacities: [Int], seed: u64, take bay_of: List<Bay>) -> Layout {
+fn improved(graph: Hypergraph, capacities: [Int], seed: u64, take layout: Layout) -> Layout {
   loose = loosened(capacities, graph)
-  var layout = Layout(graph, capacities.size, bay_of)
   rebalancing.rebalance(graph, loose, edit layout)
   refinement.refine(graph, loose, seed, edit layout)
   layout

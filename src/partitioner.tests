@@ -82,7 +82,8 @@ test "heavy parts fill their bays exactly, where plain packing fails" {
 fn best_cost(graph: Hypergraph, capacities: [Int]) -> Int? {
   count = capacities.size
   costs = List.filled_by(count.pow(graph.part_count()), code => {
-    bay_of = List.filled_by(graph.part_count(), part => Bay(code / count.pow(part) % count))
+    bay_of =
+      List.filled_by(graph.part_count(), part => hypergraph.Bay(code / count.pow(part) % count))
     loads = plain_loads(graph, bay_of, count)
     if every bay in 0..count { loads[bay] <= capacities[bay] } {
       plain_cost(graph, bay_of)
@@ -117,7 +118,8 @@ test "on tiny, tight inputs, it's close to trying every assignment" {
 
 fn expect_plain_answer(graph: Hypergraph, bay_count: Int, slack: u32, seed: u64) {
   capacities = List.filled(bay_count, even_capacity(graph.total_weight(), bay_count, slack))
-  expect search(graph, capacities, seed).bay_of == moves.search(Graph.of(graph), capacities, seed)
+  expect search(graph, capacities, seed).assignment()
+    == moves.search(Graph.of(graph), capacities, seed)
 }
 
 test "the search gives the plain version's answer on a sketch" (sketch: Sketch, seed: u64) {

@@ -19,7 +19,7 @@ fn move_out(graph: Hypergraph, capacities: [Int], edit layout: Layout) -> Bool {
   var rooms = Rooms(List.filled_by(capacities.size, bay => capacities[bay] - layout.loads[bay]))
   var gains = Gains(capacities.size), has_moved = false
   for Candidate { part, .. } in rank_candidates(graph, capacities, layout, rooms) {
-    (from, weight) = (layout.bay_of[part], graph.part_weights[part])
+    (from, weight) = (layout.bay_of(part), graph.part_weights[part])
     if rooms.of(from) >= 0 { continue }
 
     // Earlier moves may have changed its gains, or filled the bay that it was ranked by.
@@ -45,7 +45,7 @@ fn rank_candidates(
     var gains = Gains(capacities.size), candidates = List<Candidate>()
     for part in piece * parts_per_piece..min((piece + 1) * parts_per_piece, graph.part_count()) {
       weight = graph.part_weights[part]
-      if rooms.of(layout.bay_of[part]) >= 0 or weight == 0 { continue }
+      if rooms.of(layout.bay_of(part)) >= 0 or weight == 0 { continue }
       gains.estimate(graph, layout, part)
       to = destination(weight, gains, rooms) else continue
       loss_per_weight = F64(-gains.of_moving_to(to)) / F64(weight)

@@ -4,7 +4,7 @@ test "the part that's least tied to an overfull bay leaves, for a bay that it's 
   graph = graph_of([1, 1, 1, 1], [(9, [0, 1]), (3, [1, 2]), (2, [2, 3])])
   var layout = Layout(graph, 3, [0, 0, 0, 2])
   rebalance(graph, [2, 9, 2], edit layout)
-  expect layout.bay_of == [0, 0, 2, 2]
+  expect layout.assignment() == [0, 0, 2, 2]
 }
 
 test "a bay stays overfull only if none of its parts fits elsewhere" (
@@ -18,13 +18,13 @@ test "a bay stays overfull only if none of its parts fits elsewhere" (
   var layout = Layout(graph, 3, before)
   rebalance(graph, capacities, edit layout)
 
-  loads = plain_loads(graph, layout.bay_of, 3)
+  loads = plain_loads(graph, layout.assignment(), 3)
   for bay, load in loads {
     expect load <= max(capacities[bay], plain_loads(graph, before, 3)[bay])
   }
 
   for part, weight in graph.part_weights {
-    home = layout.bay_of[part]
+    home = layout.bay_of(part)
     if weight == 0 or loads[home] <= capacities[home] { continue }
     for bay, load in loads { expect load + weight > capacities[bay] }
   }

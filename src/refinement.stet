@@ -3,34 +3,43 @@
 // wired parts trade places. Its real effect is measured, and a harmful one is undone.
 import parallel
 import ./hypergraph { Hypergraph, Part }
-import ./layout { Gains, Layout, Move }
+import ./layout { Layout, Move }
 import ./mixing { mix }
+import ./probing { MovedPin, Prober }
+import ./waking { Outbox, Region }
 
-const parts_per_piece = 1024
 const max_batches = 96
 
 // Refinement ends after this many batches in a row that each save under a share of the cost.
 const patience = 8
 const negligible_share = 1500
 
-// A move wakes the other pins of its nets, unless a net has more than this.
-const largest_waking_net = 64
+// A smaller piece of a batch isn't worth a thread.
+const least_moves_per_worker = 32
+
+// Each worker proposes for one region of the parts, and measures one piece of each batch.
+type Crew { workers: List<Worker>, outboxes: List<Outbox> }
+
+type Worker {
+  region: Region,
+  prober: Prober,
+  parts: List<Part> = [],
+  moves: List<Move> = [],
+  moved_pins: List<MovedPin> = [],
+  rise: Int = 0,
+}
 
 // Returns with a cost that's no higher, and with no bay newly or further over its capacity.
 pub fn refine(graph: Hypergraph, capacities: [Int], seed: u64, edit layout: Layout) {
-  // Only a part on a cut net can gain. One that has no move sleeps until a neighbor moves.
-  var awake = List.filled(graph.part_count(), false)
-  graph.nets.each((net, pins) => if layout.is_cut(net) { wake(pins, edit awake) })
+  var crew = Crew(graph, edit layout)
 
   // One part in `sparseness` may propose. The fewer that do, the less their moves interfere.
   var sparseness: u64 = 2, idle_batches = 0
   for number in 0..max_batches {
     cost_before = layout.cost
-    proposals = propose(graph, layout, mix(seed, number), sparseness, edit awake)
-    batch = admit(proposals, graph.part_weights, layout.loads, capacities)
-    if apply_unless_harmful(graph, batch, edit layout) {
-      wake_neighbors(graph, batch, edit awake)
-    } else {
+    proposals = crew.propose(graph, layout, mix(seed, number), sparseness)
+    batch = admit(proposals, layout.loads, capacities)
+    if not crew.apply_unless_harmful(graph, batch, edit layout) {
       sparseness = min(2 * sparseness, 16)
     }
 
@@ -40,105 +49,141 @@ pub fn refine(graph: Hypergraph, capacities: [Int], seed: u64, edit layout: Layo
   }
 }
 
+fn Crew.new(graph: Hypergraph, edit layout: Layout) -> Crew {
+  notable = layout.notable_nets(graph)
+  count = waking.region_count(graph)
+  var outboxes = List.filled(count, Outbox(graph))
+  outboxes.parallel_each((index, edit outbox) => {
+    for at in index..notable.size by count {
+      probing.nudge_notable(graph, layout, notable[at], edit outbox)
+    }
+  })
+
+  workers = parallel.filled_by(count, index => {
+    Worker { region: Region(graph, index), prober: Prober(layout.loads.size) }
+  })
+
+  Crew { workers, outboxes }
+}
+
 // Returns moves in falling order of gain, and then in the order of their parts. Moves that gain
 // nothing are included, since they let a boundary drift until it finds a better place.
-fn propose(
+fn Crew.propose(
+  edit self,
   graph: Hypergraph,
   layout: Layout,
   seed: u64,
   sparseness: u64,
-  edit awake: [Bool],
 ) -> List<Move> {
-  var buffers = List.filled(awake.size.ceil_div(parts_per_piece), List<Move>())
-  parallel.each_index(buffers.size, piece => {
-    edit is_awake = awake.chunk_up_to(piece, parts_per_piece)
-    first = piece * parts_per_piece
-    var parts = List<Part>(), gains = Gains(layout.loads.size)
-    for part in first..first + is_awake.size {
-      if is_awake[part - first] and mix(seed, part) % sparseness == 0 { parts.push(Part(part)) }
-    }
-
-    for index, part in parts {
-      layout.prefetch(graph, parts[index..])
-      gains.estimate(graph, layout, part)
-      if gains.best_neighbor(bay => gains.of_moving_to(bay) >= 0) is some(to) {
-        from = layout.bay_of[part]
-        buffers[piece].push(Move { part, from, to, gain: gains.of_moving_to(to) })
-      } else {
-        is_awake[part - first] = false
-      }
-    }
+  outboxes = @outboxes[..]
+  @workers.parallel_each((_, edit worker) => {
+    worker.region.receive(outboxes)
+    worker.region.draw(seed, sparseness, edit worker.parts)
+    worker.moves.clear()
+    worker.prober.propose(graph, layout, worker.parts, edit worker.region, edit worker.moves)
   })
 
-  var moves = buffers.flatten()
+  for edit outbox in @outboxes { outbox.clear() }
+
+  // Few moves gain anything, so only those are sorted.
+  var moves = List<Move>()
+  moves.reserve(@workers.sum(worker => worker.moves.size))
+  for worker in @workers {
+    for move in worker.moves {
+      if move.gain > 0 { moves.push(move) }
+    }
+  }
+
   moves.sort_by_int(move => -move.gain)
+  for worker in @workers {
+    for move in worker.moves {
+      if move.gain == 0 { moves.push(move) }
+    }
+  }
+
   moves
 }
 
 // Returns the moves that the bays have room for, in the same order. It starts from all of them, so
 // that full bays can still trade parts, and turns the last arrivals away from each overfull bay.
-fn admit(moves: [Move], weights: [Int], loads_before: [Int], capacities: [Int]) -> List<Move> {
-  limits = List.filled_by(capacities.size, bay => max(capacities[bay], loads_before[bay]))
-  var loads = loads_before.list(), arrivals = List.filled(limits.size, List<Int>())
+fn admit(take moves: List<Move>, loads: [Int], capacities: [Int]) -> List<Move> {
+  var rooms = List.filled_by(capacities.size, bay => i128(max(capacities[bay] - loads[bay], 0)))
+  var last_arrival = List.filled(rooms.size, -1), arrival_before = List.filled(moves.size, -1)
   for index, move in moves {
-    loads[move.from] -= weights[move.part]
-    loads[move.to] += weights[move.part]
-    arrivals[move.to].push(index)
+    rooms[move.from] += move.weight
+    rooms[move.to] -= move.weight
+    arrival_before[index] = replace(edit last_arrival[move.to], index)
   }
 
   // A part that's turned away goes home, which may overfill that bay in turn.
-  var is_admitted = List.filled(moves.size, true)
-  var to_check = List.filled_by(limits.size, bay => bay)
+  var refused = List<Int>(), to_check = List.filled_by(rooms.size, bay => bay)
   while to_check.pop() is some(bay) {
-    while loads[bay] > limits[bay] {
-      index = arrivals[bay].pop() else panic("a bay with no arrivals is within its limit")
+    while rooms[bay] < 0 {
+      index = last_arrival[bay]
+      last_arrival[bay] = arrival_before[index]
       move = moves[index]
-      is_admitted[index] = false
-      loads[bay] -= weights[move.part]
-      loads[move.from] += weights[move.part]
+      refused.push(index)
+      rooms[bay] += move.weight
+      rooms[move.from] -= move.weight
       to_check.push(move.from)
     }
   }
 
   // One heavy part can push out lighter ones before it's turned away too, so they get another try.
-  var batch = List<Move>()
-  for index, move in moves {
-    if not is_admitted[index] {
-      if loads[move.to] + weights[move.part] > limits[move.to] { continue }
-      loads[move.from] -= weights[move.part]
-      loads[move.to] += weights[move.part]
+  refused.sort()
+  for index in refused {
+    edit move = moves[index]
+    if move.weight > rooms[move.to] {
+      move.to = move.from
+    } else {
+      rooms[move.from] += move.weight
+      rooms[move.to] -= move.weight
     }
-
-    batch.push(move)
   }
 
-  batch
+  moves.retain(move => move.to != move.from)
+  moves
 }
 
 // Returns whether the batch was kept.
-fn apply_unless_harmful(graph: Hypergraph, batch: [Move], edit layout: Layout) -> Bool {
-  cost_before = layout.cost
-  parts = batch.map(move => move.part)
-  for index, move in batch {
-    layout.prefetch(graph, parts[index..])
-    layout.move(graph, move.part, move.to)
-  }
+fn Crew.apply_unless_harmful(
+  edit self,
+  graph: Hypergraph,
+  batch: [Move],
+  edit layout: Layout,
+) -> Bool {
+  if batch.is_empty() { return true }
 
-  if layout.cost <= cost_before { return true }
+  layout.begin(batch)
+  count = (batch.size / least_moves_per_worker).clamp(1, @workers.size)
+  edit workers = @workers[..count]
+  edit outboxes = @outboxes[..]
+  parallel.each_index(count, index => {
+    edit worker = workers[index]
+    moves = batch[batch.size * index / count..batch.size * (index + 1) / count]
+    worker.moved_pins.clear()
+    worker.rise =
+      worker.prober.measure(graph, layout, moves, edit outboxes[index], edit worker.moved_pins)
+  })
 
-  for move in reverse batch { layout.move(graph, move.part, move.from) }
-  false
-}
-
-fn wake_neighbors(graph: Hypergraph, batch: [Move], edit awake: [Bool]) {
-  for move in batch {
-    for net in graph.nets_of(move.part) {
-      pins = graph.pins(net)
-      if pins.size <= largest_waking_net { wake(pins, edit awake) }
+  var rise = 0
+  for worker in workers {
+    rise += worker.rise
+    for pin in worker.moved_pins {
+      rise += graph.nets.weight(pin.net) * layout.move_pin(pin.net, pin.from, pin.to)
     }
   }
-}
 
-fn wake(parts: [Part], edit awake: [Bool]) {
-  for part in parts { awake[part] = true }
+  if rise <= 0 {
+    layout.finish(batch, rise)
+    return true
+  }
+
+  layout.abandon(batch)
+  for worker in workers {
+    for pin in worker.moved_pins { _ = layout.move_pin(pin.net, pin.to, pin.from) }
+  }
+
+  for edit outbox in outboxes { outbox.clear() }
+  false
 }

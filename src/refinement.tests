@@ -1,36 +1,42 @@
-import ./samples { Sketch, graph_of, plain_cost, plain_loads, random_bays }
+import ./aircraft
+import ./plain/graphs { Graph }
+import ./plain/moves as plain
+import ./samples { Sketch, Small, graph_of, plain_cost, plain_loads, random_bays }
 
 test "a batch whose moves interfere is undone" {
   // Parts 0 and 1 would each gain 4 by joining the other. Together they trade places, and lose 2.
   graph = graph_of([1, 1, 1, 1], [(5, [0, 1]), (1, [0, 2]), (1, [1, 3])])
-  var layout = Layout(graph, 2, [0, 1, 0, 1]), awake = List.filled(4, true)
-  batch = propose(graph, layout, 1, 1, edit awake)
+  var layout = Layout(graph, 2, [0, 1, 0, 1])
+  var crew = Crew(graph, edit layout)
+  batch = crew.propose(graph, layout, 1, 1)
   expect batch.map(move => (move.part, move.gain)) == [(0, 4), (1, 4)]
-  expect awake == [true, true, false, false]
+  crew.workers[0].region.draw(1, 1, edit crew.workers[0].parts)
+  expect crew.workers[0].parts == [0, 1]
 
-  expect not apply_unless_harmful(graph, batch, edit layout)
-  expect layout.bay_of == [0, 1, 0, 1] and layout.cost == 5
-  expect apply_unless_harmful(graph, batch[..1], edit layout)
-  expect layout.bay_of == [1, 1, 0, 1] and layout.cost == 1
+  expect not crew.apply_unless_harmful(graph, batch, edit layout)
+  expect layout.assignment() == [0, 1, 0, 1] and layout.cost == 5
+  expect crew.apply_unless_harmful(graph, batch[..1], edit layout)
+  expect layout.assignment() == [1, 1, 0, 1] and layout.cost == 1
 }
 
 test "proposals are sorted by gain, and then by part" {
   graph = graph_of([1, 1, 1, 1], [(2, [0, 1]), (7, [2, 3])])
-  var awake = List.filled(4, true)
-  moves = propose(graph, Layout(graph, 2, [0, 1, 0, 1]), 1, 1, edit awake)
+  var layout = Layout(graph, 2, [0, 1, 0, 1])
+  var crew = Crew(graph, edit layout)
+  moves = crew.propose(graph, layout, 1, 1)
   expect moves.map(move => move.part) == [2, 3, 0, 1]
 }
 
 test "full bays can trade, and the best moves get the room" {
   moves = [
-    Move { part: 0, from: 0, to: 1, gain: 9 },
-    Move { part: 1, from: 1, to: 0, gain: 5 },
-    Move { part: 2, from: 0, to: 1, gain: 1 },
+    Move { part: 0, from: 0, to: 1, gain: 9, weight: 1 },
+    Move { part: 1, from: 1, to: 0, gain: 5, weight: 1 },
+    Move { part: 2, from: 0, to: 1, gain: 1, weight: 1 },
   ]
 
-  expect admit(moves, [1, 1, 1], [2, 1], [2, 1]) == moves[..2]
-  expect admit(moves, [1, 1, 1], [2, 1], [2, 2]) == moves
-  expect admit(moves, [9, 1, 1], [10, 1], [11, 1]) == moves[1..]
+  expect admit(moves, [2, 1], [2, 1]) == moves[..2]
+  expect admit(moves, [2, 1], [2, 2]) == moves
+  expect admit([Move { ..moves[0], weight: 9 }, moves[1], moves[2]], [10, 1], [11, 1]) == moves[1..]
 }
 
 test "refining never raises the cost, or adds to a bay beyond its capacity" (
@@ -42,8 +48,8 @@ test "refining never raises the cost, or adds to a bay beyond its capacity" (
   before = random_bays(graph, 3, seed)
   var layout = Layout(graph, 3, before)
   refine(graph, capacities.map(capacity => Int(capacity)), seed, edit layout)
-  expect plain_cost(graph, layout.bay_of) <= plain_cost(graph, before)
-  for bay, load in plain_loads(graph, layout.bay_of, 3) {
+  expect plain_cost(graph, layout.assignment()) <= plain_cost(graph, before)
+  for bay, load in plain_loads(graph, layout.assignment(), 3) {
     expect load <= max(Int(capacities[bay]), plain_loads(graph, before, 3)[bay])
   }
 }
@@ -55,5 +61,29 @@ test "strays are brought home" {
   scattered.swap(11, 77)
   var layout = Layout(graph, 2, scattered)
   refine(graph, [51, 51], 1, edit layout)
-  expect layout.bay_of == halves
+  expect layout.assignment() == halves
+}
+
+fn expect_plain_refinement(graph: Hypergraph, take bay_of: List<u16>, bay_count: Size, seed: u64) {
+  capacities = List.filled(bay_count, graph.total_weight() * 11 / 10 / bay_count)
+  var layout = Layout(graph, bay_count, bay_of)
+  refine(graph, capacities, seed, edit layout)
+  plain.refine(Graph.of(graph), capacities, seed, edit bay_of)
+  expect layout.assignment() == bay_of and layout.cost == plain_cost(graph, bay_of)
+  expect layout.loads == plain_loads(graph, bay_of, bay_count)
+}
+
+test "a tangle is refined as the plain version does it" (seed: u16, bays: Small) {
+  graph = samples.tangle(100, seed)
+  count = bays + 2
+  in_blocks = List.filled_by(100, part => u16(part * count / 100))
+  expect_plain_refinement(graph, each(in_blocks, random_bays(graph, count, seed)), count, seed)
+}
+
+test "so is an aircraft of several regions, and a tangle whose nets reach very many bays" {
+  set_time_limit(120s)
+  graph = aircraft.generate(2500, 3)
+  expect_plain_refinement(graph, random_bays(graph, 5, 1), 5, 1)
+  tangle = samples.tangle(600, 2)
+  expect_plain_refinement(tangle, random_bays(tangle, 250, 1), 250, 1)
 }

@@ -14,7 +14,7 @@ type Trade { given: Int, taken: Int, relief: Int }
 pub fn trade(graph: Hypergraph, capacities: [Int], edit layout: Layout) {
   weights = graph.part_weights
   var parts_in = List.filled(capacities.size, List<Part>())
-  for part, bay in layout.bay_of { parts_in[bay].push(Part(part)) }
+  for part, bay in layout.assignment() { parts_in[bay].push(Part(part)) }
   parts_in.parallel_each((_, edit parts) => parts.sort_by_int(part => weights[part]))
 
   var rooms = Rooms(List.filled_by(capacities.size, bay => capacities[bay] - layout.loads[bay]))

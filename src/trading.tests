@@ -12,7 +12,7 @@ test "trading never adds to a bay beyond its capacity" (sketch: Sketch, limits: 
   before = random_bays(graph, 3, seed)
   var layout = Layout(graph, 3, before)
   trade(graph, limits.map(limit => Int(limit)), edit layout)
-  for bay, load in plain_loads(graph, layout.bay_of, 3) {
+  for bay, load in plain_loads(graph, layout.assignment(), 3) {
     expect load <= max(Int(limits[bay]), plain_loads(graph, before, 3)[bay])
   }
 }

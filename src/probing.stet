@@ -1,0 +1,246 @@
+// One thread's work in refinement: finding parts' best moves, and measuring what a batch does.
+import masks
+import ./gathering { Run, each_block, lookahead, prefetch_net, store_block }
+import ./hypergraph { Bay, Hypergraph, Part }
+import ./layout {
+  Gains, Layout, Move, bay_at, each_bay, first_lanes, lanes_with, largest_small_net, next_bay_at,
+}
+import ./nets { Net, short_size }
+import ./rows { Row, lanes, load, look_up, make_room, row_of, store, use_vectors }
+import ./waking { Outbox, Region }
+
+// A move wakes the other pins of its nets, unless a net has more than this.
+const largest_waking_net = 64
+
+// One of a part's nets. If it's small, its other pins are `others` of the neighbors, from `first`.
+type Link { first: u32, others: u16, is_large: Bool, weight: Int }
+
+// A pin of a large net that a batch moves.
+pub data MovedPin { net: Net, from: Bay, to: Bay }
+
+pub type Prober {
+  run: Run = Run(),
+  links: List<Link> = [],
+  neighbors: List<Part> = [],
+  places: List<u32> = [],  // These are the neighbors'.
+  cut_links: List<u32> = [],
+  pulls: List<Int>,
+  pulled: List<u32> = [],
+  gains: Gains,
+}
+
+pub fn Prober.new(bay_count: Size) -> Prober {
+  Prober { pulls: List.filled(bay_count, 0), gains: Gains(bay_count) }
+}
+
+// Takes a run from the start of these parts, and finds its links and its neighbors' places.
+simd fn Prober.gather(edit self, graph: Hypergraph, layout: Layout, parts: [Part]) {
+  use_vectors()
+  @run.gather(graph, parts)
+  words = graph.nets.words[..]
+  net_count = @run.net_count()
+  make_room(edit @links, net_count, Link { first: 0, others: 0, is_large: false, weight: 0 })
+  make_room(edit @cut_links, net_count + 1, 0)
+  make_room(edit @pulled, min(net_count * largest_small_net, @pulls.size) + 1, 0)
+  make_room(edit @neighbors, (net_count + 2) * largest_small_net, 0)
+  make_room(edit @places, @neighbors.size, 0)
+  edit links = @links[..net_count]
+  edit neighbors = @neighbors[..]
+  nets = @run.nets[..net_count + lookahead]
+  owners = @run.owners[..net_count]
+  for part in parts[..@run.part_count] { layout.places.prefetch(part) }
+
+  var count: Size = 0
+  for index in 0..net_count {
+    prefetch_net(words, nets[index + lookahead])
+    net = Int(nets[index])
+    size = short_size(words[net])
+    is_large = size > largest_small_net
+    others = (size - 1) * Int(not is_large)
+    owner = owners[index]
+    links[index] = Link {
+      first: u32(count),
+      others: u16(others),
+      is_large,
+      weight: graph.nets.weight(net),
+    }
+
+    each_block(words, net + 1, others, (done, pins) => {
+      store_block(edit neighbors, count + done, k => if pins[k] < owner {
+        pins[k]
+      } else {
+        pins[k + 1]
+      })
+    })
+
+    count += others
+  }
+
+  neighbors[count..count + lanes].fill(0)
+  for at in 0..count by lanes {
+    store(edit @places, at, look_up(layout.places, load(neighbors, at)))
+  }
+}
+
+// Adds a move for each part that has one that loses nothing, and puts the others to sleep.
+pub simd fn Prober.propose(
+  edit self,
+  graph: Hypergraph,
+  layout: Layout,
+  parts: [Part],
+  edit region: Region,
+  edit moves: List<Move>,
+) {
+  use_vectors()
+  var done = 0
+  while done < parts.size {
+    @gather(graph, layout, parts[done..])
+    for index, part in parts[done..done + @run.part_count] {
+      graph.part_weights.prefetch(part)
+      from = layout.bay_of(part)
+      outlook = @outlook(@run.starts[index], @run.starts[index + 1], from)
+      margin = outlook.loss - outlook.pull - outlook.large_weight
+      var to: Bay? = none, gain = -margin
+      if margin <= 0 and (outlook.large_weight > 0 or outlook.is_tied) {
+        @gains.estimate(graph, layout, part)
+        to = @gains.best_neighbor(bay => @gains.of_moving_to(bay) >= 0)
+        if to is some(bay) { gain = @gains.of_moving_to(bay) }
+      } else if margin <= 0 and outlook.pull > 0 {
+        to = Bay(outlook.bay)
+      }
+
+      if to is some(bay) {
+        moves.push(Move { part, from, to: bay, gain, weight: 0 })
+      } else {
+        region.put_to_sleep(part, margin)
+      }
+    }
+
+    done += @run.part_count
+  }
+
+  for edit move in moves { move.weight = graph.part_weights[move.part] }
+}
+
+// What a part's small nets say: what it loses by leaving, and the bay that pulls it most. That
+// settles its move, unless its large nets weigh anything or another bay pulls as much.
+type Outlook { loss: Int, pull: Int, bay: u32, is_tied: Bool, large_weight: Int }
+
+inline fn Prober.outlook(edit self, first: Int, end: Int, home: Bay) -> Outlook {
+  links = @links[first..end]
+  var loss = 0, large_weight = 0, cut_count = 0
+  for index, link in links {
+    others = first_lanes(link.others)
+    at_home = lanes_with(@bays_of(link), home) & others
+    loss += link.weight * Int(at_home != 0)
+    large_weight += link.weight * Int(link.is_large)
+    @cut_links[cut_count] = u32(index)
+    cut_count += Int((at_home != others) & (link.weight > 0))
+  }
+
+  var pulled_count = 0, pull = 0, best: u32 = 0, is_tied = false
+  for index in @cut_links[..cut_count] {
+    link = links[index]
+    bays = @bays_of(link)
+    each_bay(bays, first_lanes(link.others) & ~lanes_with(bays, home), (bay, _) => {
+      @pulled[pulled_count] = bay
+      pulled_count += Int(@pulls[bay] == 0)
+      @pulls[bay] += link.weight
+      is_tied = (@pulls[bay] == pull) | (is_tied & (@pulls[bay] < pull))
+      best = if @pulls[bay] > pull { bay } else { best }
+      pull = max(pull, @pulls[bay])
+    })
+  }
+
+  for bay in @pulled[..pulled_count] { @pulls[bay] = 0 }
+  Outlook { loss, pull, bay: best, is_tied, large_weight }
+}
+
+inline fn Prober.bays_of(self, link: Link) -> Row {
+  places = load(@places, link.first)
+  row_of(u32(0), k => bay_at(places[k]))
+}
+
+// Returns how much these moves of a begun batch raise the cost of the small nets, and lists their
+// pins on large ones. Each is measured as if the batch's parts moved one at a time, in the order of
+// their numbers, so the total is exact however they interfere.
+pub simd fn Prober.measure(
+  edit self,
+  graph: Hypergraph,
+  layout: Layout,
+  moves: [Move],
+  edit outbox: Outbox,
+  edit moved_pins: List<MovedPin>,
+) -> Int {
+  use_vectors()
+  parts = moves.map(move => move.part)
+  var done = 0, rise = 0
+  while done < parts.size {
+    @gather(graph, layout, parts[done..])
+    for index, Move { part, from, to, .. } in moves[done..done + @run.part_count] {
+      for at in @run.starts[index]..@run.starts[index + 1] {
+        link = @links[at]
+        if link.is_large {
+          moved_pins.push(MovedPin { net: @run.nets[at], from, to })
+          wake_pins(graph, @run.nets[at], edit outbox)
+          continue
+        }
+
+        (pins, places) = (load(@neighbors, link.first), load(@places, link.first))
+        bays = row_of(u32(0), k => if pins[k] < part {
+          next_bay_at(places[k])
+        } else {
+          bay_at(places[k])
+        })
+
+        left_behind = lanes_with(bays, from) & first_lanes(link.others)
+        is_new_bay = lanes_with(bays, to) & first_lanes(link.others) == 0
+        rise += link.weight * (Int(is_new_bay) - Int(left_behind == 0))
+
+        // A new bay pulls every pin, and a pin that's left alone loses nothing by leaving.
+        alone = left_behind * u64(Int(masks.clear_first_set_bit(left_behind) == 0))
+        for lane, pin in @neighbors[link.first..link.first + u32(link.others)] {
+          changes = Int(is_new_bay) + Int((alone >> (lane & 15)) & 1)
+          outbox.nudge(pin, min(link.weight, 1 << 32) * changes, true)
+        }
+      }
+    }
+
+    done += @run.part_count
+  }
+
+  rise
+}
+
+// A margin supposes the worst of a large net, so the pins' margins stay as they are.
+fn wake_pins(graph: Hypergraph, net: Net, edit outbox: Outbox) {
+  if short_size(graph.nets.words[net]) > largest_waking_net { return }
+  for pin in graph.pins(net) { outbox.nudge(pin, 0, true) }
+}
+
+// Wakes the pins of those of the notable nets that are cut. A margin starts with 1 for each net,
+// so that comes off, along with the most that the net could give to a move.
+pub simd fn nudge_notable(graph: Hypergraph, layout: Layout, nets: [Net], edit outbox: Outbox) {
+  use_vectors()
+  for index, net in nets {
+    if nets.get(index + lookahead) is some(later) { prefetch_net(graph.nets.words, later) }
+    (pins, weight) = (graph.pins(net), graph.nets.weight(net))
+    if pins.size > largest_small_net {
+      is_cut = layout.bays_reached_by_large(net) > 1
+      for pin in pins { outbox.nudge(pin, 1 + weight, is_cut) }
+      continue
+    }
+
+    var bays = [u32(0); lanes]
+    for lane, pin in pins { bays[lane] = layout.bay_of(pin) }
+    var alone: u64 = 0, bay_count = 0
+    each_bay(bays, first_lanes(pins.size), (_, its_lanes) => {
+      alone |= its_lanes * u64(Int(its_lanes.count_ones() == 1))
+      bay_count += 1
+    })
+
+    for lane, pin in pins {
+      outbox.nudge(pin, 1 + weight * Int((alone >> lane) & 1), bay_count > 1)
+    }
+  }
+}
