@@ -5,6 +5,7 @@ import ./contraction { Clustering }
 import ./halves { Goal, Halves, Side }
 import ./hypergraph { Bay, Hypergraph, Part }
 import ./mixing { mix }
+import ./rewriting { left_out }
 
 // Each split coarsens its own hypergraph to this size, and grows a side from several parts there.
 const smallest_size = 100
@@ -43,7 +44,8 @@ fn divide(graph: Hypergraph, capacities: [Int], seed: u64) -> List<Bay> {
   first_bays = [0, capacities.size / 2, capacities.size]
   side_of = bisect(graph, goal_for(graph.total_weight(), capacities, first_bays[1]), seed).side_of
   bays_by_side = parallel.filled_by(2, side => {
-    half = contraction.contract(graph, parts_on(graph, Side(side), side_of))
+    Clustering { cluster_of, weights } = parts_on(graph, Side(side), side_of)
+    half = contraction.contract(graph, cluster_of, weights)
     divide(half, capacities[first_bays[side]..first_bays[side + 1]], mix(seed, side))
   })
 
@@ -100,7 +102,7 @@ fn best_try(graph: Hypergraph, goal: Goal, seed: u64) -> Halves {
 // Keeps one side's parts, in order. A net that was cut keeps its pins on that side, since cutting
 // it there again costs one more bay.
 fn parts_on(graph: Hypergraph, side: Side, side_of: [Side]) -> Clustering {
-  var cluster_of = List.filled(side_of.size, contraction.left_out), weights = List<Int>()
+  var cluster_of = List.filled(side_of.size, left_out), weights = List<Int>()
   for part, its_side in side_of {
     if its_side != side { continue }
     cluster_of[part] = Part(weights.size)

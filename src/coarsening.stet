@@ -1,6 +1,6 @@
 // One step down the hierarchy of ever smaller hypergraphs, and the way back up.
 import ./clustering
-import ./contraction
+import ./contraction { Clustering }
 import ./hypergraph { Hypergraph, Part }
 
 // A level has at least this share of the parts of the one above it, so that refinement gets a turn
@@ -21,7 +21,8 @@ pub fn coarsen(graph: Hypergraph, enough: Int, seed: u64) -> Level? {
   fewest = max(enough, graph.part_count() * least_kept_percent / 100)
   clusters = clustering.cluster(graph, max_weight, fewest, seed)
   if 100 * clusters.weights.size > most_kept_percent * graph.part_count() { return none }
-  Level { graph: contraction.contract(graph, clusters), cluster_of: clusters.cluster_of }
+  Clustering { cluster_of, weights } = take clusters
+  Level { graph: contraction.contract(graph, cluster_of, weights), cluster_of }
 }
 
 // Gives each part of the finer hypergraph the place of its cluster.

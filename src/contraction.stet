@@ -1,75 +1,117 @@
 // Builds a smaller hypergraph whose parts are clusters of a larger one's. Any assignment of the
 // clusters costs the same in both.
 import parallel
+import ./gathering { block, store_block }
 import ./hypergraph { Hypergraph, Part }
-import ./mixing { mix }
-import ./nets { Nets, sort_and_dedup }
+import ./nets { Nets, head_bit }
+import ./rewriting { Outbox }
 
-// A part with this for its cluster is left out, as are its pins.
-pub const left_out: Part = 0xffff_ffff
+// The groups set the order of the nets, and so which plan a seed gives. Their number comes from the
+// input's size alone, so the result can't depend on the threads.
+const pins_per_group = 16_384
+const max_groups = 32
 
-// The work is cut up by the input's size alone, so the result can't depend on the threads.
-const pins_per_share = 16_384
-const max_shares = 32
+// A share's buffers should fit in the cache.
+const words_per_share = 16_384
 
 // Each part's cluster, and each cluster's weight.
 pub data Clustering { cluster_of: List<Part>, weights: List<Int> }
 
 // A net that's inside one cluster is dropped, and nets with the same pins become one. Each thread
-// rewrites a share of the nets, and sorts them into outboxes by a hash of their pins. Equal nets
-// then have the same outbox number, and one thread merges all the outboxes with that number.
-pub fn contract(graph: Hypergraph, clustering: Clustering) -> Hypergraph {
-  share_count = (graph.pin_count() / pins_per_share).clamp(1, max_shares)
-  bounds = graph.nets.bounds(graph.nets.words.size / share_count + 1)
+// rewrites a share of the nets, and sorts them into groups by a hash of their pins. Equal nets are
+// then in the same group, and one thread merges that group from all of the shares.
+pub fn contract(graph: Hypergraph, cluster_of: [Part], take weights: List<Int>) -> Hypergraph {
+  group_count = (graph.pin_count() / pins_per_group).clamp(1, max_groups)
+  bounds = graph.nets.bounds(words_per_share)
   outboxes = parallel.filled_by(bounds.size - 1, share => {
-    var outbox = List.filled(share_count, Nets()), pins = List<Part>()
-    graph.nets.each_in(bounds[share], bounds[share + 1], (net, parts) => {
-      pins.clear()
-      for part in parts {
-        cluster = clustering.cluster_of[part]
-        if cluster != left_out { pins.push(cluster) }
-      }
-
-      sort_and_dedup(edit pins)
-      if pins.size < 2 { return }
-      outbox[Int(hash(pins).mul_high(u64(share_count)))].add(graph.nets.weight(net), pins)
-    })
-
-    outbox
+    rewriting.rewrite(graph.nets, bounds[share], bounds[share + 1], cluster_of, group_count)
   })
 
-  nets = Nets.joined(parallel.filled_by(share_count, share => merge(outboxes, share)))
-  Hypergraph(clustering.weights, nets)
+  groups = parallel.filled_by(group_count, group => merge(outboxes, group))
+  _ = take outboxes
+  nets = Nets.joined(groups)
+  _ = take groups
+  Hypergraph(weights, nets)
 }
 
-// Finds equal nets by a hash table with open addressing, which is at most half full. It takes a
-// hash's low bits, since the high ones chose the outbox.
-fn merge(outboxes: [List<Nets>], share: Int) -> Nets {
-  vacant = u32.max_value()
-  net_count = outboxes.sum(outbox => Int(outbox[share].count))
-  var merged = Nets(), slots = List.filled(2 << net_count.bit_width(), vacant)
-  for outbox in outboxes {
-    outbox[share].each((net, pins) => {
-      weight = outbox[share].weight(net)
-      var at = Int(hash(pins) & u64(slots.size - 1))
-      while slots[at] != vacant and merged.pins(slots[at]) != pins {
-        at = (at + 1) & (slots.size - 1)
+// Finds equal nets by a hash table with open addressing. A slot is 0 if it's vacant. Otherwise its
+// low bits say where a merged net's pins are, and the rest come from that net's hash.
+simd fn merge(outboxes: [Outbox], group: Int) -> Nets {
+  net_count = outboxes.sum(outbox => outbox.firsts[group + 1] - outbox.firsts[group])
+  word_count = outboxes.sum(outbox => outbox.starts[group + 1] - outbox.starts[group] - block)
+  place_mask = u32((1 << word_count.bit_width()) - 1)
+  var slots = List.filled(1 << (3 * net_count).bit_width(), u32(0))
+  mask = slots.size - 1
+  var merged = Nets { words: List.filled(word_count + block, u32(0)) }, used = 0
+  for index, outbox in outboxes {
+    if outboxes.get(index + 1) is some(later) { prefetch_group(later, group) }
+    words = outbox.nets.words[..]
+    hashes = outbox.hashes[outbox.firsts[group]..outbox.firsts[group + 1]]
+    for hash in hashes.first_items(8) { slots.prefetch(hash & mask) }
+
+    var net = outbox.starts[group]
+    for number, hash in hashes {
+      if hashes.get(number + 8) is some(later) { slots.prefetch(later & mask) }
+      size = outbox.nets.size_of(net)
+      tag = (hash *% 0x9e37_79b1) & ~place_mask
+      var at = hash & mask
+      loop {
+        slot = slots[at]
+        if slot == 0 {
+          slots[at] = tag | u32(used + 1)
+          copy_net(words[net..], size, edit merged.words[used..])
+          if not outbox.nets.heavy_weights.is_empty() {
+            merged.set_weight(used, outbox.nets.weight(net))
+          }
+
+          merged.count += 1
+          used += size + 1
+          merged.words[used] = head_bit
+          break
+        }
+
+        earlier = Int(slot & place_mask) - 1
+        if slot & ~place_mask == tag and has_same_pins(merged, earlier, words[net..], size) {
+          merged.set_weight(earlier, merged.weight(earlier) + outbox.nets.weight(net))
+          break
+        }
+
+        at = (at + 1) & mask
       }
 
-      if slots[at] == vacant {
-        slots[at] = u32(merged.words.size)
-        merged.add(weight, pins)
-      } else {
-        merged.set_weight(slots[at], merged.weight(slots[at]) + weight)
-      }
-    })
+      net += size + 1
+    }
   }
 
+  merged.words.truncate(used)
   merged
 }
 
-inline fn hash(pins: [Part]) -> u64 {
-  var bits: u64 = 0
-  for part in pins { bits = mix(bits, part) }
-  bits
+inline fn prefetch_group(outbox: Outbox, group: Int) {
+  for at in outbox.starts[group]..outbox.starts[group + 1] by 16 {
+    if at > outbox.starts[group] + 512 { break }
+    outbox.nets.words.prefetch(at)
+  }
+
+  for line in 0..4 { outbox.hashes.prefetch(outbox.firsts[group] + 16 * line) }
+}
+
+// It may overwrite up to a block more.
+inline fn copy_net(from: [u32], size: Int, edit to: [u32]) {
+  store_block(edit to, 0, k => from[k])
+  if size >= block { to[..size + 1].copy_from(from[..size + 1]) }
+}
+
+// `other` begins with the head of a net of this size.
+inline fn has_same_pins(nets: Nets, net: Int, other: [u32], size: Int) -> Bool {
+  if nets.size_of(net) != size { return false }
+  if size >= block { return nets.words[net + 1..][..size] == other[1..][..size] }
+
+  (these, those) = (nets.words[net..][..block], other[..block])
+  var differences: u32 = 0
+  for k in 0..block {
+    differences |= if these[k] != those[k] { u32(1) << k } else { 0 }
+  }
+
+  (differences >> 1) & ((u32(1) << size) - 1) == 0
 }
