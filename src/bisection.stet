@@ -90,13 +90,11 @@ fn bisect(graph: Hypergraph, goal: Goal, seed: u64) -> Halves {
 
 fn best_try(graph: Hypergraph, goal: Goal, seed: u64) -> Halves {
   count = (pins_for_all_tries / (graph.pin_count() + 1)).clamp(1, max_tries)
-  tries = List.filled_by(min(count, graph.part_count()), number => {
-    var halves = Halves.grown_from(graph, goal, Part(mix(seed, number) % u64(graph.part_count())))
-    halves.improve(graph, goal)
-    halves
+  firsts = List.filled_by(min(count, graph.part_count()), number => {
+    Part(mix(seed, number) % u64(graph.part_count()))
   })
 
-  tries.min_by(halves => halves.rank(goal)) else panic("there's a part to grow from")
+  Halves.best_grown_from(graph, goal, firsts)
 }
 
 // Keeps one side's parts, in order. A net that was cut keeps its pins on that side, since cutting

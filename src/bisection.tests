@@ -1,3 +1,5 @@
+import ./plain/graphs { Graph }
+import ./plain/splits
 import ./samples { Sketch, plain_cost, plain_loads }
 
 test "every part gets one of the bays" (sketch: Sketch, first: u8, more: List<u8>, seed: u64) {
@@ -29,4 +31,10 @@ test "bays that aren't needed stay empty" {
   graph = samples.grid(4, 60)
   bay_of = assign(graph, [50, 150, 50, 50, 150, 50], 1)
   expect Set.of(bay_of) == Set.of([1, 4]) and plain_cost(graph, bay_of) == 4
+}
+
+test "a tangle is divided as the plain version does it" (seed: u16, slack: samples.Small) {
+  graph = samples.tangle(20 + seed % 120, seed)
+  capacities = [2, 3, 4].map(ninths => graph.total_weight() * ninths * (100 + slack) / 900)
+  expect assign(graph, capacities, seed) == splits.assign(Graph.of(graph), capacities, seed)
 }

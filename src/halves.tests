@@ -10,14 +10,19 @@ fn Halves.plain_cut(self, graph: Hypergraph) -> Int {
 
 test "a flip leaves the same cut and gains as a fresh start" (sketch: Sketch, flips: List<u8>) {
   graph = sketch.graph()
-  var halves = random_halves(graph, flips.size)
+  var halves = random_halves(graph, flips.size), pass = Pass()
   for choice in flips {
-    before = copy halves.gains
     part = Part(choice % graph.part_count())
-    var risen = Set.of([part])
-    halves.flip(graph, part, other => { risen.add(other) })
+    pass.start(halves)
+    pass.move_and_lock(graph, part, edit halves.pins_on)
+    for other, gain in pass.gains {
+      entry = Entry { gain, part: Part(other) }
+      expect gain <= halves.gains[other] or pass.heaps[halves.side_of[other]].unordered().has(entry)
+    }
+
+    unmove(graph.nets_of(part), halves.side_of[part], edit halves.pins_on)
+    pass.replay(graph, 1, edit halves)
     expect halves == Halves(graph, halves.side_of) and halves.cut == halves.plain_cut(graph)
-    for other, gain in halves.gains { expect gain <= before[other] or risen.has(Part(other)) }
   }
 }
 
@@ -35,7 +40,8 @@ test "improving never makes a split worse" (sketch: Sketch, seed: u8) {
 test "a long grid is cut across, even with no room to spare" {
   graph = samples.grid(4, 20)
   goal = Goal { targets: [40, 40], limits: [40, 40] }
-  var halves = Halves.grown_from(graph, goal, 0)
+  var halves = Halves(graph, List.filled(80, 0)), pass = Pass()
+  pass.grow(graph, goal, 0, edit halves)
   expect halves.loads == [40, 40]
   halves.improve(graph, goal)
   expect halves.rank(goal) == (0, 4)
