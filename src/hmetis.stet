@@ -1,7 +1,9 @@
 // The text formats of hMETIS, which most hypergraph partitioners share. README.md describes them.
 import parallel
+import ./assembling { Header }
 import ./hypergraph { Bay, Hypergraph, Part, max_count, max_weight }
 import ./nets { Nets, sort_and_dedup }
+import ./scanning { Piece }
 
 pub table Problem | message: LogLine {
   bad_header      | "expected the number of nets, the number of parts, and perhaps 0, 1, 10 or 11"
@@ -17,12 +19,30 @@ pub table Problem | message: LogLine {
 
 pub data ParseError { line_number: Int, problem: Problem }
 
-type Header { net_count: Int, part_count: Int, has_net_weights: Bool, has_part_weights: Bool }
+// Threads scan the input in pieces of this many bytes.
+pub const piece_size = 256 * 1024
 
 // Reads a line at a time. `numbers` has those of the latest line.
 type Lines { text: [u8], at: Int = 0, line_number: Int = 0, numbers: List<Int> = [] }
 
 pub fn parse(text: [u8]) -> Hypergraph {
+  parse_in_pieces(text, piece_size) else parse_by_lines(text)
+}
+
+fn parse_in_pieces(text: [u8], size: Int) -> Hypergraph? {
+  pieces = parallel.map(text.chunks(size).list(), piece => scanning.scan(piece)) catch _ {
+    return none
+  }
+
+  from_pieces(pieces)
+}
+
+// Returns none if the input has a mistake, which `parse` can then find.
+pub fn from_pieces(take pieces: List<Piece>) -> Hypergraph? {
+  assembling.assemble(scanning.joined(pieces) catch _ { return none })
+}
+
+fn parse_by_lines(text: [u8]) -> Hypergraph {
   var lines = Lines { text }
   read_hypergraph(edit lines) catch problem {
     fail ParseError { line_number: lines.line_number, problem }
@@ -39,14 +59,9 @@ fn read_hypergraph(edit lines: Lines) -> Hypergraph {
 
 fn read_header(edit lines: Lines) -> Header {
   if not lines.advance() { fail Problem.bad_header }
-  (net_count, part_count, code) = match lines.numbers {
-    [nets, parts] => (nets, parts, 0)
-    [nets, parts, given] if given is 0 | 1 | 10 | 11 => (nets, parts, given)
-    else => fail Problem.bad_header
-  }
-
-  if net_count > max_count or part_count > max_count { fail Problem.too_many }
-  Header { net_count, part_count, has_net_weights: code % 10 == 1, has_part_weights: code >= 10 }
+  header = Header.of(lines.numbers) else fail Problem.bad_header
+  if header.is_too_large() { fail Problem.too_many }
+  header
 }
 
 fn read_nets(edit lines: Lines, header: Header) -> Nets {
@@ -123,29 +138,36 @@ pub fn format(graph: Hypergraph) -> List<u8> {
     text
   })
 
-  weights = format_lines(graph.part_count(), (part, edit line) => {
-    line.extend_number(graph.part_weights[part], 10)
-  })
-
-  concat([header, nets.flatten(), weights])
-}
-
-// Line i has the bay of part i.
-pub fn format_assignment(bay_of: [Bay]) -> List<u8> {
-  format_lines(bay_of.size, (part, edit line) => line.extend_number(bay_of[part], 10))
-}
-
-fn format_lines(count: Int, add_line: pure fn(Int, edit List<u8>)) -> List<u8> {
-  piece_size = 16_384
-  pieces = parallel.filled_by(count.ceil_div(piece_size), piece => {
+  weights = parallel.map(graph.part_weights.chunks(65_536).list(), some_weights => {
     var text = List<u8>()
-    for index in piece * piece_size..min((piece + 1) * piece_size, count) {
-      add_line(index, edit text)
+    for weight in some_weights {
+      text.extend_number(weight, 10)
       text.push('\n')
     }
 
     text
   })
 
-  pieces.flatten()
+  concat([header, nets.flatten(), weights.flatten()])
+}
+
+// Line i has the bay of part i. The lines come in pieces, which threads make side by side.
+pub fn format_assignment(bay_of: [Bay], bay_count: Size) -> List<List<u8>> {
+  // A bay's line is at most six bytes, so it fits in one word, with its size in the last byte.
+  lines = List.filled_by(bay_count, bay => {
+    line = "{bay}\n"
+    line.bytes.load_le64_padded() | (u64(line.size) << 56)
+  })
+
+  longest = "{bay_count - 1}\n".size
+  parallel.map(bay_of.chunks(65_536).list(), bays => {
+    var text = List.filled(bays.size * longest + 8, u8(0)), size = 0
+    for bay in bays {
+      text.store_le64(size, lines[bay])
+      size += Int(lines[bay] >> 56)
+    }
+
+    text.truncate(size)
+    text
+  })
 }

@@ -1,3 +1,5 @@
+import random
+import ./aircraft
 import ./samples { Sketch, graph_of }
 
 test "each of the four kinds of header says which weights follow" {
@@ -51,6 +53,36 @@ test "damaged input is refused, or read as something that can be written" (at: u
 }
 
 test "a long assignment has one line for each part, in order" {
-  bay_of = List.filled_by(40_000, part => Bay(part))
-  expect format_assignment(bay_of) == bay_of.map(bay => "{bay}\n").join("").bytes
+  bay_of = List.filled_by(70_000, part => Bay(part % 65_535))
+  expect format_assignment(bay_of, 65_535).flatten() == bay_of.map(bay => "{bay}\n").join("").bytes
+}
+
+fn expect_same_in_pieces(text: [u8], size: Int) {
+  expected: Hypergraph? = parse_by_lines(text) catch _ { none }
+  expect parse_in_pieces(text, size) == expected
+}
+
+test "pieces of any size give what whole lines do" (seed: u16, size: u16) {
+  text = format(each(aircraft.generate(120, seed), samples.tangle(60, seed)))
+  expect parse_in_pieces(text, 1 + size % 1000) == parse_by_lines(text)
+}
+
+test "they do for each kind of header, with CR LF, and with many numbers in a piece" {
+  nets = List.filled_by(900, net => "{net + 1} {1000 + net * 1111} {1_000_000 + net}")
+  weights = "7\n".repeat(3000)
+  expect_same_in_pieces("900 1000900\r\n{nets.join("\r\n")}", 5000)
+  expect_same_in_pieces("900 1000900 1\n{nets.join("\n")}", 50_000)
+  expect_same_in_pieces("% none\n0 3000 10\n{weights}", 5000)
+}
+
+test "pieces refuse just what whole lines do, however the input is damaged" (seed: u64) {
+  var rng = random.new(seed)
+  tidy = format(aircraft.generate(60, seed))
+  scraps = ["", " ", "\n", "\n ", "\r", "\t", "%", " %", "0", "9", "x", "-", ":", "/", " 60", " 61"]
+  for scrap in scraps[..] + ["0000000", "00000000000", "16777215", "1000000001", "4294967297"] {
+    var text = copy tidy
+    at = rng.below(text.size)
+    text.replace_range(at, at + rng.below(2), copy scrap.bytes)
+    expect_same_in_pieces(text, rng.between(100, 900))
+  }
 }

@@ -8,6 +8,7 @@ import ./hmetis
 import ./hypergraph { Hypergraph }
 import ./partitioner
 import ./plan { Plan }
+import ./scanning
 
 const default_slack_percent = 3
 
@@ -72,7 +73,7 @@ fn main() -> u8 {
 fn run(command: Command) {
   match command {
     :generate(options) => {
-      write(options.out, hmetis.format(aircraft.generate(options.parts, options.seed)))
+      write(options.out, [hmetis.format(aircraft.generate(options.parts, options.seed))])
     }
     :partition(options) => run_partition(options)
   }
@@ -89,7 +90,7 @@ fn run_partition(options: Partition) {
     fail Stop { exit: :no_plan, message: "found no plan: {reason.message}" }
   }
 
-  write(options.out, hmetis.format_assignment(found.bay_of))
+  write(options.out, hmetis.format_assignment(found.bay_of, capacities.size))
   io.print_error(summary(graph, capacities, found))
 }
 
@@ -101,6 +102,7 @@ fn read_hypergraph(options: Partition) -> Hypergraph {
       fail Stop { exit: :bad_input, message: "--out is the input file" }
     }
 
+    if options.file is some(file) and read_in_pieces(file.path()) is some(graph) { return graph }
     io.reader_or_stdin(options.file?.path()).read_all()
   } catch io.Error(error) {
     fail Stop { exit: :bad_input, message: "{error}" }
@@ -109,6 +111,29 @@ fn read_hypergraph(options: Partition) -> Hypergraph {
   hmetis.parse(text) catch error {
     fail Stop { exit: :bad_input, message: "line {error.line_number}: {error.problem.message}" }
   }
+}
+
+// Reads and scans a large file on all cores. It returns none if that can't be done, for whatever
+// reason, and reading the file whole then either works or says what's wrong.
+fn read_in_pieces(path: Path) -> Hypergraph? {
+  pieces = {
+    stat = try io.stat(path)
+    if stat.kind is not :file or stat.size <= hmetis.piece_size { return none }
+
+    file = io.open(path)
+    file.fail_if_changed(() => {
+      size = file.size()
+      starts = List.filled_by(size.ceil_div(hmetis.piece_size), index => index * hmetis.piece_size)
+      cores.map(starts, at => {
+        text = file.read_exact(at, min(hmetis.piece_size, size - at)) else fail file.error(:changed)
+        scanning.scan(text)
+      })
+    })
+  } catch _ {
+    return none
+  }
+
+  hmetis.from_pieces(pieces)
 }
 
 fn Partition.capacities_for(self, graph: Hypergraph) -> List<Int> {
@@ -128,8 +153,8 @@ fn summary(graph: Hypergraph, capacities: [Int], found: Plan) -> Text {
   text + "wiring cost {found.cost}"
 }
 
-fn write(out: cli.File?, text: [u8]) {
-  io.save_or_print(out?.path(), add => add(text)) catch error {
+fn write(out: cli.File?, pieces: [List<u8>]) {
+  io.save_or_print(out?.path(), add => for piece in pieces { add(piece) }) catch error {
     fail Stop { exit: :lost_output, message: "couldn't write the output: {error}" }
   }
 }

@@ -1,0 +1,139 @@
+// Turns text into numbers, in pieces that threads can scan without knowing what came before.
+import masks
+import ./nets { head_bit }
+import ./rows { use_vectors }
+
+const block_size = 64
+
+// The numbers of some whole lines. The first of each line has `head_bit` added.
+pub data Numbers { words: List<u32> = [], line_count: Size = 0 }
+
+// The lines at a piece's ends may go on in its neighbors, so they're left as text. `middle` is none
+// if the piece has no lines between those.
+pub type Piece { start: List<u8>, middle: Numbers?, end: List<u8> }
+
+// Something other than numbers below 2^31, which is all that valid input has, and comments.
+pub type NotNumbers {}
+
+pub fn scan(text: [u8]) -> Piece {
+  // Scanning reads a word before the middle, and a block after it.
+  inner = text.slice(7, text.size - block_size) else text[..0]
+  (some(first), some(last)) = (inner.find('\n'), inner.find_last('\n'))
+    else return Piece { start: text, middle: none, end: [] }
+
+  (from, to) = (first + 8, last + 8)
+  middle = scan_tidy(text, from, to) else scan_any(text[from..to])
+  Piece { start: text[..from], middle, end: text[to..] }
+}
+
+// Returns all the numbers of the text that the pieces were cut from, in order.
+pub fn joined(take pieces: List<Piece>) -> List<Numbers> {
+  var all = List<Numbers>(), between = List<u8>()
+  for piece in take pieces {
+    between.extend(piece.start)
+    middle = take piece.middle else continue
+    all.push(scan_any(between))
+    all.push(middle)
+    between = take piece.end
+  }
+
+  all.push(scan_any(between))
+  all
+}
+
+fn scan_any(text: [u8]) -> Numbers {
+  var numbers = Numbers {}
+  for line in text.split('\n') {
+    var mark = head_bit
+    for word in line.words() {
+      if word[0] == '%' { break }
+      number = word.parse_digits_max(10, head_bit - 1) else fail NotNumbers {}
+      numbers.words.push(u32(number) | mark)
+      mark = 0
+    }
+
+    numbers.line_count += Int(mark == 0)
+  }
+
+  numbers
+}
+
+// Scans the lines in text[from..to] with vectors. Returns none if they have a comment, an indent, a
+// number of over seven digits or a mistake.
+simd fn scan_tidy(text: [u8], from: Int, to: Int) -> Numbers? {
+  use_vectors()
+
+  // A block's mask has a bit for each byte that comes just after a number.
+  var ends = List.filled((to - from).ceil_div(block_size), u64(0)), count = 0, untidy: u64 = 0
+  var last_digit: u64 = 0, last_newline: u64 = 1
+  for index, edit mask in ends {
+    at = from + index * block_size
+    bytes = text[at..at + block_size]
+    inside = ~u64(0) >> (block_size - min(to - at, block_size))
+    digits = masks.bitmask_x64(k => bytes[k] -% '0' <= 9)
+    newlines = masks.bitmask_x64(k => bytes[k] == '\n')
+    blanks = masks.bitmask_x64(k => (bytes[k] == ' ') | (bytes[k] == '\r') | (bytes[k] == '\t'))
+    indents = blanks & ((newlines <<% 1) | last_newline)
+    untidy |= (indents | ~(digits | newlines | blanks)) & inside
+    mask = ((digits <<% 1) | last_digit) & ~digits & inside
+    count += mask.count_ones()
+    (last_digit, last_newline) = (digits >> 63, newlines >> 63)
+  }
+
+  if untidy != 0 { return none }
+
+  var words = List.filled(count, u32(0)), done = 0
+  var tails = [u64(0); tails_per_batch + block_size]
+  var waiting = 0
+  for index, mask in ends {
+    bytes = text[from + index * block_size - 8..][..block_size + 8]
+    var left = mask, next = waiting
+    waiting += mask.count_ones()
+    loop {
+      edit slots = tails[next..next + 6]
+      for step in 0..6 {
+        slots[step] = bytes.load_le64(masks.first_set_bit(left))
+        left = masks.clear_first_set_bit(left)
+      }
+
+      next += 6
+      if left == 0 { break }
+    }
+
+    if waiting >= tails_per_batch or index == ends.size - 1 {
+      if not convert(tails[..waiting], edit words[done..done + waiting]) { return none }
+      (done, waiting) = (done + waiting, 0)
+    }
+  }
+
+  Numbers { line_count: words.count(word => word >= head_bit), words }
+}
+
+const tails_per_batch = 1024
+
+// A tail is the eight bytes that end with a number. Returns false if one is all digits.
+inline fn convert(tails: [u64], edit words: [u32]) -> Bool {
+  require tails.size == words.size
+
+  each_byte: u64 = 0x0101_0101_0101_0101
+  var separated: u64 = 1
+  for index, tail in tails {
+    // Of the bytes that can be here, only digits have bit 4 set.
+    var before = ~(tail >> 4) & each_byte
+    before |= before >> 8
+    before |= before >> 16
+    before |= before >> 32
+    separated &= before
+    before = (before <<% 8) -% before
+    separator = before ^ (before >> 8)
+    starts_line = (tail ^ ('\n' * each_byte)) & separator == 0
+
+    var digits = tail & ~before & (0x0f * each_byte)
+    digits = ((digits <<% 3) +% (digits <<% 1) +% (digits >> 8)) & 0x00ff_00ff_00ff_00ff
+    digits = (digits *% 100 +% (digits >> 16)) & 0x0000_ffff_0000_ffff
+    number = (digits & 0xffff) * 10_000 + (digits >> 32)
+    words[index] = u32.wrap(number) | if starts_line { head_bit } else { 0 }
+  }
+
+  separated == 1
+}
