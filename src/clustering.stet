@@ -18,7 +18,7 @@ const max_proposers = 16
 // No cluster of two or more parts weighs more than max_weight. It stops once there are only
 // `enough` clusters.
 pub fn cluster(graph: Hypergraph, max_weight: Int, enough: Int, seed: u64) -> Clustering {
-  var clusters = Clusters(graph.part_weights, max_weight)
+  var clusters = Clusters(graph, max_weight)
   count = (graph.pin_count() / pins_per_proposer).clamp(1, max_proposers)
   var proposers = parallel.filled_by(count, index => {
     Proposer(graph.part_count() * index / count, graph.part_count() * (index + 1) / count, seed)

@@ -2,7 +2,7 @@
 import parallel
 import ./contraction { Clustering }
 import ./gathering { lookahead }
-import ./hypergraph { Part }
+import ./hypergraph { Hypergraph, Part }
 
 // A cluster is named by its leader, the part that the others joined. A leader's tag is `leads` plus
 // the number of members, and any other part's tag is its leader.
@@ -20,13 +20,13 @@ pub type Clusters {
 
 pub data Proposal { part: Part, target: Part }
 
-pub fn Clusters.new(part_weights: [Int], max_weight: Int) -> Clusters {
-  count = part_weights.size
+pub fn Clusters.new(graph: Hypergraph, max_weight: Int) -> Clusters {
+  count = graph.part_count()
   Clusters {
     tags: parallel.filled_by(count, _ => alone),
-    weights: parallel.map(part_weights, weight => weight),
+    weights: parallel.map(graph.part_weights, weight => weight),
     count,
-    heaviest: parallel.reduce(part_weights, 0, (a, b) => max(a, b), (a, b) => max(a, b)),
+    heaviest: graph.heaviest_weight(),
     max_weight,
   }
 }

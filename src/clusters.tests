@@ -1,5 +1,7 @@
+import ./samples
+
 test "conflicts are settled in order" {
-  var clusters = Clusters([1, 1, 1, 1], 3)
+  var clusters = Clusters(samples.graph_of([1, 1, 1, 1], []), 3)
   expect clusters.join(Proposal { part: 0, target: 1 })
   expect not clusters.join(Proposal { part: 1, target: 0 })  // They chose each other.
   expect not clusters.join(Proposal { part: 1, target: 3 })  // It has been joined.

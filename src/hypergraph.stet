@@ -1,5 +1,6 @@
 // The parts of an aircraft and the nets that join them. Both are numbered from 0, and a net's
 // parts are called its pins.
+import parallel
 import ./incidence { Incidence }
 import ./nets { Net, Nets }
 
@@ -15,11 +16,18 @@ pub type Hypergraph {
   pub readonly part_weights: List<Int>,
   pub readonly nets: Nets,
   pub readonly incidence: Incidence,
+  total: Int,
+  heaviest: Int,
 }
 
 pub fn Hypergraph.new(take part_weights: List<Int>, take nets: Nets) -> Hypergraph {
   incidence = Incidence(nets, part_weights.size)
-  Hypergraph { part_weights, nets, incidence }
+  totals = parallel.map(part_weights.chunks(65_536).list(), weights => {
+    (weights.sum(), weights.max() else 0)
+  })
+
+  (total, heaviest) = (totals.sum(both => both.0), totals.map(both => both.1).max() else 0)
+  Hypergraph { part_weights, nets, incidence, total, heaviest }
 }
 
 pub inline fn Hypergraph.part_count(self) -> Int { @part_weights.size }
@@ -32,7 +40,7 @@ pub inline fn Hypergraph.pins(self, net: Int) -> [Part] { @nets.pins(net) }
 
 pub inline fn Hypergraph.nets_of(self, part: Int) -> [Net] { @incidence.of(part) }
 
-pub fn Hypergraph.total_weight(self) -> Int { @part_weights.sum() }
+pub fn Hypergraph.total_weight(self) -> Int { @total }
 
 // It's 0 if there are no parts.
-pub fn Hypergraph.heaviest_weight(self) -> Int { @part_weights.max() else 0 }
+pub fn Hypergraph.heaviest_weight(self) -> Int { @heaviest }

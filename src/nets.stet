@@ -61,12 +61,17 @@ pub simd fn Nets.next_head(self, from: Int) -> Int {
 
 // Cuts the words between nets, into shares whose heads are within share_size words of their starts.
 pub fn Nets.bounds(self, share_size: Int) -> List<Int> {
+  count = @words.size.ceil_div(share_size)
+  for share in 0..count { @words.prefetch(share * share_size) }
+
   var bounds: List<Int> = [0], end = 0
-  while end < @words.size {
-    end = @next_head(end + share_size)
+  for share in 1..=count {
+    if share * share_size <= end { continue }
+    end = @next_head(share * share_size)
     bounds.push(end)
   }
 
+  bounds.dedup()
   bounds
 }
 

@@ -14,7 +14,7 @@ test "nets read back as they were added, whatever their weights and sizes" {
 
 test "shares are cut between nets" {
   nets = samples.graph_of([1, 1, 1], [(1, [0, 1, 2]), (1, [0]), (1, [1]), (1, [1, 2])]).nets
-  expect nets.bounds(3) == [0, 4, 8, 11] and Nets().bounds(3) == [0]
+  expect nets.bounds(3) == [0, 4, 6, 11] and Nets().bounds(3) == [0]
 }
 
 test "sorting pins drops repeats" (numbers: List<u8>) {

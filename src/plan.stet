@@ -1,7 +1,10 @@
 // The last word on an assignment. The search is fast and intricate, and isn't trusted: a Plan can
 // only come from `audit`, which counts everything again from the original parts and nets.
+import parallel
 import ./hypergraph { Bay, Hypergraph, Part }
 import ./nets { Nets, is_head }
+
+const words_per_share = 262_144
 
 pub type Plan {
   pub readonly bay_of: List<Bay>,
@@ -23,7 +26,7 @@ pub fn audit(graph: Hypergraph, capacities: [Int], take bay_of: List<Bay>) -> Pl
     if load > capacities[bay] { return none }
   }
 
-  cost = count_cost(graph, bay_of, capacities.size)
+  cost = count_cost(graph.nets, bay_of, capacities.size)
   Plan { bay_of, loads, cost }
 }
 
@@ -42,41 +45,36 @@ fn count_loads(weights: [Int], bay_of: [Bay], bay_count: Size) -> List<Int> {
   loads
 }
 
-fn count_cost(graph: Hypergraph, bay_of: [Bay], bay_count: Size) -> Int {
-  tested claim result == cost_of(graph.nets, bay_of, graph.nets.words.size)
+// Each thread counts the nets that begin in a share of the words.
+fn count_cost(nets: Nets, bay_of: [Bay], bay_count: Size) -> Int {
+  tested claim result == cost_of(nets, bay_of, nets.words.size)
 
-  var last_net_in = List.filled(bay_count, -1), cost = 0
-  for net, word in graph.nets.words {
-    invariant cost == cost_of(graph.nets, bay_of, net)
-    invariant every last in last_net_in { last < net }
+  size = nets.words.size
+  costs = parallel.filled_by(size.ceil_div(words_per_share), share => {
+    first = nets.next_head(share * words_per_share)
+    end = nets.next_head(min((share + 1) * words_per_share, size))
+    count_share(nets, first, end, bay_of, bay_count)
+  })
 
-    if not is_head(word) { continue }
-    pins = graph.nets.words[net + 1..graph.nets.next_head(net + 1)]
-    cost += graph.nets.weight(net) * (count_bays(pins, bay_of, net, edit last_net_in) - 1)
+  costs.sum()
+}
+
+// A net's head takes off its weight, and its first pin in each bay adds it. Each bay is marked with
+// the last net that reached it, so that the marks never have to be cleared. Nets are too short for
+// a loop over each one's pins to be predicted, so there's one loop for them all.
+fn count_share(nets: Nets, first: Int, end: Int, bay_of: [Bay], bay_count: Size) -> Int {
+  var last_net_in = List.filled(bay_count, -1), net = first, cost = 0
+  for at in first..end {
+    if nets.words.get(at + 32) is some(later) { bay_of.prefetch(later * Int(not is_head(later))) }
+    word = nets.words[at]
+    is_pin = Int(not is_head(word))
+    net = max(net, at * (1 - is_pin))
+    bay = bay_of[word * is_pin]
+    cost += nets.weight(net) * (Int(last_net_in[bay] != net) + is_pin * 2 - 2)
+    last_net_in[bay] = net * is_pin + is_pin - 1
   }
 
   cost
-}
-
-// Counts the bays that a net reaches. It marks each with the net's number, so that the marks never
-// have to be cleared.
-fn count_bays(pins: [Part], bay_of: [Bay], net: Int, edit last_net_in: [Int]) -> Int {
-  proved require every last in last_net_in { last < net }
-  claim every last in last_net_in { last <= net }
-  claim result == bays_reached(pins, bay_of).size
-
-  var count = 0
-  for at, part in pins {
-    invariant every bay in 0..last_net_in.size {
-      (last_net_in[bay] == net) == bays_reached(pins[..at], bay_of).has(bay)
-    }
-
-    bay = bay_of[part]
-    if last_net_in[bay] != net { count += 1 }
-    last_net_in[bay] = net
-  }
-
-  count
 }
 
 // Every part is in exactly one of the bays, and no bay holds more than its capacity.

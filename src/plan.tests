@@ -24,3 +24,10 @@ test "the counts match the plain ones" (sketch: Sketch, seed: u8) {
   expect audit(graph, loads, bay_of)
     == Plan { bay_of, loads, cost: samples.plain_cost(graph, bay_of) }
 }
+
+test "they do when the nets are counted in several shares, and one is longer than a share" {
+  long = List.filled_by(2 * words_per_share, part => Part(part))
+  graph = samples.graph_of(long.map(_ => 1), [(1, long[..9]), (1 << 40, long), (4, long[..2])])
+  bay_of = long.map(part => Bay(part % 3))
+  expect count_cost(graph.nets, bay_of, 3) == 2 + (2 << 40) + 4
+}
