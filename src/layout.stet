@@ -15,10 +15,10 @@ pub const largest_small_net = lanes
 
 // Estimates leave out a net that reaches more bays than this. One move hardly ever changes its
 // cost, and each of its pins would have to look through all of those bays.
-const widest_estimated_net = 128
+pub const widest_estimated_net = 128
 
-// How many of a net's pins are in one bay.
-type Share { bay: Bay, pin_count: u32 }
+// The bays that a large net reaches, in rising order, and how many of its pins are in each.
+pub type Spread { pub readonly bays: List<Bay> = [], pin_counts: List<u32> = [] }
 
 pub type Layout {
   // A place has a part's bay in its low half, and the bay that it's about to move to in its high
@@ -26,8 +26,8 @@ pub type Layout {
   pub readonly places: List<u32>,
   pub readonly loads: List<Int>,
   pub readonly cost: Int,
-  // A large net's shares, sorted by bay, are spreads[spread_at[net / largest_small_net]].
-  spreads: List<List<Share>>,
+  // A large net's is spreads[spread_at[net / largest_small_net]].
+  spreads: List<Spread>,
   spread_at: List<u32>,
   // What `notable_nets` returns, if no part has moved since it was found.
   notable: List<List<Net>>?,
@@ -37,7 +37,7 @@ pub type Layout {
 pub data Move { part: Part, from: Bay, to: Bay, gain: Int, weight: Int }
 
 // The notable nets in one share of the words, and their cost. The large ones have their spreads.
-type Survey { nets: List<Net> = [], large_nets: List<(Net, List<Share>)> = [], cost: Int = 0 }
+type Survey { nets: List<Net> = [], large_nets: List<(Net, Spread)> = [], cost: Int = 0 }
 
 inline fn place_of(bay: Bay, next: Bay) -> u32 { u32(bay) | (u32(next) << 16) }
 
@@ -65,14 +65,14 @@ pub fn Layout.expanded(take self, graph: Hypergraph, take cluster_of: List<Part>
 
 fn surveyed(graph: Hypergraph, take places: List<u32>, take loads: List<Int>) -> Layout {
   surveys = survey_all(graph.nets, places, loads.size)
-  var spreads = List<List<Share>>(), notable = List<List<Net>>(), cost = 0
+  var spreads = List<Spread>(), notable = List<List<Net>>(), cost = 0
   var spread_at = List.filled(graph.nets.words.size.ceil_div(largest_small_net), u32(0))
   for survey in take surveys {
     cost += survey.cost
     notable.push(take survey.nets)
-    for (net, shares) in take survey.large_nets {
+    for (net, spread) in take survey.large_nets {
       spread_at[net / largest_small_net] = u32(spreads.size)
-      spreads.push(shares)
+      spreads.push(spread)
     }
   }
 
@@ -174,22 +174,29 @@ pub inline fn each_bay(bays: [u32; lanes], some_lanes: u64, visit: fn(u32, u64))
 // Returns how many bays the net reaches.
 fn Survey.add_large(edit self, net: Net, bays: [u32], bay_count: Size) -> Int {
   hint.no_inline()
-  var shares = List<Share>()
+  var spread = Spread {}
   if bay_count <= 4 * bays.size {
     var counts = List.filled(bay_count, u32(0))
     for bay in bays { counts[bay] += 1 }
     for bay, pin_count in counts {
-      if pin_count > 0 { shares.push(Share { bay: Bay(bay), pin_count }) }
+      if pin_count > 0 { spread.add(Bay(bay), pin_count) }
     }
   } else {
-    for same in bays.sorted().chunks_by(bay => bay) {
-      shares.push(Share { bay: Bay(same[0]), pin_count: u32(same.size) })
-    }
+    for same in bays.sorted().chunks_by(bay => bay) { spread.add(Bay(same[0]), u32(same.size)) }
   }
 
-  reached = shares.size
-  @large_nets.push((net, shares))
+  reached = spread.bays.size
+  @large_nets.push((net, spread))
   reached
+}
+
+inline fn Spread.add(edit self, bay: Bay, pin_count: u32) {
+  @bays.push(bay)
+  @pin_counts.push(pin_count)
+}
+
+pub inline fn Spread.pins_in(self, bay: Bay) -> Int {
+  @pin_counts[@bays.find_unit(bay) else return 0]
 }
 
 // Returns the nets that are cut, large or weightless, or have one pin, in several lists. Any other
@@ -202,9 +209,9 @@ pub inline fn Layout.bay_of(self, part: Int) -> Bay { Bay(bay_at(@places[part]))
 
 pub fn Layout.assignment(self) -> List<Bay> { parallel.map(@places, place => Bay(bay_at(place))) }
 
-pub inline fn Layout.bays_reached_by_large(self, net: Int) -> Int { @spread(net).size }
-
-inline fn Layout.spread(self, net: Int) -> [Share] { @spreads[@spread_at[net / largest_small_net]] }
+pub inline fn Layout.spread(self, net: Int) -> read Spread {
+  @spreads[@spread_at[net / largest_small_net]]
+}
 
 pub fn Layout.fits(self, capacities: [Int]) -> Bool {
   every bay in 0..@loads.size { @loads[bay] <= capacities[bay] }
@@ -236,16 +243,23 @@ pub fn Layout.begin(edit self, batch: [Move]) {
 
 // Returns how many more bays the large net reaches.
 pub fn Layout.move_pin(edit self, net: Net, from: Bay, to: Bay) -> Int {
-  edit shares = @spreads[@spread_at[net / largest_small_net]]
-  before = shares.size
-  left = shares.partition_point(share => share.bay < from)
-  shares[left].pin_count -= 1
-  if shares[left].pin_count == 0 { shares.remove(left) }
+  edit spread = @spreads[@spread_at[net / largest_small_net]]
+  before = spread.bays.size
+  left = spread.bays.partition_point(bay => bay < from)
+  spread.pin_counts[left] -= 1
+  if spread.pin_counts[left] == 0 {
+    spread.bays.remove(left)
+    spread.pin_counts.remove(left)
+  }
 
-  joined = shares.partition_point(share => share.bay < to)
-  if shares.get(joined)?.bay != to { shares.insert(joined, Share { bay: to, pin_count: 0 }) }
-  shares[joined].pin_count += 1
-  shares.size - before
+  joined = spread.bays.partition_point(bay => bay < to)
+  if spread.bays.get(joined) != to {
+    spread.bays.insert(joined, to)
+    spread.pin_counts.insert(joined, 0)
+  }
+
+  spread.pin_counts[joined] += 1
+  spread.bays.size - before
 }
 
 pub fn Layout.finish(edit self, batch: [Move], rise_in_cost: Int) {
@@ -296,13 +310,10 @@ pub fn Gains.estimate(edit self, graph: Hypergraph, layout: Layout, part: Int) {
     if weight == 0 { continue }
     if short_size(graph.nets.words[net]) <= largest_small_net {
       @add_small(graph.pins(net), weight, layout, home)
-    } else if layout.spread(net).size <= widest_estimated_net {
-      for share in layout.spread(net) {
-        if share.bay != home {
-          @add_pull(share.bay, weight)
-        } else if share.pin_count > 1 {
-          @of_leaving -= weight
-        }
+    } else if layout.spread(net).bays.size <= widest_estimated_net {
+      if layout.spread(net).pins_in(home) > 1 { @of_leaving -= weight }
+      for bay in layout.spread(net).bays {
+        if bay != home { @add_pull(bay, weight) }
       }
     }
   }

@@ -1,11 +1,13 @@
 // One thread's work in refinement: finding parts' best moves, and measuring what a batch does.
+import hint
 import masks
 import ./gathering { Run, each_block, lookahead, prefetch_net, store_block }
 import ./hypergraph { Bay, Hypergraph, Part }
 import ./layout {
   Gains, Layout, Move, bay_at, each_bay, first_lanes, lanes_with, largest_small_net, next_bay_at,
+  widest_estimated_net,
 }
-import ./nets { Net, short_size }
+import ./nets { Net, head_bit, short_size }
 import ./rows { Row, lanes, load, look_up, make_room, row_of, store, use_vectors }
 import ./waking { Outbox, Region }
 
@@ -98,21 +100,32 @@ pub simd fn Prober.propose(
     for index, part in parts[done..done + @run.part_count] {
       graph.part_weights.prefetch(part)
       from = layout.bay_of(part)
-      outlook = @outlook(@run.starts[index], @run.starts[index + 1], from)
-      margin = outlook.loss - outlook.pull - outlook.large_weight
-      var to: Bay? = none, gain = -margin
-      if margin <= 0 and (outlook.large_weight > 0 or outlook.is_tied) {
-        @gains.estimate(graph, layout, part)
-        to = @gains.best_neighbor(bay => @gains.of_moving_to(bay) >= 0)
-        if to is some(bay) { gain = @gains.of_moving_to(bay) }
-      } else if margin <= 0 and outlook.pull > 0 {
-        to = Bay(outlook.bay)
+      (first, end) = (@run.starts[index], @run.starts[index + 1])
+      var outlook = @small_outlook(first, end, from)
+      margin = outlook.loss - outlook.pull - outlook.unseen
+      if margin <= 0 and outlook.unseen > 0 {
+        outlook = @add_large_nets(layout, first, end, from, outlook)
       }
 
-      if to is some(bay) {
-        moves.push(Move { part, from, to: bay, gain, weight: 0 })
-      } else {
+      for bay in @pulled[..outlook.bay_count] { @pulls[bay] = 0 }
+
+      if max(outlook.pull, outlook.unseen) < max(outlook.loss, 1) {
         region.put_to_sleep(part, margin)
+      } else if outlook.pull > outlook.unseen and not outlook.is_tied {
+        moves.push(Move {
+          part,
+          from,
+          to: Bay(outlook.bay),
+          gain: outlook.pull - outlook.loss,
+          weight: 0,
+        })
+      } else {
+        @gains.estimate(graph, layout, part)
+        if @gains.best_neighbor(bay => @gains.of_moving_to(bay) >= 0) is some(to) {
+          moves.push(Move { part, from, to, gain: @gains.of_moving_to(to), weight: 0 })
+        } else {
+          region.put_to_sleep(part, margin)
+        }
       }
     }
 
@@ -122,38 +135,75 @@ pub simd fn Prober.propose(
   for edit move in moves { move.weight = graph.part_weights[move.part] }
 }
 
-// What a part's small nets say: what it loses by leaving, and the bay that pulls it most. That
-// settles its move, unless its large nets weigh anything or another bay pulls as much.
-type Outlook { loss: Int, pull: Int, bay: u32, is_tied: Bool, large_weight: Int }
+// What a part loses by leaving, and which pulls it most of the bays that its small nets reach. The
+// first bay_count of `pulled` are those bays. No other pulls by more than `unseen`.
+type Outlook {
+  loss: Int = 0,
+  unseen: Int = 0,
+  bay_count: Int = 0,
+  bay: u32 = 0,
+  pull: Int = 0,
+  is_tied: Bool = false,
+}
 
-inline fn Prober.outlook(edit self, first: Int, end: Int, home: Bay) -> Outlook {
+inline fn Outlook.consider(edit self, bay: u32, pull: Int) {
+  @is_tied = (pull == @pull) | (@is_tied & (pull < @pull))
+  @bay = if pull > @pull { bay } else { @bay }
+  @pull = max(@pull, pull)
+}
+
+// It counts only the small nets' pulls and losses.
+inline fn Prober.small_outlook(edit self, first: Int, end: Int, home: Bay) -> Outlook {
   links = @links[first..end]
-  var loss = 0, large_weight = 0, cut_count = 0
+  var outlook = Outlook {}, cut_count = 0
   for index, link in links {
     others = first_lanes(link.others)
     at_home = lanes_with(@bays_of(link), home) & others
-    loss += link.weight * Int(at_home != 0)
-    large_weight += link.weight * Int(link.is_large)
+    outlook.loss += link.weight * Int(at_home != 0)
+    outlook.unseen += link.weight * Int(link.is_large)
     @cut_links[cut_count] = u32(index)
     cut_count += Int((at_home != others) & (link.weight > 0))
   }
 
-  var pulled_count = 0, pull = 0, best: u32 = 0, is_tied = false
   for index in @cut_links[..cut_count] {
     link = links[index]
     bays = @bays_of(link)
     each_bay(bays, first_lanes(link.others) & ~lanes_with(bays, home), (bay, _) => {
-      @pulled[pulled_count] = bay
-      pulled_count += Int(@pulls[bay] == 0)
+      @pulled[outlook.bay_count] = bay
+      outlook.bay_count += Int(@pulls[bay] == 0)
       @pulls[bay] += link.weight
-      is_tied = (@pulls[bay] == pull) | (is_tied & (@pulls[bay] < pull))
-      best = if @pulls[bay] > pull { bay } else { best }
-      pull = max(pull, @pulls[bay])
+      outlook.consider(bay, @pulls[bay])
     })
   }
 
-  for bay in @pulled[..pulled_count] { @pulls[bay] = 0 }
-  Outlook { loss, pull, bay: best, is_tied, large_weight }
+  outlook
+}
+
+// A large net may reach many bays, so it only looks for those that the small nets do.
+fn Prober.add_large_nets(
+  edit self,
+  layout: Layout,
+  first: Int,
+  end: Int,
+  home: Bay,
+  small: Outlook,
+) -> Outlook {
+  hint.no_inline()
+  var outlook = Outlook { loss: small.loss, bay_count: small.bay_count }
+  pulled = @pulled[..small.bay_count]
+  for index, link in @links[first..end] {
+    if not link.is_large { continue }
+    spread = layout.spread(@run.nets[first + index])
+    if spread.bays.size > widest_estimated_net { continue }
+    outlook.loss += link.weight * Int(spread.pins_in(home) > 1)
+    outlook.unseen += link.weight * Int(spread.bays.size > 1)
+    for bay in pulled {
+      @pulls[bay] += link.weight * Int(spread.pins_in(Bay(bay)) > 0)
+    }
+  }
+
+  for bay in pulled { outlook.consider(bay, @pulls[bay]) }
+  outlook
 }
 
 inline fn Prober.bays_of(self, link: Link) -> Row {
@@ -222,25 +272,27 @@ fn wake_pins(graph: Hypergraph, net: Net, edit outbox: Outbox) {
 // so that comes off, along with the most that the net could give to a move.
 pub simd fn nudge_notable(graph: Hypergraph, layout: Layout, nets: [Net], edit outbox: Outbox) {
   use_vectors()
+  words = graph.nets.words[..]
   for index, net in nets {
-    if nets.get(index + lookahead) is some(later) { prefetch_net(graph.nets.words, later) }
+    if nets.get(index + lookahead) is some(later) { prefetch_net(words, later) }
+    if nets.get(index + lookahead / 2) is some(later) and later + 4 < words.size {
+      for pin in 1..=4 { layout.places.prefetch(words[later + pin] & ~head_bit) }
+    }
+
     (pins, weight) = (graph.pins(net), graph.nets.weight(net))
     if pins.size > largest_small_net {
-      is_cut = layout.bays_reached_by_large(net) > 1
+      is_cut = layout.spread(net).bays.size > 1
       for pin in pins { outbox.nudge(pin, 1 + weight, is_cut) }
       continue
     }
 
     var bays = [u32(0); lanes]
     for lane, pin in pins { bays[lane] = layout.bay_of(pin) }
-    var alone: u64 = 0, bay_count = 0
-    each_bay(bays, first_lanes(pins.size), (_, its_lanes) => {
-      alone |= its_lanes * u64(Int(its_lanes.count_ones() == 1))
-      bay_count += 1
-    })
-
+    its_lanes = first_lanes(pins.size)
+    is_cut = lanes_with(bays, bays[0]) & its_lanes != its_lanes
     for lane, pin in pins {
-      outbox.nudge(pin, 1 + weight * Int((alone >> lane) & 1), bay_count > 1)
+      is_alone = (lanes_with(bays, bays[lane]) & its_lanes).count_ones() == 1
+      outbox.nudge(pin, 1 + weight * Int(is_alone), is_cut)
     }
   }
 }

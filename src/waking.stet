@@ -65,7 +65,9 @@ pub fn Region.receive(edit self, outboxes: [Outbox]) {
   edit due = @due[..]
   first = u32(@first)
   for outbox in outboxes {
-    for Nudge { part, change } in outbox.lists[@index] {
+    nudges = outbox.lists[@index][..]
+    for index, Nudge { part, change } in nudges {
+      if nudges.get(index + 24) is some(later) { states.prefetch(later.part - first) }
       at = part - first
       state = u32(states[at])
       left = (state & ~1).saturating_sub(change & ~1) | (state & change & 1)
