@@ -18,7 +18,8 @@ pub type Clusters {
   pub readonly max_weight: Int,
 }
 
-pub data Proposal { part: Part, target: Part }
+// The weight is the part's own.
+pub data Proposal { part: Part, target: Part, weight: Int }
 
 pub fn Clusters.new(graph: Hypergraph, max_weight: Int) -> Clusters {
   count = graph.part_count()
@@ -43,7 +44,6 @@ pub fn Clusters.settle(edit self, proposals: [Proposal], enough: Int) {
     if proposals.get(index + lookahead) is some(later) {
       @tags.prefetch(later.part)
       @tags.prefetch(later.target)
-      @weights.prefetch(later.part)
       @weights.prefetch(later.target)
     }
 
@@ -55,7 +55,7 @@ pub fn Clusters.settle(edit self, proposals: [Proposal], enough: Int) {
 // target that has joined a cluster is followed there, and a cluster that has filled up refuses.
 inline fn Clusters.join(edit self, proposal: Proposal) -> Bool {
   leader = leader_of(proposal.target, @tags[proposal.target])
-  weight = @weights[leader] + @weights[proposal.part]
+  weight = @weights[leader] + proposal.weight
   if @tags[proposal.part] != alone or leader == proposal.part or weight > @max_weight {
     return false
   }

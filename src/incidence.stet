@@ -1,6 +1,7 @@
 // The nets that each part is on, in rising order.
 import parallel
 import ./nets { Net, Nets, is_head }
+import ./rows { use_vectors }
 
 // Fewer words than this are indexed on one thread, which is half the work.
 const words_for_threads = 200_000
@@ -33,45 +34,55 @@ pub fn Incidence.new(nets: Nets, part_count: Size) -> Incidence {
 }
 
 fn indexed_directly(nets: Nets, part_count: Size) -> Incidence {
-  (starts, sorted) = sorted_pins(nets.words, part_count, 0, (net, _) => net)
+  var starts = List.filled(part_count + 2, u32(0))
+  for word in nets.words { starts[min(Int(word), part_count) + 1] += 1 }
+  pin_count = start_groups(edit starts)
+  var sorted = List.filled(nets.words.size, Net(0)), net: Net = 0
+  for at, word in nets.words {
+    net = if is_head(word) { Net(at) } else { net }
+    add_to_group(edit sorted, edit starts[min(Int(word), part_count) + 1], net)
+  }
+
+  starts.truncate(part_count + 1)
+  sorted.truncate(pin_count)
   Incidence { starts, nets: sorted }
 }
 
-// Does a counting sort of the pins by their groups of 2^shift parts. Returns where each group
-// starts, and a cell for each pin. The heads go to one more group, which saves a branch.
-inline fn sorted_pins(
-  words: [u32],
-  group_count: Size,
-  shift: Int,
-  cell_for: fn(u32, u32) -> u32,
-) -> (List<u32>, List<u32>) {
+// These are counting sorts, in which the heads go to one more group, since that saves a branch.
+// Group g's count is at g + 1. That becomes its next free place, and so in the end the next group's
+// start. Returns where the heads start.
+fn start_groups(edit counts: [u32]) -> Int {
+  var total: u32 = 0
+  for edit count in counts { (count, total) = (total, total + count) }
+  counts[counts.size - 1]
+}
+
+inline fn add_to_group(edit sorted: [u32], edit next: u32, item: u32) {
+  sorted[next] = item
+  next += 1
+}
+
+// Sorts the pins of some nets by their groups of 2^shift parts.
+simd fn Share.new(words: [u32], first: Net, shift: Int, group_count: Size) -> Share {
   require 0 <= shift <= max_group_bits
 
-  var starts = List.filled(group_count + 2, u32(0))
-  for word in words { starts[group_of(word, shift, group_count) + 1] += 1 }
+  use_vectors()
+  var groups = List.filled(words.size, u16(0)), starts = List.filled(group_count + 2, u32(0))
+  (last_group, mask) = (u32(u16(group_count)), (u32(1) << shift) - 1)
+  for at, word in words { groups[at] = u16.wrap(min(word >> shift, last_group)) }
+  edit counts = starts[1..]
+  for group in groups { counts[group] += 1 }
+  _ = start_groups(edit starts)
 
-  // While it's being filled, group g's next free place is starts[g + 1].
-  var total: u32 = 0
-  for edit start in starts { (start, total) = (total, total + start) }
-
-  pin_count = starts[group_count + 1]
-  var cells = List.filled(pin_count + 1, u32(0)), net: u32 = 0
+  var cells = List.filled(words.size, u32(0)), net: u32 = 0
+  edit next = starts[1..]
   for at, word in words {
-    net = max(net, u32.wrap(at) * (word >> 31))
-    edit next = starts[group_of(word, shift, group_count) + 1]
-    cells[next] = cell_for(net, word)
-    next += u32(Int(not is_head(word)))
+    net = if is_head(word) { u32.wrap(at) <<% 16 } else { net }
+    add_to_group(edit cells, edit next[groups[at]], net | (word & mask))
   }
 
   starts.truncate(group_count + 1)
-  cells.truncate(pin_count)
-  (starts, cells)
-}
-
-inline fn group_of(word: u32, shift: Int, group_count: Size) -> Int {
-  require 0 <= shift <= max_group_bits
-
-  min(Int(word >> shift), group_count)
+  Share { first, starts, cells }
 }
 
 // Threads can't all write to one array. So each first sorts a share of the pins by the group of
@@ -83,11 +94,7 @@ fn indexed_by_groups(nets: Nets, part_count: Size, words_per_share: Int) -> Inci
   group_count = part_count.ceil_div(width)
   bounds = nets.bounds(words_per_share)
   shares = parallel.filled_by(bounds.size - 1, index => {
-    words = nets.words[bounds[index]..bounds[index + 1]]
-    mask = u32(width - 1)
-    (starts, cells) =
-      sorted_pins(words, group_count, shift, (net, part) => (net <<% 16) | (part & mask))
-    Share { first: Net(bounds[index]), starts, cells }
+    Share(nets.words[bounds[index]..bounds[index + 1]], Net(bounds[index]), shift, group_count)
   })
 
   var group_starts = List.filled(group_count + 1, 0)

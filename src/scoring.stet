@@ -26,7 +26,6 @@ pub type Scorer {
   portions: List<F32> = [],
   starts: List<Size> = [],
   scores: List<F32> = [],
-  targets: List<Part> = [],
   table: Table = Table {},
 }
 
@@ -40,19 +39,48 @@ pub fn Scorer.propose(
   seed: u64,
   edit proposals: List<Proposal>,
 ) {
-  var done = 0
+  // Looking up every cluster's weight is slow, and needless while few are full. So then only the
+  // winner's is, and a part that doesn't fit in its winner is scored again.
+  are_many_full = clusters.max_weight / 4 < graph.total_weight() / clusters.count
+  var targets = @targets_of(graph, clusters, parts, seed, are_many_full)
+  if not are_many_full and 2 * clusters.heaviest > clusters.max_weight {
+    var misfits = List<Int>()
+    for index, part in parts {
+      weight = clusters.weights[part] + clusters.weights[targets[index]]
+      if weight > clusters.max_weight { misfits.push(index) }
+    }
+
+    second_targets = @targets_of(graph, clusters, misfits.map(index => parts[index]), seed, true)
+    for number, index in misfits { targets[index] = second_targets[number] }
+  }
+
+  for index, part in parts {
+    target = targets[index]
+    if target != part {
+      proposals.push(Proposal { part, target, weight: clusters.weights[part] })
+    }
+  }
+}
+
+// A part that has no cluster to join is its own target.
+fn Scorer.targets_of(
+  edit self,
+  graph: Hypergraph,
+  clusters: Clusters,
+  parts: [Part],
+  seed: u64,
+  skips_full: Bool,
+) -> List<Part> {
+  var targets = parts.list(), done = 0
   while done < parts.size {
     @run.gather(graph, parts[done..])
     count = @list_neighbors(graph)
     find_leaders(edit @neighbors, count, clusters.tags)
-    run_parts = parts[done..done + @run.part_count]
-    @choose(run_parts, clusters, seed)
-    for index, part in run_parts {
-      if @targets[index] != part { proposals.push(Proposal { part, target: @targets[index] }) }
-    }
-
+    @choose(edit targets[done..done + @run.part_count], clusters, seed, skips_full)
     done += @run.part_count
   }
+
+  targets
 }
 
 // Returns how many were listed.
@@ -114,24 +142,30 @@ inline fn count_members(leaders: [Part], count: Int, tags: [u32], edit members: 
   }
 }
 
-// It goes backward, so that each part may overwrite whatever follows its own items.
-simd fn Scorer.choose(edit self, parts: [Part], clusters: Clusters, seed: u64) {
+// Replaces each of the run's parts by its target. It goes backward, so that each part may overwrite
+// whatever follows its own items.
+simd fn Scorer.choose(
+  edit self,
+  edit parts: [Part],
+  clusters: Clusters,
+  seed: u64,
+  skips_full: Bool,
+) {
   use_vectors()
   tags = clusters.tags[..]
   make_room(edit @scores, @neighbors.size, 0.0)
-  make_room(edit @targets, parts.size, 0)
-  may_be_full = 2 * clusters.heaviest > clusters.max_weight
   var end = @starts[@run.net_count()]
-  if not may_be_full { count_members(@neighbors, end, tags, edit @scores) }
+  if not skips_full { count_members(@neighbors, end, tags, edit @scores) }
 
-  for index, part in reverse parts {
+  for index in reverse 0..parts.size {
+    part = parts[index]
     first = @starts[@run.starts[index]]
     var count = end - first
     edit leaders = @neighbors[first..end + 2 * lanes]
     edit portions = @portions[first..end + 2 * lanes]
     edit scores = @scores[first..end + 2 * lanes]
     end = first
-    if may_be_full {
+    if skips_full {
       room = clusters.max_weight - clusters.weights[part]
       count = keep_open(edit leaders[..count], edit portions[..count], clusters.weights, room)
     }
@@ -141,10 +175,10 @@ simd fn Scorer.choose(edit self, parts: [Part], clusters: Clusters, seed: u64) {
       count = @table.add_up(edit leaders[..count], edit portions[..count])
     }
 
-    if is_added_up or may_be_full { count_members(leaders, count, tags, edit scores) }
+    if is_added_up or skips_full { count_members(leaders, count, tags, edit scores) }
     if not is_added_up { add_up_in_pairs(leaders, edit portions, count) }
     best = divide(portions, edit scores, count)
-    @targets[index] = break_tie(part, leaders, scores, count, best, seed)
+    parts[index] = break_tie(part, leaders, scores, count, best, seed)
   }
 }
 
