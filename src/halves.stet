@@ -3,7 +3,8 @@
 import hint
 import ./gathering { block, each_block, store_block }
 import ./hypergraph { Hypergraph, Part }
-import ./nets { Net }
+import ./nets { Net, Nets }
+import ./queue { Queues, locked_gain }
 import ./rows { make_room }
 
 const max_passes = 8
@@ -30,8 +31,9 @@ pub fn Goal.loosened(self, graph: Hypergraph) -> Goal {
   Goal { ..self, limits }
 }
 
-// A part that has moved in this pass is locked, and so is its side of each of its nets. A locked
-// count is too large to look like 0 or 1, which is right, since that pin won't move again.
+// A part that has moved in this pass is locked. It's left out of its nets' counts, which get a flag
+// on its side instead. A flagged count doesn't look like 0 or 1, which is right, since that pin
+// won't move again.
 const locked_part: u8 = 2
 const locked_count: u32 = 0x8000_0000
 
@@ -49,20 +51,40 @@ pub fn Halves.new(graph: Hypergraph, take side_of: List<Side>) -> Halves {
   var loads = [0, 0]
   for part, side in side_of { loads[side] += graph.part_weights[part] }
 
-  var cut = 0, gains = List.filled(graph.part_count(), 0)
-  var pins_on = List.filled(graph.nets.words.size / 2, [u32(0); 2])
-  graph.nets.each((net, pins) => {
-    weight = graph.nets.weight(net)
-    var ones: u32 = 0
-    for part in pins { ones += u32(side_of[part]) }
-    counts = [u32(pins.size) - ones, ones]
+  words = graph.nets.words[..]
+  ones_so_far = running_ones(words, side_of)
+  var pins_on = List.filled(words.size / 2, [u32(0); 2]), cut = 0, net = 0
+  var gains_from = List.filled(pins_on.size, [0, 0])
+  while net < words.size {
+    (size, weight) = (graph.nets.size_of(net), graph.nets.weight(net))
+    ones = ones_so_far[net + size] - ones_so_far[net]
+    counts = [u32(size) - ones, ones]
     pins_on[net / 2] = counts
+    gains_from[net / 2] = [weight * gain_from(counts, 0), weight * gain_from(counts, 1)]
     cut += weight * Int((counts[0] > 0) & (counts[1] > 0))
-    gain_on = [weight * gain_from(counts, 0), weight * gain_from(counts, 1)]
-    for part in pins { gains[part] += gain_on[side_of[part]] }
-  })
+    net += size + 1
+  }
 
+  gains =
+    List.filled_by(side_of.size, part => total_gain(graph.nets_of(part), gains_from, side_of[part]))
   Halves { side_of, loads, cut, pins_on, gains }
+}
+
+// For each word, how many of the pins up to it are on side 1. Nets are too short for a loop over
+// each one's pins to be predicted, so a head counts as one more part, on side 0.
+fn running_ones(words: [u32], side_of: [Side]) -> List<u32> {
+  sides = side_of + [Side(0)]
+  var total: u32 = 0
+  words.map(word => {
+    total += u32(sides[min(word, side_of.size)])
+    total
+  })
+}
+
+fn total_gain(nets: [Net], gains_from: [[Int; 2]], side: Side) -> Int {
+  var total = 0
+  for net in nets { total += gains_from[net / 2][side] }
+  total
 }
 
 // Whether a pin on this side would mend its net (1) or cut it (-1) by leaving.
@@ -78,8 +100,7 @@ pub fn Halves.best_grown_from(graph: Hypergraph, goal: Goal, firsts: [Part]) -> 
   undivided = Halves(graph, List.filled(graph.part_count(), 0))
   var pass = Pass(), best: Halves? = none, settled = List<List<Side>>()
   for first in firsts {
-    var halves = copy undivided
-    pass.grow(graph, goal, first, edit halves)
+    var halves = pass.grow(graph, goal, first, undivided)
 
     // A try that gets to where an earlier one has been would only follow it to the same end.
     var path = List<List<Side>>(), is_new = true
@@ -114,36 +135,25 @@ pub fn Halves.improve(edit self, graph: Hypergraph, goal: Goal) {
   }
 }
 
-// A split as a pass changes it, apart from the counts of pins, which are too many to copy.
+// A copy of a split, as a pass changes it.
 type Pass {
-  // Each part's side, or else `locked_part`. Only the gains of those that aren't locked are right.
+  // Each part's side, or else `locked_part`. A locked part's gain is `locked_gain`.
   states: List<u8> = [],
   gains: List<Int> = [],
+  pins_on: List<[u32; 2]> = [],
   loads: [Int; 2] = [0, 0],
   cut: Int = 0,
-  // The weight of the nets that are locked on both sides, and so will stay cut.
-  lasting_cut: Int = 0,
   moved: List<Part> = [],
-  // The parts that aren't locked, by side and by gain. Each has an entry with at least its real
-  // gain. One whose gain has fallen is only put right when it comes to the top.
-  heaps: [Heap<Entry>; 2] = [Heap(), Heap()],
+  queues: Queues = Queues(),
   // Buffers for one move.
   changes: List<Change> = [],
+  effects: List<Int> = [],
   pins: List<Part> = [],
   effect_at: List<u32> = [],
-  effects: List<Effect> = [],
 }
 
-type Entry { gain: Int, part: Part }
-
-// A net whose pins' gains change: by `rise` times its weight on the side that the part left, and by
-// minus `fall` times its weight on the other.
-type Change { net: Net, rise: u16, fall: u16 }
-
-// What a change does to a pin in one of the three states.
-type Effect { gain: Int, is_rise: Int }
-
-inline fn comes_first(a: Entry, b: Entry) -> Bool { a.gain > b.gain }
+// A net whose pins' gains change, with its counts of those that a part left and those that it met.
+type Change { net: Net, left: u32, met: u32 }
 
 fn Pass.new() -> Pass { Pass {} }
 
@@ -152,36 +162,27 @@ fn Pass.copy_split(edit self, halves: Halves) {
   for side in halves.side_of { @states.push(side) }
   @gains.clear()
   @gains.extend(halves.gains)
-  (@loads, @cut, @lasting_cut) = (halves.loads, halves.cut, 0)
+  @pins_on.clear()
+  @pins_on.extend(halves.pins_on)
+  (@loads, @cut) = (halves.loads, halves.cut)
 }
 
 fn Pass.start(edit self, halves: Halves) {
   @copy_split(halves)
   @moved.clear()
-  var entries = [
-    replace(edit @heaps[0], Heap()).into_list(),
-    replace(edit @heaps[1], Heap()).into_list(),
-  ]
-  for edit list in entries { list.clear() }
-  for part, side in halves.side_of {
-    entries[side].push(Entry { gain: halves.gains[part], part: Part(part) })
-  }
-
-  for side in 0..2 { @heaps[side] = Heap.of(entries[side].take(), comes_first) }
+  @queues.start(@states, @gains)
 }
 
 // Starts side 1 from one part, and adds whichever cuts least until it reaches its target.
-fn Pass.grow(edit self, graph: Hypergraph, goal: Goal, first: Part, edit halves: Halves) {
-  @start(halves)
+fn Pass.grow(edit self, graph: Hypergraph, goal: Goal, first: Part, undivided: Halves) -> Halves {
+  @start(undivided)
   var next: Part? = first
   while @loads[1] < goal.targets[1] and next is some(part) {
-    @move_and_lock(graph, part, edit halves.pins_on)
+    @move_and_lock(graph, part)
     next = @best_on(0)
   }
 
-  var side_of = halves.side_of.take()
-  for part in @moved { side_of[part] = 1 }
-  halves = Halves(graph, side_of)
+  Halves(graph, @states.map(state => Side(Int(state == locked_part))))
 }
 
 // Moves each part at most once, and keeps the best split that it saw. Returns whether that's better
@@ -189,151 +190,147 @@ fn Pass.grow(edit self, graph: Hypergraph, goal: Goal, first: Part, edit halves:
 fn Pass.run(edit self, graph: Hypergraph, goal: Goal, edit halves: Halves) -> Bool {
   @start(halves)
   var best = halves.rank(goal), kept = 0
-  while @moved.size - kept < patience and (0, @lasting_cut) < best and @choose(goal) is some(part) {
-    @move_and_lock(graph, part, edit halves.pins_on)
+  while @moved.size - kept < patience and @choose(goal) is some(part) {
+    @move_and_lock(graph, part)
     rank = (excess(@loads, goal), @cut)
     if rank < best { (best, kept) = (rank, @moved.size) }
-  }
-
-  for part in @moved {
-    unmove(graph.nets_of(part), halves.side_of[part], edit halves.pins_on)
   }
 
   if kept > 0 { @replay(graph, kept, edit halves) }
   kept > 0
 }
 
-// Undoes a part's move from this side, and unlocks its nets.
-fn unmove(nets: [Net], side: Side, edit pins_on: [[u32; 2]]) {
-  for net in nets {
-    edit counts = pins_on[net / 2]
-    counts[side] += 1
-    counts[1 - side] = (counts[1 - side] & ~locked_count) - 1
-  }
-}
-
-// Makes the first moves of the pass for good.
+// Makes the first moves of the pass for good. They're usually far fewer than the rest.
 fn Pass.replay(edit self, graph: Hypergraph, count: Int, edit halves: Halves) {
   @copy_split(halves)
   for index in 0..count {
     part = @moved[index]
-    _ = @move(graph, part, 0, edit halves.pins_on)
+    _ = @move(graph, part, false)
     halves.side_of[part] = 1 - halves.side_of[part]
     @states[part] = halves.side_of[part]
     @gains[part] = -@gains[part]
   }
 
   swap(edit halves.gains, edit @gains)
+  swap(edit halves.pins_on, edit @pins_on)
   (halves.loads, halves.cut) = (@loads, @cut)
 }
 
-fn Pass.move_and_lock(edit self, graph: Hypergraph, part: Part, edit pins_on: [[u32; 2]]) {
+fn Pass.move_and_lock(edit self, graph: Hypergraph, part: Part) {
   from = Side(@states[part])
   @moved.push(part)
-  risen = @move(graph, part, locked_count, edit pins_on)
-  edit heap = @heaps[from]
-  for other in @pins[..risen] {
-    heap.push(Entry { gain: @gains[other], part: other }, comes_first)
-  }
+  risen = @move(graph, part, true)
+  @gains[part] = locked_gain
+  @queues.note_move(from, @pins[..risen], @gains)
 }
 
-// Moves a part to the other side, where it adds `lock` to its nets' counts. Returns how many times
-// a net raised another part's gain, and leaves those parts in order at the start of `pins`.
+// Moves a part to the other side. Returns how many times a net raised another part's gain, and
+// leaves those parts in order at the start of `pins`.
 //
 // Which nets and pins that affects is hard to predict, so each step lists them without a branch.
-simd fn Pass.move(
-  edit self,
-  graph: Hypergraph,
-  part: Part,
-  lock: u32,
-  edit pins_on: [[u32; 2]],
-) -> Int {
+fn Pass.move(edit self, graph: Hypergraph, part: Part, locks: Bool) -> Int {
   from = Side(@states[part])
-  to: Side = 1 - from
   @states[part] = locked_part
   @loads[from] -= graph.part_weights[part]
-  @loads[to] += graph.part_weights[part]
+  @loads[1 - from] += graph.part_weights[part]
   @cut -= @gains[part]
 
   nets = graph.nets_of(part)
-  make_room(edit @changes, nets.size + 1, Change { net: 0, rise: 0, fall: 0 })
-  edit changes = @changes[..]
-  var change_count = 0, lasting_cut = 0
+  make_room(edit @changes, nets.size, Change { net: 0, left: 0, met: 0 })
+  count = recount(nets, from, locks, edit @pins_on, edit @changes[..nets.size])
+  make_room(edit @effects, 3 * count, 0)
+  loop {
+    if list_effects(graph.nets, @changes[..count], from, edit @effects, edit @pins, edit @effect_at)
+        is some(size) {
+      return apply_effects(edit @pins[..size], @effect_at[..size], @effects, @states, edit @gains)
+    }
+
+    @pins.grow_to(2 * @pins.size + 1024, 0)
+    @effect_at.grow_to(@pins.size, 0)
+  }
+}
+
+// Moves a pin of each net, and lists the nets that change the gain of some part that isn't locked.
+fn recount(
+  nets: [Net],
+  from: Side,
+  locks: Bool,
+  edit pins_on: [[u32; 2]],
+  edit changes: [Change],
+) -> Int {
+  require changes.size == nets.size
+
+  hint.no_inline()
+  var count = 0
   for net in nets {
     edit counts = pins_on[net / 2]
-    (left, met) = (counts[from] - 1, counts[to])
-    (counts[from], counts[to]) = (left, (met + 1) | lock)
-    lasting_cut += graph.nets.weight(net) * Int((left & ~met) >> 31)
-    changes[change_count] = Change {
-      net,
-      rise: u16(Int(left == 1) + Int(met == 0)),
-      fall: u16(Int(met == 1) + Int(left == 0)),
-    }
-
-    change_count += Int(min(left, met) <= 1)
+    (left, met) = (counts[from] - 1, counts[1 - from])
+    (counts[from], counts[1 - from]) = (left, if locks { met | locked_count } else { met + 1 })
+    changes[count] = Change { net, left, met }
+    count += Int(min(left, met) <= 1) & Int((left | met) & ~locked_count != 0)
   }
 
-  @lasting_cut += lasting_cut
-  make_room(edit @effects, 3 * change_count, Effect { gain: 0, is_rise: 0 })
-  var pin_count = 0
-  for index, change in changes[..change_count] {
-    (size, weight) = (graph.nets.size_of(change.net), graph.nets.weight(change.net))
-    @effects[3 * index + from] = Effect {
-      gain: weight * change.rise,
-      is_rise: Int(change.rise > 0),
-    }
+  count
+}
 
-    @effects[3 * index + to] = Effect { gain: -weight * change.fall, is_rise: 0 }
-    if @pins.size < pin_count + size + block {
-      hint.cold_path()
-      @pins.grow_to(2 * (pin_count + size + block), 0)
-      @effect_at.grow_to(@pins.size, 0)
-    }
+// Each change has an effect for a pin in each of the three states: twice what its gain changes by,
+// plus 1 if that counts as a rise. Lists the changes' pins, each with where its net's effects are.
+// Returns how many there are, or none if they don't fit.
+simd fn list_effects(
+  nets: Nets,
+  changes: [Change],
+  from: Side,
+  edit effects: [Int],
+  edit pins: [Part],
+  edit effect_at: [u32],
+) -> Int? {
+  require pins.size == effect_at.size
 
-    each_block(graph.nets.words, change.net + 1, size, (done, pins) => {
-      store_block(edit @pins, pin_count + done, k => pins[k])
-      store_block(edit @effect_at, pin_count + done, _ => u32.wrap(3 * index))
+  words = nets.words[..]
+  var count: Size = 0
+  for index, Change { net, left, met } in changes {
+    (size, weight) = (nets.size_of(net), nets.weight(net))
+    (rise, fall) = (Int(left == 1) + Int(met == 0), Int(met == 1) + Int(left == 0))
+    edit its_effects = effects[3 * index..3 * index + 3]
+    its_effects[from] = weight * (2 * rise) + (rise + 1) / 2
+    its_effects[1 - from] = weight * (-2 * fall)
+    if count + size + block > pins.size { return none }
+    each_block(words, net + 1, size, (done, some_pins) => {
+      store_block(edit pins, count + done, k => some_pins[k])
+      store_block(edit effect_at, count + done, _ => u32(3 * index))
     })
 
-    pin_count += size
+    count += size
   }
 
-  apply_effects(edit @pins[..pin_count], @effect_at[..pin_count], @effects, @states, edit @gains)
+  count
 }
 
 fn apply_effects(
   edit pins: [Part],
   effect_at: [u32],
-  effects: [Effect],
+  effects: [Int],
   states: [u8],
   edit gains: [Int],
 ) -> Int {
   require pins.size == effect_at.size, states.size == gains.size
 
+  hint.no_inline()
   var risen = 0
   for index in 0..pins.size {
     pin = pins[index]
     effect = effects[Int(effect_at[index]) + states[pin]]
-    gains[pin] += effect.gain
+    gains[pin] += effect >> 1
     pins[risen] = pin
-    risen += effect.is_rise
+    risen += effect & 1
   }
 
   risen
 }
 
 fn Pass.best_on(edit self, side: Side) -> Part? {
-  edit heap = @heaps[side]
-  loop {
-    Entry { gain, part } = try heap.peek()
-    if @states[part] == locked_part {
-      heap.pop(comes_first)
-    } else if gain == @gains[part] {
-      return part
-    } else {
-      heap.replace_first(Entry { gain: @gains[part], part }, comes_first)
-    }
-  }
+  gain = try @queues.best_gain(side, @gains)
+  @queues.best_part(side, gain, @gains)
 }
 
 // A move may take a side over its limit, and that side then has to give next. So sides that are
@@ -342,8 +339,9 @@ fn Pass.choose(edit self, goal: Goal) -> Part? {
   if @loads[0] > goal.limits[0] { return @best_on(0) }
   if @loads[1] > goal.limits[1] { return @best_on(1) }
 
-  first = @best_on(0) else return @best_on(1)
-  second = @best_on(1) else return first
+  first = @queues.best_gain(0, @gains) else return @best_on(1)
+  second = @queues.best_gain(1, @gains) else locked_gain
   first_excess = @loads[0] - goal.targets[0]
-  if (@gains[first], first_excess) > (@gains[second], 0) { first } else { second }
+  side = Int((first, first_excess) <= (second, 0))
+  @queues.best_part(side, max(first, second), @gains)
 }

@@ -14,13 +14,12 @@ test "a flip leaves the same cut and gains as a fresh start" (sketch: Sketch, fl
   for choice in flips {
     part = Part(choice % graph.part_count())
     pass.start(halves)
-    pass.move_and_lock(graph, part, edit halves.pins_on)
+    count = pass.move(graph, part, true)
+    pass.moved.push(part)
     for other, gain in pass.gains {
-      entry = Entry { gain, part: Part(other) }
-      expect gain <= halves.gains[other] or pass.heaps[halves.side_of[other]].unordered().has(entry)
+      expect gain <= halves.gains[other] or pass.pins[..count].has(Part(other))
     }
 
-    unmove(graph.nets_of(part), halves.side_of[part], edit halves.pins_on)
     pass.replay(graph, 1, edit halves)
     expect halves == Halves(graph, halves.side_of) and halves.cut == halves.plain_cut(graph)
   }
@@ -40,8 +39,8 @@ test "improving never makes a split worse" (sketch: Sketch, seed: u8) {
 test "a long grid is cut across, even with no room to spare" {
   graph = samples.grid(4, 20)
   goal = Goal { targets: [40, 40], limits: [40, 40] }
-  var halves = Halves(graph, List.filled(80, 0)), pass = Pass()
-  pass.grow(graph, goal, 0, edit halves)
+  var pass = Pass()
+  var halves = pass.grow(graph, goal, 0, Halves(graph, List.filled(80, 0)))
   expect halves.loads == [40, 40]
   halves.improve(graph, goal)
   expect halves.rank(goal) == (0, 4)
