@@ -13,7 +13,7 @@ const nets_per_run = 256
 pub const block = 8
 
 // How many items ahead a loop prefetches.
-pub const lookahead = 16
+pub const lookahead = 32
 
 // The nets of a run of parts, end to end, and the part that each is listed for. Part i's begin at
 // starts[i]. The lists have spare items at their ends.
@@ -35,9 +35,9 @@ pub simd fn Run.gather(edit self, graph: Hypergraph, parts: [Part]) {
   make_room(edit @starts, min(parts.size, nets_per_run) + 1, 0)
   var count: Size = 0, taken: Size = 0
   while taken < min(parts.size, nets_per_run) and count < nets_per_run {
-    if taken + 2 * lookahead < parts.size {
-      starts.prefetch(parts[taken + 2 * lookahead])
-      ahead = Int(starts[parts[taken + lookahead]])
+    if taken + lookahead < parts.size {
+      starts.prefetch(parts[taken + lookahead])
+      ahead = Int(starts[parts[taken + lookahead / 2]])
       nets.prefetch(ahead)
       nets.prefetch(ahead + block - 1)
     }

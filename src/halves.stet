@@ -1,6 +1,7 @@
 // A split of a small hypergraph into sides 0 and 1, and the method of Fiduccia and Mattheyses for
 // improving it. That moves one part at a time, so it can climb out of a dip that batches can't.
 import hint
+import parallel
 import ./gathering { block, each_block, store_block }
 import ./hypergraph { Hypergraph, Part }
 import ./nets { Net, Nets }
@@ -8,6 +9,7 @@ import ./queue { Queues, locked_gain }
 import ./rows { make_room }
 
 const max_passes = 8
+const words_per_share = 32_768
 
 // A pass ends after this many moves that haven't led to a better split.
 const patience = 100
@@ -51,40 +53,51 @@ pub fn Halves.new(graph: Hypergraph, take side_of: List<Side>) -> Halves {
   var loads = [0, 0]
   for part, side in side_of { loads[side] += graph.part_weights[part] }
 
-  words = graph.nets.words[..]
-  ones_so_far = running_ones(words, side_of)
-  var pins_on = List.filled(words.size / 2, [u32(0); 2]), cut = 0, net = 0
-  var gains_from = List.filled(pins_on.size, [0, 0])
-  while net < words.size {
-    (size, weight) = (graph.nets.size_of(net), graph.nets.weight(net))
-    ones = ones_so_far[net + size] - ones_so_far[net]
-    counts = [u32(size) - ones, ones]
-    pins_on[net / 2] = counts
-    gains_from[net / 2] = [weight * gain_from(counts, 0), weight * gain_from(counts, 1)]
-    cut += weight * Int((counts[0] > 0) & (counts[1] > 0))
-    net += size + 1
-  }
+  bounds = graph.nets.bounds(words_per_share)
+  var pins_on = List.filled(graph.nets.words.size / 2, [u32(0); 2])
+  sides = side_of + [Side(0)]
+  cuts = parallel.map_parts(edit pins_on, bounds.map(net => net / 2), (share, edit counts) => {
+    count_pins(graph.nets, bounds[share], bounds[share + 1], sides, edit counts)
+  })
 
-  gains =
-    List.filled_by(side_of.size, part => total_gain(graph.nets_of(part), gains_from, side_of[part]))
-  Halves { side_of, loads, cut, pins_on, gains }
+  var gains = List.filled(side_of.size, 0)
+  gains.parallel_chunks(side_of.size / bounds.size * 2 + 1, (first, edit some_gains) => {
+    for index, edit gain in some_gains {
+      gain = gain_of(graph, first + index, side_of[first + index], pins_on)
+    }
+  })
+
+  Halves { side_of, loads, cut: cuts.sum(), pins_on, gains }
 }
 
-// For each word, how many of the pins up to it are on side 1. Nets are too short for a loop over
-// each one's pins to be predicted, so a head counts as one more part, on side 0.
-fn running_ones(words: [u32], side_of: [Side]) -> List<u32> {
-  sides = side_of + [Side(0)]
+// Fills in the counts of the nets from `first` up to `end`, and returns the weight of those that
+// are cut. Nets are too short for a loop over each one's pins to be predicted, so it keeps a
+// running total, in which a head counts as the extra part at the end of `sides`.
+fn count_pins(nets: Nets, first: Int, end: Int, sides: [Side], edit pins_on: [[u32; 2]]) -> Int {
   var total: u32 = 0
-  words.map(word => {
-    total += u32(sides[min(word, side_of.size)])
+  ones_so_far = nets.words[first..end].map(word => {
+    total += u32(sides[min(word, sides.size - 1)])
     total
   })
+
+  var cut = 0
+  nets.each_in(first, end, (net, pins) => {
+    ones = ones_so_far[net - first + pins.size] - ones_so_far[net - first]
+    zeros = u32(pins.size) - ones
+    pins_on[net / 2 - first / 2] = [zeros, ones]
+    cut += nets.weight(net) * Int(min(zeros, ones) > 0)
+  })
+
+  cut
 }
 
-fn total_gain(nets: [Net], gains_from: [[Int; 2]], side: Side) -> Int {
-  var total = 0
-  for net in nets { total += gains_from[net / 2][side] }
-  total
+fn gain_of(graph: Hypergraph, part: Int, side: Side, pins_on: [[u32; 2]]) -> Int {
+  var gain = 0
+  for net in graph.nets_of(part) {
+    gain += graph.nets.weight(net) * gain_from(pins_on[net / 2], side)
+  }
+
+  gain
 }
 
 // Whether a pin on this side would mend its net (1) or cut it (-1) by leaving.

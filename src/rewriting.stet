@@ -7,7 +7,7 @@ import ./gathering { block, store_block }
 import ./hypergraph { Part }
 import ./mixing { mix }
 import ./nets { Nets, head_bit, head_of, is_head, light_weight, long_size }
-import ./rows { Row, lanes, load, look_up, make_room, row_of, store, use_vectors }
+import ./rows { Row, lanes, load, look_up, row_of, store, use_vectors }
 
 // A part with this for its cluster is left out, as are its pins.
 pub const left_out: Part = 0xffff_ffff
@@ -90,7 +90,8 @@ simd fn Rewriter.rewrite_shortest(edit self) -> List<u32> {
   use_vectors()
   var longer = List<u32>()
   longer.reserve(@count / 3 + lanes)
-  make_room(edit @columns, 6 * @count + 16 * lanes, 0)
+  @columns.reserve(8 * @count + 32 * lanes)
+  @columns.grow_to(5 * @count + 16 * lanes, 0)
   for at in 0..@count by lanes {
     done = @rewrite_row<4>(load(@heads, at))
     store(edit @sources, at, done.sources)
@@ -109,6 +110,7 @@ simd fn Rewriter.rewrite_listed<width>(edit self, take listed: List<u32>) -> Lis
   var longer = List<u32>()
   count = listed.size
   listed.grow_by(lanes, u32(@count))
+  @columns.grow_to(@columns_used + (width + 1) * count.round_up(lanes) + block * lanes, 0)
   for at in 0..count by lanes {
     row = load(listed, at)
     done = @rewrite_row<width>(look_up(@heads, row))
@@ -155,7 +157,6 @@ inline fn Rewriter.rewrite_row<width>(edit self, positions: Row) -> Rewritten {
 
   source = @columns_used
   @columns_used += (width + 1) * lanes
-  make_room(edit @columns, @columns_used + block * lanes, 0)
   var sizes = [u32(0); lanes], hashes = [u64(0); lanes]
   for pin in 0..width {
     store(edit @columns, source + (pin + 1) * lanes, pins[pin])

@@ -46,7 +46,7 @@ pub fn Scorer.propose(
   if not are_many_full and 2 * clusters.heaviest > clusters.max_weight {
     var misfits = List<Int>()
     for index, part in parts {
-      weight = clusters.weights[part] + clusters.weights[targets[index]]
+      weight = graph.part_weights[part] + clusters.weights[targets[index]]
       if weight > clusters.max_weight { misfits.push(index) }
     }
 
@@ -57,7 +57,7 @@ pub fn Scorer.propose(
   for index, part in parts {
     target = targets[index]
     if target != part {
-      proposals.push(Proposal { part, target, weight: clusters.weights[part] })
+      proposals.push(Proposal { part, target, weight: graph.part_weights[part] })
     }
   }
 }
@@ -74,8 +74,13 @@ fn Scorer.targets_of(
   var targets = parts.list(), done = 0
   while done < parts.size {
     @run.gather(graph, parts[done..])
-    count = @list_neighbors(graph)
-    find_leaders(edit @neighbors, count, clusters.tags)
+    while not @list_neighbors(graph) {
+      @neighbors.grow_to(2 * @neighbors.size + 1024, 0)
+      @portions.grow_to(@neighbors.size, 0.0)
+      @scores.grow_to(@neighbors.size, 0.0)
+    }
+
+    find_leaders(edit @neighbors, @starts[@run.net_count()], clusters.tags)
     @choose(edit targets[done..done + @run.part_count], clusters, seed, skips_full)
     done += @run.part_count
   }
@@ -83,13 +88,11 @@ fn Scorer.targets_of(
   targets
 }
 
-// Returns how many were listed.
-simd fn Scorer.list_neighbors(edit self, graph: Hypergraph) -> Int {
+// Returns false if the buffers are too small.
+simd fn Scorer.list_neighbors(edit self, graph: Hypergraph) -> Bool {
   words = graph.nets.words[..]
   net_count = @run.net_count()
   make_room(edit @starts, net_count + 1, 0)
-  make_room(edit @neighbors, (net_count + 1) * largest_scored_net, 0)
-  make_room(edit @portions, (net_count + 1) * largest_scored_net, 0.0)
   edit ends = @starts[1..net_count + 1]
   edit neighbors = @neighbors[..]
   edit portions = @portions[..neighbors.size]
@@ -97,7 +100,10 @@ simd fn Scorer.list_neighbors(edit self, graph: Hypergraph) -> Int {
   owners = @run.owners[..net_count]
 
   var count: Size = 0
+  last_start = neighbors.size - largest_scored_net - 2 * lanes
+  if last_start < 0 { return false }
   for index in 0..net_count {
+    if count > last_start { return false }
     prefetch_net(words, nets[index + lookahead])
     net = Int(nets[index])
     others = short_size(words[net]) - 1
@@ -122,7 +128,7 @@ simd fn Scorer.list_neighbors(edit self, graph: Hypergraph) -> Int {
 
   // A row that runs past the end has to hold real parts.
   neighbors[count..count + 2 * lanes].fill(0)
-  count
+  true
 }
 
 // Replaces each of the first `count` neighbors by its leader.
@@ -153,7 +159,6 @@ simd fn Scorer.choose(
 ) {
   use_vectors()
   tags = clusters.tags[..]
-  make_room(edit @scores, @neighbors.size, 0.0)
   var end = @starts[@run.net_count()]
   if not skips_full { count_members(@neighbors, end, tags, edit @scores) }
 

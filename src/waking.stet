@@ -10,7 +10,7 @@ import ./mixing { mix }
 
 // A region is one thread's share of the parts.
 const max_regions = 16
-const min_region_bits = 10
+const least_parts_per_region = 256
 
 // A part's state is twice its margin, plus 1 if it's asleep.
 const max_margin = 0x7fff
@@ -19,28 +19,32 @@ const max_margin = 0x7fff
 type Nudge { part: Part, change: u32 }
 
 // One thread's nudges, with a list for each region.
-pub type Outbox { bits: Int, lists: List<List<Nudge>> }
+pub type Outbox { scale: u32, lists: List<List<Nudge>> }
 
 // `due` has a bit for each part whose state is 0.
 pub type Region { index: Int, first: Int, states: List<u16>, due: List<u64> }
 
-fn region_bits(graph: Hypergraph) -> Int {
-  max((graph.part_count() / max_regions).bit_width(), min_region_bits)
+// A part's region is its number times this, over 2^32, which is quicker than a division.
+fn region_scale(graph: Hypergraph) -> u32 {
+  count = (graph.part_count() / least_parts_per_region).clamp(1, max_regions)
+  u32((count << 32) / max(graph.part_count(), least_parts_per_region))
 }
 
+inline fn region_of(part: Part, scale: u32) -> Int { Int((u64(part) * u64(scale)) >> 32) }
+
 pub fn region_count(graph: Hypergraph) -> Int {
-  graph.part_count().ceil_div(1 << region_bits(graph))
+  region_of(Part(max(graph.part_count() - 1, 0)), region_scale(graph)) + 1
 }
 
 pub fn Outbox.new(graph: Hypergraph) -> Outbox {
-  Outbox { bits: region_bits(graph), lists: List.filled(region_count(graph), List<Nudge>()) }
+  Outbox { scale: region_scale(graph), lists: List.filled(region_count(graph), List<Nudge>()) }
 }
 
 pub inline fn Outbox.nudge(edit self, part: Part, loss: Int, wakes: Bool) {
   require loss >= 0
 
   change = 2 * u32(min(loss, max_margin)) + u32(Int(not wakes))
-  @lists[Int(part) >> (@bits & 63)].push(Nudge { part, change })
+  @lists[region_of(part, @scale)].push(Nudge { part, change })
 }
 
 pub fn Outbox.clear(edit self) {
@@ -49,8 +53,9 @@ pub fn Outbox.clear(edit self) {
 
 // The parts start asleep, with a margin of 1 for each of their nets.
 pub simd fn Region.new(graph: Hypergraph, index: Int) -> Region {
-  first = index << region_bits(graph)
-  count = min(1 << region_bits(graph), graph.part_count() - first)
+  scale = region_scale(graph)
+  first = (index << 32).ceil_div(scale)
+  count = min(((index + 1) << 32).ceil_div(scale), graph.part_count()) - first
   starts = graph.incidence.starts[first..first + count + 1]
   var states = List.filled(count, u16(0))
   for at in 0..count {
