@@ -8,7 +8,7 @@ test "the seed decides the aircraft" {
 test "an aircraft has the parts that were asked for, and each net joins some" (seed: u64) {
   part_count = each(2, 3, 9, 65)
   graph = generate(part_count, seed)
-  expect graph.part_count() == part_count and graph.part_weights.all(weight => weight > 0)
+  expect graph.part_count() == part_count and graph.weights.list().all(weight => weight > 0)
   for (_, pins) in listed(graph.nets) { expect pins.size >= 2 }
 }
 

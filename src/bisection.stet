@@ -104,7 +104,7 @@ fn parts_on(graph: Hypergraph, side: Side, side_of: [Side]) -> Clustering {
   for part, its_side in side_of {
     if its_side != side { continue }
     cluster_of[part] = Part(weights.size)
-    weights.push(graph.part_weights[part])
+    weights.push(graph.weights.of(part))
   }
 
   Clustering { cluster_of, weights }

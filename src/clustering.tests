@@ -13,7 +13,7 @@ test "every part has a cluster, and none is too heavy" (sketch: Sketch, limit: S
   enough = each(1, 3)
   clustering = cluster(graph, 2 * limit, enough, seed)
   var members = List.filled(clustering.weights.size, List<Int>())
-  for part, weight in graph.part_weights { members[clustering.cluster_of[part]].push(weight) }
+  for part, weight in graph.weights.list() { members[clustering.cluster_of[part]].push(weight) }
 
   expect clustering.weights.size >= min(enough, graph.part_count())
   expect clustering.weights == members.map(weights => weights.sum())

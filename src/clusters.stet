@@ -25,7 +25,7 @@ pub fn Clusters.new(graph: Hypergraph, max_weight: Int) -> Clusters {
   count = graph.part_count()
   Clusters {
     tags: parallel.filled_by(count, _ => alone),
-    weights: parallel.map(graph.part_weights, weight => weight),
+    weights: graph.weights.list(),
     count,
     heaviest: graph.heaviest_weight(),
     max_weight,

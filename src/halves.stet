@@ -51,7 +51,7 @@ pub type Halves {
 
 pub fn Halves.new(graph: Hypergraph, take side_of: List<Side>) -> Halves {
   var loads = [0, 0]
-  for part, side in side_of { loads[side] += graph.part_weights[part] }
+  for part, side in side_of { loads[side] += graph.weights.of(part) }
 
   bounds = graph.nets.bounds(words_per_share)
   var pins_on = List.filled(graph.nets.words.size / 2, [u32(0); 2])
@@ -244,8 +244,8 @@ fn Pass.move_and_lock(edit self, graph: Hypergraph, part: Part) {
 fn Pass.move(edit self, graph: Hypergraph, part: Part, locks: Bool) -> Int {
   from = Side(@states[part])
   @states[part] = locked_part
-  @loads[from] -= graph.part_weights[part]
-  @loads[1 - from] += graph.part_weights[part]
+  @loads[from] -= graph.weights.of(part)
+  @loads[1 - from] += graph.weights.of(part)
   @cut -= @gains[part]
 
   nets = graph.nets_of(part)

@@ -138,7 +138,8 @@ pub fn format(graph: Hypergraph) -> List<u8> {
     text
   })
 
-  weights = parallel.map(graph.part_weights.chunks(65_536).list(), some_weights => {
+  part_weights = graph.weights.list()
+  weights = parallel.map(part_weights.chunks(65_536).list(), some_weights => {
     var text = List<u8>()
     for weight in some_weights {
       text.extend_number(weight, 10)

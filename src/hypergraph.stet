@@ -1,8 +1,8 @@
 // The parts of an aircraft and the nets that join them. Both are numbered from 0, and a net's
 // parts are called its pins.
-import parallel
 import ./incidence { Incidence }
 import ./nets { Net, Nets }
+import ./weights { Weights }
 
 pub type Part = u32
 pub type Bay = u16
@@ -13,24 +13,18 @@ pub const max_weight = 1_000_000_000
 pub const max_bays = 65_535
 
 pub type Hypergraph {
-  pub readonly part_weights: List<Int>,
+  pub readonly weights: Weights,
   pub readonly nets: Nets,
   pub readonly incidence: Incidence,
-  total: Int,
-  heaviest: Int,
 }
 
 pub fn Hypergraph.new(take part_weights: List<Int>, take nets: Nets) -> Hypergraph {
-  incidence = Incidence(nets, part_weights.size)
-  totals = parallel.map(part_weights.chunks(65_536).list(), weights => {
-    (weights.sum(), weights.max() else 0)
-  })
-
-  (total, heaviest) = (totals.sum(both => both.0), totals.map(both => both.1).max() else 0)
-  Hypergraph { part_weights, nets, incidence, total, heaviest }
+  weights = Weights(part_weights)
+  _ = take part_weights
+  Hypergraph { incidence: Incidence(nets, weights.lows.size), weights, nets }
 }
 
-pub inline fn Hypergraph.part_count(self) -> Int { @part_weights.size }
+pub inline fn Hypergraph.part_count(self) -> Int { @weights.lows.size }
 
 pub inline fn Hypergraph.net_count(self) -> Int { @nets.count }
 
@@ -40,7 +34,7 @@ pub inline fn Hypergraph.pins(self, net: Int) -> [Part] { @nets.pins(net) }
 
 pub inline fn Hypergraph.nets_of(self, part: Int) -> [Net] { @incidence.of(part) }
 
-pub fn Hypergraph.total_weight(self) -> Int { @total }
+pub fn Hypergraph.total_weight(self) -> Int { @weights.total }
 
 // It's 0 if there are no parts.
-pub fn Hypergraph.heaviest_weight(self) -> Int { @heaviest }
+pub fn Hypergraph.heaviest_weight(self) -> Int { @weights.heaviest }

@@ -49,7 +49,7 @@ pub fn Layout.new(graph: Hypergraph, bay_count: Size, bay_of: [Bay]) -> Layout {
   require bay_of.size == graph.part_count()
 
   var loads = List.filled(bay_count, 0)
-  for part, bay in bay_of { loads[bay] += graph.part_weights[part] }
+  for part, bay in bay_of { loads[bay] += graph.weights.of(part) }
   surveyed(graph, bay_of.map(bay => place_of(bay, bay)), loads)
 }
 
@@ -232,7 +232,7 @@ pub fn Layout.move(edit self, graph: Hypergraph, part: Part, to: Bay) {
     rise += graph.nets.weight(net) * more_bays
   }
 
-  @finish([Move { part, from, to, gain: -rise, weight: graph.part_weights[part] }], rise)
+  @finish([Move { part, from, to, gain: -rise, weight: graph.weights.of(part) }], rise)
 }
 
 // A batch is made in steps, so that threads can measure it. `begin` marks its moves in the places,

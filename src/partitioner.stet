@@ -78,7 +78,7 @@ fn made_to_fit(graph: Hypergraph, capacities: [Int], seed: u64, take layout: Lay
   rebalancing.rebalance(graph, capacities, edit layout)
   if not layout.fits(capacities) { trading.trade(graph, capacities, edit layout) }
   if not layout.fits(capacities) {
-    packed = packing.pack(graph.part_weights, capacities) else fail NoPlan.not_found
+    packed = packing.pack(graph.weights.list(), capacities) else fail NoPlan.not_found
     layout = Layout(graph, capacities.size, packed)
   }
 

@@ -3,6 +3,7 @@
 import parallel
 import ./hypergraph { Bay, Hypergraph, Part }
 import ./nets { Nets, is_head }
+import ./weights { Weights }
 
 const words_per_share = 262_144
 
@@ -21,7 +22,7 @@ pub fn audit(graph: Hypergraph, capacities: [Int], take bay_of: List<Bay>) -> Pl
 
   if bay_of.size != graph.part_count() or bay_of.any(bay => bay >= capacities.size) { return none }
 
-  loads = count_loads(graph.part_weights, bay_of, capacities.size)
+  loads = count_loads(graph.weights, bay_of, capacities.size)
   for bay, load in loads {
     if load > capacities[bay] { return none }
   }
@@ -30,16 +31,18 @@ pub fn audit(graph: Hypergraph, capacities: [Int], take bay_of: List<Bay>) -> Pl
   Plan { bay_of, loads, cost }
 }
 
-fn count_loads(weights: [Int], bay_of: [Bay], bay_count: Size) -> List<Int> {
-  require bay_of.size == weights.size
+fn count_loads(weights: Weights, bay_of: [Bay], bay_count: Size) -> List<Int> {
+  require bay_of.size == weights.lows.size
   claim result.size == bay_count
-  claim every bay in 0..bay_count { result[bay] == load_of(bay, weights, bay_of, weights.size) }
+  claim every bay in 0..bay_count {
+    result[bay] == load_of(bay, weights, bay_of, weights.lows.size)
+  }
 
   var loads = List.filled(bay_count, 0)
-  for part, weight in weights {
+  for part in 0..weights.lows.size {
     invariant every bay in 0..bay_count { loads[bay] == load_of(bay, weights, bay_of, part) }
 
-    loads[bay_of[part]] += weight
+    loads[bay_of[part]] += weights.of(part)
   }
 
   loads
@@ -79,10 +82,10 @@ fn count_share(nets: Nets, first: Int, end: Int, bay_of: [Bay], bay_count: Size)
 
 // Every part is in exactly one of the bays, and no bay holds more than its capacity.
 pub spec fn is_valid(graph: Hypergraph, capacities: [Int], bay_of: [Bay]) -> Bool {
-  bay_of.size == graph.part_weights.size
+  bay_of.size == graph.weights.lows.size
     and (every bay in bay_of { bay < capacities.size })
     and every bay in 0..capacities.size {
-      load_of(bay, graph.part_weights, bay_of, bay_of.size) <= capacities[bay]
+      load_of(bay, graph.weights, bay_of, bay_of.size) <= capacities[bay]
     }
 }
 
@@ -92,15 +95,19 @@ pub spec fn is_true_account(plan: Plan, graph: Hypergraph, capacities: [Int]) ->
     and plan.cost == cost_of(graph.nets, plan.bay_of, graph.nets.words.size)
     and plan.loads.size == capacities.size
     and every bay in 0..capacities.size {
-      plan.loads[bay] == load_of(bay, graph.part_weights, plan.bay_of, plan.bay_of.size)
+      plan.loads[bay] == load_of(bay, graph.weights, plan.bay_of, plan.bay_of.size)
     }
 }
 
 // What the first part_count parts add to a bay.
-spec fn load_of(bay: Int, weights: [Int], bay_of: [Bay], part_count: Int) -> Int {
+spec fn load_of(bay: Int, weights: Weights, bay_of: [Bay], part_count: Int) -> Int {
   range_list(0, part_count).sum(part => {
-    if bay_of.get(part) is some(home) and home == bay { weights.get(part) else 0 } else { 0 }
+    if bay_of.get(part) is some(home) and home == bay { weight_of(weights, part) } else { 0 }
   })
+}
+
+spec fn weight_of(weights: Weights, part: Int) -> Int {
+  Int(weights.highs.get(part) else 0) * 0x1_0000_0000 + Int(weights.lows.get(part) else 0)
 }
 
 // What the nets that begin before this word cost. Each pays its weight for every bay beyond its

@@ -98,7 +98,7 @@ pub simd fn Prober.propose(
   while done < parts.size {
     @gather(graph, layout, parts[done..])
     for index, part in parts[done..done + @run.part_count] {
-      graph.part_weights.prefetch(part)
+      graph.weights.lows.prefetch(part)
       from = layout.bay_of(part)
       (first, end) = (@run.starts[index], @run.starts[index + 1])
       var outlook = @small_outlook(first, end, from)
@@ -132,7 +132,7 @@ pub simd fn Prober.propose(
     done += @run.part_count
   }
 
-  for edit move in moves { move.weight = graph.part_weights[move.part] }
+  for edit move in moves { move.weight = graph.weights.of(move.part) }
 }
 
 // What a part loses by leaving, and which pulls it most of the bays that its small nets reach. The

@@ -19,7 +19,7 @@ fn move_out(graph: Hypergraph, capacities: [Int], edit layout: Layout) -> Bool {
   var rooms = Rooms(List.filled_by(capacities.size, bay => capacities[bay] - layout.loads[bay]))
   var gains = Gains(capacities.size), has_moved = false
   for Candidate { part, .. } in rank_candidates(graph, capacities, layout, rooms) {
-    (from, weight) = (layout.bay_of(part), graph.part_weights[part])
+    (from, weight) = (layout.bay_of(part), graph.weights.of(part))
     if rooms.of(from) >= 0 { continue }
 
     // Earlier moves may have changed its gains, or filled the bay that it was ranked by.
@@ -44,7 +44,7 @@ fn rank_candidates(
   buffers = parallel.filled_by(graph.part_count().ceil_div(parts_per_piece), piece => {
     var gains = Gains(capacities.size), candidates = List<Candidate>()
     for part in piece * parts_per_piece..min((piece + 1) * parts_per_piece, graph.part_count()) {
-      weight = graph.part_weights[part]
+      weight = graph.weights.of(part)
       if rooms.of(layout.bay_of(part)) >= 0 or weight == 0 { continue }
       gains.estimate(graph, layout, part)
       to = destination(weight, gains, rooms) else continue

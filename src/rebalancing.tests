@@ -23,7 +23,7 @@ test "a bay stays overfull only if none of its parts fits elsewhere" (
     expect load <= max(capacities[bay], plain_loads(graph, before, 3)[bay])
   }
 
-  for part, weight in graph.part_weights {
+  for part, weight in graph.weights.list() {
     home = layout.bay_of(part)
     if weight == 0 or loads[home] <= capacities[home] { continue }
     for bay, load in loads { expect load + weight > capacities[bay] }

@@ -48,7 +48,7 @@ pub fn plain_loads(graph: Hypergraph, bay_of: [Bay], bay_count: Int) -> List<Int
   List.filled_by(bay_count, bay => {
     var load = 0
     for part, home in bay_of {
-      if home == bay { load += graph.part_weights[part] }
+      if home == bay { load += graph.weights.of(part) }
     }
 
     load

@@ -46,7 +46,7 @@ pub fn Scorer.propose(
   if not are_many_full and 2 * clusters.heaviest > clusters.max_weight {
     var misfits = List<Int>()
     for index, part in parts {
-      weight = graph.part_weights[part] + clusters.weights[targets[index]]
+      weight = graph.weights.of(part) + clusters.weights[targets[index]]
       if weight > clusters.max_weight { misfits.push(index) }
     }
 
@@ -57,7 +57,7 @@ pub fn Scorer.propose(
   for index, part in parts {
     target = targets[index]
     if target != part {
-      proposals.push(Proposal { part, target, weight: graph.part_weights[part] })
+      proposals.push(Proposal { part, target, weight: graph.weights.of(part) })
     }
   }
 }

@@ -12,7 +12,7 @@ type Trade { given: Int, taken: Int, relief: Int }
 
 // It never adds to a bay beyond its capacity, but some may still be overfull afterward.
 pub fn trade(graph: Hypergraph, capacities: [Int], edit layout: Layout) {
-  weights = graph.part_weights
+  weights = graph.weights.list()
   var parts_in = List.filled(capacities.size, List<Part>())
   for part, bay in layout.assignment() { parts_in[bay].push(Part(part)) }
   parts_in.parallel_each((_, edit parts) => parts.sort_by_int(part => weights[part]))

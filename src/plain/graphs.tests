@@ -17,7 +17,7 @@ pub fn Graph.new(take weights: List<Int>, take nets: List<Net>) -> Graph {
 }
 
 pub fn Graph.of(graph: Hypergraph) -> Graph {
-  Graph(graph.part_weights, listed(graph.nets).map(((weight, pins)) => Net { weight, pins }))
+  Graph(graph.weights.list(), listed(graph.nets).map(((weight, pins)) => Net { weight, pins }))
 }
 
 pub fn Graph.pin_count(self) -> Int { @nets.sum(net => net.pins.size) }
