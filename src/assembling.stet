@@ -97,7 +97,7 @@ simd fn is_nearly_packed(words: [u32], part_count: Int) -> Bool {
 simd fn pack(edit words: [u32]) {
   use_vectors()
   for edit word in words {
-    word = if is_head(word) { head_bit | (word <<% 7) } else { word -% 1 }
+    word = if is_head(word) { head_bit | (word <<% 7) } else { word - 1 }
   }
 
   var head = 0, at = 1

@@ -69,7 +69,7 @@ simd fn Share.new(words: [u32], first: Net, shift: Int, group_count: Size) -> Sh
   use_vectors()
   var groups = List.filled(words.size, u16(0)), starts = List.filled(group_count + 2, u32(0))
   (last_group, mask) = (u32(u16(group_count)), (u32(1) << shift) - 1)
-  for at, word in words { groups[at] = u16.wrap(min(word >> shift, last_group)) }
+  for at, word in words { groups[at] = u16(min(word >> shift, last_group)) }
   edit counts = starts[1..]
   for group in groups { counts[group] += 1 }
   _ = start_groups(edit starts)
@@ -77,7 +77,8 @@ simd fn Share.new(words: [u32], first: Net, shift: Int, group_count: Size) -> Sh
   var cells = List.filled(words.size, u32(0)), net: u32 = 0
   edit next = starts[1..]
   for at, word in words {
-    net = if is_head(word) { u32.wrap(at) <<% 16 } else { net }
+    place = u32.wrap(at << 16)  // A head's place fits in 16 bits, and a pin's isn't used.
+    net = if is_head(word) { place } else { net }
     add_to_group(edit cells, edit next[groups[at]], net | (word & mask))
   }
 

@@ -119,7 +119,7 @@ simd fn survey(nets: Nets, first: Int, end: Int, places: [u32], bay_count: Size)
       lane = masks.first_set_bit(marks)
       marks = masks.clear_first_set_bit(marks)
       if not next <= at + lane < count { continue }
-      earlier_heads = heads & ((u64(2) << (lane & 15)) - 1)
+      earlier_heads = heads & ((u64(2) << lane) - 1)
       head = if earlier_heads == 0 { last_head } else { at + earlier_heads.bit_width() - 1 }
       size = nets.size_of(first + head)
       next = head + size + 1
@@ -141,7 +141,8 @@ simd fn survey(nets: Nets, first: Int, end: Int, places: [u32], bay_count: Size)
 
 // Whether a head's net is large, has one pin or weighs nothing.
 inline fn is_odd(head: u32) -> Bool {
-  ((head & long_size) -% 2 > largest_small_net - 2) | (head <= head_bit + long_size)
+  size = head & long_size
+  (size > largest_small_net) | (size == 1) | (head <= head_bit + long_size)
 }
 
 inline fn count_bays(bays: [u32; lanes], size: Int) -> Int {
@@ -221,10 +222,10 @@ pub fn Layout.move(edit self, graph: Hypergraph, part: Part, to: Bay) {
   from = @bay_of(part)
   var rise = 0
   for net in graph.nets_of(part) {
-    pins = graph.pins(net)
-    more_bays = if pins.size > largest_small_net {
+    more_bays = if short_size(graph.nets.words[net]) > largest_small_net {
       @move_pin(net, from, to)
     } else {
+      pins = graph.pins(net)
       Int(pins.any(pin => pin != part and @bay_of(pin) == from))
         - Int(pins.any(pin => pin != part and @bay_of(pin) == to))
     }

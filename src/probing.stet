@@ -44,7 +44,11 @@ simd fn Prober.gather(edit self, graph: Hypergraph, layout: Layout, parts: [Part
   make_room(edit @links, net_count, Link { first: 0, others: 0, is_large: false, weight: 0 })
   make_room(edit @cut_links, net_count + 1, 0)
   make_room(edit @pulled, min(net_count * largest_small_net, @pulls.size) + 1, 0)
-  make_room(edit @neighbors, (net_count + 2) * largest_small_net, 0)
+  make_room(
+    edit @neighbors,
+    min(net_count * largest_small_net, graph.pin_count() * @run.part_count) + 2 * lanes,
+    0,
+  )
   make_room(edit @places, @neighbors.size, 0)
   edit links = @links[..net_count]
   edit neighbors = @neighbors[..]
@@ -250,8 +254,8 @@ pub simd fn Prober.measure(
         // A new bay pulls every pin, and a pin that's left alone loses nothing by leaving.
         alone = left_behind * u64(Int(masks.clear_first_set_bit(left_behind) == 0))
         for lane, pin in @neighbors[link.first..link.first + u32(link.others)] {
-          changes = Int(is_new_bay) + Int((alone >> (lane & 15)) & 1)
-          outbox.nudge(pin, min(link.weight, 1 << 32) * changes, true)
+          changes = Int(is_new_bay) + Int((alone >> lane) & 1)
+          outbox.nudge(pin, link.weight * changes, true)
         }
       }
     }

@@ -139,7 +139,7 @@ inline fn Rewriter.rewrite_row<width>(edit self, positions: Row) -> Rewritten {
   heads = look_up(@clusters, positions)
   var pins = [[left_out; lanes]; width]
   for pin in 0..width {
-    found = look_up(@clusters, row_of(u32(0), k => positions[k] +% u32(pin + 1)))
+    found = look_up(@clusters, row_of(u32(0), k => positions[k] + u32(pin + 1)))
     for k in 0..lanes {
       pins[pin][k] = if u32(pin) < heads[k] & long_size { found[k] } else { left_out }
     }
@@ -170,7 +170,7 @@ inline fn Rewriter.rewrite_row<width>(edit self, positions: Row) -> Rewritten {
   store(edit @columns, source, row_of(u32(0), k => (heads[k] & ~u32(long_size)) | sizes[k]))
   group_count = u32(@group_count)
   Rewritten {
-    sources: row_of(u32(0), k => u32(source) +% u32(k)),
+    sources: row_of(u32(0), k => u32(source) + u32(k)),
     sizes,
     hashes: row_of(u32(0), k => u32.wrap(hashes[k])),
     groups: row_of(u32(0), k => group_of(hashes[k], group_count)),
@@ -181,7 +181,7 @@ inline fn Rewriter.rewrite_row<width>(edit self, positions: Row) -> Rewritten {
 // This is the high half of hash * group_count, in steps that vectors have.
 inline fn group_of(hash: u64, group_count: u32) -> u32 {
   carry = ((hash & 0xffff_ffff) * u64(group_count)) >> 32
-  u32.wrap(((hash >> 32) *% u64(group_count) +% carry) >> 32)
+  u32(((hash >> 32) * u64(group_count) + carry) >> 32)
 }
 
 // Sorts each lane across the rows, by odd-even transposition.

@@ -144,7 +144,7 @@ simd fn find_leaders(edit neighbors: [Part], count: Int, tags: [u32]) {
 inline fn count_members(leaders: [Part], count: Int, tags: [u32], edit members: [F32]) {
   for at in 0..count by lanes {
     their_tags = look_up(tags, load(leaders, at))
-    store(edit members, at, row_of(F32(0), k => F32(i32.wrap(their_tags[k] & ~leads))))
+    store(edit members, at, row_of(F32(0), k => F32(i32(their_tags[k] & ~leads))))
   }
 }
 

@@ -13,6 +13,7 @@ const max_regions = 16
 const least_parts_per_region = 256
 
 // A part's state is twice its margin, plus 1 if it's asleep.
+// Any lower margin is safe, so one that doesn't fit is cut down to this.
 const max_margin = 0x7fff
 
 // `change` is twice what to take off the part's margin, plus 1 if that shouldn't wake it.
@@ -59,7 +60,7 @@ pub simd fn Region.new(graph: Hypergraph, index: Int) -> Region {
   starts = graph.incidence.starts[first..first + count + 1]
   var states = List.filled(count, u16(0))
   for at in 0..count {
-    states[at] = u16.wrap(2 * min(starts[at + 1] -% starts[at], max_margin) + 1)
+    states[at] = u16(2 * min(starts[at + 1] - starts[at], max_margin) + 1)
   }
 
   Region { index, first, states, due: List.filled(count.ceil_div(64), u64(0)) }
@@ -76,7 +77,7 @@ pub fn Region.receive(edit self, outboxes: [Outbox]) {
       at = part - first
       state = u32(states[at])
       left = (state & ~1).saturating_sub(change & ~1) | (state & change & 1)
-      states[at] = u16.wrap(left)
+      states[at] = u16(left)
       due[at / 64] |= u64(Int(left == 0)) << Int(at % 64)
     }
   }
