@@ -52,6 +52,11 @@ pub inline fn Nets.weight(self, net: Int) -> Int {
 
 // Returns the first net that begins at this word or later, or else the number of words.
 pub simd fn Nets.next_head(self, from: Int) -> Int {
+  require from >= 0
+  claim min(from, @words.size) <= result <= @words.size
+  claim every at in from..result { not is_head(@words[at]) }
+  claim result == @words.size or is_head(@words[result])
+
   for at in from..@words.size {
     if is_head(@words[at]) { return at }
   }

@@ -50,34 +50,105 @@ fn count_loads(weights: Weights, bay_of: [Bay], bay_count: Size) -> List<Int> {
 
 // Each thread counts the nets that begin in a share of the words.
 fn count_cost(nets: Nets, bay_of: [Bay], bay_count: Size) -> Int {
-  tested claim result == cost_of(nets, bay_of, nets.words.size)
+  claim result == cost_of(nets, bay_of, nets.words.size)
 
   size = nets.words.size
   costs = parallel.filled_by(size.ceil_div(words_per_share), share => {
-    first = nets.next_head(share * words_per_share)
-    end = nets.next_head(min((share + 1) * words_per_share, size))
+    (first, end) = (share * words_per_share, min((share + 1) * words_per_share, size))
     count_share(nets, first, end, bay_of, bay_count)
   })
 
-  costs.sum()
+  var total = 0
+  for share, cost in costs {
+    invariant total == cost_of(nets, bay_of, min(share * words_per_share, size))
+
+    total += cost
+  }
+
+  total
+}
+
+fn count_share(nets: Nets, first: Int, end: Int, bay_of: [Bay], bay_count: Size) -> Int {
+  require 0 <= first <= end <= nets.words.size
+  claim result == cost_of(nets, bay_of, end) - cost_of(nets, bay_of, first)
+
+  first_head = first + (nets.words[first..end].find_where(word => is_head(word)) else end - first)
+  proof pins_cost_nothing(nets, bay_of, first, first_head)
+  if first_head == end { return 0 }
+
+  next_head = nets.next_head(end)
+  proof pins_cost_nothing(nets, bay_of, end, next_head)
+  count_nets(nets, first_head, next_head, bay_of, bay_count)
 }
 
 // A net's head takes off its weight, and its first pin in each bay adds it. Each bay is marked with
 // the last net that reached it, so that the marks never have to be cleared. Nets are too short for
 // a loop over each one's pins to be predicted, so there's one loop for them all.
-fn count_share(nets: Nets, first: Int, end: Int, bay_of: [Bay], bay_count: Size) -> Int {
-  var last_net_in = List.filled(bay_count, -1), net = first, cost = 0
-  for at in first..end {
-    if nets.words.get(at + 32) is some(later) { bay_of.prefetch(later * Int(not is_head(later))) }
-    word = nets.words[at]
-    is_pin = Int(not is_head(word))
-    net = max(net, at * (1 - is_pin))
-    bay = bay_of[word * is_pin]
-    cost += nets.weight(net) * (Int(last_net_in[bay] != net) + is_pin * 2 - 2)
-    last_net_in[bay] = net * is_pin + is_pin - 1
+fn count_nets(nets: Nets, first: Int, end: Int, bay_of: [Bay], bay_count: Size) -> Int {
+  require 0 <= first < end <= nets.words.size, is_head(nets.words[first])
+  require end == nets.words.size or is_head(nets.words[end])
+  claim result == cost_of(nets, bay_of, end) - cost_of(nets, bay_of, first)
+
+  words = nets.words[..]
+  var last_net_in = List.filled(bay_count, -1), net = first, cost = -weight_of_net(nets, first)
+  for at in first + 1..end {
+    invariant first <= net < at and is_head(words[net]) and are_pins(words, net + 1, at)
+    invariant every last in last_net_in { last <= net }
+    invariant every bay in 0..last_net_in.size {
+      (last_net_in[bay] == net) == bays_reached(words[net + 1..at], bay_of).has(bay)
+    }
+
+    invariant cost
+      == cost_of(nets, bay_of, net)
+        - cost_of(nets, bay_of, first)
+        + cost_at(nets, net, words[net + 1..at], bay_of)
+
+    if words.get(at + 32) is some(later) {
+      bay_of.prefetch(if is_head(later) { 0 } else { later })
+    }
+
+    word = words[at]
+    proof net_is_whole(nets, bay_of, net, at)
+    net = if is_head(word) { at } else { net }
+    bay = bay_of[if is_head(word) { 0 } else { word }]
+    is_new = Int(last_net_in[bay] != net)
+    cost += weight_of_net(nets, net) * if is_head(word) { -1 } else { is_new }
+    last_net_in[bay] = if is_head(word) { -1 } else { net }
   }
 
+  proof net_is_whole(nets, bay_of, net, end)
   cost
+}
+
+inline fn weight_of_net(nets: Nets, net: Int) -> Int {
+  claim if is_head(nets.words[net]) { result == weight_at(nets, net) }
+
+  nets.weight(net)
+}
+
+proof fn pins_cost_nothing(nets: Nets, bay_of: [Bay], first: Int, end: Int) {
+  require 0 <= first <= end <= nets.words.size, are_pins(nets.words, first, end)
+  claim cost_of(nets, bay_of, end) == cost_of(nets, bay_of, first)
+
+  if first < end { pins_cost_nothing(nets, bay_of, first, end - 1) }
+}
+
+// If a net's pins stop at `end`, it's all that the words up to there add.
+proof fn net_is_whole(nets: Nets, bay_of: [Bay], net: Int, end: Int) {
+  require 0 <= net < end <= nets.words.size, are_pins(nets.words, net + 1, end)
+  claim if end == nets.words.size or nets.words[end] >= 0x8000_0000 {
+    cost_of(nets, bay_of, end)
+      == cost_of(nets, bay_of, net) + cost_at(nets, net, nets.words[net + 1..end], bay_of)
+  }
+
+  pins_cost_nothing(nets, bay_of, net + 1, end)
+  prove if end == nets.words.size or nets.words[end] >= 0x8000_0000 {
+    pins_from(nets.words, net + 1) == nets.words[net + 1..end]
+  }
+}
+
+spec fn are_pins(words: [u32], first: Int, end: Int) -> Bool {
+  every at in first..end { words.get(at) is some(word) and word < 0x8000_0000 }
 }
 
 // Every part is in exactly one of the bays, and no bay holds more than its capacity.
@@ -110,12 +181,14 @@ spec fn weight_of(weights: Weights, part: Int) -> Int {
   Int(weights.highs.get(part) else 0) * 0x1_0000_0000 + Int(weights.lows.get(part) else 0)
 }
 
-// What the nets that begin before this word cost. Each pays its weight for every bay beyond its
-// first.
+// What the nets that begin before this word cost.
 spec fn cost_of(nets: Nets, bay_of: [Bay], end: Int) -> Int {
-  range_list(0, end).sum(net => {
-    weight_at(nets, net) * (bays_reached(pins_from(nets.words, net + 1), bay_of).size - 1)
-  })
+  range_list(0, end).sum(net => cost_at(nets, net, pins_from(nets.words, net + 1), bay_of))
+}
+
+// A net pays its weight for every bay beyond its first.
+spec fn cost_at(nets: Nets, net: Int, pins: [Part], bay_of: [Bay]) -> Int {
+  weight_at(nets, net) * (bays_reached(pins, bay_of).size - 1)
 }
 
 // It's 0 if no net begins at this word.
