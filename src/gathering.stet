@@ -1,7 +1,6 @@
 // A part's neighbors are at the end of a chain of lookups, and each is likely to miss the cache. So
 // the search follows one link at a time for a whole run of parts, in loops that hardly branch and
 // that know what they'll need next.
-import hint
 import ./hypergraph { Hypergraph, Part }
 import ./nets { Net }
 import ./rows { make_room }
@@ -46,7 +45,6 @@ pub simd fn Run.gather(edit self, graph: Hypergraph, parts: [Part]) {
     first = Int(starts[part])
     degree = starts[Int(part) + 1] - first
     if @nets.size < count + degree + lookahead {
-      hint.cold_path()
       @nets.grow_to(2 * (count + degree + lookahead), 0)
       @owners.grow_to(@nets.size, 0)
     }
@@ -79,7 +77,6 @@ pub inline fn each_block(words: [u32], first: Int, count: Int, visit: fn(Int, [u
     if at + block < words.size {
       visit(done, words[at..at + block + 1])
     } else {
-      hint.cold_path()
       visit(done, padded(words[at..])[..])
     }
 
@@ -89,7 +86,6 @@ pub inline fn each_block(words: [u32], first: Int, count: Int, visit: fn(Int, [u
 }
 
 fn padded(last_words: [u32]) -> [u32; block + 1] {
-  hint.no_inline()
   var words = [u32(0); block + 1]
   words[..last_words.size].copy_from(last_words)
   words

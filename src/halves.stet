@@ -1,6 +1,5 @@
 // A split of a small hypergraph into sides 0 and 1, and the method of Fiduccia and Mattheyses for
 // improving it. That moves one part at a time, so it can climb out of a dip that batches can't.
-import hint
 import parallel
 import ./gathering { block, each_block, store_block }
 import ./hypergraph { Hypergraph, Part }
@@ -273,7 +272,6 @@ fn recount(
 ) -> Int {
   require changes.size == nets.size
 
-  hint.no_inline()
   var count = 0
   for net in nets {
     edit counts = pins_on[net / 2]
@@ -328,7 +326,6 @@ fn apply_effects(
 ) -> Int {
   require pins.size == effect_at.size, states.size == gains.size
 
-  hint.no_inline()
   var risen = 0
   for index in 0..pins.size {
     pin = pins[index]

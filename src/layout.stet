@@ -1,6 +1,5 @@
 // An assignment that's being improved. It keeps its loads and its cost up to date as parts move,
 // and may have overfull bays.
-import hint
 import masks
 import parallel
 import ./hypergraph { Bay, Hypergraph, Part }
@@ -174,7 +173,6 @@ pub inline fn each_bay(bays: [u32; lanes], some_lanes: u64, visit: fn(u32, u64))
 
 // Returns how many bays the net reaches.
 fn Survey.add_large(edit self, net: Net, bays: [u32], bay_count: Size) -> Int {
-  hint.no_inline()
   var spread = Spread {}
   if bay_count <= 4 * bays.size {
     var counts = List.filled(bay_count, u32(0))

@@ -1,7 +1,6 @@
 // A hypergraph's nets, end to end in one array of words. Each has a head, with its size and weight,
 // and then its pins. So looking one up misses the cache once, and a loop over all the pins doesn't
 // have to branch where a net ends.
-import hint
 import parallel
 
 pub type Part = u32
@@ -110,7 +109,6 @@ pub inline fn Nets.set_weight(edit self, net: Int, weight: Int) {
 }
 
 fn Nets.set_heavy_weight(edit self, net: Int, weight: Int) {
-  hint.no_inline()
   @heavy_weights.grow_to(net / 2 + 1, 0)
   @heavy_weights[net / 2] = weight
 }

@@ -1,5 +1,4 @@
 // One thread's work in refinement: finding parts' best moves, and measuring what a batch does.
-import hint
 import masks
 import ./gathering { Run, each_block, lookahead, prefetch_net, store_block }
 import ./hypergraph { Bay, Hypergraph, Part }
@@ -192,7 +191,6 @@ fn Prober.add_large_nets(
   home: Bay,
   small: Outlook,
 ) -> Outlook {
-  hint.no_inline()
   var outlook = Outlook { loss: small.loss, bay_count: small.bay_count }
   pulled = @pulled[..small.bay_count]
   for index, link in @links[first..end] {

@@ -6,7 +6,6 @@
 //
 // But a small hypergraph's best gain is quicker to find by looking at them all, and there's seldom
 // a tie. So there the work on a heap is only written down, and is done when it has a tie to break.
-import hint
 import ./hypergraph { Part }
 import ./rows { use_vectors }
 
@@ -107,7 +106,6 @@ fn Queues.do_chores(edit self, side: Int) {
 }
 
 fn push_all(edit heap: Heap<Entry>, parts: [Part], gains: [Int]) {
-  hint.no_inline()
   for part in parts { heap.push(Entry { gain: gains[part], part }, comes_first) }
 }
 

@@ -1,5 +1,4 @@
 // Helpers for vector code. A row is a small array that a `simd fn` keeps in one register.
-import hint
 import cpu/simd
 import cpu/simd512
 
@@ -40,8 +39,5 @@ pub inline fn look_up(table: [u32], indexes: Row) -> Row {
 
 // Buffers only grow, and keep spare items at their ends, so that whole rows can be stored.
 pub inline fn make_room<T: Plain>(edit list: List<T>, size: Int, filler: T) {
-  if list.size < size {
-    hint.cold_path()
-    list.grow_to(size + size / 2, filler)
-  }
+  if list.size < size { list.grow_to(size + size / 2, filler) }
 }

@@ -3,7 +3,6 @@
 // clusters grow evenly. A hash breaks ties.
 //
 // The portions are floats, so each cluster's have to be added in the order of the part's nets.
-import hint
 import masks
 import ./clusters { Clusters, Proposal, leader_of, leads }
 import ./gathering { Run, block, each_block, lookahead, prefetch_net, store_block }
@@ -291,7 +290,6 @@ const vacant = Slot { leader: 0xffff_ffff, total: 0.0 }
 fn Table.add_up(edit self, edit leaders: [Part], edit portions: [F32]) -> Int {
   require leaders.size == portions.size
 
-  hint.no_inline()
   bits = leaders.size.bit_width() + 2
   @slots.grow_to(1 << bits, vacant)
   @used.grow_to(leaders.size, 0)
