@@ -85,6 +85,12 @@ pub inline fn each_block(words: [u32], first: Int, count: Int, visit: fn(Int, [u
   }
 }
 
+// Returns pin k of a block, not counting the owner. The pins are in order, so that's the next one
+// from the owner on.
+pub inline fn other_pin(pins: [Part], k: Int, owner: Part) -> Part {
+  if pins[k] < owner { pins[k] } else { pins[k + 1] }
+}
+
 fn padded(last_words: [u32]) -> [u32; block + 1] {
   var words = [u32(0); block + 1]
   words[..last_words.size].copy_from(last_words)

@@ -4,7 +4,7 @@ import masks
 import parallel
 import ./hypergraph { Bay, Hypergraph, Part }
 import ./nets { Net, Nets, head_bit, is_head, long_size, short_size }
-import ./rows { lanes, load, look_up, row_of, store, use_vectors }
+import ./rows { lanes, load, look_up_pins, row_of, store, use_vectors }
 
 const words_per_share = 8192
 
@@ -97,12 +97,9 @@ simd fn survey(nets: Nets, first: Int, end: Int, places: [u32], bay_count: Size)
   var bays = List.filled(seen.size, u32(0))
   for at in 1..count + 1 by lanes {
     words = load(seen, at)
-    found = look_up(places, row_of(u32(0), k => if is_head(words[k]) { 0 } else { words[k] }))
-    store(edit bays, at, row_of(u32(0), k => if is_head(words[k]) {
-      head_bit
-    } else {
-      bay_at(found[k])
-    }))
+    found = look_up_pins(places, words)
+    row = row_of(u32(0), k => if is_head(words[k]) { head_bit } else { bay_at(found[k]) })
+    store(edit bays, at, row)
   }
 
   var found = Survey {}, last_head = 0, next = 0

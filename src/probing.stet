@@ -1,6 +1,6 @@
 // One thread's work in refinement: finding parts' best moves, and measuring what a batch does.
 import masks
-import ./gathering { Run, each_block, lookahead, prefetch_net, store_block }
+import ./gathering { Run, each_block, lookahead, other_pin, prefetch_net, store_block }
 import ./hypergraph { Bay, Hypergraph, Part }
 import ./layout {
   Gains, Layout, Move, bay_at, each_bay, first_lanes, lanes_with, largest_small_net, next_bay_at,
@@ -71,11 +71,7 @@ simd fn Prober.gather(edit self, graph: Hypergraph, layout: Layout, parts: [Part
     }
 
     each_block(words, net + 1, others, (done, pins) => {
-      store_block(edit neighbors, count + done, k => if pins[k] < owner {
-        pins[k]
-      } else {
-        pins[k + 1]
-      })
+      store_block(edit neighbors, count + done, k => other_pin(pins, k, owner))
     })
 
     count += others

@@ -7,7 +7,7 @@ import ./gathering { block, store_block }
 import ./hypergraph { Part }
 import ./mixing { mix }
 import ./nets { Nets, head_bit, head_of, is_head, light_weight, long_size }
-import ./rows { Row, lanes, load, look_up, row_of, store, use_vectors }
+import ./rows { Row, lanes, load, look_up, look_up_pins, row_of, store, use_vectors }
 
 // A part with this for its cluster is left out, as are its pins.
 pub const left_out: Part = 0xffff_ffff
@@ -48,21 +48,12 @@ simd fn Rewriter.new(words: [u32], cluster_of: [Part], group_count: Size) -> Rew
   clusters.grow_by(5 * lanes, 0)
   heads.reserve(words.size / 3 + 2 * lanes)
   for at in 0..words.size by 4 * lanes {
-    var marks = masks.bitmask_x64(k => is_head(clusters[at + k]))
-    for step in 0..4 {
-      row = load(clusters, at + step * lanes)
-      found = look_up(cluster_of, row_of(u32(0), k => if is_head(row[k]) { 0 } else { row[k] }))
-      store(edit clusters, at + step * lanes, row_of(u32(0), k => if is_head(row[k]) {
-        row[k]
-      } else {
-        found[k]
-      }))
+    marks = masks.bitmask_x64(k => is_head(clusters[at + k]))
+    for row in at..at + 4 * lanes by lanes {
+      store(edit clusters, row, look_up_pins(cluster_of, load(clusters, row)))
     }
 
-    while marks != 0 {
-      heads.push(u32(at + masks.first_set_bit(marks)))
-      marks = masks.clear_first_set_bit(marks)
-    }
+    each_lane(marks, lane => heads.push(u32(at + lane)))
   }
 
   // The spare nets have no pins.

@@ -1,6 +1,7 @@
 // Helpers for vector code. A row is a small array that a `simd fn` keeps in one register.
 import cpu/simd
 import cpu/simd512
+import ./nets { is_head }
 
 pub const lanes = 16
 
@@ -35,6 +36,12 @@ pub inline fn look_up(table: [u32], indexes: Row) -> Row {
   var row = [u32(0); lanes]
   for k in 0..lanes { row[k] = table[indexes[k]] }
   row
+}
+
+// Looks up each of a row of a net's words that's a pin, and leaves the heads as they are.
+pub inline fn look_up_pins(table: [u32], words: Row) -> Row {
+  found = look_up(table, row_of(u32(0), k => if is_head(words[k]) { 0 } else { words[k] }))
+  row_of(u32(0), k => if is_head(words[k]) { words[k] } else { found[k] })
 }
 
 // Buffers only grow, and keep spare items at their ends, so that whole rows can be stored.

@@ -5,7 +5,7 @@
 // The portions are floats, so each cluster's have to be added in the order of the part's nets.
 import masks
 import ./clusters { Clusters, Proposal, leader_of, leads }
-import ./gathering { Run, block, each_block, lookahead, prefetch_net, store_block }
+import ./gathering { Run, block, each_block, lookahead, other_pin, prefetch_net, store_block }
 import ./hypergraph { Hypergraph, Part }
 import ./mixing { mix }
 import ./nets { short_size }
@@ -110,12 +110,7 @@ simd fn Scorer.list_neighbors(edit self, graph: Hypergraph) -> Bool {
       portion = F32(graph.nets.weight(net)) / F32(others)
       owner = owners[index]
       each_block(words, net + 1, others, (done, pins) => {
-        store_block(edit neighbors, count + done, k => if pins[k] < owner {
-          pins[k]
-        } else {
-          pins[k + 1]
-        })
-
+        store_block(edit neighbors, count + done, k => other_pin(pins, k, owner))
         store_block(edit portions, count + done, _ => portion)
       })
 
