@@ -58,6 +58,22 @@ even_share() {
 STET_CORES=1 "$PROGRAM" generate | cmp - million.hgr
 check million.hgr 16 $(($(even_share million.hgr 16) * 103 / 100)) 40000 886079969
 
+# With many bays, clusters fill up early, and some buses reach too many bays to be estimated.
+timeout 60 "$PROGRAM" partition million.hgr -k 256 --out plan 2> report
+[ "$(cksum < plan | cut -d ' ' -f 1)" = 3324317241 ] || fail "the plan for 256 bays has changed"
+
+# A large file is read in pieces, which mustn't mind comments or lose a mistake's line.
+"$PROGRAM" partition million.hgr -k 3 --out plan 2> expected
+sed '5000s/$/ % a comment/; 900000s/^/  /' million.hgr > untidy.hgr
+"$PROGRAM" partition untidy.hgr -k 3 2> report | cmp - plan
+diff expected report
+
+code=0
+sed '700000s/$/ 1000001/' million.hgr > damaged.hgr
+"$PROGRAM" partition damaged.hgr -k 3 --out none 2> report || code=$?
+[ "$code" = 2 ] && [ ! -e none ] && grep -q 'line 700000: parts are numbered' report ||
+  fail "expected a mistake on line 700000"
+
 # With no room to spare, rebalancing has work to do as well.
 "$PROGRAM" generate --parts 100000 --seed 2 --out small.hgr
 check small.hgr 37 "$(even_share small.hgr 37)" 13500 674346882
