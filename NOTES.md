@@ -5,6 +5,9 @@
   reaches beyond the first, since each further bay needs one more run of wire.
 - The spec doesn't say where capacities come from. Here the command line gives them, either
   outright or as a margin over an even share of the weight.
+- The spec doesn't say whether a seed's plan has to stay the same from one release to the next. Here
+  it does, since colleagues may not have the same one. A different search could be faster or find
+  less wiring, if the owner lets plans change.
 
 ## Rules that must always hold
 1. My colleague gets exactly my plan from the same input, options and seed, on any number of threads.
