@@ -1,12 +1,13 @@
 // The parts that haven't moved yet in a pass, by side and by gain.
 //
 // Each side has a heap, in which each part has an entry with at least its real gain. One whose gain
-// has fallen is only put right when it comes to the top. The order in which a Heap gives up equal
-// gains decides between equally good moves, and so which plan a seed gives.
+// has fallen is only put right when it comes to the top. The order in which it gives up equal
+// gains decides between equally good moves.
 //
 // But a small hypergraph's best gain is quicker to find by looking at them all, and there's seldom
 // a tie. So there the work on a heap is only written down, and is done when it has a tie to break.
 import ./hypergraph { Part }
+import ./ranking { Entry, Ranking }
 import ./rows { use_vectors }
 
 const most_scanned_parts = 512
@@ -14,11 +15,9 @@ const most_scanned_parts = 512
 // This stands for the gain of a part that has moved.
 pub const locked_gain = Int.min_value()
 
-type Entry { gain: Int, part: Part }
-
 pub type Queues {
   sides: List<u8> = [],
-  heaps: [Heap<Entry>?; 2] = [none, none],
+  heaps: [Ranking?; 2] = [none, none],
   is_lazy: Bool = false,
   // All the parts' gains at the start and after each move, and the parts whose gains rose.
   history: List<Int> = [],
@@ -29,8 +28,6 @@ pub type Queues {
 // `when` is where the gains of that time begin in the history.
 type Chore { when: Size, work: Work }
 type Work = push(first: Size, end: Size) | find_best
-
-inline fn comes_first(a: Entry, b: Entry) -> Bool { a.gain > b.gain }
 
 pub fn Queues.new() -> Queues { Queues {} }
 
@@ -46,7 +43,7 @@ pub fn Queues.start(edit self, sides: [u8], gains: [Int], most_scanned: Int = mo
   }
 }
 
-fn heap_of(sides: [u8], side: Int, gains: [Int]) -> Heap<Entry> {
+fn heap_of(sides: [u8], side: Int, gains: [Int]) -> Ranking {
   var entries = List.filled(sides.size + 1, Entry { gain: 0, part: 0 }), count = 0
   for part, its_side in sides {
     entries[count] = Entry { gain: gains[part], part: Part(part) }
@@ -54,7 +51,7 @@ fn heap_of(sides: [u8], side: Int, gains: [Int]) -> Heap<Entry> {
   }
 
   entries.truncate(count)
-  Heap.of(entries, comes_first)
+  Ranking(entries)
 }
 
 // Takes the gains after a part has left this side, and those of its parts whose gains rose.
@@ -88,7 +85,7 @@ pub fn Queues.best_part(edit self, side: Int, gain: Int, gains: [Int]) -> Part {
     @do_chores(side)
   }
 
-  @heaps[side]?.peek()?.part else panic("a side with a best gain has a part")
+  @heaps[side]?.first()?.part else panic("a side with a best gain has a part")
 }
 
 fn Queues.do_chores(edit self, side: Int) {
@@ -105,18 +102,18 @@ fn Queues.do_chores(edit self, side: Int) {
   @heaps[side] = heap
 }
 
-fn push_all(edit heap: Heap<Entry>, parts: [Part], gains: [Int]) {
-  for part in parts { heap.push(Entry { gain: gains[part], part }, comes_first) }
+fn push_all(edit heap: Ranking, parts: [Part], gains: [Int]) {
+  for part in parts { heap.push(Entry { gain: gains[part], part }) }
 }
 
-fn find_best(edit heap: Heap<Entry>, gains: [Int]) -> Part? {
+fn find_best(edit heap: Ranking, gains: [Int]) -> Part? {
   loop {
-    Entry { gain, part } = try heap.peek()
+    Entry { gain, part } = try heap.first()
     if gain == gains[part] { return part }
     if gains[part] == locked_gain {
-      heap.pop(comes_first)
+      heap.pop()
     } else {
-      heap.replace_first(Entry { gain: gains[part], part }, comes_first)
+      heap.replace_first(Entry { gain: gains[part], part })
     }
   }
 }

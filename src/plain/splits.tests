@@ -2,6 +2,7 @@
 import /src/halves { Goal }
 import /src/mixing { mix }
 import ./graphs { Graph }
+import ./heaps
 
 pub data Split { side_of: List<Int>, loads: [Int; 2], cut: Int, counts: List<[Int; 2]> }
 
@@ -56,34 +57,32 @@ fn Split.rank(self, goal: Goal) -> (Int, Int) {
   (max(@loads[0] - goal.limits[0], 0) + max(@loads[1] - goal.limits[1], 0), @cut)
 }
 
-// Each entry is a gain and a part. The order in which a Heap gives up equal gains settles ties.
-type Queues { heaps: List<Heap<(Int, Int)>>, moved: Set<Int> }
-
-fn comes_first(a: (Int, Int), b: (Int, Int)) -> Bool { a.0 > b.0 }
+// Each entry is a gain and a part. The order in which a heap gives up equal gains settles ties.
+type Queues { heaps: List<List<(Int, Int)>>, moved: Set<Int> }
 
 fn Queues.new(graph: Graph, split: Split) -> Queues {
   var entries = List.filled(2, List<(Int, Int)>())
   for part, side in split.side_of { entries[side].push((split.gain(graph, part), part)) }
-  Queues { heaps: entries.map(list => Heap.of(list, comes_first)), moved: Set() }
+  Queues { heaps: entries.map(list => heaps.arranged(list)), moved: Set() }
 }
 
 fn Queues.move(edit self, graph: Graph, part: Int, edit split: Split) {
   @moved.add(part)
   for other in split.flip(graph, part) {
     if @moved.has(other) { continue }
-    @heaps[split.side_of[other]].push((split.gain(graph, other), other), comes_first)
+    heaps.push(edit @heaps[split.side_of[other]], (split.gain(graph, other), other))
   }
 }
 
 fn Queues.best_on(edit self, side: Int, graph: Graph, split: Split) -> Int? {
   loop {
-    (gain, part) = copy try @heaps[side].peek()
+    (gain, part) = copy try @heaps[side].first()
     if @moved.has(part) {
-      @heaps[side].pop(comes_first)
+      heaps.pop(edit @heaps[side])
     } else if gain == split.gain(graph, part) {
       return part
     } else {
-      @heaps[side].replace_first((split.gain(graph, part), part), comes_first)
+      heaps.replace_first(edit @heaps[side], (split.gain(graph, part), part))
     }
   }
 }
