@@ -3,6 +3,7 @@
 import ./incidence { Incidence }
 import ./nets { Net, Nets }
 import ./weights { Weights }
+import ./wiring { Wiring }
 
 pub type Part = u32
 pub type Bay = u16
@@ -18,7 +19,13 @@ pub type Hypergraph {
   pub readonly incidence: Incidence,
 }
 
+pub spec fn Hypergraph.wiring(self) -> Wiring {
+  Wiring { weights: @weights.listed(), nets: @nets.listed() }
+}
+
 pub fn Hypergraph.new(take part_weights: List<Int>, take nets: Nets) -> Hypergraph {
+  claim result.weights.listed() == old part_weights and result.nets == old nets
+
   weights = Weights(part_weights)
   _ = take part_weights
   Hypergraph { incidence: Incidence(nets, weights.lows.size), weights, nets }

@@ -30,7 +30,7 @@ pub table NoPlan  | message: LogLine {
 // It uses no port, so it can't see the time or the number of threads.
 pub fn partition(graph: Hypergraph, capacities: [Int], seed: u64) -> Plan uses nothing {
   require 1 <= capacities.size <= hypergraph.max_bays, capacities.all(capacity => capacity >= 0)
-  claim if succeeds { plan.is_true_account(result, graph, capacities) }
+  claim if succeeds { plan.is_true_account(result, graph.wiring(), capacities) }
 
   if obstacle(graph, capacities) is some(reason) { fail reason }
   layout = made_to_fit(graph, capacities, seed, search(graph, capacities, seed))

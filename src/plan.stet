@@ -2,8 +2,9 @@
 // only come from `audit`, which counts everything again from the original parts and nets.
 import parallel
 import ./hypergraph { Bay, Hypergraph, Part }
-import ./nets { Nets, is_head }
+import ./nets { Nets, is_head, nets_before, pins_from, weight_at }
 import ./weights { Weights }
+import ./wiring { Wiring, bays_reached, cost_of, cost_of_net, is_valid, load_of }
 
 const words_per_share = 262_144
 
@@ -15,9 +16,9 @@ pub type Plan {
 
 // Returns none unless every part has a bay and every bay is within its capacity.
 pub fn audit(graph: Hypergraph, capacities: [Int], take bay_of: List<Bay>) -> Plan? {
-  claim (result is not none) == is_valid(graph, capacities, old bay_of)
+  claim (result is not none) == is_valid(graph.wiring().weights, capacities, old bay_of)
   claim if result is some(plan) {
-    plan.bay_of == old bay_of and is_true_account(plan, graph, capacities)
+    plan.bay_of == old bay_of and is_true_account(plan, graph.wiring(), capacities)
   }
 
   if bay_of.size != graph.part_count() or bay_of.any(bay => bay >= capacities.size) { return none }
@@ -34,13 +35,13 @@ pub fn audit(graph: Hypergraph, capacities: [Int], take bay_of: List<Bay>) -> Pl
 fn count_loads(weights: Weights, bay_of: [Bay], bay_count: Size) -> List<Int> {
   require bay_of.size == weights.lows.size
   claim result.size == bay_count
-  claim every bay in 0..bay_count {
-    result[bay] == load_of(bay, weights, bay_of, weights.lows.size)
-  }
+  claim every bay in 0..bay_count { result[bay] == load_of(bay, weights.listed(), bay_of) }
 
   var loads = List.filled(bay_count, 0)
   for part in 0..weights.lows.size {
-    invariant every bay in 0..bay_count { loads[bay] == load_of(bay, weights, bay_of, part) }
+    invariant every bay in 0..bay_count {
+      loads[bay] == load_of(bay, weights.listed()[..part], bay_of)
+    }
 
     loads[bay_of[part]] += weights.of(part)
   }
@@ -50,7 +51,7 @@ fn count_loads(weights: Weights, bay_of: [Bay], bay_count: Size) -> List<Int> {
 
 // Each thread counts the nets that begin in a share of the words.
 fn count_cost(nets: Nets, bay_of: [Bay], bay_count: Size) -> Int {
-  claim result == cost_of(nets, bay_of, nets.words.size)
+  claim result == cost_of(nets.listed(), bay_of)
 
   size = nets.words.size
   costs = parallel.filled_by(size.ceil_div(words_per_share), share => {
@@ -60,7 +61,7 @@ fn count_cost(nets: Nets, bay_of: [Bay], bay_count: Size) -> Int {
 
   var total = 0
   for share, cost in costs {
-    invariant total == cost_of(nets, bay_of, min(share * words_per_share, size))
+    invariant total == cost_before(nets, bay_of, min(share * words_per_share, size))
 
     total += cost
   }
@@ -70,7 +71,7 @@ fn count_cost(nets: Nets, bay_of: [Bay], bay_count: Size) -> Int {
 
 fn count_share(nets: Nets, first: Int, end: Int, bay_of: [Bay], bay_count: Size) -> Int {
   require 0 <= first <= end <= nets.words.size
-  claim result == cost_of(nets, bay_of, end) - cost_of(nets, bay_of, first)
+  claim result == cost_before(nets, bay_of, end) - cost_before(nets, bay_of, first)
 
   first_head = first + (nets.words[first..end].find_where(word => is_head(word)) else end - first)
   proof pins_cost_nothing(nets, bay_of, first, first_head)
@@ -87,10 +88,10 @@ fn count_share(nets: Nets, first: Int, end: Int, bay_of: [Bay], bay_count: Size)
 fn count_nets(nets: Nets, first: Int, end: Int, bay_of: [Bay], bay_count: Size) -> Int {
   require 0 <= first < end <= nets.words.size, is_head(nets.words[first])
   require end == nets.words.size or is_head(nets.words[end])
-  claim result == cost_of(nets, bay_of, end) - cost_of(nets, bay_of, first)
+  claim result == cost_before(nets, bay_of, end) - cost_before(nets, bay_of, first)
 
   words = nets.words[..]
-  var last_net_in = List.filled(bay_count, -1), net = first, cost = -weight_of_net(nets, first)
+  var last_net_in = List.filled(bay_count, -1), net = first, cost = -nets.weight(first)
   for at in first + 1..end {
     invariant first <= net < at and is_head(words[net]) and are_pins(words, net + 1, at)
     invariant every last in last_net_in { last <= net }
@@ -99,8 +100,8 @@ fn count_nets(nets: Nets, first: Int, end: Int, bay_of: [Bay], bay_count: Size) 
     }
 
     invariant cost
-      == cost_of(nets, bay_of, net)
-        - cost_of(nets, bay_of, first)
+      == cost_before(nets, bay_of, net)
+        - cost_before(nets, bay_of, first)
         + cost_at(nets, net, words[net + 1..at], bay_of)
 
     if words.get(at + 32) is some(later) {
@@ -112,7 +113,7 @@ fn count_nets(nets: Nets, first: Int, end: Int, bay_of: [Bay], bay_count: Size) 
     net = if is_head(word) { at } else { net }
     bay = bay_of[if is_head(word) { 0 } else { word }]
     is_new = Int(last_net_in[bay] != net)
-    cost += weight_of_net(nets, net) * if is_head(word) { -1 } else { is_new }
+    cost += nets.weight(net) * if is_head(word) { -1 } else { is_new }
     last_net_in[bay] = if is_head(word) { -1 } else { net }
   }
 
@@ -120,15 +121,9 @@ fn count_nets(nets: Nets, first: Int, end: Int, bay_of: [Bay], bay_count: Size) 
   cost
 }
 
-inline fn weight_of_net(nets: Nets, net: Int) -> Int {
-  claim if is_head(nets.words[net]) { result == weight_at(nets, net) }
-
-  nets.weight(net)
-}
-
 proof fn pins_cost_nothing(nets: Nets, bay_of: [Bay], first: Int, end: Int) {
   require 0 <= first <= end <= nets.words.size, are_pins(nets.words, first, end)
-  claim cost_of(nets, bay_of, end) == cost_of(nets, bay_of, first)
+  claim cost_before(nets, bay_of, end) == cost_before(nets, bay_of, first)
 
   if first < end { pins_cost_nothing(nets, bay_of, first, end - 1) }
 }
@@ -137,8 +132,8 @@ proof fn pins_cost_nothing(nets: Nets, bay_of: [Bay], first: Int, end: Int) {
 proof fn net_is_whole(nets: Nets, bay_of: [Bay], net: Int, end: Int) {
   require 0 <= net < end <= nets.words.size, are_pins(nets.words, net + 1, end)
   claim if end == nets.words.size or nets.words[end] >= 0x8000_0000 {
-    cost_of(nets, bay_of, end)
-      == cost_of(nets, bay_of, net) + cost_at(nets, net, nets.words[net + 1..end], bay_of)
+    cost_before(nets, bay_of, end)
+      == cost_before(nets, bay_of, net) + cost_at(nets, net, nets.words[net + 1..end], bay_of)
   }
 
   pins_cost_nothing(nets, bay_of, net + 1, end)
@@ -151,64 +146,21 @@ spec fn are_pins(words: [u32], first: Int, end: Int) -> Bool {
   every at in first..end { words.get(at) is some(word) and word < 0x8000_0000 }
 }
 
-// Every part is in exactly one of the bays, and no bay holds more than its capacity.
-pub spec fn is_valid(graph: Hypergraph, capacities: [Int], bay_of: [Bay]) -> Bool {
-  bay_of.size == graph.weights.lows.size
-    and (every bay in bay_of { bay < capacities.size })
-    and every bay in 0..capacities.size {
-      load_of(bay, graph.weights, bay_of, bay_of.size) <= capacities[bay]
-    }
-}
-
 // The plan is valid, and the loads and the cost that it states are the real ones.
-pub spec fn is_true_account(plan: Plan, graph: Hypergraph, capacities: [Int]) -> Bool {
-  is_valid(graph, capacities, plan.bay_of)
-    and plan.cost == cost_of(graph.nets, plan.bay_of, graph.nets.words.size)
+pub spec fn is_true_account(plan: Plan, wiring: Wiring, capacities: [Int]) -> Bool {
+  is_valid(wiring.weights, capacities, plan.bay_of)
+    and plan.cost == cost_of(wiring.nets, plan.bay_of)
     and plan.loads.size == capacities.size
     and every bay in 0..capacities.size {
-      plan.loads[bay] == load_of(bay, graph.weights, plan.bay_of, plan.bay_of.size)
+      plan.loads[bay] == load_of(bay, wiring.weights, plan.bay_of)
     }
-}
-
-// What the first part_count parts add to a bay.
-spec fn load_of(bay: Int, weights: Weights, bay_of: [Bay], part_count: Int) -> Int {
-  range_list(0, part_count).sum(part => {
-    if bay_of.get(part) is some(home) and home == bay { weight_of(weights, part) } else { 0 }
-  })
-}
-
-spec fn weight_of(weights: Weights, part: Int) -> Int {
-  Int(weights.highs.get(part) else 0) * 0x1_0000_0000 + Int(weights.lows.get(part) else 0)
 }
 
 // What the nets that begin before this word cost.
-spec fn cost_of(nets: Nets, bay_of: [Bay], end: Int) -> Int {
-  range_list(0, end).sum(net => cost_at(nets, net, pins_from(nets.words, net + 1), bay_of))
+spec fn cost_before(nets: Nets, bay_of: [Bay], end: Int) -> Int {
+  cost_of(nets_before(nets.words, nets.heavy_weights, end), bay_of)
 }
 
-// A net pays its weight for every bay beyond its first.
 spec fn cost_at(nets: Nets, net: Int, pins: [Part], bay_of: [Bay]) -> Int {
-  weight_at(nets, net) * (bays_reached(pins, bay_of).size - 1)
-}
-
-// It's 0 if no net begins at this word.
-spec fn weight_at(nets: Nets, net: Int) -> Int {
-  head = nets.words.get(net) else return 0
-  if head < 0x8000_0000 { return 0 }
-  weight = Int(head) / 128 % 0x100_0000
-  if weight < 0xff_ffff { weight } else { nets.heavy_weights.get(net / 2) else 0 }
-}
-
-// The words from this one up to the next head.
-spec fn pins_from(words: [u32], first: Int) -> [Part] {
-  rest = words.slice(first, words.size) else return []
-  rest.first_items(rest.find_where(word => word >= 0x8000_0000) else rest.size)
-}
-
-// The bays that hold these parts, each listed once.
-spec fn bays_reached(parts: [Part], bay_of: [Bay]) -> [Int] {
-  last = parts.last() else return []
-  earlier = bays_reached(parts[..parts.size - 1], bay_of)
-  bay = bay_of.get(last) else return earlier
-  if earlier.has(Int(bay)) { earlier } else { earlier + [Int(bay)] }
+  cost_of_net(weight_at(nets.words, nets.heavy_weights, net), pins, bay_of)
 }

@@ -1,0 +1,98 @@
+// Why putting packed nets end to end keeps them all.
+part of nets
+
+// The heavy weights of any nets in the words before `first` stay as they were.
+spec fn keeps_before(before: [Int], first: Int, after: [Int]) -> Bool {
+  after.size >= before.size
+    and every at in 0..min(first / 2, before.size) { after[at] == before[at] }
+}
+
+// A whole has the heavy weights of a piece whose words begin at `first`.
+spec fn has_heavy_weights(words: [u32], heavy_weights: [Int], first: Int, whole: [Int]) -> Bool {
+  every net in 0..words.size {
+    if is_heavy_at(words, net) { whole.get((first + net) / 2) == heavy_weights.get(net / 2) }
+  }
+}
+
+proof fn one_net(head: u32, weight: Int, pins: [Part]) {
+  require weight >= 0, pins.size > 0
+  require head == 0x8000_0000 + min(weight, 0xff_ffff) * 128 + min(pins.size, 127)
+  claim if every pin in pins { pin < 0x8000_0000 } {
+    are_packed([head] + pins, [weight])
+      and nets_before([head] + pins, [weight], pins.size + 1) == [PlainNet { weight, pins }]
+  }
+
+  if every pin in pins { pin < 0x8000_0000 } {
+    words = [head] + pins
+    prove head_from(words, 1) == words.size
+    prove net_at(words, [weight], 0) == PlainNet { weight, pins }
+    prove every end in 1..words.size + 1 {
+      nets_before(words, [weight], end) == [PlainNet { weight, pins }]
+    }
+  }
+}
+
+proof fn nets_join(left: [u32], left_heavy: [Int], right: [u32], right_heavy: [Int], heavy: [Int]) {
+  claim if are_packed(left, left_heavy)
+      and are_packed(right, right_heavy)
+      and keeps_before(left_heavy, left.size, heavy)
+      and has_heavy_weights(right, right_heavy, left.size, heavy) {
+    are_packed(left + right, heavy)
+      and nets_before(left + right, heavy, left.size + right.size)
+        == nets_before(left, left_heavy, left.size) + nets_before(right, right_heavy, right.size)
+  }
+
+  if are_packed(left, left_heavy)
+      and are_packed(right, right_heavy)
+      and keeps_before(left_heavy, left.size, heavy)
+      and has_heavy_weights(right, right_heavy, left.size, heavy) {
+    prove every net in 0..left.size {
+      if is_heavy_at(left, net) { heavy.get(net / 2) == left_heavy.get(net / 2) }
+    } by {
+      prove is_packed_at(left, left_heavy, net)
+    }
+
+    piece_is_kept(left + right, heavy, 0, left, left_heavy, left.size)
+    piece_is_kept(left + right, heavy, left.size, right, right_heavy, right.size)
+  }
+}
+
+proof fn piece_is_kept(
+  whole: [u32],
+  heavy: [Int],
+  first: Int,
+  piece: [u32],
+  piece_heavy: [Int],
+  end: Int,
+) {
+  require 0 <= first, first + piece.size <= whole.size, 0 <= end <= piece.size
+  require every at in 0..piece.size { whole[first + at] == piece[at] }
+  require first + piece.size == whole.size or is_head_at(whole, first + piece.size)
+  require are_packed(piece, piece_heavy), has_heavy_weights(piece, piece_heavy, first, heavy)
+  decreases end
+  claim nets_before(whole, heavy, first + end)
+    == nets_before(whole, heavy, first) + nets_before(piece, piece_heavy, end)
+  claim every net in first..first + end { is_packed_at(whole, heavy, net) }
+
+  if end > 0 {
+    piece_is_kept(whole, heavy, first, piece, piece_heavy, end - 1)
+    next_head_is_kept(whole, first, piece, end)
+    prove whole[first + end - 1] == piece[end - 1] and is_packed_at(piece, piece_heavy, end - 1)
+    prove net_at(whole, heavy, first + end - 1) == net_at(piece, piece_heavy, end - 1)
+    prove is_packed_at(whole, heavy, first + end - 1)
+  }
+}
+
+pub proof fn next_head_is_kept(whole: [u32], first: Int, piece: [u32], at: Int) {
+  require 0 <= first, first + piece.size <= whole.size, 0 <= at <= piece.size
+  require every index in 0..piece.size { whole[first + index] == piece[index] }
+  require first + piece.size == whole.size or is_head_at(whole, first + piece.size)
+  decreases piece.size - at
+  claim head_from(whole, first + at) == first + head_from(piece, at)
+  claim pins_from(whole, first + at) == pins_from(piece, at)
+
+  if at < piece.size {
+    next_head_is_kept(whole, first, piece, at + 1)
+    prove whole[first + at] == piece[at]
+  }
+}

@@ -1,0 +1,36 @@
+// What the claims are about: parts and nets as plain lists, and what a plan's loads and cost are.
+// None of it runs, and none of it depends on how anything is stored.
+import ./hypergraph { Bay, Part }
+
+pub spec data Wiring { weights: List<Int>, nets: List<PlainNet> }
+pub spec data PlainNet { weight: Int, pins: List<Part> }
+
+// Every part is in exactly one of the bays, and no bay holds more than its capacity.
+pub spec fn is_valid(weights: [Int], capacities: [Int], bay_of: [Bay]) -> Bool {
+  bay_of.size == weights.size
+    and (every bay in bay_of { bay < capacities.size })
+    and every bay in 0..capacities.size { load_of(bay, weights, bay_of) <= capacities[bay] }
+}
+
+pub spec fn load_of(bay: Int, weights: [Int], bay_of: [Bay]) -> Int {
+  range_list(0, weights.size).sum(part => {
+    if bay_of.get(part) is some(home) and home == bay { weights.get(part) else 0 } else { 0 }
+  })
+}
+
+pub spec fn cost_of(nets: [PlainNet], bay_of: [Bay]) -> Int {
+  nets.sum(net => cost_of_net(net.weight, net.pins, bay_of))
+}
+
+// A net pays its weight for every bay beyond its first.
+pub spec fn cost_of_net(weight: Int, pins: [Part], bay_of: [Bay]) -> Int {
+  weight * (bays_reached(pins, bay_of).size - 1)
+}
+
+// The bays that hold these parts, each listed once.
+pub spec fn bays_reached(parts: [Part], bay_of: [Bay]) -> [Int] {
+  last = parts.last() else return []
+  earlier = bays_reached(parts[..parts.size - 1], bay_of)
+  bay = bay_of.get(last) else return earlier
+  if earlier.has(Int(bay)) { earlier } else { earlier + [Int(bay)] }
+}
