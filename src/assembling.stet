@@ -2,6 +2,7 @@
 // the input has a mistake, and leaves it to a reader of whole lines to say which.
 import masks
 import parallel
+import ./grammar { is_header }
 import ./hypergraph { Hypergraph, Part, max_count, max_weight }
 import ./nets { Nets, head_bit, heavy_weight, is_head, long_size, sort_and_dedup }
 import ./rows { use_vectors }
@@ -10,6 +11,8 @@ import ./scanning { Numbers }
 pub data Header { net_count: Int, part_count: Int, has_net_weights: Bool, has_part_weights: Bool }
 
 pub fn Header.of(numbers: [Int]) -> Header? {
+  claim if result is some(header) { header.is_on(numbers) } else { not is_header(numbers) }
+
   (net_count, part_count, code) = match numbers {
     [nets, parts] => (nets, parts, 0)
     [nets, parts, given] if given is 0 | 1 | 10 | 11 => (nets, parts, given)
@@ -17,6 +20,14 @@ pub fn Header.of(numbers: [Int]) -> Header? {
   }
 
   Header { net_count, part_count, has_net_weights: code % 10 == 1, has_part_weights: code >= 10 }
+}
+
+pub spec fn Header.is_on(self, line: [Int]) -> Bool {
+  (line.size == 2 or (line.size == 3 and line[2] is 0 | 1 | 10 | 11))
+    and @net_count == line[0]
+    and @part_count == line[1]
+    and @has_net_weights == ((line.get(2) else 0) is 1 | 11)
+    and @has_part_weights == ((line.get(2) else 0) is 10 | 11)
 }
 
 pub fn Header.is_too_large(self) -> Bool { @net_count > max_count or @part_count > max_count }

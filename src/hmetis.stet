@@ -1,9 +1,14 @@
 // The text formats of hMETIS, which most hypergraph partitioners share. README.md describes them.
 import parallel
 import ./assembling { Header }
+import ./grammar {
+  are_nets, are_weights, is_header, is_net, lines_of, net_on, nets_on, numbers_in, ones,
+  parts_named, weights_on, wiring_in, wiring_on,
+}
 import ./hypergraph { Bay, Hypergraph, Part, max_count, max_weight }
 import ./nets { Nets, sort_and_dedup }
 import ./scanning { Piece }
+import ./wiring { pin_count_of }
 
 pub table Problem | message: LogLine {
   bad_header      | "expected the number of nets, the number of parts, and perhaps 0, 1, 10 or 11"
@@ -23,7 +28,7 @@ pub data ParseError { line_number: Int, problem: Problem }
 pub const piece_size = 256 * 1024
 
 // Reads a line at a time. `numbers` has those of the latest line.
-type Lines { text: [u8], at: Int = 0, line_number: Int = 0, numbers: List<Int> = [] }
+type Lines { text: [u8], at: Size = 0, line_number: Int = 0, numbers: List<Int> = [] }
 
 pub fn parse(text: [u8]) -> Hypergraph {
   parse_in_pieces(text, piece_size) else parse_by_lines(text)
@@ -43,6 +48,8 @@ pub fn from_pieces(take pieces: List<Piece>) -> Hypergraph? {
 }
 
 fn parse_by_lines(text: [u8]) -> Hypergraph {
+  claim if succeeds { result.stores(wiring_in(text)) } else { wiring_in(text) is none }
+
   var lines = Lines { text }
   read_hypergraph(edit lines) catch problem {
     fail ParseError { line_number: lines.line_number, problem }
@@ -50,14 +57,23 @@ fn parse_by_lines(text: [u8]) -> Hypergraph {
 }
 
 fn read_hypergraph(edit lines: Lines) -> Hypergraph {
+  spec all = old lines.left()
+  claim if succeeds { result.stores(wiring_on(all)) } else { wiring_on(all) is none }
+
   header = read_header(edit lines)
   nets = read_nets(edit lines, header)
+  prove all[1..][..header.net_count] == all[1..1 + header.net_count]
+    and lines.left() == all[1 + header.net_count..]
   part_weights = read_part_weights(edit lines, header)
   if lines.advance() { fail Problem.extra_line }
   Hypergraph(part_weights, nets)
 }
 
 fn read_header(edit lines: Lines) -> Header {
+  spec all = old lines.left()
+  claim succeeds == (all.size > 0 and is_header(all[0]))
+  claim if succeeds { result.is_on(all[0]) and lines.left() == all[1..] }
+
   if not lines.advance() { fail Problem.bad_header }
   header = Header.of(lines.numbers) else fail Problem.bad_header
   if header.is_too_large() { fail Problem.too_many }
@@ -65,19 +81,43 @@ fn read_header(edit lines: Lines) -> Header {
 }
 
 fn read_nets(edit lines: Lines, header: Header) -> Nets {
-  var nets = Nets(), pins = List<Part>()
-  for _ in 0..header.net_count {
-    if not lines.advance() { fail Problem.ends_early }
-    weight = if header.has_net_weights { checked_weight(lines.numbers[0]) } else { 1 }
+  proved require header.net_count >= 0, header.part_count <= max_count
+  spec all = old lines.left()
+  spec count = header.net_count
+  spec has_weights = header.has_net_weights
+  claim succeeds
+    == (all.size >= count
+      and are_nets(all[..count], has_weights, header.part_count)
+      and pin_count_of(nets_on(all[..count], has_weights)) <= max_count)
+  claim if succeeds {
+    result.is_packed()
+      and result.listed() == nets_on(all[..count], has_weights)
+      and lines.left() == all[count..]
+  }
 
-    pins.clear()
-    for number in lines.numbers[Int(header.has_net_weights)..] {
-      if not 1 <= number <= header.part_count { fail Problem.no_such_part }
-      pins.push(Part(number - 1))
+  var nets = Nets(), pins = List<Part>()
+  for done in 0..header.net_count {
+    invariant done <= all.size and lines.left() == all[done..]
+    invariant are_nets(all[..done], has_weights, header.part_count)
+    invariant nets.is_packed() and nets.listed() == nets_on(all[..done], has_weights)
+    invariant pin_count_of(nets.listed()) <= max_count
+
+    prove if all.size >= count and are_nets(all[..count], has_weights, header.part_count) {
+      is_net(all[done], has_weights, header.part_count)
     }
 
-    if pins.is_empty() { fail Problem.empty_net }
-    sort_and_dedup(edit pins)
+    if not lines.advance() { fail Problem.ends_early }
+    prove lines.numbers == all[done]
+    weight = read_net(lines.numbers, header, edit pins)
+    prove nets_on(all[..done + 1], has_weights) == nets.listed() + [net_on(all[done], has_weights)]
+    prove if all.size >= count {
+      pin_count_of(nets_on(all[..count], has_weights))
+        >= pin_count_of(nets_on(all[..done + 1], has_weights))
+    } by {
+      prove nets_on(all[..count], has_weights)
+        == nets_on(all[..done + 1], has_weights) + nets_on(all[done + 1..count], has_weights)
+    }
+
     if nets.pin_count() + pins.size > max_count { fail Problem.too_many }
     nets.add(weight, pins)
   }
@@ -85,12 +125,56 @@ fn read_nets(edit lines: Lines, header: Header) -> Nets {
   nets
 }
 
+// Leaves a line's pins in `pins`, and returns its weight.
+fn read_net(line: [Int], header: Header, edit pins: List<Part>) -> Int {
+  proved require line.size > 0, header.part_count <= max_count, every number in line { number >= 0 }
+  claim succeeds == is_net(line, header.has_net_weights, header.part_count)
+  claim if succeeds {
+    result == net_on(line, header.has_net_weights).weight
+      and pins == net_on(line, header.has_net_weights).pins
+  }
+
+  claim if succeeds {
+    every pin in pins { pin < max_count }
+  }
+
+  weight = if header.has_net_weights { checked_weight(line[0]) } else { 1 }
+  numbers = line[Int(header.has_net_weights)..]
+  pins.clear()
+  for at, number in numbers {
+    invariant pins == parts_named(numbers[..at])
+    invariant every earlier in numbers[..at] { 1 <= earlier <= header.part_count }
+
+    if not 1 <= number <= header.part_count { fail Problem.no_such_part }
+    pins.push(Part(number - 1))
+  }
+
+  if pins.is_empty() { fail Problem.empty_net }
+  sort_and_dedup(edit pins)
+  weight
+}
+
 fn read_part_weights(edit lines: Lines, header: Header) -> List<Int> {
+  proved require header.part_count >= 0
+  spec all = old lines.left()
+  spec count = if header.has_part_weights { header.part_count } else { 0 }
+  claim succeeds == (all.size >= count and are_weights(all[..count]))
+  claim if succeeds {
+    lines.left() == all[count..]
+      and result
+        == if header.has_part_weights { weights_on(all[..count]) } else { ones(header.part_count) }
+  }
+
   if not header.has_part_weights { return List.filled(header.part_count, 1) }
 
   var weights = List<Int>()
-  for _ in 0..header.part_count {
+  for done in 0..header.part_count {
+    invariant done <= all.size and lines.left() == all[done..]
+    invariant are_weights(all[..done]) and weights == weights_on(all[..done])
+
+    prove if all.size >= count { all[..count][done] == all[done] }
     if not lines.advance() { fail Problem.ends_early }
+    prove lines.numbers == all[done]
     [weight] = lines.numbers else fail Problem.not_one_weight
     weights.push(checked_weight(weight))
   }
@@ -103,21 +187,55 @@ fn checked_weight(number: Int) -> Int {
   number
 }
 
+// The lines that haven't been read yet.
+spec fn Lines.left(self) -> [[Int]] { lines_of(@text[min(@at, @text.size)..]) }
+
 // Moves to the next line that isn't blank or a comment. Returns false if there's none.
 fn Lines.advance(edit self) -> Bool {
-  @numbers.clear()
-  while @numbers.is_empty() and @at < @text.size {
-    rest = @text[@at..]
-    line = rest[..rest.find_or_end('\n')]
-    @at += line.size + 1
-    @line_number += 1
-    for word in line.words() {
-      if word[0] == '%' { break }
-      @numbers.push(word.parse_digits(10) else fail Problem.bad_number)
-    }
+  spec all = old @left()
+  claim if fails { all.size > 0 and all[0].has(-1) } else { result == (all.size > 0) }
+  claim if succeeds and result {
+    @numbers == all[0] and @left() == all[1..] and @numbers.size > 0
   }
 
+  claim if succeeds {
+    every number in @numbers { number >= 0 }
+  }
+
+  @numbers.clear()
+  while @numbers.is_empty() and @at < @text.size {
+    invariant all == (if @numbers.size == 0 { [] } else { [@numbers] }) + @left()
+    invariant every number in @numbers { number >= 0 }
+
+    rest = @text[@at..]
+    line = rest[..rest.find_or_end('\n')]
+    proof grammar.first_line(rest, line.size)
+    @at += line.size + 1
+    @line_number += 1
+    prove @left() == lines_of(rest[min(line.size + 1, rest.size)..])
+    read_numbers(line, edit @numbers)
+  }
+
+  prove lines_of([]).size == 0
   not @numbers.is_empty()
+}
+
+fn read_numbers(line: [u8], edit numbers: List<Int>) {
+  proved require numbers.is_empty()
+  spec all = numbers_in(line.word_list())
+  claim if succeeds {
+    numbers == all and every number in numbers { number >= 0 }
+  } else {
+    all.has(-1)
+  }
+
+  for word in line.words() {
+    invariant all == numbers + numbers_in(_rest.remaining())
+    invariant every number in numbers { number >= 0 }
+
+    if word[0] == '%' { break }
+    numbers.push(word.parse_digits(10) else fail Problem.bad_number)
+  }
 }
 
 pub fn format(graph: Hypergraph) -> List<u8> {

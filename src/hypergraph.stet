@@ -23,6 +23,11 @@ pub spec fn Hypergraph.wiring(self) -> Wiring {
   Wiring { weights: @weights.listed(), nets: @nets.listed() }
 }
 
+// It has just the parts and nets of an input, which mustn't have had a mistake.
+pub spec fn Hypergraph.stores(self, input: Wiring?) -> Bool {
+  @nets.is_packed() and input is some(given) and given == @wiring()
+}
+
 pub fn Hypergraph.new(take part_weights: List<Int>, take nets: Nets) -> Hypergraph {
   claim result.weights.listed() == old part_weights and result.nets == old nets
 

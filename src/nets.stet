@@ -4,7 +4,8 @@
 part proofs/nets
 
 import parallel
-import ./wiring { PlainNet }
+import ./grammar { in_order }
+import ./wiring { PlainNet, pin_count_of }
 
 pub type Part = u32
 
@@ -38,9 +39,18 @@ pub inline fn short_size(head: u32) -> Int { Int(head & long_size) }
 
 pub inline fn light_weight(head: u32) -> Int { Int((head >> 7) & heavy_weight) }
 
-pub fn Nets.new() -> Nets { Nets {} }
+pub fn Nets.new() -> Nets {
+  claim result.is_packed() and result.listed().size == 0
 
-pub inline fn Nets.pin_count(self) -> Int { @words.size - @count }
+  Nets {}
+}
+
+pub inline fn Nets.pin_count(self) -> Int {
+  claim if @is_packed() { result == pin_count_of(@listed()) }
+
+  proof words_add_up(@words, @heavy_weights, @words.size)
+  @words.size - @count
+}
 
 pub inline fn Nets.size_of(self, net: Int) -> Int {
   claim if @is_packed() and is_head_at(@words, net) { result == pins_from(@words, net + 1).size }
@@ -207,12 +217,11 @@ fn Nets.copy_heavy_weights(self, first: Int, edit heavy_weights: List<Int>) {
 
 // Puts a net's pins in the form that `Nets.add` needs.
 pub fn sort_and_dedup(edit pins: List<Part>) {
-  claim pins.strictly_sorted((a, b) => a < b) and pins.size <= old pins.size
-  claim every pin in pins { (old pins).has(pin) }
-  claim every pin in old pins { pins.has(pin) }
+  claim pins == in_order(old pins)
 
   pins.sort()
   pins.dedup()
+  proof same_members_sorted(pins, in_order(old pins), (a, b) => a < b)
 }
 
 // What the words stand for.

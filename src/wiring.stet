@@ -5,6 +5,8 @@ import ./hypergraph { Bay, Part }
 pub spec data Wiring { weights: List<Int>, nets: List<PlainNet> }
 pub spec data PlainNet { weight: Int, pins: List<Part> }
 
+pub spec fn pin_count_of(nets: [PlainNet]) -> Int { nets.sum(net => net.pins.size) }
+
 // Every part is in exactly one of the bays, and no bay holds more than its capacity.
 pub spec fn is_valid(weights: [Int], capacities: [Int], bay_of: [Bay]) -> Bool {
   bay_of.size == weights.size

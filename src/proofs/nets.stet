@@ -96,3 +96,15 @@ pub proof fn next_head_is_kept(whole: [u32], first: Int, piece: [u32], at: Int) 
     prove whole[first + at] == piece[at]
   }
 }
+
+// The nets that begin before a word take up all the words up to the next head.
+proof fn words_add_up(words: [u32], heavy_weights: [Int], end: Int) {
+  require 0 <= end <= words.size
+  claim if are_packed(words, heavy_weights) {
+    pin_count_of(nets_before(words, heavy_weights, end))
+        + nets_before(words, heavy_weights, end).size
+      == head_from(words, end)
+  }
+
+  if end > 0 { words_add_up(words, heavy_weights, end - 1) }
+}
