@@ -1,6 +1,9 @@
 // Turns text into numbers, in pieces that threads can scan without knowing what came before.
+part proofs/scanning
+
 import masks
-import ./nets { head_bit }
+import ./grammar { lines_of, numbers_in, unless_blank }
+import ./nets { head_bit, head_from, is_head_at, pins_from }
 import ./rows { use_vectors }
 
 const block_size = 64
@@ -10,57 +13,117 @@ pub data Numbers { words: List<u32> = [], line_count: Size = 0 }
 
 // The lines at a piece's ends may go on in its neighbors, so they're left as text. `middle` is none
 // if the piece has no lines between those.
-pub type Piece { start: List<u8>, middle: Numbers?, end: List<u8> }
+pub type Piece {
+  start: List<u8>,
+  middle: Numbers?,
+  end: List<u8>,
+  pub readonly text: ProofOnly<List<u8>>,
+}
+  claim if @middle is some(numbers) {
+    is_cut_into(@text, @start, numbers, @end)
+  } else {
+    @start == @text
+  }
 
 // Something other than numbers below 2^31, which is all that valid input has, and comments.
 pub type NotNumbers {}
 
 pub fn scan(text: [u8]) -> Piece {
+  claim if succeeds { result.text == text }
+
   // Scanning reads a word before the middle, and a block after it.
   inner = text.slice(7, text.size - block_size) else text[..0]
   (some(first), some(last)) = (inner.find('\n'), inner.find_last('\n'))
-    else return Piece { start: text, middle: none, end: [] }
+    else return Piece { start: text, middle: none, end: [], text: proof_only(text) }
 
   (from, to) = (first + 8, last + 8)
   middle = scan_tidy(text, from, to) else scan_any(text[from..to])
-  Piece { start: text[..from], middle, end: text[to..] }
+  Piece { start: text[..from], middle, end: text[to..], text: proof_only(text) }
 }
 
 // Returns all the numbers of the text that the pieces were cut from, in order.
 pub fn joined(take pieces: List<Piece>) -> List<Numbers> {
+  claim if succeeds {
+    are_whole(result) and all_lines(result) == lines_of(text_of(old pieces))
+  }
+
   var all = List<Numbers>(), between = List<u8>()
-  for piece in take pieces {
+  spec var done: [u8] = []
+  prove lines_of([]).size == 0
+  for index, piece in take pieces {
+    invariant done + between == text_of((old pieces)[..index])
+    invariant done.size == 0 or done[done.size - 1] == '\n'
+    invariant are_whole(all) and all_lines(all) == lines_of(done)
+
+    spec text = piece.text
+    spec inner = text.slice(piece.start.size, text.size - piece.end.size) else []
+    prove text_of((old pieces)[..index + 1]) == done + between + text
+    prove if piece.middle is not none { text == piece.start + inner + piece.end }
     between.extend(piece.start)
     middle = take piece.middle else continue
     all.push(scan_any(between))
     all.push(middle)
+    proof grammar.lines_join(done, between)
+    proof grammar.lines_join(done + between, inner)
+    spec done = done + between + inner
     between = take piece.end
   }
 
   all.push(scan_any(between))
+  proof grammar.lines_join(done, between)
   all
 }
 
 fn scan_any(text: [u8]) -> Numbers {
+  claim if succeeds { result.are_of(text) }
+
   var numbers = Numbers {}
   for line in text.split('\n') {
-    var mark = head_bit
-    for word in line.words() {
-      if word[0] == '%' { break }
-      number = word.parse_digits_max(10, head_bit - 1) else fail NotNumbers {}
-      numbers.words.push(u32(number) | mark)
-      mark = 0
-    }
+    invariant numbers.is_whole()
+    invariant lines_of(text)
+      == lines_in(numbers.words) + _rest.remaining().flat_map(later => unless_blank(later))
 
-    numbers.line_count += Int(mark == 0)
+    numbers.add_line(line)
   }
 
   numbers
 }
 
+inline fn Numbers.add_line(edit self, line: [u8]) {
+  proved require @is_whole()
+  claim if succeeds {
+    @is_whole() and lines_in(@words) == lines_in(old @words) + unless_blank(line)
+  }
+
+  var mark = head_bit
+  spec var added: [u32] = []
+  spec var found: [Int] = []
+  for word in line.words() {
+    invariant @words == old @words + added and spells(added, found, true)
+    invariant mark == if found.size == 0 { head_bit } else { 0 }
+    invariant numbers_in(line.word_list()) == found + numbers_in(_rest.remaining())
+
+    if word[0] == '%' { break }
+    number = word.parse_digits_max(10, head_bit - 1) else fail NotNumbers {}
+    prove u32(number) | mark == number + mark
+    @words.push(u32(number) | mark)
+    spec added = added + [u32(number) | mark]
+    spec found = found + [number]
+    mark = 0
+  }
+
+  prove found == numbers_in(line.word_list())
+  proof one_line(added, found)
+  proof words_join(old @words, added)
+  @line_count += Int(mark == 0)
+}
+
 // Scans the lines in text[from..to] with vectors. Returns none if they have a comment, an indent, a
 // number of over seven digits or a mistake.
 simd fn scan_tidy(text: [u8], from: Int, to: Int) -> Numbers? {
+  proved require 8 <= from <= to <= text.size, text[from - 1] == '\n', text[to - 1] == '\n'
+  claim if result is some(numbers) { numbers.are_of(text[from..to]) }
+
   use_vectors()
 
   // A block's mask has a bit for each byte that comes just after a number.
@@ -136,4 +199,45 @@ inline fn convert(tails: [u64], edit words: [u32]) -> Bool {
   }
 
   separated == 1
+}
+
+// They're the numbers on all of this text's lines.
+pub spec fn Numbers.are_of(self, text: [u8]) -> Bool {
+  @is_whole() and lines_in(@words) == lines_of(text)
+}
+
+pub spec fn Numbers.is_whole(self) -> Bool {
+  begin_a_line(@words) and @line_count == lines_in(@words).size
+}
+
+pub spec fn begin_a_line(words: [u32]) -> Bool { words.size == 0 or is_head_at(words, 0) }
+
+pub spec fn lines_in(words: [u32]) -> [[Int]] { lines_before(words, words.size) }
+
+pub spec fn lines_before(words: [u32], end: Int) -> [[Int]] {
+  if end <= 0 { return [] }
+  earlier = lines_before(words, end - 1)
+  if is_head_at(words, end - 1) { earlier + [line_at(words, end - 1)] } else { earlier }
+}
+
+pub spec fn line_at(words: [u32], head: Int) -> [Int] {
+  [Int(words.get(head) else 0) - 0x8000_0000] + pins_from(words, head + 1).map(word => Int(word))
+}
+
+pub spec fn are_whole(runs: [Numbers]) -> Bool {
+  every run in runs { run.is_whole() }
+}
+
+pub spec fn all_lines(runs: [Numbers]) -> [[Int]] { runs.flat_map(run => lines_in(run.words)) }
+
+pub spec fn text_of(pieces: [Piece]) -> [u8] { pieces.flat_map(piece => piece.text) }
+
+spec fn is_cut_into(text: [u8], start: [u8], middle: Numbers, end: [u8]) -> Bool {
+  (from, to) = (start.size, text.size - end.size)
+  0 < from <= to
+    and start == text[..from]
+    and end == text[to..]
+    and text[from - 1] == '\n'
+    and text[to - 1] == '\n'
+    and middle.are_of(text[from..to])
 }
