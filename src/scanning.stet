@@ -1,5 +1,5 @@
 // Turns text into numbers, in pieces that threads can scan without knowing what came before.
-part proofs/scanning
+part proofs/scanning, proofs/tidy_text
 
 import masks
 import ./grammar { lines_of, numbers_in, unless_blank }
@@ -125,80 +125,214 @@ simd fn scan_tidy(text: [u8], from: Int, to: Int) -> Numbers? {
   claim if result is some(numbers) { numbers.are_of(text[from..to]) }
 
   use_vectors()
-
-  // A block's mask has a bit for each byte that comes just after a number.
-  var ends = List.filled((to - from).ceil_div(block_size), u64(0)), count = 0, untidy: u64 = 0
-  var last_digit: u64 = 0, last_newline: u64 = 1
-  for index, edit mask in ends {
-    at = from + index * block_size
-    bytes = text[at..at + block_size]
-    inside = ~u64(0) >> (block_size - min(to - at, block_size))
-    digits = masks.bitmask_x64(k => bytes[k] -% '0' <= 9)
-    newlines = masks.bitmask_x64(k => bytes[k] == '\n')
-    blanks = masks.bitmask_x64(k => (bytes[k] == ' ') | (bytes[k] == '\r') | (bytes[k] == '\t'))
-    indents = blanks & ((newlines <<% 1) | last_newline)
-    untidy |= (indents | ~(digits | newlines | blanks)) & inside
-    mask = ((digits <<% 1) | last_digit) & ~digits & inside
-    count += mask.count_ones()
-    (last_digit, last_newline) = (digits >> 63, newlines >> 63)
-  }
-
-  if untidy != 0 { return none }
+  var ends = List.filled((to - from).ceil_div(block_size), u64(0))
+  count = try mark_ends(text, from, to, edit ends)
 
   var words = List.filled(count, u32(0)), done = 0
   var tails = [u64(0); tails_per_batch + block_size]
   var waiting = 0
+  spec var written: [Int] = []
+  spec var listed: [Int] = []
   for index, mask in ends {
-    bytes = text[from + index * block_size - 8..][..block_size + 8]
-    var left = mask, next = waiting
-    waiting += mask.count_ones()
-    loop {
-      edit slots = tails[next..next + 6]
-      for step in 0..6 {
-        slots[step] = bytes.load_le64(masks.first_set_bit(left))
-        left = masks.clear_first_set_bit(left)
+    invariant written + listed == number_ends(text, from, min(from + index * block_size, to))
+    invariant 0 <= done <= words.size and are_words_for(words[..done], text, written)
+    invariant 0 <= waiting <= tails.size and are_tails_for(tails[..waiting], text, listed)
+    invariant index < ends.size or waiting == 0
+
+    at = from + index * block_size
+    spec block_ends = number_ends(text, at, min(at + block_size, to))
+    prove marks_ends(mask, text, at, to)
+    proof bits_are_ends(mask, text, at, at, min(at + block_size, to))
+    proof ends_join(text, from, at, min(at + block_size, to))
+    waiting = list_tails(text, at, mask, edit tails, waiting)
+    spec listed = listed + block_ends
+    prove are_tails_for(tails[..waiting], text, listed)
+    if waiting >= tails_per_batch or index == ends.size - 1 {
+      prove every end in listed { from <= end < to and ends_number(text, end) }
+      prove every end in listed { is_set_apart(text, end) }
+      if not convert(
+        tails[..waiting],
+        edit words[done..done + waiting],
+        proof_only(text),
+        proof_only(listed),
+      ) {
+        return none
       }
 
-      next += 6
-      if left == 0 { break }
-    }
-
-    if waiting >= tails_per_batch or index == ends.size - 1 {
-      if not convert(tails[..waiting], edit words[done..done + waiting]) { return none }
       (done, waiting) = (done + waiting, 0)
+      spec written = written + listed
+      spec listed = []
     }
   }
 
+  proof tidy_lines(words, text, from, to)
+  proof each_head_is_a_line(words, words.size)
   Numbers { line_count: words.count(word => word >= head_bit), words }
+}
+
+// Gives each block a mask, with a bit for each byte that comes just after a number. Returns how
+// many numbers there are, or none if the text isn't tidy.
+inline fn mark_ends(text: [u8], from: Int, to: Int, edit ends: [u64]) -> Int? {
+  proved require 0 < from <= to <= text.size, follows_newline(text, from)
+  proved require ends.size == (to - from).ceil_div(block_size)
+  claim every index in 0..ends.size { marks_ends(ends[index], text, from + index * block_size, to) }
+  claim if result is some(count) {
+    is_tidy(text, from, to) and count == number_ends(text, from, to).size
+  }
+
+  var count = 0, untidy: u64 = 0, last_digit: u64 = 0, last_newline: u64 = 1
+  for index, edit mask in ends {
+    spec seen = from + index * block_size
+
+    invariant every done in 0..index { marks_ends(ends[done], text, from + done * block_size, to) }
+    invariant count == number_ends(text, from, min(seen, to)).size
+    invariant untidy != 0 or is_tidy(text, from, min(seen, to))
+    invariant last_digit == Int(is_digit_at(text, seen - 1))
+    invariant last_newline == Int(follows_newline(text, seen))
+
+    at = from + index * block_size
+    block = Block(text, at, min(to - at, block_size), last_digit, last_newline)
+    untidy |= block.untidy
+    mask = block.ends
+    count += mask.count_ones()
+    (last_digit, last_newline) = (block.last_digit, block.last_newline)
+    proof bits_are_ends(mask, text, at, at, min(at + block_size, to))
+    proof bits_are_counted(mask)
+    proof ends_join(text, from, at, min(at + block_size, to))
+  }
+
+  if untidy == 0 { count } else { none }
+}
+
+// Masks of a block's bytes, and a bit each for whether it ends with a digit or a newline.
+type Block { ends: u64, untidy: u64, last_digit: u64, last_newline: u64 }
+
+// The masks leave out all but the first `size` bytes. The two bits are those of the block before.
+inline fn Block.new(text: [u8], at: Int, size: Int, last_digit: u64, last_newline: u64) -> Block {
+  proved require 1 <= size <= block_size
+  proved require last_digit == Int(is_digit_at(text, at - 1)),
+    last_newline == Int(follows_newline(text, at))
+  claim marks_ends(result.ends, text, at, at + size)
+  claim result.untidy != 0 or is_tidy(text, at, at + size)
+  claim result.last_digit == Int(is_digit_at(text, at + block_size - 1))
+  claim result.last_newline == Int(follows_newline(text, at + block_size))
+
+  bytes = text[at..at + block_size]
+  inside = ~u64(0) >> (block_size - size)
+  digits = masks.bitmask_x64(k => bytes[k] -% '0' <= 9)
+  newlines = masks.bitmask_x64(k => bytes[k] == '\n')
+  blanks = masks.bitmask_x64(k => (bytes[k] == ' ') | (bytes[k] == '\r') | (bytes[k] == '\t'))
+  indents = blanks & ((newlines <<% 1) | last_newline)
+  untidy = (indents | ~(digits | newlines | blanks)) & inside
+  ends = ((digits <<% 1) | last_digit) & ~digits & inside
+  proof block_masks(digits, newlines, blanks, last_digit, last_newline, size)
+  prove every k in 0..64 { has_bit(digits, k) == is_digit_at(text, at + k) }
+  prove every k in 0..64 { has_bit(newlines, k) == follows_newline(text, at + k + 1) }
+  prove every k in 0..64 { has_bit(blanks, k) == (text[at + k] is ' ' | '\r' | '\t') }
+  prove every byte in at..at + size { untidy != 0 or is_tidy_at(text, byte) } by {
+    prove untidy != 0 or not has_bit(untidy, byte - at)
+  }
+
+  Block { ends, untidy, last_digit: digits >> 63, last_newline: newlines >> 63 }
 }
 
 const tails_per_batch = 1024
 
-// A tail is the eight bytes that end with a number. Returns false if one is all digits.
-inline fn convert(tails: [u64], edit words: [u32]) -> Bool {
-  require tails.size == words.size
+// A tail is the eight bytes that end with a number. This adds one for each bit of a block's mask,
+// from `first` on, and returns where they end. It may overwrite a few more.
+inline fn list_tails(text: [u8], at: Int, mask: u64, edit tails: [u64], first: Int) -> Int {
+  proved require 0 <= first <= tails.size
+  spec bits = set_bits(mask)
+  claim result == first + bits.size and result <= tails.size
+  claim every index in 0..first { tails[index] == (old tails)[index] }
+  claim every index in first..result { is_tail(tails[index], text, at + bits[index - first]) }
 
-  each_byte: u64 = 0x0101_0101_0101_0101
+  bytes = text[at - 8..][..block_size + 8]
+  var left = mask, next = first
+  proof bits_are_counted(mask)
+  loop {
+    invariant first <= next and set_bits(left) == bits[min(next - first, bits.size)..]
+    invariant every index in 0..first { tails[index] == (old tails)[index] }
+    invariant every index in first..min(next, first + bits.size) {
+      is_tail(tails[index], text, at + bits[index - first])
+    }
+
+    edit slots = tails[next..next + 6]
+    for step in 0..6 {
+      invariant set_bits(left) == bits[min(next + step - first, bits.size)..]
+      invariant every index in 0..first { tails[index] == (old tails)[index] }
+      invariant every index in first..min(next + step, first + bits.size) {
+        is_tail(tails[index], text, at + bits[index - first])
+      }
+
+      proof loaded_word_has_bytes(bytes, masks.first_set_bit(left))
+      prove is_tail(
+        bytes.load_le64(masks.first_set_bit(left)),
+        text,
+        at + masks.first_set_bit(left),
+      )
+      slots[step] = bytes.load_le64(masks.first_set_bit(left))
+      left = masks.clear_first_set_bit(left)
+    }
+
+    next += 6
+    if left == 0 { break }
+  }
+
+  first + mask.count_ones()
+}
+
+// Returns false if a tail is all digits.
+inline fn convert(
+  tails: [u64],
+  edit words: [u32],
+  text: ProofOnly<List<u8>>,
+  ends: ProofOnly<List<Int>>,
+) -> Bool {
+  require tails.size == words.size
+  proved require are_tails_for(tails, text, ends), every end in ends { is_set_apart(text, end) }
+  claim if result { are_words_for(words, text, ends) }
+
   var separated: u64 = 1
   for index, tail in tails {
-    // Of the bytes that can be here, only digits have bit 4 set.
-    var before = ~(tail >> 4) & each_byte
-    before |= before >> 8
-    before |= before >> 16
-    before |= before >> 32
-    separated &= before
-    before = (before <<% 8) -% before
-    separator = before ^ (before >> 8)
-    starts_line = (tail ^ ('\n' * each_byte)) & separator == 0
+    invariant separated <= 1
+    invariant separated == 0
+      or every done in 0..index { words[done] == word_ending_at(text, ends[done]) }
 
-    var digits = tail & ~before & (0x0f * each_byte)
-    digits = ((digits <<% 3) +% (digits <<% 1) +% (digits >> 8)) & 0x00ff_00ff_00ff_00ff
-    digits = (digits *% 100 +% (digits >> 16)) & 0x0000_ffff_0000_ffff
-    number = (digits & 0xffff) * 10_000 + (digits >> 32)
-    words[index] = u32.wrap(number) | if starts_line { head_bit } else { 0 }
+    before = bytes_before_number(tail)
+    separated &= before
+    words[index] = word_of(tail, before)
+    proof tail_has_word(tail, text, ends[index])
   }
 
   separated == 1
+}
+
+const each_byte: u64 = 0x0101_0101_0101_0101
+
+// Has a 1 in each byte up to the last that isn't a digit. Of the bytes that can be there, only
+// digits have bit 4 set.
+inline fn bytes_before_number(tail: u64) -> u64 {
+  var before = ~(tail >> 4) & each_byte
+  before |= before >> 8
+  before |= before >> 16
+  before | (before >> 32)
+}
+
+inline fn word_of(tail: u64, ones_before: u64) -> u32 {
+  before = (ones_before <<% 8) -% ones_before
+  separator = before ^ (before >> 8)
+  starts_line = (tail ^ ('\n' * each_byte)) & separator == 0
+  u32.wrap(number_of(tail & ~before & (0x0f * each_byte))) | if starts_line { head_bit } else { 0 }
+}
+
+// Each byte has the value of a digit, and the lowest byte comes first.
+inline fn number_of(digits: u64) -> u64 {
+  claim if every k in 0..8 { byte_of(digits, k) <= 9 } { result == decimal_value(digits) }
+
+  pairs = ((digits <<% 3) +% (digits <<% 1) +% (digits >> 8)) & 0x00ff_00ff_00ff_00ff
+  fours = (pairs *% 100 +% (pairs >> 16)) & 0x0000_ffff_0000_ffff
+  (fours & 0xffff) * 10_000 + (fours >> 32)
 }
 
 // They're the numbers on all of this text's lines.
