@@ -1,12 +1,21 @@
 // Builds a hypergraph from the numbers of an hMETIS file, on all threads. It only finds out whether
 // the input has a mistake, and leaves it to a reader of whole lines to say which.
+part proofs/assembling
+
 import masks
 import parallel
-import ./grammar { is_header }
+import ./grammar {
+  are_nets, are_weights, is_header, is_net, net_on, nets_on, ones, parts_named, weights_on,
+  wiring_on,
+}
 import ./hypergraph { Hypergraph, Part, max_count, max_weight }
-import ./nets { Nets, head_bit, heavy_weight, is_head, long_size, sort_and_dedup }
+import ./nets {
+  Nets, head_bit, head_from, heavy_weight, is_head, is_head_at, is_heavy_at, is_packed_at,
+  long_size, net_at, nets_before, sort_and_dedup, weight_at,
+}
 import ./rows { use_vectors }
-import ./scanning { Numbers }
+import ./scanning { Numbers, all_lines, are_whole, begin_a_line, line_at, lines_before, lines_in }
+import ./wiring { pin_count_of }
 
 pub data Header { net_count: Int, part_count: Int, has_net_weights: Bool, has_part_weights: Bool }
 
@@ -33,15 +42,26 @@ pub spec fn Header.is_on(self, line: [Int]) -> Bool {
 pub fn Header.is_too_large(self) -> Bool { @net_count > max_count or @part_count > max_count }
 
 pub fn assemble(take runs: List<Numbers>) -> Hypergraph? {
-  first_line = (try take_lines(edit runs, 1)).flat_map(run => run.words)
+  proved require are_whole(runs)
+  spec all = all_lines(old runs)
+  claim if result is some(graph) { graph.stores(wiring_on(all)) }
+
+  header_runs = try take_lines(edit runs, 1)
+  first_line = header_runs.flat_map(run => run.words)
+  proof runs_join(header_runs)
+  proof only_line(first_line)
   header = try Header.of(first_line.map(word => Int(word & ~head_bit)))
   if header.is_too_large() { return none }
 
+  prove header.is_on(all[0]) and is_header(all[0])
   net_runs = try take_lines(edit runs, header.net_count)
   weight_runs =
     try take_lines(edit runs, if header.has_part_weights { header.part_count } else { 0 })
   if runs.any(run => run.line_count > 0) { return none }
 
+  prove all_lines(runs).size == 0
+  prove all_lines(net_runs) == all[1..1 + header.net_count]
+    and all_lines(weight_runs) == all[1 + header.net_count..]
   nets = try nets_of(net_runs, header)
   if not header.has_part_weights { return Hypergraph(List.filled(header.part_count, 1), nets) }
   Hypergraph(try weights_of(weight_runs), nets)
@@ -49,56 +69,124 @@ pub fn assemble(take runs: List<Numbers>) -> Hypergraph? {
 
 // Removes this many lines from the start of the runs, if there are enough.
 fn take_lines(edit runs: List<Numbers>, count: Int) -> List<Numbers>? {
+  proved require are_whole(runs), count >= 0
+  claim if result is some(taken) {
+    are_whole(taken)
+      and are_whole(runs)
+      and all_lines(taken).size == count
+      and all_lines(taken) + all_lines(runs) == all_lines(old runs)
+  }
+
   var whole = 0, missing = count
   while whole < runs.size and runs[whole].line_count <= missing {
+    invariant 0 <= whole <= runs.size and missing >= 0
+    invariant all_lines(runs[..whole]).size + missing == count
+
     missing -= runs[whole].line_count
     whole += 1
   }
 
   rest = runs.split_off(whole)
   var taken = replace(edit runs, rest)
+  prove taken + runs == old runs
+  prove all_lines(taken) + all_lines(runs) == all_lines(old runs)
   if missing == 0 { return taken }
 
+  spec before = runs
   edit run = try runs.first()
+  taken.push(take_some_lines(edit run, missing))
+  prove before == [before[0]] + before[1..] and runs == [runs[0]] + before[1..]
+  prove all_lines(before) == lines_in(before[0].words) + all_lines(before[1..])
+  prove all_lines(runs) == lines_in(runs[0].words) + all_lines(before[1..])
+  taken
+}
+
+fn take_some_lines(edit run: Numbers, count: Size) -> Numbers {
+  proved require run.is_whole(), count > 0
+  claim result.is_whole() and run.is_whole() and result.line_count == count
+  claim lines_in(result.words) + lines_in(run.words) == lines_in(old run.words)
+
   var end = 0, heads = 1
-  while heads <= missing {
+  while heads <= count {
+    invariant 0 <= end and (end < run.words.size or end == 0) and heads <= count + 1
+    invariant run.words.size == 0
+      or heads == run.words[..end + 1].count(word => word >= 0x8000_0000)
+    invariant heads <= count or is_head_at(run.words, end)
+
     end += 1
     heads += Int(is_head(run.words[end]))
   }
 
-  taken.push(Numbers { words: run.words[..end], line_count: missing })
+  taken = Numbers { words: run.words[..end], line_count: count }
+  proof scanning.each_head_is_a_line(taken.words, end)
+  proof scanning.words_join(run.words[..end], run.words[end..])
+  prove run.words == run.words[..end] + run.words[end..]
   run.words.remove_range(0, end)
-  run.line_count -= missing
+  run.line_count -= count
   taken
 }
 
 fn nets_of(take runs: List<Numbers>, header: Header) -> Nets? {
+  proved require are_whole(runs), 0 <= header.part_count <= max_count
+  claim if result is some(nets) {
+    header.describes(all_lines(old runs), nets) and pin_count_of(nets.listed()) <= max_count
+  }
+
   var pieces = List.filled(runs.size, Nets()), is_valid = List.filled(runs.size, true)
   parallel.each_index(runs.size, index => {
-    edit run = runs[index]
-    if header.has_net_weights and is_nearly_packed(run.words, header.part_count) {
-      pack(edit run.words)
-      pieces[index] = Nets { words: run.words.take(), count: run.line_count }
-    } else {
-      is_valid[index] = add_lines(run.words.take(), header, edit pieces[index])
+    invariant every later in index..runs.size { runs[later] == (old runs)[later] }
+    invariant every done in 0..index {
+      not is_valid[done] or header.describes(lines_in((old runs)[done].words), pieces[done])
     }
+
+    is_valid[index] = fill_piece(edit runs[index], header, edit pieces[index])
   })
 
-  if is_valid.has(false) or pieces.sum(piece => piece.pin_count()) > max_count { return none }
-  Nets.joined(pieces)
+  if is_valid.has(false) { return none }
+  proof pieces_are_described(header, old runs, pieces)
+  nets = Nets.joined(pieces)
+  if nets.pin_count() > max_count { none } else { nets }
+}
+
+// Turns a run's words into nets. Returns false if a line isn't a valid net.
+inline fn fill_piece(edit run: Numbers, header: Header, edit piece: Nets) -> Bool {
+  proved require run.is_whole(), 0 <= header.part_count <= max_count
+  claim if result { header.describes(lines_in(old run.words), piece) }
+
+  if header.has_net_weights and is_nearly_packed(run.words, header.part_count) {
+    pack(edit run.words)
+    proof packed_lines(run.words, old run.words, header.part_count, run.words.size)
+    piece = Nets { words: run.words.take(), count: run.line_count }
+    return true
+  }
+
+  piece = Nets()
+  add_lines(run.words.take(), header, edit piece)
 }
 
 // Whether each line has a weight that fits in a head, and then real parts in rising order.
 simd fn is_nearly_packed(words: [u32], part_count: Int) -> Bool {
+  proved require begin_a_line(words), 0 <= part_count <= max_count
+  claim if result { is_packable(words, part_count) }
+
   use_vectors()
   last = words.last() else return true
   (most, heaviest) = (u32(part_count), head_bit + heavy_weight - 1)
   var faults = u32(Int(last > most))
   for at in 1..words.size {
+    invariant faults != 0 or last <= most
+    invariant faults != 0 or every done in 1..at {
+      words[done] > 0 and is_packable_at(words, done - 1, part_count)
+    }
+
     (word, next) = (words[at - 1], words[at])
     is_bad_head = (word > heaviest) | is_head(next) | (next == 0)
     is_bad_pin = (word > most) | (next <= word)
     faults |= u32(Int(if is_head(word) { is_bad_head } else { is_bad_pin }))
+  }
+
+  prove every at in 0..words.size { faults != 0 or is_packable_at(words, at, part_count) } by {
+    prove faults != 0 or at + 1 == words.size or words[at + 1] > 0
   }
 
   faults == 0
@@ -106,38 +194,114 @@ simd fn is_nearly_packed(words: [u32], part_count: Int) -> Bool {
 
 // Turns such lines into nets, where they are.
 simd fn pack(edit words: [u32]) {
+  proved require is_packable(words, max_count)
+  claim is_packed_before(words, old words, words.size)
+
   use_vectors()
-  for edit word in words {
+  for at, edit word in words {
+    invariant every done in 0..at {
+      words[done] == shifted(old words, done)
+        and is_head_at(words, done) == is_head_at(old words, done)
+    }
+
+    invariant every later in at..words.size { words[later] == (old words)[later] }
+
+    prove is_packable_at(old words, at, max_count)
     word = if is_head(word) { head_bit | (word <<% 7) } else { word - 1 }
   }
 
+  if words.is_empty() { return }
   var head = 0, at = 1
   while at < words.size {
-    var marks: u64 = 0
-    if at + 64 <= words.size {
-      marks = masks.bitmask_x64(k => is_head(words[at + k]))
-    } else {
-      for word in reverse words[at..] { marks = (marks <<% 1) | u64(word >> 31) }
-    }
+    invariant 0 <= head < at
+      and is_head_at(old words, head)
+      and is_packed_before(words, old words, head)
+    invariant every pin in head + 1..at { not is_head_at(old words, pin) }
 
+    var marks = heads_from(words, at)
     while marks != 0 {
+      invariant 0 <= head < at + 64
+        and is_head_at(old words, head)
+        and is_packed_before(words, old words, head)
+      invariant every pin in head + 1..at { not is_head_at(old words, pin) }
+      invariant every k in 0..64 {
+        has_bit(marks, k) == (at + k > head and is_head_at(old words, at + k))
+      }
+
       next = at + masks.first_set_bit(marks)
-      words[head] |= u32(min(next - head - 1, long_size))
+      prove every pin in at..next { pin <= head or not is_head_at(old words, pin) } by {
+        prove not has_bit(marks, pin - at)
+      }
+
+      set_size(edit words, head, next, proof_only(old words))
       head = next
       marks = masks.clear_first_set_bit(marks)
+    }
+
+    prove every pin in at..at + 64 { pin <= head or not is_head_at(old words, pin) } by {
+      prove not has_bit(marks, pin - at)
     }
 
     at += 64
   }
 
-  if not words.is_empty() { words[head] |= u32(min(words.size - head - 1, long_size)) }
+  set_size(edit words, head, words.size, proof_only(old words))
+}
+
+// Has a bit for each of the next 64 words that's a head.
+inline fn heads_from(words: [u32], at: Int) -> u64 {
+  proved require 0 <= at <= words.size
+  claim every k in 0..64 { has_bit(result, k) == is_head_at(words, at + k) }
+
+  if at + 64 <= words.size { return masks.bitmask_x64(k => is_head(words[at + k])) }
+  masks.bitmask_x64(k => words.get(at + k) is some(word) and is_head(word))
+}
+
+inline fn set_size(edit words: [u32], head: Int, next: Int, lines: ProofOnly<List<u32>>) {
+  proved require is_head_at(lines, head), is_packed_before(words, lines, head)
+  proved require head < next <= lines.size, next == lines.size or is_head_at(lines, next)
+  proved require every pin in head + 1..next { not is_head_at(lines, pin) }
+  claim is_packed_before(words, lines, next)
+
+  prove head_from(lines, head + 1) == next
+  prove words[head] == shifted(lines, head) and words[head] % 128 == 0
+  prove words[head] | u32(min(next - head - 1, long_size))
+    == words[head] + min(next - head - 1, long_size)
+  words[head] |= u32(min(next - head - 1, long_size))
 }
 
 // Returns false if a line isn't a valid net.
 fn add_lines(words: [u32], header: Header, edit nets: Nets) -> Bool {
+  proved require begin_a_line(words), header.part_count <= max_count, header.describes([], nets)
+  claim if result { header.describes(lines_in(words), nets) }
+
   var pins = List<Part>(), weight = 1
+  spec var head = 0
+  spec var line: [Int] = []
+  spec skipped = Int(header.has_net_weights)
   for at, word in words {
+    invariant 0 <= head <= at
+      and line.size == at - head
+      and (head == at) == (at == words.size or is_head_at(words, at))
+    invariant head == at
+      or (is_head_at(words, head)
+        and head_from(words, head + 1) > at
+        and line == line_at(words, head)[..at - head])
+    invariant header.describes(lines_before(words, head), nets)
+    invariant lines_before(words, at)
+      == lines_before(words, head) + if head == at { [] } else { [line_at(words, head)] }
+    invariant pins == parts_named(line[min(skipped, line.size)..])
+      and every pin in pins { pin < max_count }
+    invariant every index in skipped..line.size { 1 <= line[index] <= header.part_count }
+    invariant if header.has_net_weights {
+      head == at or (weight == line[0] and weight >= 0)
+    } else {
+      weight == 1
+    }
+
     number = word & ~head_bit
+    prove number == line_at(words, head)[at - head]
+    spec line = line + [Int(number)]
     if is_head(word) and header.has_net_weights {
       weight = number
     } else if 1 <= number <= header.part_count {
@@ -146,32 +310,72 @@ fn add_lines(words: [u32], header: Header, edit nets: Nets) -> Bool {
       return false
     }
 
+    prove pins == parts_named(line[skipped..])
     if at + 1 < words.size and not is_head(words[at + 1]) { continue }
     if pins.is_empty() or weight > max_weight { return false }
+    prove line == line_at(words, head) and is_net(line, header.has_net_weights, header.part_count)
     sort_and_dedup(edit pins)
+    prove net_on(line, header.has_net_weights).pins == pins
+      and net_on(line, header.has_net_weights).weight == weight
     nets.add(weight, pins)
     pins.clear()
+    spec head = at + 1
+    spec line = []
   }
 
   true
 }
 
 fn weights_of(take runs: List<Numbers>) -> List<Int>? {
+  proved require are_whole(runs)
+  claim if result is some(weights) {
+    are_weights(all_lines(old runs)) and weights == weights_on(all_lines(old runs))
+  }
+
   if runs.any(run => run.words.size != run.line_count) { return none }
 
   var bounds: List<Int> = [0]
-  for index, run in runs { bounds.push(bounds[index] + run.line_count) }
+  for index, run in runs {
+    invariant bounds.size == index + 1 and bounds[0] == 0
+    invariant every done in 0..index { bounds[done + 1] == bounds[done] + runs[done].words.size }
+    invariant every done in 0..=index { 0 <= bounds[done] <= bounds[index] }
+
+    bounds.push(bounds[index] + run.line_count)
+  }
 
   var weights = List.filled(bounds[runs.size], 0)
-  heaviest = parallel.map_parts(edit weights, bounds, (index, edit part) => {
-    var most: u32 = 0
-    for at, word in runs[index].words {
-      part[at] = word & ~head_bit
-      most = max(most, word & ~head_bit)
-    }
+  are_light = parallel.map_parts(edit weights, bounds, (index, edit part) => {
+    invariant weights[..bounds[index]] == weights_on(all_lines(runs[..index]))
 
-    most
+    prove weights_on(all_lines(runs[..index + 1]))
+      == weights_on(all_lines(runs[..index])) + weights_on(lines_in(runs[index].words))
+    copy_weights(runs[index].words, edit part)
   })
 
-  if heaviest.any(weight => weight > max_weight) { none } else { weights }
+  if are_light.has(false) { none } else { weights }
+}
+
+// Each word is a line. Returns false if one is too heavy.
+inline fn copy_weights(words: [u32], edit weights: [Int]) -> Bool {
+  proved require lines_in(words).size == words.size, weights.size == words.size
+  claim weights == weights_on(lines_in(words)) and result == are_weights(lines_in(words))
+
+  var most: u32 = 0
+  for at, word in words {
+    invariant every done in 0..at { weights[done] == words[done] & ~head_bit }
+    invariant (most <= max_weight) == every done in 0..at { words[done] & ~head_bit <= max_weight }
+
+    weights[at] = word & ~head_bit
+    most = max(most, word & ~head_bit)
+  }
+
+  proof lines_of_one(words, words.size)
+  most <= max_weight
+}
+
+// These lines are valid nets, and just the ones that are stored.
+spec fn Header.describes(self, lines: [[Int]], nets: Nets) -> Bool {
+  are_nets(lines, @has_net_weights, @part_count)
+    and nets.is_packed()
+    and nets.listed() == nets_on(lines, @has_net_weights)
 }

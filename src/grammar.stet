@@ -118,3 +118,12 @@ pub proof fn first_line(text: [u8], end: Int) {
     prove text.parts('\n') == [text[..end]]
   }
 }
+
+pub proof fn rising_parts_are_in_order(parts: [Part]) {
+  require every at in 1..parts.size { parts[at - 1] < parts[at] }
+  claim in_order(parts) == parts
+
+  prove parts.strictly_sorted((a, b) => a < b)
+
+  same_members_sorted(parts, in_order(parts), (a, b) => a < b)
+}

@@ -31,19 +31,30 @@ pub const piece_size = 256 * 1024
 type Lines { text: [u8], at: Size = 0, line_number: Int = 0, numbers: List<Int> = [] }
 
 pub fn parse(text: [u8]) -> Hypergraph {
+  // It accepts exactly the valid texts, and stores just the parts and nets that they describe.
+  claim if succeeds { result.stores(wiring_in(text)) } else { wiring_in(text) is none }
+
   parse_in_pieces(text, piece_size) else parse_by_lines(text)
 }
 
 fn parse_in_pieces(text: [u8], size: Int) -> Hypergraph? {
-  pieces = parallel.map(text.chunks(size).list(), piece => scanning.scan(piece)) catch _ {
+  require size > 0
+  claim if result is some(graph) { graph.stores(wiring_in(text)) }
+
+  pieces = parallel.filled_by(text.size.ceil_div(size), index => {
+    scanning.scan(text[index * size..min((index + 1) * size, text.size)])
+  }) catch _ {
     return none
   }
 
+  proof scanning.pieces_cover(pieces, text, size)
   from_pieces(pieces)
 }
 
 // Returns none if the input has a mistake, which `parse` can then find.
 pub fn from_pieces(take pieces: List<Piece>) -> Hypergraph? {
+  claim if result is some(graph) { graph.stores(wiring_in(scanning.text_of(old pieces))) }
+
   assembling.assemble(scanning.joined(pieces) catch _ { return none })
 }
 

@@ -51,3 +51,21 @@ pub proof fn each_head_is_a_line(words: [u32], end: Int) {
 
   if end > 0 { each_head_is_a_line(words, end - 1) }
 }
+
+// These are the first pieces of a text that's cut after every `size` bytes.
+pub proof fn pieces_cover(pieces: [Piece], text: [u8], size: Int) {
+  require size > 0
+  require every index, piece in pieces {
+    text.slice(index * size, min((index + 1) * size, text.size)) == piece.text
+  }
+
+  decreases pieces.size
+  claim text_of(pieces) == text[..min(pieces.size * size, text.size)]
+
+  if pieces.size > 0 {
+    last = pieces.size - 1
+    pieces_cover(pieces[..last], text, size)
+    prove text.slice(last * size, min((last + 1) * size, text.size)) == pieces[last].text
+    prove text_of(pieces) == text_of(pieces[..last]) + pieces[last].text
+  }
+}

@@ -1,0 +1,142 @@
+// Why lines of numbers that are packed where they are become the nets that they describe.
+part of assembling
+
+// What `is_nearly_packed` finds of each word and the next.
+spec fn is_packable_at(words: [u32], at: Int, part_count: Int) -> Bool {
+  word = words.get(at) else return true
+  next = words.get(at + 1) else return word <= part_count
+  if word >= 0x8000_0000 {
+    word < 0x80ff_ffff and 0 < next < 0x8000_0000
+  } else {
+    word <= part_count and word < next
+  }
+}
+
+spec fn is_packable(words: [u32], part_count: Int) -> Bool {
+  begin_a_line(words)
+    and part_count < 0x8000_0000
+    and (every word in words { word > 0 })
+    and every at in 0..words.size { is_packable_at(words, at, part_count) }
+}
+
+// What a word becomes, before a head is given its size.
+spec fn shifted(words: [u32], at: Int) -> Int {
+  word = Int(words.get(at) else 0)
+  if word >= 0x8000_0000 { 0x8000_0000 + (word - 0x8000_0000) * 128 } else { word - 1 }
+}
+
+spec fn packed_word(words: [u32], at: Int) -> Int {
+  shifted(words, at)
+    + if is_head_at(words, at) { min(head_from(words, at + 1) - at - 1, 127) } else { 0 }
+}
+
+// The heads before this one have their sizes.
+spec fn is_packed_before(packed: [u32], words: [u32], head: Int) -> Bool {
+  packed.size == words.size and every at in 0..words.size {
+    is_head_at(packed, at) == is_head_at(words, at)
+      and packed[at] == if at < head { packed_word(words, at) } else { shifted(words, at) }
+  }
+}
+
+proof fn packed_lines(packed: [u32], words: [u32], part_count: Int, end: Int) {
+  require is_packable(words, part_count), is_packed_before(packed, words, words.size)
+  require 0 <= end <= words.size
+  decreases end
+  claim are_nets(lines_before(words, end), true, part_count)
+  claim nets_before(packed, [], end) == nets_on(lines_before(words, end), true)
+  claim every net in 0..end { is_packed_at(packed, [], net) }
+
+  if end > 0 {
+    packed_lines(packed, words, part_count, end - 1)
+    prove is_head_at(packed, end - 1) == is_head_at(words, end - 1)
+    if is_head_at(words, end - 1) { packed_line(packed, words, part_count, end - 1) }
+  }
+}
+
+proof fn packed_line(packed: [u32], words: [u32], part_count: Int, net: Int) {
+  require is_packable(words, part_count), is_packed_before(packed, words, words.size)
+  require is_head_at(words, net)
+  claim is_net(line_at(words, net), true, part_count) and is_packed_at(packed, [], net)
+  claim net_at(packed, [], net) == net_on(line_at(words, net), true)
+
+  end = head_from(words, net + 1)
+  line = line_at(words, net)
+  prove is_packable_at(words, net, part_count) and end > net + 1
+  prove every at in net + 1..end {
+    packed[at] == words[at] - 1 and 1 <= words[at] <= part_count
+  } by {
+    prove is_packable_at(words, at, part_count) and packed[at] == packed_word(words, at)
+  }
+
+  prove end == words.size or is_head_at(packed, end)
+  prove head_from(packed, net + 1) == end
+  pins = packed[net + 1..end]
+  prove line.size == end - net and every at in 1..line.size { line[at] == words[net + at] }
+  prove parts_named(line[1..]) == pins
+  prove every at in 1..pins.size { pins[at - 1] < pins[at] } by {
+    prove is_packable_at(words, net + at, part_count)
+  }
+
+  grammar.rising_parts_are_in_order(pins)
+  prove packed[net] == packed_word(words, net)
+  prove weight_at(packed, [], net) == line[0] and not is_heavy_at(packed, net)
+}
+
+// The lines of several runs are those of their words, end to end.
+proof fn runs_join(runs: [Numbers]) {
+  require are_whole(runs)
+  decreases runs.size
+  claim begin_a_line(runs.flat_map(run => run.words))
+  claim lines_in(runs.flat_map(run => run.words)) == all_lines(runs)
+
+  if runs.size > 0 {
+    runs_join(runs[..runs.size - 1])
+    scanning.words_join(runs[..runs.size - 1].flat_map(run => run.words), runs[runs.size - 1].words)
+  }
+}
+
+proof fn only_line(words: [u32]) {
+  require begin_a_line(words), lines_in(words).size == 1
+  claim lines_in(words)[0] == words.map(word => Int(word & ~head_bit))
+
+  end = head_from(words, 1)
+  prove every at in 1..end + 1 { lines_before(words, at) == [line_at(words, 0)] }
+  prove every at in end + 1..words.size + 1 { lines_before(words, at).size > 1 }
+  prove end == words.size
+  prove every word in words {
+    Int(word & ~head_bit) == if word >= 0x8000_0000 { word - 0x8000_0000 } else { word }
+  }
+
+  prove line_at(words, 0) == words.map(word => Int(word & ~head_bit))
+}
+
+// With as many lines as words, each word is a line.
+proof fn lines_of_one(words: [u32], end: Int) {
+  require 0 <= end <= words.size, lines_in(words).size == words.size
+  decreases end
+  claim lines_before(words, end).size == end
+  claim every at in 0..end { lines_before(words, end)[at] == [Int(words[at] & ~head_bit)] }
+
+  scanning.each_head_is_a_line(words, words.size)
+  prove every word in words { word >= 0x8000_0000 }
+  if end > 0 {
+    lines_of_one(words, end - 1)
+    prove head_from(words, end) == end
+    prove line_at(words, end - 1) == [Int(words[end - 1] & ~head_bit)]
+  }
+}
+
+proof fn pieces_are_described(header: Header, runs: [Numbers], pieces: [Nets]) {
+  require runs.size == pieces.size
+  require every index in 0..runs.size {
+    header.describes(lines_in(runs[index].words), pieces[index])
+  }
+
+  decreases runs.size
+  claim are_nets(all_lines(runs), header.has_net_weights, header.part_count)
+  claim pieces.flat_map(piece => piece.listed()) == nets_on(all_lines(runs), header.has_net_weights)
+
+  if runs.size > 0 {
+    pieces_are_described(header, runs[..runs.size - 1], pieces[..runs.size - 1])
+  }
+}
