@@ -4,11 +4,12 @@ import cores
 import io
 import system
 import ./aircraft
-import ./hmetis
+import ./grammar { wiring_in }
+import ./hmetis { piece_size }
 import ./hypergraph { Hypergraph }
 import ./partitioner
 import ./plan { Plan }
-import ./scanning
+import ./scanning { Piece }
 
 const default_slack_percent = 3
 
@@ -95,6 +96,18 @@ fn run_partition(options: Partition) {
 }
 
 fn read_hypergraph(options: Partition) -> Hypergraph {
+  // The parts and nets are those of the text that was read, in pieces or else whole.
+  claim never uses files except [files.read]
+  claim every contents: List<u8> {
+    if succeeds and options.file is some(file) and io.holds(file.path().display(), contents) {
+      result.stores(wiring_in(contents)) or io.Reader.read_all called
+    }
+  }
+
+  claim if succeeds and (options.file is none or io.Reader.read_all called) {
+    any io.Reader.read_all(_, _) returned text { result.stores(wiring_in(text)) }
+  }
+
   text = {
     if options.file is some(file)
         and options.out is some(out)
@@ -116,24 +129,59 @@ fn read_hypergraph(options: Partition) -> Hypergraph {
 // Reads and scans a large file on all cores. It returns none if that can't be done, for whatever
 // reason, and reading the file whole then either works or says what's wrong.
 fn read_in_pieces(path: Path) -> Hypergraph? {
+  claim never uses files except [files.read]
+  claim every contents: List<u8> {
+    if result is some(graph) and io.holds(path.display(), contents) {
+      graph.stores(wiring_in(contents))
+    }
+  }
+
   pieces = {
     stat = try io.stat(path)
-    if stat.kind is not :file or stat.size <= hmetis.piece_size { return none }
+    if stat.kind is not :file or stat.size <= piece_size { return none }
 
     file = io.open(path)
-    file.fail_if_changed(() => {
-      size = file.size()
-      starts = List.filled_by(size.ceil_div(hmetis.piece_size), index => index * hmetis.piece_size)
-      cores.map(starts, at => {
-        text = file.read_exact(at, min(hmetis.piece_size, size - at)) else fail file.error(:changed)
-        scanning.scan(text)
-      })
-    })
+    file.fail_if_changed(() => scan_file(file))
   } catch _ {
     return none
   }
 
   hmetis.from_pieces(pieces)
+}
+
+fn scan_file(file: io.File) -> List<Piece> {
+  claim every contents: List<u8> {
+    if succeeds and io.holds(file.name, contents) { scanning.text_of(result) == contents }
+  }
+
+  size = file.size()
+  indexes = List.filled_by(size.ceil_div(piece_size), index => index)
+  pieces = cores.map(
+    indexes,
+    index => scan_piece(file, index * piece_size, min((index + 1) * piece_size, size)),
+  )
+  prove every contents: List<u8> {
+    if io.holds(file.name, contents) { scanning.text_of(pieces) == contents }
+  } by {
+    prove contents.size == size
+    prove every index, piece in pieces {
+      contents.slice(index * piece_size, min((index + 1) * piece_size, size)) == piece.text
+    }
+
+    scanning.pieces_cover(pieces, contents, piece_size)
+  }
+
+  pieces
+}
+
+fn scan_piece(file: io.File, from: Int, to: Int) -> Piece {
+  claim every contents: List<u8> {
+    if succeeds and from < to and io.holds(file.name, contents) {
+      contents.slice(from, to) == result.text
+    }
+  }
+
+  scanning.scan(file.read_exact(from, to - from) else fail file.error(:changed))
 }
 
 fn Partition.capacities_for(self, graph: Hypergraph) -> List<Int> {
