@@ -10,6 +10,7 @@ import ./hypergraph { Hypergraph }
 import ./partitioner
 import ./plan { Plan }
 import ./scanning { Piece }
+import ./wiring { Wiring }
 
 const default_slack_percent = 3
 
@@ -185,6 +186,8 @@ fn scan_piece(file: io.File, from: Int, to: Int) -> Piece {
 }
 
 fn Partition.capacities_for(self, graph: Hypergraph) -> List<Int> {
+  claim @asks_for(result, graph.wiring())
+
   match @capacities {
     [] => {
       slack = @slack else default_slack_percent
@@ -192,6 +195,14 @@ fn Partition.capacities_for(self, graph: Hypergraph) -> List<Int> {
     }
     [for_all] => List.filled(@bays, Int(for_all))
     else => @capacities.map(capacity => Int(capacity))
+  }
+}
+
+// Each bay has the capacity that was given for it or for all, or else an even share and a margin.
+spec fn Partition.asks_for(self, capacities: [Int], wiring: Wiring) -> Bool {
+  even = partitioner.even_capacity_for(wiring.weights.sum(), @bays, @slack else 3)
+  capacities.size == @bays and every bay, capacity in capacities {
+    capacity == (@capacities.get(bay) else @capacities.first() else even)
   }
 }
 

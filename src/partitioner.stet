@@ -4,7 +4,7 @@ import parallel
 import ./bisection
 import ./coarsening
 import ./halves
-import ./hypergraph { Hypergraph }
+import ./hypergraph { Bay, Hypergraph }
 import ./layout { Layout }
 import ./mixing { mix }
 import ./packing
@@ -12,6 +12,7 @@ import ./plan { Plan }
 import ./rebalancing
 import ./refinement
 import ./trading
+import ./wiring { is_valid }
 
 // Coarsening stops at this size.
 const smallest_parts_per_bay = 160
@@ -31,6 +32,9 @@ pub table NoPlan  | message: LogLine {
 pub fn partition(graph: Hypergraph, capacities: [Int], seed: u64) -> Plan uses nothing {
   require 1 <= capacities.size <= hypergraph.max_bays, capacities.all(capacity => capacity >= 0)
   claim if succeeds { plan.is_true_account(result, graph.wiring(), capacities) }
+  claim if fails :part_too_heavy or fails :total_too_heavy {
+    every bay_of: List<Bay> { not is_valid(graph.wiring().weights, capacities, bay_of) }
+  }
 
   if obstacle(graph, capacities) is some(reason) { fail reason }
   layout = made_to_fit(graph, capacities, seed, search(graph, capacities, seed))
@@ -73,6 +77,8 @@ fn improved(graph: Hypergraph, capacities: [Int], seed: u64, take layout: Layout
 
 // Tries ever blunter ways to get every bay within its capacity.
 fn made_to_fit(graph: Hypergraph, capacities: [Int], seed: u64, take layout: Layout) -> Layout {
+  claim if fails { fails :not_found }
+
   if layout.fits(capacities) { return layout }
 
   rebalancing.rebalance(graph, capacities, edit layout)
@@ -95,6 +101,24 @@ fn loosened(capacities: [Int], graph: Hypergraph) -> List<Int> {
 }
 
 fn obstacle(graph: Hypergraph, capacities: [Int]) -> NoPlan? {
+  require capacities.size > 0
+
+  // Nobody is told that there can't be a plan when there is one.
+  claim if result is not none and every capacity in capacities { capacity >= 0 } {
+    every bay_of: List<Bay> { not is_valid(graph.wiring().weights, capacities, bay_of) }
+  }
+
+  spec weights = graph.wiring().weights
+  prove every bay_of: List<Bay> {
+    if is_valid(weights, capacities, bay_of) {
+      weights.sum() <= capacities.sum() and every weight in weights {
+        any capacity in capacities { weight <= capacity }
+      }
+    }
+  } by {
+    wiring.valid_plans_need_room(weights, capacities, bay_of)
+  }
+
   heaviest = graph.heaviest_weight()
   if capacities.all(capacity => capacity < heaviest) { return :part_too_heavy }
   if graph.total_weight() > capacities.sum(capacity => i128(capacity)) { return :total_too_heavy }
@@ -105,7 +129,18 @@ fn obstacle(graph: Hypergraph, capacities: [Int]) -> NoPlan? {
 // never above the whole weight, since no bay could use more.
 pub fn even_capacity(total_weight: Int, bay_count: Int, slack_percent: u32) -> Int {
   require total_weight >= 0, bay_count >= 1
+  claim result == even_capacity_for(total_weight, bay_count, slack_percent)
+
+  // Rounding never leaves too little room, or adds more than one unit before the margin.
+  claim result * bay_count >= total_weight
+  claim 100 * result <= (total_weight / bay_count + 1) * (100 + slack_percent)
 
   share = i128(total_weight.ceil_div(bay_count))
   Int(min(share + share * slack_percent / 100, i128(total_weight)))
+}
+
+pub spec fn even_capacity_for(total_weight: Int, bay_count: Int, slack_percent: Int) -> Int {
+  if bay_count < 1 { return 0 }
+  share = (total_weight + bay_count - 1) / bay_count
+  min(share * (100 + slack_percent) / 100, total_weight)
 }

@@ -31,8 +31,50 @@ pub spec fn cost_of_net(weight: Int, pins: [Part], bay_of: [Bay]) -> Int {
 
 // The bays that hold these parts, each listed once.
 pub spec fn bays_reached(parts: [Part], bay_of: [Bay]) -> [Int] {
+  claim result.all_distinct(bay => bay)
+  claim every part in parts { part >= bay_of.size or result.has(Int(bay_of[part])) }
+  claim every bay in result {
+    any part in parts { part < bay_of.size and bay_of[part] == bay }
+  }
+
   last = parts.last() else return []
   earlier = bays_reached(parts[..parts.size - 1], bay_of)
   bay = bay_of.get(last) else return earlier
   if earlier.has(Int(bay)) { earlier } else { earlier + [Int(bay)] }
+}
+
+// No weight is lost or counted twice: the bays' loads add up to that of all the parts.
+pub proof fn loads_add_up(weights: [Int], bay_count: Int, bay_of: [Bay]) {
+  require weights.size <= bay_of.size, every bay in bay_of { bay < bay_count }
+  decreases weights.size
+  claim range_list(0, bay_count).sum(bay => load_of(bay, weights, bay_of)) == weights.sum()
+
+  if weights.size > 0 {
+    last = weights.size - 1
+    loads_add_up(weights[..last], bay_count, bay_of)
+    prove every bay in 0..bay_count {
+      load_of(bay, weights, bay_of)
+        == load_of(bay, weights[..last], bay_of)
+          + if bay == bay_of[last] { weights[last] } else { 0 }
+    }
+
+    prove every end in 0..bay_count + 1 {
+      range_list(0, end).sum(bay => load_of(bay, weights, bay_of))
+        == range_list(0, end).sum(bay => load_of(bay, weights[..last], bay_of))
+          + if bay_of[last] < end { weights[last] } else { 0 }
+    }
+  }
+}
+
+pub proof fn valid_plans_need_room(weights: [Int], capacities: [Int], bay_of: [Bay]) {
+  require is_valid(weights, capacities, bay_of), every weight in weights { weight >= 0 }
+  claim weights.sum() <= capacities.sum()
+  claim every part, weight in weights { weight <= capacities[bay_of[part]] }
+
+  loads_add_up(weights, capacities.size, bay_of)
+  prove every end in 0..capacities.size + 1 {
+    range_list(0, end).sum(bay => load_of(bay, weights, bay_of)) <= capacities[..end].sum()
+  }
+
+  prove every part, weight in weights { weight <= load_of(bay_of[part], weights, bay_of) }
 }
