@@ -5,7 +5,7 @@ import ./grammar {
   are_nets, are_weights, is_header, is_net, lines_of, net_on, nets_on, numbers_in, ones,
   parts_named, weights_on, wiring_in, wiring_on,
 }
-import ./hypergraph { Bay, Hypergraph, Part, max_count, max_weight }
+import ./hypergraph { Hypergraph, Part, max_count, max_weight }
 import ./nets { Nets, sort_and_dedup }
 import ./scanning { Piece }
 import ./wiring { pin_count_of }
@@ -279,25 +279,4 @@ pub fn format(graph: Hypergraph) -> List<u8> {
   })
 
   concat([header, nets.flatten(), weights.flatten()])
-}
-
-// Line i has the bay of part i. The lines come in pieces, which threads make side by side.
-pub fn format_assignment(bay_of: [Bay], bay_count: Size) -> List<List<u8>> {
-  // A bay's line is at most six bytes, so it fits in one word, with its size in the last byte.
-  lines = List.filled_by(bay_count, bay => {
-    line = "{bay}\n"
-    line.bytes.load_le64_padded() | (u64(line.size) << 56)
-  })
-
-  longest = "{bay_count - 1}\n".size
-  parallel.map(bay_of.chunks(65_536).list(), bays => {
-    var text = List.filled(bays.size * longest + 8, u8(0)), size = 0
-    for bay in bays {
-      text.store_le64(size, lines[bay])
-      size += Int(lines[bay] >> 56)
-    }
-
-    text.truncate(size)
-    text
-  })
 }

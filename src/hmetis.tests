@@ -52,11 +52,6 @@ test "damaged input is refused, or read as something that can be written" (at: u
   expect parse(format(graph)) == graph
 }
 
-test "a long assignment has one line for each part, in order" {
-  bay_of = List.filled_by(70_000, part => Bay(part % 65_535))
-  expect format_assignment(bay_of, 65_535).flatten() == bay_of.map(bay => "{bay}\n").join("").bytes
-}
-
 fn expect_same_in_pieces(text: [u8], size: Int) {
   expected: Hypergraph? = parse_by_lines(text) catch _ { none }
   expect parse_in_pieces(text, size) == expected

@@ -8,9 +8,9 @@ import ./grammar { wiring_in }
 import ./hmetis { piece_size }
 import ./hypergraph { Hypergraph }
 import ./partitioner
-import ./plan { Plan }
+import ./printing { plan_text, report_text }
 import ./scanning { Piece }
-import ./wiring { Wiring }
+import ./wiring { Wiring, is_valid }
 
 const default_slack_percent = 3
 
@@ -85,6 +85,31 @@ fn run_partition(options: Partition) {
   // Nothing is written unless a plan was found, and so has passed its audit.
   claim before write(_, _) { partitioner.partition returned _ }
 
+  // The plan that's written is valid for the input that was read, and for the options' capacities.
+  claim before write(out, pieces) {
+    last read_hypergraph returned graph
+      and last partitioner.partition(_, capacities, seed) returned found
+      and out == options.out
+      and seed == options.seed
+      and options.asks_for(capacities, graph.wiring())
+      and is_valid(graph.wiring().weights, capacities, found.bay_of)
+      and pieces.flat_map(piece => piece) == plan_text(found.bay_of)
+  }
+
+  // The report is a fresh count for that same plan, and is only given once the plan is written.
+  claim before io.print_error(report) {
+    write returned _
+      and last read_hypergraph returned graph
+      and last partitioner.partition(_, capacities, _) returned found
+      and report == report_text(graph.wiring(), capacities, found.bay_of)
+  }
+
+  claim before read_hypergraph(given) { given == options }
+  claim read_hypergraph.calls.size <= 1
+    and partitioner.partition.calls.size <= 1
+    and write.calls.size <= 1
+  claim if succeeds { io.print_error called }
+
   if options.threads is some(count) { cores.at_most(count) }
   graph = read_hypergraph(options)
   capacities = options.capacities_for(graph)
@@ -92,13 +117,14 @@ fn run_partition(options: Partition) {
     fail Stop { exit: :no_plan, message: "found no plan: {reason.message}" }
   }
 
-  write(options.out, hmetis.format_assignment(found.bay_of, capacities.size))
-  io.print_error(summary(graph, capacities, found))
+  write(options.out, printing.format_assignment(found.bay_of, capacities.size))
+  io.print_error(printing.summary(graph, capacities, found))
 }
 
 fn read_hypergraph(options: Partition) -> Hypergraph {
   // The parts and nets are those of the text that was read, in pieces or else whole.
   claim never uses files except [files.read]
+  claim if succeeds { result.nets.is_packed() }
   claim every contents: List<u8> {
     if succeeds and options.file is some(file) and io.holds(file.path().display(), contents) {
       result.stores(wiring_in(contents)) or io.Reader.read_all called
@@ -204,12 +230,6 @@ spec fn Partition.asks_for(self, capacities: [Int], wiring: Wiring) -> Bool {
   capacities.size == @bays and every bay, capacity in capacities {
     capacity == (@capacities.get(bay) else @capacities.first() else even)
   }
-}
-
-fn summary(graph: Hypergraph, capacities: [Int], found: Plan) -> Text {
-  var text = "parts {graph.part_count()}, nets {graph.net_count()}, pins {graph.pin_count()}\n"
-  for bay, load in found.loads { text.add("bay {bay} holds {load} of {capacities[bay]}\n") }
-  text + "wiring cost {found.cost}"
 }
 
 fn write(out: cli.File?, pieces: [List<u8>]) {
