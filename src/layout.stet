@@ -344,3 +344,15 @@ pub inline fn Gains.best_neighbor(self, is_allowed: fn(Bay) -> Bool) -> Bay? {
 
   best
 }
+
+// How much weight these moves add to a bay.
+pub spec fn inflow(moves: [Move], bay: Int) -> Int {
+  moves.sum(
+    move => (if move.to == bay { move.weight } else { 0 })
+      - if move.from == bay { move.weight } else { 0 }
+  )
+}
+
+pub spec fn have_true_weights(moves: [Move], graph: Hypergraph) -> Bool {
+  every move in moves { graph.wiring().weights.get(move.part) == move.weight }
+}

@@ -3,8 +3,8 @@ import masks
 import ./gathering { Run, each_block, lookahead, other_pin, prefetch_net, store_block }
 import ./hypergraph { Bay, Hypergraph, Part }
 import ./layout {
-  Gains, Layout, Move, bay_at, each_bay, first_lanes, lanes_with, largest_small_net, next_bay_at,
-  widest_estimated_net,
+  Gains, Layout, Move, bay_at, each_bay, first_lanes, have_true_weights, lanes_with,
+  largest_small_net, next_bay_at, widest_estimated_net,
 }
 import ./nets { Net, head_bit, short_size }
 import ./rows { Row, lanes, load, look_up, make_room, row_of, store, use_vectors }
@@ -92,6 +92,8 @@ pub simd fn Prober.propose(
   edit region: Region,
   edit moves: List<Move>,
 ) {
+  claim have_true_weights(moves, graph)
+
   use_vectors()
   var done = 0
   while done < parts.size {

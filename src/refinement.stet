@@ -2,8 +2,8 @@
 // them can change. Each gain supposes that no other part moves, so a batch can do harm, as when two
 // wired parts trade places. Its real effect is measured, and a harmful one is undone.
 import parallel
-import ./hypergraph { Hypergraph, Part }
-import ./layout { Layout, Move }
+import ./hypergraph { Bay, Hypergraph, Part }
+import ./layout { Layout, Move, have_true_weights, inflow }
 import ./mixing { mix }
 import ./probing { MovedPin, Prober }
 import ./waking { Outbox, Region }
@@ -75,8 +75,12 @@ fn Crew.propose(
   seed: u64,
   sparseness: u64,
 ) -> List<Move> {
+  claim have_true_weights(result, graph)
+
   outboxes = @outboxes[..]
-  @workers.parallel_each((_, edit worker) => {
+  @workers.parallel_each((index, edit worker) => {
+    invariant every done in 0..index { have_true_weights(@workers[done].moves, graph) }
+
     worker.region.receive(outboxes)
     worker.region.draw(seed, sparseness, edit worker.parts)
     worker.moves.clear()
@@ -107,42 +111,101 @@ fn Crew.propose(
 // Returns the moves that the bays have room for, in the same order. It starts from all of them, so
 // that full bays can still trade parts, and turns the last arrivals away from each overfull bay.
 fn admit(take moves: List<Move>, loads: [Int], capacities: [Int]) -> List<Move> {
+  require loads.size == capacities.size
+  proved require every move in moves { move.weight >= 0 }
+  claim every bay in 0..loads.size {
+    loads[bay] + inflow(result, bay) <= max(capacities[bay], loads[bay])
+  }
+
+  claim every move in result { (old moves).has(move) }
+
   var rooms = List.filled_by(capacities.size, bay => i128(max(capacities[bay] - loads[bay], 0)))
   var last_arrival = List.filled(rooms.size, -1), arrival_before = List.filled(moves.size, -1)
+  spec spare = rooms
   for index, move in moves {
+    invariant are_rooms_after(rooms, spare, moves[..index])
+
     rooms[move.from] += move.weight
     rooms[move.to] -= move.weight
     arrival_before[index] = replace(edit last_arrival[move.to], index)
   }
 
   // A part that's turned away goes home, which may overfill that bay in turn.
-  var refused = List<Int>(), to_check = List.filled_by(rooms.size, bay => bay)
+  var refused = List<(Int, Bay)>(), to_check = List.filled_by(rooms.size, bay => bay)
+  prove every bay in 0..rooms.size { to_check[bay] == bay }
   while to_check.pop() is some(bay) {
+    invariant are_rooms_after(rooms, spare, moves)
+      and are_kept_or_refused(moves, refused, old moves)
+    invariant every other in 0..rooms.size { rooms[other] >= 0 or to_check.has(other) }
+
     while rooms[bay] < 0 {
+      invariant are_rooms_after(rooms, spare, moves)
+        and are_kept_or_refused(moves, refused, old moves)
+      invariant every other in 0..rooms.size {
+        rooms[other] >= 0 or other == bay or to_check.has(other)
+      }
+
       index = last_arrival[bay]
       last_arrival[bay] = arrival_before[index]
-      move = moves[index]
-      refused.push(index)
-      rooms[bay] += move.weight
-      rooms[move.from] -= move.weight
-      to_check.push(move.from)
+      Move { from, to, .. } = moves[index]
+      refused.push((index, to))
+      redirect(edit moves, index, from, edit rooms)
+      to_check.push(from)
     }
   }
 
   // One heavy part can push out lighter ones before it's turned away too, so they get another try.
-  refused.sort()
-  for index in refused {
-    edit move = moves[index]
-    if move.weight > rooms[move.to] {
-      move.to = move.from
-    } else {
-      rooms[move.from] += move.weight
-      rooms[move.to] -= move.weight
-    }
+  refused.sort_by_int(((index, _)) => index)
+  for (index, to) in refused {
+    invariant are_rooms_after(rooms, spare, moves)
+      and are_kept_or_refused(moves, refused, old moves)
+    invariant every room in rooms { room >= 0 }
+
+    if moves[index].weight <= rooms[to] { redirect(edit moves, index, to, edit rooms) }
   }
 
+  spec all = moves
   moves.retain(move => move.to != move.from)
+  prove every bay in 0..loads.size { inflow(moves, bay) == inflow(all, bay) }
   moves
+}
+
+// Sends a part to another bay than the one that its move had.
+inline fn redirect(edit moves: [Move], index: Int, to: Bay, edit rooms: [i128]) {
+  claim every bay in 0..rooms.size {
+    rooms[bay] + inflow(moves, bay) == (old rooms)[bay] + inflow(old moves, bay)
+  }
+
+  claim moves == (old moves).with_item_at(index, Move { ..(old moves)[index], to })
+  spec move_was = (old moves)[index]
+  claim every bay in 0..rooms.size {
+    rooms[bay]
+      == (old rooms)[bay]
+        + (if bay == move_was.to { move_was.weight } else { 0 })
+        - (if bay == to { move_was.weight } else { 0 })
+  }
+
+  edit move = moves[index]
+  rooms[move.to] += move.weight
+  rooms[to] -= move.weight
+  move.to = to
+}
+
+spec fn are_rooms_after(rooms: [i128], spare: [i128], moves: [Move]) -> Bool {
+  rooms.size == spare.size
+    and every bay in 0..rooms.size { rooms[bay] == spare[bay] - inflow(moves, bay) }
+}
+
+// Each move is as it was proposed, or else stays at home. So would each refused one be.
+spec fn are_kept_or_refused(moves: [Move], refused: [(Int, Bay)], proposed: [Move]) -> Bool {
+  moves.size == proposed.size
+    and (every index, move in moves {
+      Move { ..move, to: proposed[index].to } == proposed[index]
+        and (move.to == proposed[index].to or move.to == move.from)
+    })
+    and every pair in refused {
+      proposed.get(pair.0) is some(move) and (pair.1 == move.to or pair.1 == move.from)
+    }
 }
 
 // Returns whether the batch was kept.
