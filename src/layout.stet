@@ -1,12 +1,19 @@
 // An assignment that's being improved. It keeps its loads and its cost up to date as parts move,
 // and may have overfull bays.
+part proofs/layout
+
 import masks
 import parallel
 import ./hypergraph { Bay, Hypergraph, Part }
 import ./nets { Net, Nets, head_bit, is_head, long_size, short_size }
 import ./rows { lanes, load, look_up_pins, row_of, store, use_vectors }
+import ./weights { Weights }
+import ./wiring { load_of }
 
 const words_per_share = 8192
+
+// Each share of the parts has its own list of loads, so more bays make for larger shares.
+const share_parts_per_bay = 32
 
 // A net of up to this many pins is small, and its pins' bays are looked up whenever they're needed.
 // A larger one keeps a count for each bay.
@@ -38,7 +45,11 @@ pub data Move { part: Part, from: Bay, to: Bay, gain: Int, weight: Int }
 // The notable nets in one share of the words, and their cost. The large ones have their spreads.
 type Survey { nets: List<Net> = [], large_nets: List<(Net, Spread)> = [], cost: Int = 0 }
 
-inline fn place_of(bay: Bay, next: Bay) -> u32 { u32(bay) | (u32(next) << 16) }
+inline fn place_of(bay: Bay, next: Bay) -> u32 {
+  claim result & 0xffff == bay and result >> 16 == next
+
+  u32(bay) | (u32(next) << 16)
+}
 
 pub inline fn bay_at(place: u32) -> u32 { place & 0xffff }
 
@@ -46,23 +57,90 @@ pub inline fn next_bay_at(place: u32) -> u32 { place >> 16 }
 
 pub fn Layout.new(graph: Hypergraph, bay_count: Size, bay_of: [Bay]) -> Layout {
   require bay_of.size == graph.part_count()
+  claim result.has_true_loads(graph)
 
-  var loads = List.filled(bay_count, 0)
-  for part, bay in bay_of { loads[bay] += graph.weights.of(part) }
-  surveyed(graph, bay_of.map(bay => place_of(bay, bay)), loads)
+  surveyed(graph, bay_of.map(bay => place_of(bay, bay)), bay_count)
 }
 
-// Returns the layout of a finer hypergraph, in which each part has its cluster's bay.
+// Returns the layout of a finer hypergraph, in which each part has its cluster's bay. That changes
+// neither the loads nor the cost, so counting them again checks all of the coarser level's moves.
 pub fn Layout.expanded(take self, graph: Hypergraph, take cluster_of: List<Part>) -> Layout {
+  require cluster_of.size == graph.part_count()
+  claim result.has_true_loads(graph)
+
   places = take @places
   cluster_of.parallel_chunks(words_per_share, (_, edit clusters) => {
     for edit cluster in clusters { cluster = places[cluster] }
   })
 
-  surveyed(graph, cluster_of, take @loads)
+  finer = surveyed(graph, cluster_of, @loads.size)
+  if finer.cost != @cost or finer.loads != @loads {
+    panic("a level's running totals differ from a fresh count")
+  }
+
+  finer
 }
 
-fn surveyed(graph: Hypergraph, take places: List<u32>, take loads: List<Int>) -> Layout {
+// Each thread adds up a share of the parts.
+fn count_loads(weights: Weights, places: [u32], bay_count: Size) -> List<Int> {
+  proved require places.size == weights.lows.size
+  claim are_loads_of(result, weights.listed(), bays_in(places))
+
+  size = share_parts_per_bay * max(bay_count, 1024)
+  shares = parallel.filled_by(places.size.ceil_div(size), share => {
+    count_share(weights, places, share * size, min((share + 1) * size, places.size), bay_count)
+  })
+
+  var loads = List.filled(bay_count, 0)
+  for index, share in shares {
+    invariant loads.size == bay_count and every bay in 0..bay_count {
+      loads[bay] == load_before(weights, places, min(index * size, places.size), bay)
+    }
+
+    spec before = loads
+    for bay, load in share {
+      invariant loads.size == bay_count and every other in 0..bay_count {
+        loads[other] == before[other] + if other < bay { share[other] } else { 0 }
+      }
+
+      loads[bay] += load
+    }
+  }
+
+  loads
+}
+
+fn count_share(
+  weights: Weights,
+  places: [u32],
+  first: Int,
+  end: Int,
+  bay_count: Size,
+) -> List<Int> {
+  require 0 <= first <= end <= places.size, places.size == weights.lows.size
+  claim result.size == bay_count
+  claim every bay in 0..bay_count {
+    result[bay] == load_before(weights, places, end, bay) - load_before(weights, places, first, bay)
+  }
+
+  var loads = List.filled(bay_count, 0)
+  for part in first..end {
+    invariant every bay in 0..bay_count {
+      loads[bay]
+        == load_before(weights, places, part, bay) - load_before(weights, places, first, bay)
+    }
+
+    loads[bay_at(places[part])] += weights.of(part)
+  }
+
+  loads
+}
+
+fn surveyed(graph: Hypergraph, take places: List<u32>, bay_count: Size) -> Layout {
+  proved require places.size == graph.part_count()
+  claim result.has_true_loads(graph)
+
+  loads = count_loads(graph.weights, places, bay_count)
   surveys = survey_all(graph.nets, places, loads.size)
   var spreads = List<Spread>(), notable = List<List<Net>>(), cost = 0
   var spread_at = List.filled(graph.nets.words.size.ceil_div(largest_small_net), u32(0))
@@ -198,12 +276,18 @@ pub inline fn Spread.pins_in(self, bay: Bay) -> Int {
 // Returns the nets that are cut, large or weightless, or have one pin, in several lists. Any other
 // net costs a part at least 1 to leave, and draws it nowhere.
 pub fn Layout.notable_nets(edit self, graph: Hypergraph) -> List<List<Net>> {
+  claim @places == old @places and @loads == old @loads and @cost == old @cost
+
   @notable.take() else survey_all(graph.nets, @places, @loads.size).map(survey => survey.nets)
 }
 
 pub inline fn Layout.bay_of(self, part: Int) -> Bay { Bay(bay_at(@places[part])) }
 
-pub fn Layout.assignment(self) -> List<Bay> { parallel.map(@places, place => Bay(bay_at(place))) }
+pub fn Layout.assignment(self) -> List<Bay> {
+  claim result == @bays()
+
+  parallel.map(@places, place => Bay(bay_at(place)))
+}
 
 pub inline fn Layout.spread(self, net: Int) -> read Spread {
   @spreads[@spread_at[net / largest_small_net]]
@@ -214,9 +298,14 @@ pub fn Layout.fits(self, capacities: [Int]) -> Bool {
 }
 
 pub fn Layout.move(edit self, graph: Hypergraph, part: Part, to: Bay) {
+  proved require @has_true_loads(graph)
+  claim @has_true_loads(graph)
+
   from = @bay_of(part)
   var rise = 0
   for net in graph.nets_of(part) {
+    invariant @places == old @places and @loads == old @loads
+
     more_bays = if short_size(graph.nets.words[net]) > largest_small_net {
       @move_pin(net, from, to)
     } else {
@@ -234,11 +323,30 @@ pub fn Layout.move(edit self, graph: Hypergraph, part: Part, to: Bay) {
 // A batch is made in steps, so that threads can measure it. `begin` marks its moves in the places,
 // `move_pin` is called for each of their pins on a large net, and then it's finished or abandoned.
 pub fn Layout.begin(edit self, batch: [Move]) {
-  @set_places(batch, move => place_of(move.from, move.to))
+  claim @bays() == old @bays() and @loads == old @loads and @cost == old @cost
+  claim start_from(batch, @bays())
+
+  for index, move in batch {
+    invariant @bays() == old @bays() and start_from(batch[..index], @bays())
+    invariant every done in batch[..index] {
+      next_bay_at(@places[done.part]) != bay_at(@places[done.part])
+    }
+
+    @prefetch_place(batch, index)
+
+    // A part that's in the batch twice has been marked by its second time.
+    if @places[move.part] != place_of(move.from, move.from) or move.to == move.from {
+      panic("a move doesn't take a part out of its bay")
+    }
+
+    @places[move.part] = place_of(move.from, move.to)
+  }
 }
 
 // Returns how many more bays the large net reaches.
 pub fn Layout.move_pin(edit self, net: Net, from: Bay, to: Bay) -> Int {
+  claim @places == old @places and @loads == old @loads and @cost == old @cost
+
   edit spread = @spreads[@spread_at[net / largest_small_net]]
   before = spread.bays.size
   left = spread.bays.partition_point(bay => bay < from)
@@ -259,26 +367,61 @@ pub fn Layout.move_pin(edit self, net: Net, from: Bay, to: Bay) -> Int {
 }
 
 pub fn Layout.finish(edit self, batch: [Move], rise_in_cost: Int) {
-  @set_places(batch, move => place_of(move.to, move.to))
-  for move in batch {
+  claim @bays() == moved(old @bays(), batch) and @cost == old @cost + rise_in_cost
+  claim @loads.size == old @loads.size
+  claim every bay in 0..@loads.size { @loads[bay] == (old @loads)[bay] + inflow(batch, bay) }
+  claim every graph: Hypergraph {
+    if (old self).has_true_loads(graph)
+        and start_from(batch, old @bays())
+        and have_true_weights(batch, graph) {
+      @has_true_loads(graph)
+    }
+  }
+
+  for index, move in batch {
+    invariant @bays() == moved(old @bays(), batch[..index]) and @loads.size == old @loads.size
+    invariant every bay in 0..@loads.size {
+      @loads[bay] == (old @loads)[bay] + inflow(batch[..index], bay)
+    }
+
+    @prefetch_place(batch, index)
+    @places[move.part] = place_of(move.to, move.to)
     @loads[move.from] -= move.weight
     @loads[move.to] += move.weight
   }
 
   @cost += rise_in_cost
   @notable = none
+  prove every graph: Hypergraph {
+    if (old self).has_true_loads(graph)
+        and start_from(batch, old @bays())
+        and have_true_weights(batch, graph) {
+      @has_true_loads(graph)
+    }
+  } by {
+    prove every bay in 0..@loads.size {
+      @loads[bay] == load_of(bay, graph.wiring().weights, @bays())
+    } by {
+      loads_follow_moves(graph, old @bays(), batch, bay)
+    }
+  }
 }
 
 // The caller has to move the large nets' pins back too.
 pub fn Layout.abandon(edit self, batch: [Move]) {
-  @set_places(batch, move => place_of(move.from, move.from))
+  proved require start_from(batch, @bays())
+  claim @bays() == old @bays() and @loads == old @loads and @cost == old @cost
+
+  for index, move in batch {
+    invariant @bays() == old @bays()
+
+    @prefetch_place(batch, index)
+    @places[move.part] = place_of(move.from, move.from)
+  }
 }
 
-inline fn Layout.set_places(edit self, batch: [Move], place_for: fn(Move) -> u32) {
-  for index, move in batch {
-    if batch.get(index + 32) is some(later) { @places.prefetch(later.part) }
-    @places[move.part] = place_for(move)
-  }
+inline fn Layout.prefetch_place(self, batch: [Move], index: Int) {
+  if batch.get(index + 32) is some(later) { @places.prefetch(later.part) }
 }
 
 // One thread's scratch space, which holds the gains of the part that it last looked at.
@@ -355,4 +498,40 @@ pub spec fn inflow(moves: [Move], bay: Int) -> Int {
 
 pub spec fn have_true_weights(moves: [Move], graph: Hypergraph) -> Bool {
   every move in moves { graph.wiring().weights.get(move.part) == move.weight }
+}
+
+// Each move is of a different part, and starts from the bay that it's in.
+pub spec fn start_from(moves: [Move], bay_of: [Bay]) -> Bool {
+  (every move in moves { bay_of.get(move.part) == move.from }) and every later in 0..moves.size {
+    every earlier in 0..later { moves[earlier].part != moves[later].part }
+  }
+}
+
+pub spec fn moved(bay_of: [Bay], moves: [Move]) -> [Bay] {
+  claim result.size == bay_of.size
+  claim every part in 0..bay_of.size {
+    result[part] == bay_of[part] or any move in moves { move.part == part }
+  }
+
+  move = moves.last() else return bay_of
+  before = moved(bay_of, moves[..moves.size - 1])
+  if move.part < before.size { before.with_item_at(move.part, move.to) } else { before }
+}
+
+// Each part's bay.
+pub spec fn Layout.bays(self) -> [Bay] { bays_in(@places) }
+
+spec fn bays_in(places: [u32]) -> [Bay] { places.map(place => Bay(place & 0xffff)) }
+
+// The running loads are what the parts in each bay really weigh.
+pub spec fn Layout.has_true_loads(self, graph: Hypergraph) -> Bool {
+  are_loads_of(@loads, graph.wiring().weights, @bays())
+}
+
+spec fn are_loads_of(loads: [Int], weights: [Int], bay_of: [Bay]) -> Bool {
+  bay_of.size == weights.size and every bay, load in loads { load == load_of(bay, weights, bay_of) }
+}
+
+spec fn load_before(weights: Weights, places: [u32], end: Int, bay: Int) -> Int {
+  load_of(bay, weights.listed()[..end.clamp(0, weights.lows.size)], bays_in(places))
 }

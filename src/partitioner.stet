@@ -45,6 +45,8 @@ pub fn partition(graph: Hypergraph, capacities: [Int], seed: u64) -> Plan uses n
 
 // The result may have overfull bays. A coarse level's often does, until its clusters come apart.
 fn search(graph: Hypergraph, capacities: [Int], seed: u64) -> Layout {
+  claim result.has_true_loads(graph)
+
   enough = smallest_parts_per_bay * capacities.size
   level =
     coarsening.coarsen(graph, enough, mix(seed, 0)) else return best_start(graph, capacities, seed)
@@ -56,19 +58,26 @@ fn search(graph: Hypergraph, capacities: [Int], seed: u64) -> Layout {
 
 // Finer levels only adjust the boundaries that are drawn here, so it's worth several tries.
 fn best_start(graph: Hypergraph, capacities: [Int], seed: u64) -> Layout {
-  count = (size_of_all_starts / (graph.part_count() + graph.pin_count() + 1)).clamp(1, max_starts)
-  starts = parallel.filled_by(count, number => {
-    start_seed = mix(seed, 4 + number)
-    bay_of = bisection.assign(graph, capacities, start_seed)
-    improved(graph, capacities, start_seed, Layout(graph, capacities.size, bay_of))
-  })
+  claim result.has_true_loads(graph)
 
+  count = (size_of_all_starts / (graph.part_count() + graph.pin_count() + 1)).clamp(1, max_starts)
+  starts = parallel.filled_by(count, number => one_start(graph, capacities, mix(seed, 4 + number)))
   loose = loosened(capacities, graph)
   starts.min_by(layout => (not layout.fits(loose), layout.cost))
     else panic("there's at least one start")
 }
 
+fn one_start(graph: Hypergraph, capacities: [Int], seed: u64) -> Layout {
+  claim result.has_true_loads(graph)
+
+  bay_of = bisection.assign(graph, capacities, seed)
+  improved(graph, capacities, seed, Layout(graph, capacities.size, bay_of))
+}
+
 fn improved(graph: Hypergraph, capacities: [Int], seed: u64, take layout: Layout) -> Layout {
+  proved require layout.has_true_loads(graph)
+  claim result.has_true_loads(graph)
+
   loose = loosened(capacities, graph)
   rebalancing.rebalance(graph, loose, edit layout)
   refinement.refine(graph, loose, seed, edit layout)
@@ -77,6 +86,7 @@ fn improved(graph: Hypergraph, capacities: [Int], seed: u64, take layout: Layout
 
 // Tries ever blunter ways to get every bay within its capacity.
 fn made_to_fit(graph: Hypergraph, capacities: [Int], seed: u64, take layout: Layout) -> Layout {
+  proved require layout.has_true_loads(graph)
   claim if fails { fails :not_found }
 
   if layout.fits(capacities) { return layout }
@@ -95,6 +105,13 @@ fn made_to_fit(graph: Hypergraph, capacities: [Int], seed: u64, take layout: Lay
 // Parts can't move among bays that are all nearly full. So while it searches, each bay gets a
 // little room beyond its share of the weight, even if that's over its capacity.
 fn loosened(capacities: [Int], graph: Hypergraph) -> List<Int> {
+  claim result.size == capacities.size
+  claim if graph.wiring().weights.sum() <= capacities.sum() {
+    every bay, capacity in capacities {
+      capacity < 0 or capacity <= result[bay] <= capacity + capacity / 100
+    }
+  }
+
   spare = (capacities.sum(capacity => i128(capacity)) - graph.total_weight()) / capacities.size
   heaviest = graph.heaviest_weight()
   capacities.map(capacity => capacity + Int(max(halves.leeway(capacity, heaviest) - spare, 0)))

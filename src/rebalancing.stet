@@ -11,11 +11,17 @@ type Candidate { part: Part, loss_per_weight: F64 }
 // It never adds to a bay beyond its capacity. It ends when no part of an overfull bay fits in any
 // other bay, so some may still be overfull.
 pub fn rebalance(graph: Hypergraph, capacities: [Int], edit layout: Layout) {
+  proved require layout.has_true_loads(graph)
+  claim layout.has_true_loads(graph)
+
   while not layout.fits(capacities) and move_out(graph, capacities, edit layout) {}
 }
 
 // Tries each part of the overfull bays once. Returns whether any moved.
 fn move_out(graph: Hypergraph, capacities: [Int], edit layout: Layout) -> Bool {
+  proved require layout.has_true_loads(graph)
+  claim layout.has_true_loads(graph)
+
   var rooms = Rooms(List.filled_by(capacities.size, bay => capacities[bay] - layout.loads[bay]))
   var gains = Gains(capacities.size), has_moved = false
   for Candidate { part, .. } in rank_candidates(graph, capacities, layout, rooms) {

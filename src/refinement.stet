@@ -3,10 +3,11 @@
 // wired parts trade places. Its real effect is measured, and a harmful one is undone.
 import parallel
 import ./hypergraph { Bay, Hypergraph, Part }
-import ./layout { Layout, Move, have_true_weights, inflow }
+import ./layout { Layout, Move, have_true_weights, inflow, moved }
 import ./mixing { mix }
 import ./probing { MovedPin, Prober }
 import ./waking { Outbox, Region }
+import ./wiring { load_of }
 
 const max_batches = 96
 
@@ -29,17 +30,20 @@ type Worker {
   rise: Int = 0,
 }
 
-// Returns with a cost that's no higher, and with no bay newly or further over its capacity.
 pub fn refine(graph: Hypergraph, capacities: [Int], seed: u64, edit layout: Layout) {
+  require capacities.size == layout.loads.size
+  proved require layout.has_true_loads(graph)
+  claim layout.has_true_loads(graph) and does_no_harm(graph, capacities, old layout, layout)
+
   var crew = Crew(graph, edit layout)
 
   // One part in `sparseness` may propose. The fewer that do, the less their moves interfere.
   var sparseness: u64 = 2, idle_batches = 0
   for number in 0..max_batches {
+    invariant layout.has_true_loads(graph) and does_no_harm(graph, capacities, old layout, layout)
+
     cost_before = layout.cost
-    proposals = crew.propose(graph, layout, mix(seed, number), sparseness)
-    batch = admit(proposals, layout.loads, capacities)
-    if not crew.apply_unless_harmful(graph, batch, edit layout) {
+    if not crew.try_batch(graph, capacities, mix(seed, number), sparseness, edit layout) {
       sparseness = min(2 * sparseness, 16)
     }
 
@@ -49,7 +53,37 @@ pub fn refine(graph: Hypergraph, capacities: [Int], seed: u64, edit layout: Layo
   }
 }
 
+// The running cost is no higher, and no bay's parts put it newly or further over its capacity.
+spec fn does_no_harm(graph: Hypergraph, capacities: [Int], before: Layout, after: Layout) -> Bool {
+  weights = graph.wiring().weights
+  after.cost <= before.cost
+    and after.loads.size == before.loads.size
+    and every bay, capacity in capacities {
+      load_of(bay, weights, after.bays()) <= max(capacity, load_of(bay, weights, before.bays()))
+    }
+}
+
+// Returns whether the batch was kept.
+fn Crew.try_batch(
+  edit self,
+  graph: Hypergraph,
+  capacities: [Int],
+  seed: u64,
+  sparseness: u64,
+  edit layout: Layout,
+) -> Bool {
+  proved require layout.has_true_loads(graph), capacities.size == layout.loads.size
+  claim layout.has_true_loads(graph) and does_no_harm(graph, capacities, old layout, layout)
+
+  batch = admit(@propose(graph, layout, seed, sparseness), layout.loads, capacities)
+  @apply_unless_harmful(graph, batch, edit layout)
+}
+
 fn Crew.new(graph: Hypergraph, edit layout: Layout) -> Crew {
+  claim layout.places == old layout.places
+    and layout.loads == old layout.loads
+    and layout.cost == old layout.cost
+
   notable = layout.notable_nets(graph)
   count = waking.region_count(graph)
   var outboxes = List.filled(count, Outbox(graph))
@@ -215,6 +249,16 @@ fn Crew.apply_unless_harmful(
   batch: [Move],
   edit layout: Layout,
 ) -> Bool {
+  proved require layout.has_true_loads(graph), have_true_weights(batch, graph)
+  claim layout.has_true_loads(graph) and layout.cost <= old layout.cost
+  claim layout.loads.size == old layout.loads.size
+
+  // The batch is made whole or not at all.
+  claim layout.bays() == if result { moved(old layout.bays(), batch) } else { old layout.bays() }
+  claim every bay in 0..layout.loads.size {
+    layout.loads[bay] == (old layout.loads)[bay] + if result { inflow(batch, bay) } else { 0 }
+  }
+
   if batch.is_empty() { return true }
 
   layout.begin(batch)

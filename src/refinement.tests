@@ -1,3 +1,4 @@
+import random
 import ./aircraft
 import ./plain/graphs { Graph }
 import ./plain/moves as plain
@@ -86,4 +87,33 @@ test "so is an aircraft of several regions, and a tangle whose nets reach very m
   expect_plain_refinement(graph, random_bays(graph, 5, 1), 5, 1)
   tangle = samples.tangle(600, 2)
   expect_plain_refinement(tangle, random_bays(tangle, 250, 1), 250, 1)
+}
+
+test "any batch is kept just if a fresh count says that it does no harm" (seed: u16, bays: Small) {
+  graph = samples.tangle(100, seed)
+  count = bays + 2
+  var rng = random.new(seed), bay_of = random_bays(graph, count, seed)
+  var layout = Layout(graph, count, bay_of)
+  var crew = Crew(graph, edit layout)
+  for _ in 0..12 {
+    one_in = [1, 3, 30][rng.below(3)]
+    var after = copy bay_of, batch = List<Move>()
+    for part, from in bay_of {
+      if rng.below(one_in) > 0 { continue }
+      after[part] = Bay((from + 1 + rng.below(count - 1)) % count)
+      batch.push(Move {
+        part: Part(part),
+        from,
+        to: after[part],
+        gain: 0,
+        weight: graph.weights.of(part),
+      })
+    }
+
+    rng.shuffle(edit batch)
+    is_harmless = plain_cost(graph, after) <= plain_cost(graph, bay_of)
+    expect crew.apply_unless_harmful(graph, batch, edit layout) == is_harmless
+    if is_harmless { bay_of = after }
+    expect layout.assignment() == bay_of and layout.cost == plain_cost(graph, bay_of)
+  }
 }

@@ -12,6 +12,9 @@ type Trade { given: Int, taken: Int, relief: Int }
 
 // It never adds to a bay beyond its capacity, but some may still be overfull afterward.
 pub fn trade(graph: Hypergraph, capacities: [Int], edit layout: Layout) {
+  proved require layout.has_true_loads(graph)
+  claim layout.has_true_loads(graph)
+
   weights = graph.weights.list()
   var parts_in = List.filled(capacities.size, List<Part>())
   for part, bay in layout.assignment() { parts_in[bay].push(Part(part)) }
