@@ -109,6 +109,8 @@ fn run_partition(options: Partition) {
     and partitioner.partition.calls.size <= 1
     and write.calls.size <= 1
   claim if succeeds { io.print_error called }
+  claim never uses files except [read_hypergraph, write]
+  claim never uses Stdout except [write]
 
   if options.threads is some(count) { cores.at_most(count) }
   graph = read_hypergraph(options)
@@ -233,6 +235,9 @@ spec fn Partition.asks_for(self, capacities: [Int], wiring: Wiring) -> Bool {
 }
 
 fn write(out: cli.File?, pieces: [List<u8>]) {
+  claim before io.save_or_print(path, _) { path == out?.path() }
+  claim if succeeds { io.save_or_print returned _ }
+
   io.save_or_print(out?.path(), add => for piece in pieces { add(piece) }) catch error {
     fail Stop { exit: :lost_output, message: "couldn't write the output: {error}" }
   }
