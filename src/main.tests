@@ -1,4 +1,6 @@
 // These tests run the real main on a simulated machine.
+import random { Rng }
+import system { FakeDisk }
 import server/scenarios { CommandResult, check_all_or_nothing, read_file, run_command }
 
 // Parts 1, 2 and 3 are wired tightly, and so are 4 and 5. One light net joins the two groups.
@@ -64,4 +66,78 @@ test "bad input and bad options are refused" with scenarios {
       expect run_command("partition in {options}") is CommandResult { exit_code: 2, stdout: "", .. }
     }
   })
+}
+
+// An input as its author thinks of it. Each net is its weight and its parts, numbered from 1.
+type Given { weights: List<Int>, nets: List<(Int, List<Int>)>, code: Int }
+
+// The weights are around the limits of how they're stored, and pins may repeat.
+fn any_input(edit rng: Rng) -> Given {
+  code = [0, 1, 10, 11][rng.below(4)]
+  choices = [0, 1, 2, 7, 9_999_999, 16_777_214, 16_777_215, 1_000_000_000]
+  weights =
+    List.filled_by(rng.between(1, 200), _ => if code >= 10 { choices[rng.below(8)] } else { 1 })
+  nets = List.filled_by(rng.below(40), _ => {
+    size = if rng.below(10) == 0 { rng.between(100, 400) } else { rng.between(1, 5) }
+    weight = if code % 10 == 1 { choices[rng.below(8)] } else { 1 }
+    (weight, List.filled_by(size, _ => rng.between(1, weights.size)))
+  })
+
+  Given { weights, nets, code }
+}
+
+fn Given.text(self, newline: Str) -> Text {
+  var text = "{@nets.size} {@weights.size} {@code}{newline}"
+  for (weight, pins) in @nets {
+    if @code % 10 == 1 { text.add("{weight}\t") }
+    text.add(pins.map(pin => "{pin}").join(" ") + newline)
+  }
+
+  for weight in @weights {
+    if @code >= 10 { text.add("{weight}{newline}") }
+  }
+
+  text
+}
+
+// Counts the report again, and expects every bay to be within its capacity.
+fn Given.report(self, bay_of: [Int], capacities: [Int]) -> Text {
+  expect bay_of.size == @weights.size and bay_of.all(bay => 0 <= bay < capacities.size)
+  pin_count = @nets.sum(((_, pins)) => Set.of(pins).size)
+  var report = "parts {@weights.size}, nets {@nets.size}, pins {pin_count}\n"
+  var loads = capacities.map(_ => 0)
+  for part, bay in bay_of { loads[bay] += @weights[part] }
+  for bay, load in loads {
+    expect load <= capacities[bay]
+    report.add("bay {bay} holds {load} of {capacities[bay]}\n")
+  }
+
+  cost = @nets.sum(((weight, pins)) => weight * (Set.of(pins.map(pin => bay_of[pin - 1])).size - 1))
+  report + "wiring cost {cost}\n"
+}
+
+test "the printed plan fits, and its report is a fresh count over what was given" (seed: u64)
+    with scenarios {
+  var rng = random.new(seed)
+  given = any_input(edit rng)
+  text = given.text(["\n", "\r\n", " % a comment\n\n "][rng.below(3)])
+
+  // Each bay has room to waste a part's weight, so there's always a plan.
+  count = rng.between(1, 5)
+  least = given.weights.sum() / count + (given.weights.max() else 0)
+  capacities = List.filled_by(count, bay => least + bay + 1)
+  options = capacities.map(capacity => "-c {capacity}").join(" ")
+  with_tool(() => {
+    result = run_command("partition -k {count} {options} --seed {seed}", input: text)
+    bay_of = result.stdout.lines().map(line => line.to_int() else -1)
+    expect result.exit_code == 0 and result.stderr == given.report(bay_of, capacities)
+  })
+}
+
+// Reading it whole would give the same answer, so only its speed would show that this had failed.
+test "a large file is read in pieces" with Fs, Disk, FileInfo, FileControl = FakeDisk.new() {
+  graph = aircraft.generate(20_000, 1)
+  text = hmetis.format(graph)
+  io.save("large", text)
+  expect text.size > piece_size and read_in_pieces("large") == graph
 }

@@ -7,6 +7,11 @@ fail() {
   exit 1
 }
 
+# No run here should take over two or three seconds, so the limit leaves room for a slow machine.
+bays() {
+  timeout 30 "$PROGRAM" "$@"
+}
+
 # Prints the report that a plan should have, counted from the two files alone, for bays that all
 # have the given capacity. It exits with 1 if the plan is invalid.
 recount() {
@@ -23,26 +28,25 @@ recount() {
     END {
       printf "parts %d, nets %d, pins %d\n", parts, nets, pins
       for (bay = 0; bay < bays; bay++) {
-        printf "bay %d holds %d of %d\n", bay, load[bay], capacity
+        printf "bay %d holds %.0f of %.0f\n", bay, load[bay], capacity
         if (load[bay] > capacity) invalid = 1
       }
-      printf "wiring cost %d\n", cost
+      printf "wiring cost %.0f\n", cost
       exit invalid || placed != parts
     }' "$2" "$1"
 }
 
 # Takes an input, a number of bays, their capacity, the highest acceptable cost and the checksum of
-# the plan that earlier releases gave. Each run should take a few seconds at most, so the time limit
-# leaves room for a slow machine.
+# the plan that earlier releases gave.
 check() {
-  timeout 60 "$PROGRAM" partition "$1" -k "$2" -c "$3" --threads 1 --out plan 2> report
+  bays partition "$1" -k "$2" -c "$3" --threads 1 --out plan 2> report
   recount "$1" plan "$2" "$3" > expected || fail "$*: the plan is invalid"
   diff expected report
   [ "$(sed -n 's/^wiring cost //p' report)" -le "$4" ] || fail "$*: $(tail -n 1 report)"
   [ "$(cksum < plan | cut -d ' ' -f 1)" = "$5" ] || fail "$*: the seed's plan has changed"
 
-  for threads in 2 3 4; do
-    STET_CORES=$threads timeout 60 "$PROGRAM" partition -k "$2" -c "$3" < "$1" > again 2> report
+  for threads in 2 3 4 13; do
+    (export STET_CORES=$threads; bays partition -k "$2" -c "$3" < "$1" > again 2> report)
     cmp plan again || fail "$*: the plan differs on $threads threads"
     diff expected report
   done
@@ -51,7 +55,7 @@ check() {
 # Prints an even share of an input's weight among a number of bays, rounded up.
 even_share() {
   awk -v bays="$2" 'NR == 1 { nets = $1 } NR > nets + 1 { total += $1 }
-    END { printf "%d\n", (total + bays - 1) / bays }' "$1"
+    END { printf "%.0f\n", int((total + bays - 1) / bays) }' "$1"
 }
 
 "$PROGRAM" generate --out million.hgr
@@ -59,18 +63,18 @@ STET_CORES=1 "$PROGRAM" generate | cmp - million.hgr
 check million.hgr 16 $(($(even_share million.hgr 16) * 103 / 100)) 40000 886079969
 
 # With many bays, clusters fill up early, and some buses reach too many bays to be estimated.
-timeout 60 "$PROGRAM" partition million.hgr -k 256 --out plan 2> report
+bays partition million.hgr -k 256 --out plan 2> report
 [ "$(cksum < plan | cut -d ' ' -f 1)" = 3324317241 ] || fail "the plan for 256 bays has changed"
 
 # A large file is read in pieces, which mustn't mind comments or lose a mistake's line.
-"$PROGRAM" partition million.hgr -k 3 --out plan 2> expected
+bays partition million.hgr -k 3 --out plan 2> expected
 sed '5000s/$/ % a comment/; 900000s/^/  /' million.hgr > untidy.hgr
-"$PROGRAM" partition untidy.hgr -k 3 2> report | cmp - plan
+bays partition untidy.hgr -k 3 2> report | cmp - plan
 diff expected report
 
 code=0
 sed '700000s/$/ 1000001/' million.hgr > damaged.hgr
-"$PROGRAM" partition damaged.hgr -k 3 --out none 2> report || code=$?
+bays partition damaged.hgr -k 3 --out none 2> report || code=$?
 [ "$code" = 2 ] && [ ! -e none ] && grep -q 'line 700000: parts are numbered' report ||
   fail "expected a mistake on line 700000"
 
@@ -79,5 +83,34 @@ sed '700000s/$/ 1000001/' million.hgr > damaged.hgr
 check small.hgr 37 "$(even_share small.hgr 37)" 13500 674346882
 
 code=0
-"$PROGRAM" partition small.hgr -k 2 -c 1000 --out none 2> report || code=$?
+bays partition small.hgr -k 2 -c 1000 --out none 2> report || code=$?
 [ "$code" = 1 ] && [ ! -e none ] && grep -q 'found no plan' report || fail "expected no plan"
+
+# Makes up what an aircraft lacks: weights too large for a net's head, pins that are out of order, a
+# part that's on very many nets, and a net that has every part.
+tangle() {
+  awk -v parts="$1" '
+    function below(limit) { state = state * 48271 % 2147483647; return state % limit }
+    BEGIN {
+      state = 1
+      printf "%d %d 11\n7", parts - 49, parts
+      for (part = 1; part <= parts; part++) printf " %d", part
+      for (part = 51; part <= parts; part++) {
+        weight = below(below(2) ? 3 : 1000000001)
+        printf "\n%d %d %d", weight, part, part - 1 - below(49)
+        if (below(10) == 0) printf " 1"
+      }
+      for (part = 1; part <= parts; part++) printf "\n%d", below(1000000001)
+    }'
+}
+
+tangle 300000 > tangle.hgr
+check tangle.hgr 9 $(($(even_share tangle.hgr 9) * 101 / 100)) 6000000000000 329370928
+
+# A million parts take seconds even if they won't coarsen, as when they're all wired to just one.
+awk 'BEGIN { print 999999, 1000000, 11
+  for (part = 2; part <= 1000000; part++) print 1, 1, part
+  for (part = 1; part <= 1000000; part++) print 1 }' > star.hgr
+bays partition star.hgr -k 16 -c 62500 --out plan 2> report
+recount star.hgr plan 16 62500 | diff - report
+grep -qx 'wiring cost 937500' report || fail "the star's hub isn't in a full bay"
