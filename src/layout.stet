@@ -66,7 +66,7 @@ pub fn Layout.new(graph: Hypergraph, bay_count: Size, bay_of: [Bay]) -> Layout {
 // neither the loads nor the cost, so counting them again checks all of the coarser level's moves.
 pub fn Layout.expanded(take self, graph: Hypergraph, take cluster_of: List<Part>) -> Layout {
   require cluster_of.size == graph.part_count()
-  claim result.has_true_loads(graph)
+  claim result.has_true_loads(graph) and result.cost == old @cost and result.loads == old @loads
 
   places = take @places
   cluster_of.parallel_chunks(words_per_share, (_, edit clusters) => {

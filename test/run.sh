@@ -7,7 +7,8 @@ fail() {
   exit 1
 }
 
-# No run here should take over two or three seconds, so the limit leaves room for a slow machine.
+# An optimized build takes two seconds at most for any run here. The limit leaves room for a slow
+# machine, or for the quick build that's tested without --thorough.
 bays() {
   timeout 30 "$PROGRAM" "$@"
 }
