@@ -53,15 +53,12 @@ pub fn assemble(take runs: List<Numbers>) -> Hypergraph? {
   header = try Header.of(first_line.map(word => Int(word & ~head_bit)))
   if header.is_too_large() { return none }
 
-  prove header.is_on(all[0]) and is_header(all[0])
   net_runs = try take_lines(edit runs, header.net_count)
   weight_runs =
     try take_lines(edit runs, if header.has_part_weights { header.part_count } else { 0 })
   if runs.any(run => run.line_count > 0) { return none }
 
   prove all_lines(runs).size == 0
-  prove all_lines(net_runs) == all[1..1 + header.net_count]
-    and all_lines(weight_runs) == all[1 + header.net_count..]
   nets = try nets_of(net_runs, header)
   if not header.has_part_weights { return Hypergraph(List.filled(header.part_count, 1), nets) }
   Hypergraph(try weights_of(weight_runs), nets)
@@ -108,7 +105,6 @@ fn take_some_lines(edit run: Numbers, count: Size) -> Numbers {
 
   var end = 0, heads = 1
   while heads <= count {
-    invariant 0 <= end and (end < run.words.size or end == 0) and heads <= count + 1
     invariant run.words.size == 0
       or heads == run.words[..end + 1].count(word => word >= 0x8000_0000)
     invariant heads <= count or is_head_at(run.words, end)
@@ -120,7 +116,6 @@ fn take_some_lines(edit run: Numbers, count: Size) -> Numbers {
   taken = Numbers { words: run.words[..end], line_count: count }
   proof scanning.each_head_is_a_line(taken.words, end)
   proof scanning.words_join(run.words[..end], run.words[end..])
-  prove run.words == run.words[..end] + run.words[end..]
   run.words.remove_range(0, end)
   run.line_count -= count
   taken
@@ -134,11 +129,6 @@ fn nets_of(take runs: List<Numbers>, header: Header) -> Nets? {
 
   var pieces = List.filled(runs.size, Nets()), is_valid = List.filled(runs.size, true)
   parallel.each_index(runs.size, index => {
-    invariant every later in index..runs.size { runs[later] == (old runs)[later] }
-    invariant every done in 0..index {
-      not is_valid[done] or header.describes(lines_in((old runs)[done].words), pieces[done])
-    }
-
     is_valid[index] = fill_piece(edit runs[index], header, edit pieces[index])
   })
 
@@ -175,18 +165,11 @@ simd fn is_nearly_packed(words: [u32], part_count: Int) -> Bool {
   var faults = u32(Int(last > most))
   for at in 1..words.size {
     invariant faults != 0 or last <= most
-    invariant faults != 0 or every done in 1..at {
-      words[done] > 0 and is_packable_at(words, done - 1, part_count)
-    }
 
     (word, next) = (words[at - 1], words[at])
     is_bad_head = (word > heaviest) | is_head(next) | (next == 0)
     is_bad_pin = (word > most) | (next <= word)
     faults |= u32(Int(if is_head(word) { is_bad_head } else { is_bad_pin }))
-  }
-
-  prove every at in 0..words.size { faults != 0 or is_packable_at(words, at, part_count) } by {
-    prove faults != 0 or at + 1 == words.size or words[at + 1] > 0
   }
 
   faults == 0
@@ -198,15 +181,7 @@ simd fn pack(edit words: [u32]) {
   claim is_packed_before(words, old words, words.size)
 
   use_vectors()
-  for at, edit word in words {
-    invariant every done in 0..at {
-      words[done] == shifted(old words, done)
-        and is_head_at(words, done) == is_head_at(old words, done)
-    }
-
-    invariant every later in at..words.size { words[later] == (old words)[later] }
-
-    prove is_packable_at(old words, at, max_count)
+  for edit word in words {
     word = if is_head(word) { head_bit | (word <<% 7) } else { word - 1 }
   }
 
@@ -216,30 +191,18 @@ simd fn pack(edit words: [u32]) {
     invariant 0 <= head < at
       and is_head_at(old words, head)
       and is_packed_before(words, old words, head)
-    invariant every pin in head + 1..at { not is_head_at(old words, pin) }
 
     var marks = heads_from(words, at)
     while marks != 0 {
-      invariant 0 <= head < at + 64
-        and is_head_at(old words, head)
-        and is_packed_before(words, old words, head)
       invariant every pin in head + 1..at { not is_head_at(old words, pin) }
       invariant every k in 0..64 {
         has_bit(marks, k) == (at + k > head and is_head_at(old words, at + k))
       }
 
       next = at + masks.first_set_bit(marks)
-      prove every pin in at..next { pin <= head or not is_head_at(old words, pin) } by {
-        prove not has_bit(marks, pin - at)
-      }
-
       set_size(edit words, head, next, proof_only(old words))
       head = next
       marks = masks.clear_first_set_bit(marks)
-    }
-
-    prove every pin in at..at + 64 { pin <= head or not is_head_at(old words, pin) } by {
-      prove not has_bit(marks, pin - at)
     }
 
     at += 64
@@ -335,20 +298,12 @@ fn weights_of(take runs: List<Numbers>) -> List<Int>? {
   if runs.any(run => run.words.size != run.line_count) { return none }
 
   var bounds: List<Int> = [0]
-  for index, run in runs {
-    invariant bounds.size == index + 1 and bounds[0] == 0
-    invariant every done in 0..index { bounds[done + 1] == bounds[done] + runs[done].words.size }
-    invariant every done in 0..=index { 0 <= bounds[done] <= bounds[index] }
-
-    bounds.push(bounds[index] + run.line_count)
-  }
+  for index, run in runs { bounds.push(bounds[index] + run.line_count) }
 
   var weights = List.filled(bounds[runs.size], 0)
   are_light = parallel.map_parts(edit weights, bounds, (index, edit part) => {
     invariant weights[..bounds[index]] == weights_on(all_lines(runs[..index]))
 
-    prove weights_on(all_lines(runs[..index + 1]))
-      == weights_on(all_lines(runs[..index])) + weights_on(lines_in(runs[index].words))
     copy_weights(runs[index].words, edit part)
   })
 
@@ -362,7 +317,6 @@ inline fn copy_weights(words: [u32], edit weights: [Int]) -> Bool {
 
   var most: u32 = 0
   for at, word in words {
-    invariant every done in 0..at { weights[done] == words[done] & ~head_bit }
     invariant (most <= max_weight) == every done in 0..at { words[done] & ~head_bit <= max_weight }
 
     weights[at] = word & ~head_bit

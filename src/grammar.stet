@@ -99,31 +99,18 @@ pub proof fn lines_join(left: [u8], right: [u8]) {
 
   if left.size > 0 {
     start = left[..left.size - 1]
-    parts_join(start, '\n', right)
     parts_join(start, '\n', [])
-    prove left == start + ['\n'] + [] and left + right == start + ['\n'] + right
-    prove lines_of(left) == lines_of(start)
   }
 }
 
 pub proof fn first_line(text: [u8], end: Int) {
   require end == text.find_or_end('\n')
   claim lines_of(text) == unless_blank(text[..end]) + lines_of(text[min(end + 1, text.size)..])
-
-  prove lines_of([]).size == 0
-
-  if end < text.size {
-    prove text.parts('\n') == [text[..end]] + text[end + 1..].parts('\n')
-  } else {
-    prove text.parts('\n') == [text[..end]]
-  }
 }
 
 pub proof fn rising_parts_are_in_order(parts: [Part]) {
   require every at in 1..parts.size { parts[at - 1] < parts[at] }
   claim in_order(parts) == parts
-
-  prove parts.strictly_sorted((a, b) => a < b)
 
   same_members_sorted(parts, in_order(parts), (a, b) => a < b)
 }

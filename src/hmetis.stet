@@ -73,8 +73,6 @@ fn read_hypergraph(edit lines: Lines) -> Hypergraph {
 
   header = read_header(edit lines)
   nets = read_nets(edit lines, header)
-  prove all[1..][..header.net_count] == all[1..1 + header.net_count]
-    and lines.left() == all[1 + header.net_count..]
   part_weights = read_part_weights(edit lines, header)
   if lines.advance() { fail Problem.extra_line }
   Hypergraph(part_weights, nets)
@@ -109,26 +107,11 @@ fn read_nets(edit lines: Lines, header: Header) -> Nets {
   var nets = Nets(), pins = List<Part>()
   for done in 0..header.net_count {
     invariant done <= all.size and lines.left() == all[done..]
-    invariant are_nets(all[..done], has_weights, header.part_count)
     invariant nets.is_packed() and nets.listed() == nets_on(all[..done], has_weights)
     invariant pin_count_of(nets.listed()) <= max_count
 
-    prove if all.size >= count and are_nets(all[..count], has_weights, header.part_count) {
-      is_net(all[done], has_weights, header.part_count)
-    }
-
     if not lines.advance() { fail Problem.ends_early }
-    prove lines.numbers == all[done]
     weight = read_net(lines.numbers, header, edit pins)
-    prove nets_on(all[..done + 1], has_weights) == nets.listed() + [net_on(all[done], has_weights)]
-    prove if all.size >= count {
-      pin_count_of(nets_on(all[..count], has_weights))
-        >= pin_count_of(nets_on(all[..done + 1], has_weights))
-    } by {
-      prove nets_on(all[..count], has_weights)
-        == nets_on(all[..done + 1], has_weights) + nets_on(all[done + 1..count], has_weights)
-    }
-
     if nets.pin_count() + pins.size > max_count { fail Problem.too_many }
     nets.add(weight, pins)
   }
@@ -181,11 +164,8 @@ fn read_part_weights(edit lines: Lines, header: Header) -> List<Int> {
   var weights = List<Int>()
   for done in 0..header.part_count {
     invariant done <= all.size and lines.left() == all[done..]
-    invariant are_weights(all[..done]) and weights == weights_on(all[..done])
 
-    prove if all.size >= count { all[..count][done] == all[done] }
     if not lines.advance() { fail Problem.ends_early }
-    prove lines.numbers == all[done]
     [weight] = lines.numbers else fail Problem.not_one_weight
     weights.push(checked_weight(weight))
   }
@@ -216,18 +196,15 @@ fn Lines.advance(edit self) -> Bool {
   @numbers.clear()
   while @numbers.is_empty() and @at < @text.size {
     invariant all == (if @numbers.size == 0 { [] } else { [@numbers] }) + @left()
-    invariant every number in @numbers { number >= 0 }
 
     rest = @text[@at..]
     line = rest[..rest.find_or_end('\n')]
     proof grammar.first_line(rest, line.size)
     @at += line.size + 1
     @line_number += 1
-    prove @left() == lines_of(rest[min(line.size + 1, rest.size)..])
     read_numbers(line, edit @numbers)
   }
 
-  prove lines_of([]).size == 0
   not @numbers.is_empty()
 }
 
@@ -242,7 +219,6 @@ fn read_numbers(line: [u8], edit numbers: List<Int>) {
 
   for word in line.words() {
     invariant all == numbers + numbers_in(_rest.remaining())
-    invariant every number in numbers { number >= 0 }
 
     if word[0] == '%' { break }
     numbers.push(word.parse_digits(10) else fail Problem.bad_number)

@@ -97,14 +97,7 @@ fn count_loads(weights: Weights, places: [u32], bay_count: Size) -> List<Int> {
       loads[bay] == load_before(weights, places, min(index * size, places.size), bay)
     }
 
-    spec before = loads
-    for bay, load in share {
-      invariant loads.size == bay_count and every other in 0..bay_count {
-        loads[other] == before[other] + if other < bay { share[other] } else { 0 }
-      }
-
-      loads[bay] += load
-    }
+    for bay, load in share { loads[bay] += load }
   }
 
   loads
@@ -304,8 +297,6 @@ pub fn Layout.move(edit self, graph: Hypergraph, part: Part, to: Bay) {
   from = @bay_of(part)
   var rise = 0
   for net in graph.nets_of(part) {
-    invariant @places == old @places and @loads == old @loads
-
     more_bays = if short_size(graph.nets.words[net]) > largest_small_net {
       @move_pin(net, from, to)
     } else {
@@ -327,7 +318,6 @@ pub fn Layout.begin(edit self, batch: [Move]) {
   claim start_from(batch, @bays())
 
   for index, move in batch {
-    invariant @bays() == old @bays() and start_from(batch[..index], @bays())
     invariant every done in batch[..index] {
       next_bay_at(@places[done.part]) != bay_at(@places[done.part])
     }
@@ -413,8 +403,6 @@ pub fn Layout.abandon(edit self, batch: [Move]) {
   claim @bays() == old @bays() and @loads == old @loads and @cost == old @cost
 
   for index, move in batch {
-    invariant @bays() == old @bays()
-
     @prefetch_place(batch, index)
     @places[move.part] = place_of(move.from, move.from)
   }

@@ -127,7 +127,6 @@ pub fn Nets.add(edit self, weight: Int, pins: [Part]) {
   @count += 1
   proof one_net(head, weight, pins)
   proof nets_join(old @words, old @heavy_weights, [head] + pins, [weight], @heavy_weights)
-  prove @words == old @words + ([head] + pins)
 }
 
 pub inline fn Nets.set_weight(edit self, net: Int, weight: Int) {
@@ -154,9 +153,7 @@ pub fn Nets.joined(pieces: [Nets]) -> Nets {
 
   var bounds: List<Int> = [0]
   for index, piece in pieces {
-    invariant bounds.size == index + 1 and bounds[0] == 0
     invariant every done in 0..index { bounds[done + 1] == bounds[done] + pieces[done].words.size }
-    invariant every done in 0..=index { 0 <= bounds[done] <= bounds[index] }
 
     bounds.push(bounds[index] + piece.words.size)
   }
@@ -184,7 +181,6 @@ pub fn Nets.joined(pieces: [Nets]) -> Nets {
     spec before = heavy_weights
     piece.copy_heavy_weights(bounds[index], edit heavy_weights)
     proof nets_join(done, before, piece.words, piece.heavy_weights, heavy_weights)
-    prove pieces[..index + 1].flat_map(earlier => earlier.words) == done + piece.words
   }
 
   Nets { words, count: pieces.sum(piece => Int(piece.count)), heavy_weights }
@@ -200,15 +196,6 @@ fn Nets.copy_heavy_weights(self, first: Int, edit heavy_weights: List<Int>) {
 
   if @heavy_weights.is_empty() { return }
   for at, word in @words {
-    invariant keeps_before(old heavy_weights, first, heavy_weights)
-    invariant if @is_packed() {
-      every net in 0..at {
-        if is_heavy_at(@words, net) {
-          heavy_weights.get((first + net) / 2) == @heavy_weights.get(net / 2)
-        }
-      }
-    }
-
     if is_head(word) and light_weight(word) == heavy_weight {
       set_heavy_weight(edit heavy_weights, first + at, @heavy_weights[at / 2])
     }

@@ -137,9 +137,6 @@ proof fn net_is_whole(nets: Nets, bay_of: [Bay], net: Int, end: Int) {
   }
 
   pins_cost_nothing(nets, bay_of, net + 1, end)
-  prove if end == nets.words.size or nets.words[end] >= 0x8000_0000 {
-    pins_from(nets.words, net + 1) == nets.words[net + 1..end]
-  }
 }
 
 spec fn are_pins(words: [u32], first: Int, end: Int) -> Bool {

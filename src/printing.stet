@@ -50,8 +50,6 @@ fn format_piece(bays: [Bay], lines: [u64], longest: Size) -> List<u8> {
     spec before = text[..size]
     text.store_le64(size, lines[bay])
     prove is_line_of(lines[bay], bay) and text[..size] == before
-    prove every k in 0..8 { text[size + k] == byte_of(lines[bay], k) }
-    prove text[size..size + Int(lines[bay] >> 56)] == line_for(bay)
     size += Int(lines[bay] >> 56)
   }
 
@@ -122,14 +120,9 @@ pub proof fn a_plan_reads_back(bay_of: [Bay]) {
     a_plan_reads_back(earlier)
     grammar.lines_join(plan_text(earlier), line_for(bay))
     digits = signed_decimal(bay)
-    number_reads_back(bay, 0)
-    prove line_for(bay).find_or_end('\n') == digits.size
     grammar.first_line(line_for(bay), digits.size)
-    prove line_for(bay)[..digits.size] == digits
-    prove digits.word_start(0) == 0 and digits.word_end(1) == digits.size
     prove digits.word_list() == [digits]
     prove numbers_in([digits]) == [Int(bay)]
-    prove unless_blank(digits) == [[Int(bay)]]
   }
 }
 
@@ -140,6 +133,4 @@ spec fn is_line_of(word: u64, bay: Int) -> Bool {
     and every k in 0..line.size { byte_of(word, k) == line[k] }
 }
 
-proof fn short_numbers(bay: Bay) {
-  claim signed_decimal(bay).size <= 5 by { unfold decimal(Int(bay)) 6 }
-}
+proof fn short_numbers(bay: Bay) { claim signed_decimal(bay).size <= 5 }

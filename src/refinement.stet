@@ -40,8 +40,6 @@ pub fn refine(graph: Hypergraph, capacities: [Int], seed: u64, edit layout: Layo
   // One part in `sparseness` may propose. The fewer that do, the less their moves interfere.
   var sparseness: u64 = 2, idle_batches = 0
   for number in 0..max_batches {
-    invariant layout.has_true_loads(graph) and does_no_harm(graph, capacities, old layout, layout)
-
     cost_before = layout.cost
     if not crew.try_batch(graph, capacities, mix(seed, number), sparseness, edit layout) {
       sparseness = min(2 * sparseness, 16)
@@ -166,10 +164,11 @@ fn admit(take moves: List<Move>, loads: [Int], capacities: [Int]) -> List<Move> 
 
   // A part that's turned away goes home, which may overfill that bay in turn.
   var refused = List<(Int, Bay)>(), to_check = List.filled_by(rooms.size, bay => bay)
-  prove every bay in 0..rooms.size { to_check[bay] == bay }
   while to_check.pop() is some(bay) {
     invariant are_rooms_after(rooms, spare, moves)
       and are_kept_or_refused(moves, refused, old moves)
+
+    // Every overfull bay is waiting to be checked, so none is left when the loop ends.
     invariant every other in 0..rooms.size { rooms[other] >= 0 or to_check.has(other) }
 
     while rooms[bay] < 0 {
@@ -198,9 +197,7 @@ fn admit(take moves: List<Move>, loads: [Int], capacities: [Int]) -> List<Move> 
     if moves[index].weight <= rooms[to] { redirect(edit moves, index, to, edit rooms) }
   }
 
-  spec all = moves
   moves.retain(move => move.to != move.from)
-  prove every bay in 0..loads.size { inflow(moves, bay) == inflow(all, bay) }
   moves
 }
 

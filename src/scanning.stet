@@ -52,12 +52,13 @@ pub fn joined(take pieces: List<Piece>) -> List<Numbers> {
   prove lines_of([]).size == 0
   for index, piece in take pieces {
     invariant done + between == text_of((old pieces)[..index])
-    invariant done.size == 0 or done[done.size - 1] == '\n'
     invariant are_whole(all) and all_lines(all) == lines_of(done)
+
+    // What's been scanned ends with a whole line, so no number or comment is cut in two.
+    invariant done.size == 0 or done[done.size - 1] == '\n'
 
     spec text = piece.text
     spec inner = text.slice(piece.start.size, text.size - piece.end.size) else []
-    prove text_of((old pieces)[..index + 1]) == done + between + text
     prove if piece.middle is not none { text == piece.start + inner + piece.end }
     between.extend(piece.start)
     middle = take piece.middle else continue
@@ -79,7 +80,6 @@ fn scan_any(text: [u8]) -> Numbers {
 
   var numbers = Numbers {}
   for line in text.split('\n') {
-    invariant numbers.is_whole()
     invariant lines_of(text)
       == lines_in(numbers.words) + _rest.remaining().flat_map(later => unless_blank(later))
 
@@ -112,7 +112,6 @@ inline fn Numbers.add_line(edit self, line: [u8]) {
     mark = 0
   }
 
-  prove found == numbers_in(line.word_list())
   proof one_line(added, found)
   proof words_join(old @words, added)
   @line_count += Int(mark == 0)
@@ -141,15 +140,11 @@ simd fn scan_tidy(text: [u8], from: Int, to: Int) -> Numbers? {
 
     at = from + index * block_size
     spec block_ends = number_ends(text, at, min(at + block_size, to))
-    prove marks_ends(mask, text, at, to)
     proof bits_are_ends(mask, text, at, at, min(at + block_size, to))
     proof ends_join(text, from, at, min(at + block_size, to))
     waiting = list_tails(text, at, mask, edit tails, waiting)
     spec listed = listed + block_ends
-    prove are_tails_for(tails[..waiting], text, listed)
     if waiting >= tails_per_batch or index == ends.size - 1 {
-      prove every end in listed { from <= end < to and ends_number(text, end) }
-      prove every end in listed { is_set_apart(text, end) }
       if not convert(
         tails[..waiting],
         edit words[done..done + waiting],
@@ -184,11 +179,8 @@ inline fn mark_ends(text: [u8], from: Int, to: Int, edit ends: [u64]) -> Int? {
   for index, edit mask in ends {
     spec seen = from + index * block_size
 
-    invariant every done in 0..index { marks_ends(ends[done], text, from + done * block_size, to) }
     invariant count == number_ends(text, from, min(seen, to)).size
     invariant untidy != 0 or is_tidy(text, from, min(seen, to))
-    invariant last_digit == Int(is_digit_at(text, seen - 1))
-    invariant last_newline == Int(follows_newline(text, seen))
 
     at = from + index * block_size
     block = Block(text, at, min(to - at, block_size), last_digit, last_newline)
@@ -225,13 +217,7 @@ inline fn Block.new(text: [u8], at: Int, size: Int, last_digit: u64, last_newlin
   indents = blanks & ((newlines <<% 1) | last_newline)
   untidy = (indents | ~(digits | newlines | blanks)) & inside
   ends = ((digits <<% 1) | last_digit) & ~digits & inside
-  proof block_masks(digits, newlines, blanks, last_digit, last_newline, size)
   prove every k in 0..64 { has_bit(digits, k) == is_digit_at(text, at + k) }
-  prove every k in 0..64 { has_bit(newlines, k) == follows_newline(text, at + k + 1) }
-  prove every k in 0..64 { has_bit(blanks, k) == (text[at + k] is ' ' | '\r' | '\t') }
-  prove every byte in at..at + size { untidy != 0 or is_tidy_at(text, byte) } by {
-    prove untidy != 0 or not has_bit(untidy, byte - at)
-  }
 
   Block { ends, untidy, last_digit: digits >> 63, last_newline: newlines >> 63 }
 }
@@ -252,7 +238,6 @@ inline fn list_tails(text: [u8], at: Int, mask: u64, edit tails: [u64], first: I
   proof bits_are_counted(mask)
   loop {
     invariant first <= next and set_bits(left) == bits[min(next - first, bits.size)..]
-    invariant every index in 0..first { tails[index] == (old tails)[index] }
     invariant every index in first..min(next, first + bits.size) {
       is_tail(tails[index], text, at + bits[index - first])
     }
@@ -260,7 +245,6 @@ inline fn list_tails(text: [u8], at: Int, mask: u64, edit tails: [u64], first: I
     edit slots = tails[next..next + 6]
     for step in 0..6 {
       invariant set_bits(left) == bits[min(next + step - first, bits.size)..]
-      invariant every index in 0..first { tails[index] == (old tails)[index] }
       invariant every index in first..min(next + step, first + bits.size) {
         is_tail(tails[index], text, at + bits[index - first])
       }

@@ -64,9 +64,6 @@ fn split(weights: [Int], edit lows: [u32]) -> (Int, Int) {
 
   var total = 0, heaviest = 0
   for part, weight in weights {
-    invariant every done in 0..part { lows[done] == weights[done] % 0x1_0000_0000 }
-    invariant total == weights[..part].sum() and is_heaviest(heaviest, weights[..part])
-
     if weight < 0 { panic("a weight is negative") }
     lows[part] = u32.wrap(weight)
     (total, heaviest) = (total + weight, max(heaviest, weight))

@@ -72,9 +72,4 @@ pub proof fn valid_plans_need_room(weights: [Int], capacities: [Int], bay_of: [B
   claim every part, weight in weights { weight <= capacities[bay_of[part]] }
 
   loads_add_up(weights, capacities.size, bay_of)
-  prove every end in 0..capacities.size + 1 {
-    range_list(0, end).sum(bay => load_of(bay, weights, bay_of)) <= capacities[..end].sum()
-  }
-
-  prove every part, weight in weights { weight <= load_of(bay_of[part], weights, bay_of) }
 }

@@ -48,7 +48,6 @@ proof fn packed_lines(packed: [u32], words: [u32], part_count: Int, end: Int) {
 
   if end > 0 {
     packed_lines(packed, words, part_count, end - 1)
-    prove is_head_at(packed, end - 1) == is_head_at(words, end - 1)
     if is_head_at(words, end - 1) { packed_line(packed, words, part_count, end - 1) }
   }
 }
@@ -61,25 +60,13 @@ proof fn packed_line(packed: [u32], words: [u32], part_count: Int, net: Int) {
 
   end = head_from(words, net + 1)
   line = line_at(words, net)
-  prove is_packable_at(words, net, part_count) and end > net + 1
-  prove every at in net + 1..end {
-    packed[at] == words[at] - 1 and 1 <= words[at] <= part_count
-  } by {
-    prove is_packable_at(words, at, part_count) and packed[at] == packed_word(words, at)
-  }
+  prove every at in net + 1..end { packed[at] == words[at] - 1 and 1 <= words[at] <= part_count }
 
   prove end == words.size or is_head_at(packed, end)
-  prove head_from(packed, net + 1) == end
   pins = packed[net + 1..end]
-  prove line.size == end - net and every at in 1..line.size { line[at] == words[net + at] }
   prove parts_named(line[1..]) == pins
-  prove every at in 1..pins.size { pins[at - 1] < pins[at] } by {
-    prove is_packable_at(words, net + at, part_count)
-  }
 
   grammar.rising_parts_are_in_order(pins)
-  prove packed[net] == packed_word(words, net)
-  prove weight_at(packed, [], net) == line[0] and not is_heavy_at(packed, net)
 }
 
 // The lines of several runs are those of their words, end to end.
@@ -101,13 +88,6 @@ proof fn only_line(words: [u32]) {
 
   end = head_from(words, 1)
   prove every at in 1..end + 1 { lines_before(words, at) == [line_at(words, 0)] }
-  prove every at in end + 1..words.size + 1 { lines_before(words, at).size > 1 }
-  prove end == words.size
-  prove every word in words {
-    Int(word & ~head_bit) == if word >= 0x8000_0000 { word - 0x8000_0000 } else { word }
-  }
-
-  prove line_at(words, 0) == words.map(word => Int(word & ~head_bit))
 }
 
 // With as many lines as words, each word is a line.
@@ -118,12 +98,7 @@ proof fn lines_of_one(words: [u32], end: Int) {
   claim every at in 0..end { lines_before(words, end)[at] == [Int(words[at] & ~head_bit)] }
 
   scanning.each_head_is_a_line(words, words.size)
-  prove every word in words { word >= 0x8000_0000 }
-  if end > 0 {
-    lines_of_one(words, end - 1)
-    prove head_from(words, end) == end
-    prove line_at(words, end - 1) == [Int(words[end - 1] & ~head_bit)]
-  }
+  if end > 0 { lines_of_one(words, end - 1) }
 }
 
 proof fn pieces_are_described(header: Header, runs: [Numbers], pieces: [Nets]) {

@@ -21,15 +21,6 @@ proof fn one_net(head: u32, weight: Int, pins: [Part]) {
     are_packed([head] + pins, [weight])
       and nets_before([head] + pins, [weight], pins.size + 1) == [PlainNet { weight, pins }]
   }
-
-  if every pin in pins { pin < 0x8000_0000 } {
-    words = [head] + pins
-    prove head_from(words, 1) == words.size
-    prove net_at(words, [weight], 0) == PlainNet { weight, pins }
-    prove every end in 1..words.size + 1 {
-      nets_before(words, [weight], end) == [PlainNet { weight, pins }]
-    }
-  }
 }
 
 proof fn nets_join(left: [u32], left_heavy: [Int], right: [u32], right_heavy: [Int], heavy: [Int]) {
@@ -46,12 +37,6 @@ proof fn nets_join(left: [u32], left_heavy: [Int], right: [u32], right_heavy: [I
       and are_packed(right, right_heavy)
       and keeps_before(left_heavy, left.size, heavy)
       and has_heavy_weights(right, right_heavy, left.size, heavy) {
-    prove every net in 0..left.size {
-      if is_heavy_at(left, net) { heavy.get(net / 2) == left_heavy.get(net / 2) }
-    } by {
-      prove is_packed_at(left, left_heavy, net)
-    }
-
     piece_is_kept(left + right, heavy, 0, left, left_heavy, left.size)
     piece_is_kept(left + right, heavy, left.size, right, right_heavy, right.size)
   }
@@ -77,9 +62,6 @@ proof fn piece_is_kept(
   if end > 0 {
     piece_is_kept(whole, heavy, first, piece, piece_heavy, end - 1)
     next_head_is_kept(whole, first, piece, end)
-    prove whole[first + end - 1] == piece[end - 1] and is_packed_at(piece, piece_heavy, end - 1)
-    prove net_at(whole, heavy, first + end - 1) == net_at(piece, piece_heavy, end - 1)
-    prove is_packed_at(whole, heavy, first + end - 1)
   }
 }
 
@@ -91,10 +73,7 @@ pub proof fn next_head_is_kept(whole: [u32], first: Int, piece: [u32], at: Int) 
   claim head_from(whole, first + at) == first + head_from(piece, at)
   claim pins_from(whole, first + at) == pins_from(piece, at)
 
-  if at < piece.size {
-    next_head_is_kept(whole, first, piece, at + 1)
-    prove whole[first + at] == piece[at]
-  }
+  if at < piece.size { next_head_is_kept(whole, first, piece, at + 1) }
 }
 
 // The nets that begin before a word take up all the words up to the next head.

@@ -15,8 +15,6 @@ proof fn one_line(words: [u32], numbers: [Int]) {
   claim lines_in(words) == if numbers.size == 0 { [] } else { [numbers] }
 
   if words.size > 0 {
-    prove head_from(words, 1) == words.size
-    prove line_at(words, 0) == numbers
     prove every end in 1..words.size + 1 { lines_before(words, end) == [numbers] }
   }
 }
@@ -26,7 +24,6 @@ pub proof fn words_join(left: [u32], right: [u32]) {
   require begin_a_line(right)
   claim lines_in(left + right) == lines_in(left) + lines_in(right)
 
-  lines_are_kept(left + right, 0, left, left.size)
   lines_are_kept(left + right, left.size, right, right.size)
 }
 
@@ -40,8 +37,6 @@ proof fn lines_are_kept(whole: [u32], first: Int, piece: [u32], end: Int) {
   if end > 0 {
     lines_are_kept(whole, first, piece, end - 1)
     nets.next_head_is_kept(whole, first, piece, end)
-    prove whole[first + end - 1] == piece[end - 1]
-    prove line_at(whole, first + end - 1) == line_at(piece, end - 1)
   }
 }
 
@@ -65,7 +60,5 @@ pub proof fn pieces_cover(pieces: [Piece], text: [u8], size: Int) {
   if pieces.size > 0 {
     last = pieces.size - 1
     pieces_cover(pieces[..last], text, size)
-    prove text.slice(last * size, min((last + 1) * size, text.size)) == pieces[last].text
-    prove text_of(pieces) == text_of(pieces[..last]) + pieces[last].text
   }
 }

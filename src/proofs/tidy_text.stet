@@ -116,20 +116,16 @@ proof fn bits_are_ends(mask: u64, text: [u8], at: Int, from: Int, to: Int) {
   decreases to - from
   claim number_ends(text, from, to) == set_bits(mask).map(k => at + k)
 
-  if from == to {
-    prove not has_bit(mask, masks.first_set_bit(mask))
-  } else if ends_number(text, from) {
-    prove has_bit(mask, from - at)
-    prove masks.first_set_bit(mask) == from - at
+  if from < to and ends_number(text, from) {
     bits_are_ends(masks.clear_first_set_bit(mask), text, at, from + 1, to)
-  } else {
+  } else if from < to {
     bits_are_ends(mask, text, at, from + 1, to)
   }
 }
 
 proof fn seven_digits_fit(digits: [u8]) {
   require digits.size <= 7, every digit in digits { '0' <= digit <= '9' }
-  claim value_of_digits(digits, 10) < 10_000_000 by { unfold value_of_digits(digits, 10) 8 }
+  claim value_of_digits(digits, 10) < 10_000_000
 }
 
 // The words for the rest of a line, from a place that isn't inside a number up to its newline.
@@ -142,33 +138,15 @@ proof fn rest_of_line(words: [u32], text: [u8], from: Int, end: Int) {
 
   line = text[from..end]
   start = from + line.word_start(0)
-  prove every at in from..end { is_tidy_at(text, at) and line[at - from] == text[at] }
-  prove every at in from..start { not is_digit_at(text, at) } by {
-    prove line[at - from].is_space()
-  }
+  prove every at in from..start { not is_digit_at(text, at) }
 
-  if start == end {
-    no_ends(text, from + 1, end + 1)
-  } else {
+  if start < end {
     stop = from + line.word_end(start - from + 1)
-    prove every at in start..stop { is_digit_at(text, at) } by {
-      prove not line[at - from].is_space()
-    }
+    prove every at in start..stop { is_digit_at(text, at) }
 
-    prove not is_digit_at(text, stop) and not is_digit_at(text, start - 1)
-    prove line[start - from..stop - from] == text[start..stop]
-      and line[stop - from..] == text[stop..end]
-    prove line.word_list() == [text[start..stop]] + text[stop..end].word_list()
     no_ends(text, from + 1, stop)
     ends_join(text, from + 1, stop, end + 1)
-    prove number_ends(text, from + 1, end + 1) == [stop] + number_ends(text, stop + 1, end + 1)
-    prove number_start(text, stop) == start
-    prove words[0] == word_ending_at(text, stop)
-    prove follows_newline(text, start) == follows_newline(text, from)
     seven_digits_fit(text[start..stop])
-    prove text[start..stop].parse_digits(10) == value_of_digits(text[start..stop], 10)
-    prove numbers_in(line.word_list())
-      == [value_of_digits(text[start..stop], 10)] + numbers_in(text[stop..end].word_list())
     rest_of_line(words[1..], text, stop, end)
   }
 }
@@ -179,60 +157,17 @@ proof fn tidy_lines(words: [u32], text: [u8], from: Int, to: Int) {
   decreases to - from
   claim begin_a_line(words) and lines_in(words) == lines_of(text[from..to])
 
-  prove lines_of([]).size == 0
-
   if from < to {
     rest = text[from..to]
     end = from + rest.find_or_end('\n')
-    prove rest[to - 1 - from] == '\n'
-    prove end < to and text[end] == '\n'
-    prove every at in from..end { text[at] != '\n' } by { prove rest[at - from] != '\n' }
     grammar.first_line(rest, end - from)
-    prove rest[..end - from] == text[from..end] and rest[end - from + 1..] == text[end + 1..to]
     ends_join(text, from + 1, end + 1, to)
-    prove number_ends(text, from, to)
-      == number_ends(text, from + 1, end + 1) + number_ends(text, end + 1, to)
     count = number_ends(text, from + 1, end + 1).size
     rest_of_line(words[..count], text, from, end)
     one_line(words[..count], numbers_in(text[from..end].word_list()))
     tidy_lines(words[count..], text, end + 1, to)
     words_join(words[..count], words[count..])
-    prove words == words[..count] + words[count..]
   }
-}
-
-proof fn block_masks(
-  digits: u64,
-  newlines: u64,
-  blanks: u64,
-  last_digit: u64,
-  last_newline: u64,
-  size: Int,
-) {
-  require last_digit <= 1, last_newline <= 1, 1 <= size <= 64
-
-  spec inside = ~u64(0) >> (64 - size)
-  claim every k in 0..64 {
-    has_bit(((digits <<% 1) | last_digit) & ~digits & inside, k)
-      == (k < size
-        and not has_bit(digits, k)
-        and if k == 0 { last_digit == 1 } else { has_bit(digits, k - 1) })
-  }
-
-  claim every k in 0..64 {
-    has_bit(
-      ((blanks & ((newlines <<% 1) | last_newline)) | ~(digits | newlines | blanks)) & inside,
-      k,
-    )
-      == (k < size
-        and if has_bit(blanks, k) {
-          if k == 0 { last_newline == 1 } else { has_bit(newlines, k - 1) }
-        } else {
-          not has_bit(digits, k) and not has_bit(newlines, k)
-        })
-  }
-
-  claim digits >> 63 == Int(has_bit(digits, 63)) and newlines >> 63 == Int(has_bit(newlines, 63))
 }
 
 // A number ends here, and has white space before it.
@@ -279,10 +214,7 @@ proof fn padded_digits(digits: u64, number: [u8]) {
     byte_of(digits, k) == if k < 8 - number.size { 0 } else { number[k - 8 + number.size] - '0' }
   }
 
-  claim decimal_value(digits) == value_of_digits(number, 10) by {
-    unfold value_of_digits(number, 10) 8
-    cases number.size
-  }
+  claim decimal_value(digits) == value_of_digits(number, 10)
 }
 
 proof fn tail_has_word(tail: u64, text: [u8], end: Int) {
@@ -292,15 +224,12 @@ proof fn tail_has_word(tail: u64, text: [u8], end: Int) {
 
   start = number_start(text, end)
   prove every k in 0..8 { byte_of(tail, k) == text[end - 8 + k] }
-  prove every k in 0..8 { end - 8 + k < start or is_digit_at(text, end - 8 + k) }
   tail_masks(tail, max(start - end + 8, 0))
   if end - start <= 7 {
     ones = bytes_before_number(tail)
     digits = tail & ~((ones <<% 8) -% ones) & (0x0f * each_byte)
-    prove every digit in text[start..end] { '0' <= digit <= '9' }
     padded_digits(digits, text[start..end])
     seven_digits_fit(text[start..end])
     prove number_of(digits) == value_of_digits(text[start..end], 10)
-    prove byte_of(tail, start - end + 7) == text[start - 1]
   }
 }
