@@ -10,8 +10,8 @@ import ./grammar {
 }
 import ./hypergraph { Hypergraph, Part, max_count, max_weight }
 import ./nets {
-  Nets, head_bit, head_from, heavy_weight, is_head, is_head_at, is_heavy_at, is_packed_at,
-  long_size, net_at, nets_before, sort_and_dedup, weight_at,
+  Nets, head_bit, head_from, heavy_weight, is_head, is_head_at, is_packed_at, long_size, net_at,
+  nets_before, sort_and_dedup,
 }
 import ./rows { use_vectors }
 import ./scanning { Numbers, all_lines, are_whole, begin_a_line, line_at, lines_before, lines_in }

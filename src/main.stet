@@ -126,6 +126,7 @@ fn run_partition(options: Partition) {
 fn read_hypergraph(options: Partition) -> Hypergraph {
   // The parts and nets are those of the text that was read, in pieces or else whole.
   claim never uses files except [files.read]
+  claim before io.reader_or_stdin(path) { path == options.file?.path() }
   claim if succeeds { result.nets.is_packed() }
   claim every contents: List<u8> {
     if succeeds and options.file is some(file) and io.holds(file.path().display(), contents) {

@@ -2,7 +2,7 @@
 // only come from `audit`, which counts everything again from the original parts and nets.
 import parallel
 import ./hypergraph { Bay, Hypergraph, Part }
-import ./nets { Nets, is_head, nets_before, pins_from, weight_at }
+import ./nets { Nets, is_head, nets_before, weight_at }
 import ./weights { Weights }
 import ./wiring { Wiring, bays_reached, cost_of, cost_of_net, is_valid, load_of }
 

@@ -1,6 +1,6 @@
 // The text of a plan, and of its report.
 import parallel
-import ./grammar { lines_of, numbers_in, unless_blank }
+import ./grammar { lines_of, numbers_in }
 import ./hypergraph { Bay, Hypergraph }
 import ./plan { Plan, is_true_account }
 import ./wiring { Wiring, cost_of, load_of, pin_count_of }

@@ -3,7 +3,7 @@ part proofs/scanning, proofs/tidy_text
 
 import masks
 import ./grammar { lines_of, numbers_in, unless_blank }
-import ./nets { head_bit, head_from, is_head_at, pins_from }
+import ./nets { head_bit, is_head_at, pins_from }
 import ./rows { use_vectors }
 
 const block_size = 64
