@@ -1,6 +1,10 @@
 # Notes
 
 ## Open questions
+- Does rule 5 mean the capacities that I gave? When bays are tight, the search lets each hold up to
+  1% more, so that parts can still move, and batches keep to that looser limit. So a batch may take
+  a bay over its real capacity for a while, though no final plan does. Holding every batch to the
+  real capacities would change the plans for tight bays, so it's left for the owner to decide.
 - The spec doesn't define the wiring cost. Here a net costs its weight once for each bay that it
   reaches beyond the first, since each further bay needs one more run of wire.
 - The spec doesn't say where capacities come from. Here the command line gives them, either
