@@ -8,7 +8,34 @@ fail() {
 }
 
 "$PROGRAM" generate --parts 200 --out original
-
+"$PROGRAM" partition original -k 2 > expected 2> report
 cp original parts
-"$PROGRAM" partition -k 2 --out parts < parts 2> report || true
-cmp original parts || fail "the plan replaced its input"
+ln -s parts soft
+ln parts hard
+
+# Takes the rest of a command line, with its redirections, and prints the exit code.
+exit_code() {
+  code=0
+  eval "\"\$PROGRAM\" $1" > printed 2> report || code=$?
+  echo "$code"
+}
+
+# However the two are named, a plan never replaces its input, and may go anywhere else.
+for input in parts soft hard '< parts' '< soft' '< hard' '/dev/stdin < parts'; do
+  for out in parts ./parts soft hard; do
+    run="partition -k 2 --out $out $input"
+    [ "$(exit_code "$run")" = 2 ] || fail "$run: it wasn't refused"
+    grep -qx 'bays: --out is the input file' report || fail "$run: $(cat report)"
+    cmp original "$out" || fail "$run: the input has changed"
+  done
+
+  rm -f new
+  cp original twin
+  for out in new twin; do
+    run="partition -k 2 --out $out $input"
+    [ "$(exit_code "$run")" = 0 ] && cmp expected "$out" || fail "$run: $(cat report)"
+  done
+
+  run="partition -k 2 --out /dev/stdout $input"
+  [ "$(exit_code "$run")" = 0 ] && cmp expected printed || fail "$run: $(cat report)"
+done
