@@ -27,5 +27,6 @@
 - A part that's named twice on a net counts once. A net with one part costs nothing, and one with
   none is refused.
 - Input with more or fewer lines than its header promises is refused. Blank lines are skipped.
-- `--out` can't be the input file. If no plan is found, an earlier file of that name is left alone.
+- `--out` can't be the input file, even one that's given by `< FILE`. Where a pipe's input came from
+  can't be seen. If no plan is found, an earlier file of that name is left alone.
 - `generate` makes from 2 to 400 million parts.

@@ -139,9 +139,7 @@ fn read_hypergraph(options: Partition) -> Hypergraph {
   }
 
   text = {
-    if options.file is some(file)
-        and options.out is some(out)
-        and io.is_same_file(file.path(), out.path()) {
+    if options.out is some(out) and options.reads_from(out.path()) {
       fail Stop { exit: :bad_input, message: "--out is the input file" }
     }
 
@@ -154,6 +152,12 @@ fn read_hypergraph(options: Partition) -> Hypergraph {
   hmetis.parse(text) catch error {
     fail Stop { exit: :bad_input, message: "line {error.line_number}: {error.problem.message}" }
   }
+}
+
+// Whether this file is the input, be it named or on standard input.
+fn Partition.reads_from(self, path: Path) -> Bool {
+  if @file is some(file) { return io.is_same_file(file.path(), path) }
+  Stdin.stat_file() is :ok(input) and io.stat(path) is some(other) and input.is_same_file(other)
 }
 
 // Reads and scans a large file on all cores. It returns none if that can't be done, for whatever
