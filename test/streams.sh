@@ -39,3 +39,9 @@ for input in parts soft hard '< parts' '< soft' '< hard' '/dev/stdin < parts'; d
   run="partition -k 2 --out /dev/stdout $input"
   [ "$(exit_code "$run")" = 0 ] && cmp expected printed || fail "$run: $(cat report)"
 done
+
+# Nothing that's lost goes unnoticed, and only the report has the wiring cost.
+for run in 'generate -n 5 >' 'partition parts -k 2 >' 'partition parts -k 2 --out new 2>'; do
+  code=$(exit_code "$run /dev/full")
+  [ "$code" = 3 ] || fail "$run /dev/full: it exited with $code"
+done
