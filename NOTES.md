@@ -29,4 +29,5 @@
 - Input with more or fewer lines than its header promises is refused. Blank lines are skipped.
 - `--out` can't be the input file, even one that's given by `< FILE`. Where a pipe's input came from
   can't be seen. If no plan is found, an earlier file of that name is left alone.
+- If only the report can't be written, the exit code is 3, but the plan has been saved.
 - `generate` makes from 2 to 400 million parts.

@@ -97,7 +97,7 @@ fn run_partition(options: Partition) {
   }
 
   // The report is a fresh count for that same plan, and is only given once the plan is written.
-  claim before io.print_error(report) {
+  claim before write_report(report) {
     write returned _
       and last read_hypergraph returned graph
       and last partitioner.partition(_, capacities, _) returned found
@@ -108,9 +108,10 @@ fn run_partition(options: Partition) {
   claim read_hypergraph.calls.size <= 1
     and partitioner.partition.calls.size <= 1
     and write.calls.size <= 1
-  claim if succeeds { io.print_error called }
+  claim if succeeds { write_report returned _ }
   claim never uses files except [read_hypergraph, write]
   claim never uses Stdout except [write]
+  claim never uses Stderr except [write, write_report]
 
   if options.threads is some(count) { cores.at_most(count) }
   graph = read_hypergraph(options)
@@ -120,7 +121,7 @@ fn run_partition(options: Partition) {
   }
 
   write(options.out, printing.format_assignment(found.bay_of, capacities.size))
-  io.print_error(printing.summary(graph, capacities, found))
+  write_report(printing.summary(graph, capacities, found))
 }
 
 fn read_hypergraph(options: Partition) -> Hypergraph {
@@ -245,5 +246,14 @@ fn write(out: cli.File?, pieces: [List<u8>]) {
 
   io.save_or_print(out?.path(), add => for piece in pieces { add(piece) }) catch error {
     fail Stop { exit: :lost_output, message: "couldn't write the output: {error}" }
+  }
+}
+
+fn write_report(report: Str) {
+  claim before Stderr.write(bytes) { bytes == report.bytes + ['\n'] }
+  claim if succeeds { Stderr.write returned :done }
+
+  if Stderr.write("{report}\n") is not :done {
+    fail Stop { exit: :lost_output, message: "couldn't write the report" }
   }
 }
