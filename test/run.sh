@@ -115,3 +115,14 @@ awk 'BEGIN { print 999999, 1000000, 11
 bays partition star.hgr -k 16 -c 62500 --out plan 2> report
 recount star.hgr plan 16 62500 | diff - report
 grep -qx 'wiring cost 937500' report || fail "the star's hub isn't in a full bay"
+
+# Prints a chain of a million parts. It takes an awk expression for the weight of each `part`.
+chain() {
+  awk 'BEGIN { print 999999, 1000000, 11
+    for (part = 1; part < 1000000; part++) print 1, part, part + 1
+    for (part = 0; part < 1000000; part++) printf "%d\n", '"$1"' }'
+}
+
+# With no room to spare, heavy parts that differ very little need very many trades.
+chain '1000000000 - int(part / 500000)' > alike.hgr
+bays partition alike.hgr -k 2 --slack 0 --out plan 2> report || fail "trading exited with $?"
