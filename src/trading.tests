@@ -1,3 +1,5 @@
+import random
+import ./plain/trades as plain
 import ./samples { Sketch, graph_of, plain_loads, random_bays }
 
 test "a bay trades with the next partner when the roomiest can't help" {
@@ -15,4 +17,19 @@ test "trading never adds to a bay beyond its capacity" (sketch: Sketch, limits: 
   for bay, load in plain_loads(graph, layout.assignment(), 3) {
     expect load <= max(Int(limits[bay]), plain_loads(graph, before, 3)[bay])
   }
+}
+
+test "parts that come in a few sizes are traded as the plain version does it" (seed: u64) {
+  var rng = random.new(seed)
+  (count, sizes) = (rng.between(2, 6), rng.between(1, 12))
+  (step, spread) = ([7, 40, 1000][rng.below(3)], [1, 2, 5, 30][rng.below(4)])
+  var bay_of = List.filled_by(rng.between(1, 200), _ => Bay(rng.below(count)))
+  weights = bay_of.map(bay => step * rng.below(sizes) + rng.below(spread) + count - bay)
+  graph = graph_of(weights, [])
+  capacities = plain_loads(graph, bay_of, count).map(load => max(load + rng.between(-90, 60), 0))
+
+  var layout = Layout(graph, count, bay_of)
+  trade(graph, capacities, edit layout)
+  plain.trade(weights, capacities, edit bay_of)
+  expect layout.assignment() == bay_of
 }

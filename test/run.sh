@@ -123,6 +123,18 @@ chain() {
     for (part = 0; part < 1000000; part++) printf "%d\n", '"$1"' }'
 }
 
-# With no room to spare, heavy parts that differ very little need very many trades.
-chain '1000000000 - int(part / 500000)' > alike.hgr
-bays partition alike.hgr -k 2 --slack 0 --out plan 2> report || fail "trading exited with $?"
+# Takes such an expression, and the checksum of the plan that earlier releases gave for two bays.
+check_trades() {
+  chain "$1" > alike.hgr
+  share=$(even_share alike.hgr 2)
+  bays partition alike.hgr -k 2 -c "$share" --out plan 2> report || fail "$1: it exited with $?"
+  recount alike.hgr plan 2 "$share" > expected || fail "$1: the plan is invalid"
+  diff expected report
+  [ "$(cksum < plan | cut -d ' ' -f 1)" = "$2" ] || fail "$1: the seed's plan has changed"
+}
+
+# With no room to spare, heavy parts that differ very little need very many trades. That takes
+# seconds whether there are two weights, a range of them, or many sizes with two weights each.
+check_trades '1000000000 - int(part / 500000)' 943234173
+check_trades '900000000 + int(part / 100)' 3602001932
+check_trades '100000 * (1 + part % 9999) + int(part / 500000)' 3779969898
