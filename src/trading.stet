@@ -1,5 +1,7 @@
 // Relieves overfull bays whose parts are all too heavy for the room that's left, by trading a part
-// for a slightly lighter one. Few trades are usually needed, so it picks them by weight alone.
+// for a slightly lighter one. It picks them by weight alone. If the weights differ by little, most
+// of a bay's parts may be traded, so one trade mustn't look through them all.
+import parallel
 import ./hypergraph { Bay, Hypergraph, Part }
 import ./layout { Layout }
 import ./rooms { Rooms }
@@ -7,60 +9,125 @@ import ./rooms { Rooms }
 // An overfull bay gives up after this many partners with which no trade helps.
 const patience = 16
 
-// The positions of two parts in their bays' lists, and how much heavier the given one is.
-type Trade { given: Int, taken: Int, relief: Int }
+// The weights of the part that an overfull bay gives, and of the one that it takes.
+type Trade { given: Int, taken: Int }
+
+fn Trade.relief(self) -> Int { @given - @taken }
 
 // It never adds to a bay beyond its capacity, but some may still be overfull afterward.
 pub fn trade(graph: Hypergraph, capacities: [Int], edit layout: Layout) {
   proved require layout.has_true_loads(graph)
   claim layout.has_true_loads(graph)
 
-  weights = graph.weights.list()
   var parts_in = List.filled(capacities.size, List<Part>())
   for part, bay in layout.assignment() { parts_in[bay].push(Part(part)) }
-  parts_in.parallel_each((_, edit parts) => parts.sort_by_int(part => weights[part]))
+  var stocks = parallel.map(parts_in, parts => Stock(graph, parts))
 
   var rooms = Rooms(List.filled_by(capacities.size, bay => capacities[bay] - layout.loads[bay]))
   for index in 0..capacities.size {
     full = Bay(index)
 
     // A partner that can't help has its room hidden, so that the next roomiest is found.
-    var hidden = List<(Bay, Int)>()
+    var hidden = List<(Bay, Int)>(), trades = List<Trade>(), last_with = Map<Bay, Int>()
     while rooms.of(full) < 0 and hidden.size < patience and rooms.roomiest_for(1) is some(partner) {
-      room = rooms.of(partner)
-      best = best_trade(weights, parts_in[full], parts_in[partner], -rooms.of(full), room) else {
+      (excess, room) = (-rooms.of(full), rooms.of(partner))
+      recent = trades[(last_with.get(partner) else trades.size)..]
+      best = next_trade(stocks[full].weights, stocks[partner].weights, excess, room, recent) else {
         hidden.push((partner, room))
         rooms.add(partner, -room)
         continue
       }
 
-      given = parts_in[full].remove(best.given)
-      taken = parts_in[partner].remove(best.taken)
-      for (part, to) in [(given, partner), (taken, full)] {
+      for (weight, from, to) in [(best.given, full, partner), (best.taken, partner, full)] {
+        part = stocks[from].remove(weight)
+        stocks[to].add(weight, part)
         layout.move(graph, part, to)
-        at = parts_in[to].partition_point(other => weights[other] <= weights[part])
-        parts_in[to].insert(at, part)
       }
 
-      rooms.add(full, best.relief)
-      rooms.add(partner, -best.relief)
+      rooms.add(full, best.relief())
+      rooms.add(partner, -best.relief())
+      last_with[partner] = trades.size
+      trades.push(best)
     }
 
     for (partner, room) in hidden { rooms.add(partner, room) }
   }
 }
 
-// Both lists are in rising order of weight. It finds the most relief that fits in the room, but
-// settles for any that covers the excess.
-fn best_trade(weights: [Int], givers: [Part], takers: [Part], excess: Int, room: Int) -> Trade? {
-  var best: Trade? = none, taken = 0
-  for given, part in givers {
-    while taken < takers.size and weights[part] - weights[takers[taken]] > room { taken += 1 }
-    if taken == takers.size { break }
-    relief = weights[part] - weights[takers[taken]]
-    if relief > (best?.relief else 0) { best = Trade { given, taken, relief } }
-    if relief >= excess { break }
+// Gives the same as `best_trade`. `recent` has the last trade with this partner, and the overfull
+// bay's trades since. A partner's trades never raise the relief that it offers for any weight. So
+// if none that has been taken since can match the last trade, the search resumes where that was
+// found.
+fn next_trade(givers: [Int], takers: [Int], excess: Int, room: Int, recent: [Trade]) -> Trade? {
+  is_worth_resuming = recent.size <= min(givers.size, takers.size)
+  if is_worth_resuming and recent.first() is some(last) and last.relief() <= excess {
+    rest = givers[givers.partition_point(weight => weight < last.given)..]
+    if recent.all(made => first_trade([made.taken], takers, last.relief(), room) is none)
+        and first_trade(rest, takers, last.relief(), room) is some(found) {
+      return found
+    }
+  }
+
+  best_trade(givers, takers, excess, room)
+}
+
+// Returns the trade of the lightest giver that gets at least this relief.
+fn first_trade(givers: [Int], takers: [Int], relief: Int, room: Int) -> Trade? {
+  found = try best_trade(givers, takers, relief, room)
+  if found.relief() >= relief { found } else { none }
+}
+
+// Both lists are of rising weights. It finds the most relief that fits in the room, but settles for
+// any that covers the excess.
+fn best_trade(givers: [Int], takers: [Int], excess: Int, room: Int) -> Trade? {
+  var best: Trade? = none, giver = 0, taker = 0
+  while giver < givers.size {
+    taker += count_leading(takers[taker..], weight => givers[giver] - weight > room)
+    taken = takers.get(taker) else break
+
+    // A whole run of givers would choose this taker, and only one of them can win.
+    run = givers[giver..][..count_leading(givers[giver..], weight => weight - taken <= room)]
+    given = run[min(run.partition_point(weight => weight - taken < excess), run.size - 1)]
+    if given - taken > (best?.relief() else 0) { best = Trade { given, taken } }
+    if given - taken >= min(excess, room) { break }
+    giver += run.size
   }
 
   best
 }
+
+// Gives the same as `partition_point`, in a time that depends only on the answer.
+inline fn count_leading(weights: [Int], test: fn(Int) -> Bool) -> Int {
+  var end = 1
+  while end <= weights.size and test(weights[end - 1]) { end *= 2 }
+  end / 2 + weights[end / 2..min(end - 1, weights.size)].partition_point(test)
+}
+
+// A bay's different weights in rising order, and the parts of each in the order that they came.
+type Stock { weights: List<Int> = [], parts: Map<Int, Deque<Part>> = Map() }
+
+fn Stock.new(graph: Hypergraph, take parts: List<Part>) -> Stock {
+  parts.sort_by_int(part => graph.weights.of(part))
+  var stock = Stock {}
+  for part in parts { stock.add(graph.weights.of(part), part) }
+  stock
+}
+
+fn Stock.add(edit self, weight: Int, part: Part) {
+  if not @parts.has(weight) { @weights.insert(@position_of(weight), weight) }
+  @parts.get_or_insert(weight, Deque()).push_back(part)
+}
+
+// Removes the first part of this weight.
+fn Stock.remove(edit self, weight: Int) -> Part {
+  edit parts = @parts.get(weight) else panic("a traded weight is in stock")
+  part = parts.pop_front() else panic("a weight in stock has a part")
+  if parts.is_empty() {
+    _ = @parts.swap_remove(weight)
+    @weights.remove(@position_of(weight))
+  }
+
+  part
+}
+
+fn Stock.position_of(self, weight: Int) -> Int { @weights.partition_point(other => other < weight) }

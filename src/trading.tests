@@ -33,3 +33,8 @@ test "parts that come in a few sizes are traded as the plain version does it" (s
   plain.trade(weights, capacities, edit bay_of)
   expect layout.assignment() == bay_of
 }
+
+test "a weight that came from another partner isn't skipped when the search resumes" {
+  recent = [Trade { given: 21, taken: 20 }, Trade { given: 13, taken: 12 }]
+  expect next_trade([12, 21], [10, 20, 21], 9, 5, recent) == Trade { given: 12, taken: 10 }
+}
