@@ -138,3 +138,14 @@ check_trades() {
 check_trades '1000000000 - int(part / 500000)' 943234173
 check_trades '900000000 + int(part / 100)' 3602001932
 check_trades '100000 * (1 + part % 9999) + int(part / 500000)' 3779969898
+
+# Prints a hub that's wired to each of 19,999 other parts, and is on 100,000 buses of 17 parts.
+awk 'BEGIN { print 119999, 20000, 11
+  for (part = 2; part <= 20000; part++) print 1, 1, part
+  for (bus = 0; bus < 100000; bus++) {
+    printf "1 1"
+    for (pin = 0; pin < 16; pin++) printf " %d", 2 + (bus + pin) % 19999
+    print ""
+  }
+  for (part = 1; part <= 20000; part++) print 1 }' > hub.hgr
+bays partition hub.hgr -k 10000 -c 2 --out plan 2> report || fail "the hub's run exited with $?"
