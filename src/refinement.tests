@@ -89,6 +89,17 @@ test "so is an aircraft of several regions, and a tangle whose nets reach very m
   expect_plain_refinement(tangle, random_bays(tangle, 250, 1), 250, 1)
 }
 
+test "so is a hub whose wires reach more bays than its buses do" (seed: u16) {
+  var rng = random.new(seed)
+  nets = List.filled_by(70, net => {
+    others = List.filled_by(if net < 60 { 1 } else { 25 }, _ => Part(rng.below(100)))
+    (rng.below(9), others + [Part(0)])
+  })
+
+  graph = graph_of(List.filled_by(100, part => Int(part > 0)), nets)
+  expect_plain_refinement(graph, random_bays(graph, 36, seed), 36, seed)
+}
+
 test "any batch is kept just if a fresh count says that it does no harm" (seed: u16, bays: Small) {
   graph = samples.tangle(100, seed)
   count = bays + 2

@@ -139,13 +139,25 @@ check_trades '1000000000 - int(part / 500000)' 943234173
 check_trades '900000000 + int(part / 100)' 3602001932
 check_trades '100000 * (1 + part % 9999) + int(part / 500000)' 3779969898
 
-# Prints a hub that's wired to each of 19,999 other parts, and is on 100,000 buses of 17 parts.
-awk 'BEGIN { print 119999, 20000, 11
-  for (part = 2; part <= 20000; part++) print 1, 1, part
-  for (bus = 0; bus < 100000; bus++) {
-    printf "1 1"
-    for (pin = 0; pin < 16; pin++) printf " %d", 2 + (bus + pin) % 19999
-    print ""
-  }
-  for (part = 1; part <= 20000; part++) print 1 }' > hub.hgr
-bays partition hub.hgr -k 10000 -c 2 --out plan 2> report || fail "the hub's run exited with $?"
+# Prints a hub that's wired to each of 19,999 other parts, and is on many buses with this many more.
+hub() {
+  awk -v others="$1" 'BEGIN { buses = 1600000 / others; print 19999 + buses, 20000, 11
+    for (part = 2; part <= 20000; part++) print 1, 1, part
+    for (bus = 0; bus < buses; bus++) {
+      printf "1 1"
+      for (pin = 0; pin < others; pin++) printf " %d", 2 + (bus + pin) % 19999
+      print ""
+    }
+    for (part = 1; part <= 20000; part++) print 1 }'
+}
+
+# A hub's time doesn't grow with its nets times the bays, whether those nets are small or large.
+for others in 10 16; do
+  hub $others > hub.hgr
+  for count in 100 20000; do
+    bays partition hub.hgr -k $count -c $((20000 / count)) --out plan 2> report ||
+      fail "hub $others in $count bays: it exited with $?"
+    recount hub.hgr plan $count $((20000 / count)) > expected || fail "a hub's plan is invalid"
+    diff expected report
+  done
+done
