@@ -197,8 +197,14 @@ fn Prober.add_large_nets(
     if spread.bays.size > widest_estimated_net { continue }
     outlook.loss += link.weight * Int(spread.pins_in(home) > 1)
     outlook.unseen += link.weight * Int(spread.bays.size > 1)
-    for bay in pulled {
-      @pulls[bay] += link.weight * Int(spread.pins_in(Bay(bay)) > 0)
+
+    // But a hub's small nets may reach thousands, so it goes through the shorter list.
+    if pulled.size <= spread.bays.size {
+      for bay in pulled {
+        @pulls[bay] += link.weight * Int(spread.pins_in(Bay(bay)) > 0)
+      }
+    } else {
+      for bay in spread.bays { @pulls[bay] += link.weight * Int(@pulls[bay] > 0) }
     }
   }
 
