@@ -36,6 +36,14 @@ pub fn partition(graph: Hypergraph, capacities: [Int], seed: u64) -> Plan uses n
     every bay_of: List<Bay> { not is_valid(graph.wiring().weights, capacities, bay_of) }
   }
 
+  // The reason that's given is the true one, since it tells the user what to change.
+  claim (fails :part_too_heavy) == has_too_heavy_part(graph.wiring().weights, capacities)
+  claim if fails :total_too_heavy { graph.wiring().weights.sum() > capacities.sum() }
+  claim if fails :not_found { graph.wiring().weights.sum() <= capacities.sum() }
+
+  // It doesn't give up before its last resort.
+  claim if fails :not_found { packing.pack returned none }
+
   if obstacle(graph, capacities) is some(reason) { fail reason }
   layout = made_to_fit(graph, capacities, seed, search(graph, capacities, seed))
   found = plan.audit(graph, capacities, layout.assignment()) else panic("the assignment is invalid")
@@ -87,7 +95,7 @@ fn improved(graph: Hypergraph, capacities: [Int], seed: u64, take layout: Layout
 // Tries ever blunter ways to get every bay within its capacity.
 fn made_to_fit(graph: Hypergraph, capacities: [Int], seed: u64, take layout: Layout) -> Layout {
   proved require layout.has_true_loads(graph)
-  claim if fails { fails :not_found }
+  claim if fails { fails :not_found and packing.pack returned none }
 
   if layout.fits(capacities) { return layout }
 
@@ -119,13 +127,18 @@ fn loosened(capacities: [Int], graph: Hypergraph) -> List<Int> {
 
 fn obstacle(graph: Hypergraph, capacities: [Int]) -> NoPlan? {
   require capacities.size > 0
+  proved require every capacity in capacities { capacity >= 0 }
 
   // Nobody is told that there can't be a plan when there is one.
-  claim if result is not none and every capacity in capacities { capacity >= 0 } {
+  claim if result is not none {
     every bay_of: List<Bay> { not is_valid(graph.wiring().weights, capacities, bay_of) }
   }
 
   spec weights = graph.wiring().weights
+  claim (result == :part_too_heavy) == has_too_heavy_part(weights, capacities)
+  claim result == :part_too_heavy
+    or if weights.sum() > capacities.sum() { result == :total_too_heavy } else { result is none }
+
   prove every bay_of: List<Bay> {
     if is_valid(weights, capacities, bay_of) {
       weights.sum() <= capacities.sum() and every weight in weights {
@@ -140,6 +153,12 @@ fn obstacle(graph: Hypergraph, capacities: [Int]) -> NoPlan? {
   if capacities.all(capacity => capacity < heaviest) { return :part_too_heavy }
   if graph.total_weight() > capacities.sum(capacity => i128(capacity)) { return :total_too_heavy }
   none
+}
+
+spec fn has_too_heavy_part(weights: [Int], capacities: [Int]) -> Bool {
+  any weight in weights {
+    every capacity in capacities { weight > capacity }
+  }
 }
 
 // Returns an even share of the weight, rounded up, plus a percentage of that, rounded down. It's
