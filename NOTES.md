@@ -4,7 +4,14 @@
 - Does rule 5 mean the capacities that I gave? When bays are tight, the search lets each hold up to
   1% more, so that parts can still move, and batches keep to that looser limit. So a batch may take
   a bay over its real capacity for a while, though no final plan does. Holding every batch to the
-  real capacities would change the plans for tight bays, so it's left for the owner to decide.
+  real capacities would change the plans for tight bays, and with `--slack 0` the default aircraft
+  would need up to 29% more wiring. So it's left for the owner to decide.
+- Should it try harder before it says that it found no plan? With `--slack 0`, and heavy parts of
+  nearly equal weight, it can miss a plan that dealing the parts out in turn would find. The spec
+  allows that. One more last resort would find such plans, but with no thought for their wiring.
+- Does rule 6 cover inputs in which most nets are large? The spec says that most touch only a few
+  parts, so here it doesn't. A million parts on random nets of 20 to 60 take up to 40 s. Fewer
+  batches would be quicker, but would change those plans.
 - The spec doesn't define the wiring cost. Here a net costs its weight once for each bay that it
   reaches beyond the first, since each further bay needs one more run of wire.
 - The spec doesn't say where capacities come from. Here the command line gives them, either
