@@ -1,41 +1,7 @@
 #!/bin/sh
 # Runs the built program, $PROGRAM, on a million parts. Only here does it have real threads.
 set -eu
-
-fail() {
-  echo "$1"
-  exit 1
-}
-
-# An optimized build takes two seconds at most for any run here. The limit leaves room for a slow
-# machine, or for the quick build that's tested without --thorough.
-bays() {
-  timeout 30 "$PROGRAM" "$@"
-}
-
-# Prints the report that a plan should have, counted from the two files alone, for bays that all
-# have the given capacity. It exits with 1 if the plan is invalid.
-recount() {
-  awk -v bays="$3" -v capacity="$4" '
-    NR == FNR { if ($0 !~ /^[0-9]+$/ || $1 >= bays) invalid = 1; bay_of[++placed] = $1; next }
-    FNR == 1 { nets = $1; parts = $2; next }
-    FNR <= nets + 1 {
-      pins += NF - 1
-      cost -= $1
-      for (i = 2; i <= NF; i++) if (seen[bay_of[$i]] != FNR) { seen[bay_of[$i]] = FNR; cost += $1 }
-      next
-    }
-    { load[bay_of[FNR - nets - 1]] += $1 }
-    END {
-      printf "parts %d, nets %d, pins %d\n", parts, nets, pins
-      for (bay = 0; bay < bays; bay++) {
-        printf "bay %d holds %.0f of %.0f\n", bay, load[bay], capacity
-        if (load[bay] > capacity) invalid = 1
-      }
-      printf "wiring cost %.0f\n", cost
-      exit invalid || placed != parts
-    }' "$2" "$1"
-}
+. "$(dirname "$0")/helpers.sh"
 
 # Takes an input, a number of bays, their capacity, the highest acceptable cost and the checksum of
 # the plan that earlier releases gave.
@@ -51,12 +17,6 @@ check() {
     cmp plan again || fail "$*: the plan differs on $threads threads"
     diff expected report
   done
-}
-
-# Prints an even share of an input's weight among a number of bays, rounded up.
-even_share() {
-  awk -v bays="$2" 'NR == 1 { nets = $1 } NR > nets + 1 { total += $1 }
-    END { printf "%.0f\n", int((total + bays - 1) / bays) }' "$1"
 }
 
 "$PROGRAM" generate --out million.hgr
@@ -115,49 +75,3 @@ awk 'BEGIN { print 999999, 1000000, 11
 bays partition star.hgr -k 16 -c 62500 --out plan 2> report
 recount star.hgr plan 16 62500 | diff - report
 grep -qx 'wiring cost 937500' report || fail "the star's hub isn't in a full bay"
-
-# Prints a chain of a million parts. It takes an awk expression for the weight of each `part`.
-chain() {
-  awk 'BEGIN { print 999999, 1000000, 11
-    for (part = 1; part < 1000000; part++) print 1, part, part + 1
-    for (part = 0; part < 1000000; part++) printf "%d\n", '"$1"' }'
-}
-
-# Takes such an expression, and the checksum of the plan that earlier releases gave for two bays.
-check_trades() {
-  chain "$1" > alike.hgr
-  share=$(even_share alike.hgr 2)
-  bays partition alike.hgr -k 2 -c "$share" --out plan 2> report || fail "$1: it exited with $?"
-  recount alike.hgr plan 2 "$share" > expected || fail "$1: the plan is invalid"
-  diff expected report
-  [ "$(cksum < plan | cut -d ' ' -f 1)" = "$2" ] || fail "$1: the seed's plan has changed"
-}
-
-# With no room to spare, heavy parts that differ very little need very many trades. That takes
-# seconds whether there are two weights, a range of them, or many sizes with two weights each.
-check_trades '1000000000 - int(part / 500000)' 943234173
-check_trades '900000000 + int(part / 100)' 3602001932
-check_trades '100000 * (1 + part % 9999) + int(part / 500000)' 3779969898
-
-# Prints a hub that's wired to each of 19,999 other parts, and is on many buses with this many more.
-hub() {
-  awk -v others="$1" 'BEGIN { buses = 1600000 / others; print 19999 + buses, 20000, 11
-    for (part = 2; part <= 20000; part++) print 1, 1, part
-    for (bus = 0; bus < buses; bus++) {
-      printf "1 1"
-      for (pin = 0; pin < others; pin++) printf " %d", 2 + (bus + pin) % 19999
-      print ""
-    }
-    for (part = 1; part <= 20000; part++) print 1 }'
-}
-
-# A hub's time doesn't grow with its nets times the bays, whether those nets are small or large.
-for others in 10 16; do
-  hub $others > hub.hgr
-  for count in 100 20000; do
-    bays partition hub.hgr -k $count -c $((20000 / count)) --out plan 2> report ||
-      fail "hub $others in $count bays: it exited with $?"
-    recount hub.hgr plan $count $((20000 / count)) > expected || fail "a hub's plan is invalid"
-    diff expected report
-  done
-done

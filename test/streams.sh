@@ -1,11 +1,7 @@
 #!/bin/sh
 # Runs the built program, $PROGRAM, with what only a shell can give it: links and redirected streams.
 set -eu
-
-fail() {
-  echo "$1"
-  exit 1
-}
+. "$(dirname "$0")/helpers.sh"
 
 "$PROGRAM" generate --parts 200 --out original
 "$PROGRAM" partition original -k 2 > expected 2> report
