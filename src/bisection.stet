@@ -20,38 +20,45 @@ pub fn assign(graph: Hypergraph, capacities: [Int], seed: u64) -> List<Bay> {
   require capacities.size >= 1
 
   bays = bays_to_use(graph, capacities)
-  divide(graph, bays.map(bay => capacities[bay]), seed).map(index => bays[index])
+  divide(graph, bays, bays.map(bay => capacities[bay]), seed)
 }
 
 // Fewer bays need less wiring, so it takes only as many of the largest as hold the parts with ease.
+// Those with anchors are in use already.
 fn bays_to_use(graph: Hypergraph, capacities: [Int]) -> List<Bay> {
   heaviest = graph.heaviest_weight()
-  var bays = List<Bay>(), needed = i128(graph.total_weight()) * (100 + spare_percent) / 100
+  var bays = Set.of(graph.anchors)
+  var needed = i128(graph.total_weight()) * (100 + spare_percent) / 100
+  for bay in graph.anchors { needed -= max(capacities[bay] - heaviest, 0) }
   for bay in capacities.sorted_indexes((a, b) => a > b) {
-    bays.push(Bay(bay))
-    needed -= max(capacities[bay] - heaviest, 0)
-    if needed <= 0 { break }
+    if needed <= 0 and not bays.is_empty() { break }
+    if bays.add(Bay(bay)) { needed -= max(capacities[bay] - heaviest, 0) }
   }
 
-  bays.sorted()
+  bays.keys().sorted()
 }
 
-fn divide(graph: Hypergraph, capacities: [Int], seed: u64) -> List<Bay> {
-  if capacities.size == 1 or graph.part_count() == 0 {
-    return List.filled(graph.part_count(), Bay(0))
-  }
+// The bays are in rising order, and the capacities are theirs.
+fn divide(graph: Hypergraph, bays: [Bay], capacities: [Int], seed: u64) -> List<Bay> {
+  if graph.part_count() == graph.anchors.size { return graph.anchors }
+  if bays.size == 1 { return List.filled(graph.part_count(), bays[0]) }
 
   first_bays = [0, capacities.size / 2, capacities.size]
-  side_of = bisect(graph, goal_for(graph.total_weight(), capacities, first_bays[1]), seed).side_of
+  var goal = goal_for(graph.total_weight(), capacities, first_bays[1])
+  goal.first_anchors = graph.anchors.partition_point(bay => bay < bays[first_bays[1]])
+  anchors = [graph.anchors[..goal.first_anchors], graph.anchors[goal.first_anchors..]]
+  side_of = bisect(graph, goal, seed).side_of
   bays_by_side = parallel.filled_by(2, side => {
     Clustering { cluster_of, weights } = parts_on(graph, Side(side), side_of)
-    half = contraction.contract(graph, cluster_of, weights)
-    divide(half, capacities[first_bays[side]..first_bays[side + 1]], mix(seed, side))
+    var half = contraction.contract(graph, cluster_of, weights)
+    half.anchors = anchors[side]
+    (first, end) = (first_bays[side], first_bays[side + 1])
+    divide(half, bays[first..end], capacities[first..end], mix(seed, side))
   })
 
   var next = [0, 0], bay_of = List<Bay>()
   for side in side_of {
-    bay_of.push(Bay(first_bays[side] + bays_by_side[side][next[side]]))
+    bay_of.push(bays_by_side[side][next[side]])
     next[side] += 1
   }
 

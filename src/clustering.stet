@@ -16,7 +16,7 @@ const pins_per_proposer = 24_000
 const max_proposers = 16
 
 // No cluster of two or more parts weighs more than max_weight. It stops once there are only
-// `enough` clusters.
+// `enough` clusters. Anchors stay alone, and keep their numbers.
 pub fn cluster(graph: Hypergraph, max_weight: Int, enough: Int, seed: u64) -> Clustering {
   var clusters = Clusters(graph, max_weight)
   count = (graph.pin_count() / pins_per_proposer).clamp(1, max_proposers)
@@ -30,7 +30,9 @@ pub fn cluster(graph: Hypergraph, max_weight: Int, enough: Int, seed: u64) -> Cl
     for proposer in proposers { clusters.settle(proposer.proposals, enough) }
   }
 
-  clusters.numbered()
+  var clustering = clusters.numbered()
+  clustering.weights[..graph.anchors.size].fill(0)
+  clustering
 }
 
 // One thread's share of the parts, and its buffers.

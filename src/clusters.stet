@@ -23,13 +23,22 @@ pub data Proposal { part: Part, target: Part, weight: Int }
 
 pub fn Clusters.new(graph: Hypergraph, max_weight: Int) -> Clusters {
   count = graph.part_count()
-  Clusters {
+  var clusters = Clusters {
     tags: parallel.filled_by(count, _ => alone),
     weights: graph.weights.list(),
     count,
     heaviest: graph.heaviest_weight(),
     max_weight,
   }
+
+  // An anchor passes for an overfull cluster, so it neither joins another nor is joined.
+  for anchor in 0..graph.anchors.size {
+    clusters.tags[anchor] += 1
+    clusters.weights[anchor] = max_weight + 1
+    clusters.heaviest = max(clusters.heaviest, max_weight + 1)
+  }
+
+  clusters
 }
 
 pub inline fn Clusters.is_alone(self, part: Int) -> Bool { @tags[part] == alone }

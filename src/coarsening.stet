@@ -10,19 +10,21 @@ const most_kept_percent = 95
 
 pub data Level { graph: Hypergraph, cluster_of: List<Part> }
 
-// Returns none if the hypergraph has no more than `enough` parts, or will hardly shrink.
+// Returns none if the hypergraph has no more than `enough` free parts, or will hardly shrink.
 pub fn coarsen(graph: Hypergraph, enough: Int, seed: u64) -> Level? {
   require enough >= 1
 
-  if graph.part_count() <= enough { return none }
+  if graph.part_count() <= enough + graph.anchors.size { return none }
 
   // A cluster may weigh half as much again as the smallest level's average.
   max_weight = (3 * graph.total_weight()).ceil_div(2 * enough)
-  fewest = max(enough, graph.part_count() * least_kept_percent / 100)
+  fewest = max(enough + graph.anchors.size, graph.part_count() * least_kept_percent / 100)
   clusters = clustering.cluster(graph, max_weight, fewest, seed)
   if 100 * clusters.weights.size > most_kept_percent * graph.part_count() { return none }
   Clustering { cluster_of, weights } = take clusters
-  Level { graph: contraction.contract(graph, cluster_of, weights), cluster_of }
+  var coarse = contraction.contract(graph, cluster_of, weights)
+  coarse.anchors = graph.anchors
+  Level { graph: coarse, cluster_of }
 }
 
 // Gives each part of the finer hypergraph the place of its cluster.

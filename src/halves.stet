@@ -15,8 +15,8 @@ const patience = 100
 
 pub type Side = u8 where it <= 1
 
-// What each side should weigh, and the most that it may.
-pub data Goal { targets: [Int; 2], limits: [Int; 2] }
+// What each side should weigh, and the most that it may. The first anchors go on side 0.
+pub data Goal { targets: [Int; 2], limits: [Int; 2], first_anchors: Int = 0 }
 
 // The room that a side or a bay needs above this load, for parts to be able to come and go.
 pub fn leeway(load: Int, heaviest_part: Int) -> Int { min(heaviest_part, load / 100) }
@@ -40,6 +40,7 @@ const locked_count: u32 = 0x8000_0000
 
 pub type Halves {
   pub readonly side_of: List<Side>,
+  anchor_count: Size,
   loads: [Int; 2],
   cut: Int,
   // For each net, at half of its position, how many of its pins are on each side.
@@ -66,7 +67,7 @@ pub fn Halves.new(graph: Hypergraph, take side_of: List<Side>) -> Halves {
     }
   })
 
-  Halves { side_of, loads, cut: cuts.sum(), pins_on, gains }
+  Halves { side_of, anchor_count: graph.anchors.size, loads, cut: cuts.sum(), pins_on, gains }
 }
 
 // Fills in the counts of the nets from `first` up to `end`, and returns the weight of those that
@@ -105,11 +106,13 @@ inline fn gain_from(counts: [u32; 2], side: Side) -> Int {
 }
 
 // Returns the best of several splits. Each starts side 1 from one of the given parts, and is grown
-// and then improved.
+// and then improved. If that part is an anchor, it starts from whichever cuts least.
 pub fn Halves.best_grown_from(graph: Hypergraph, goal: Goal, firsts: [Part]) -> Halves {
   require firsts.size > 0
 
-  undivided = Halves(graph, List.filled(graph.part_count(), 0))
+  var side_of = List.filled(graph.part_count(), Side(0))
+  side_of[goal.first_anchors..graph.anchors.size].fill(1)
+  undivided = Halves(graph, side_of)
   var pass = Pass(), best: Halves? = none, settled = List<List<Side>>()
   for first in firsts {
     var halves = pass.grow(graph, goal, first, undivided)
@@ -181,6 +184,8 @@ fn Pass.copy_split(edit self, halves: Halves) {
 
 fn Pass.start(edit self, halves: Halves) {
   @copy_split(halves)
+  @states[..halves.anchor_count].fill(locked_part)
+  @gains[..halves.anchor_count].fill(locked_gain)
   @moved.clear()
   @queues.start(@states, @gains)
 }
@@ -188,13 +193,15 @@ fn Pass.start(edit self, halves: Halves) {
 // Starts side 1 from one part, and adds whichever cuts least until it reaches its target.
 fn Pass.grow(edit self, graph: Hypergraph, goal: Goal, first: Part, undivided: Halves) -> Halves {
   @start(undivided)
-  var next: Part? = first
+  var next: Part? = if first < graph.anchors.size { @best_on(0) } else { first }
   while @loads[1] < goal.targets[1] and next is some(part) {
     @move_and_lock(graph, part)
     next = @best_on(0)
   }
 
-  Halves(graph, @states.map(state => Side(Int(state == locked_part))))
+  var side_of = copy undivided.side_of
+  for part in @moved { side_of[part] = 1 }
+  Halves(graph, side_of)
 }
 
 // Moves each part at most once, and keeps the best split that it saw. Returns whether that's better

@@ -17,6 +17,9 @@ pub type Hypergraph {
   pub readonly weights: Weights,
   pub readonly nets: Nets,
   pub readonly incidence: Incidence,
+  // The first parts may be anchors, and these are their bays, in rising order. An anchor stands for
+  // all that's fixed in its bay. It weighs nothing, never moves and is never clustered.
+  pub anchors: List<Bay> = [],
 }
 
 pub spec fn Hypergraph.wiring(self) -> Wiring {

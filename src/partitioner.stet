@@ -102,7 +102,8 @@ fn made_to_fit(graph: Hypergraph, capacities: [Int], seed: u64, take layout: Lay
   rebalancing.rebalance(graph, capacities, edit layout)
   if not layout.fits(capacities) { trading.trade(graph, capacities, edit layout) }
   if not layout.fits(capacities) {
-    packed = packing.pack(graph.weights.list(), capacities) else fail NoPlan.not_found
+    var packed = packing.pack(graph.weights.list(), capacities) else fail NoPlan.not_found
+    packed[..graph.anchors.size].copy_from(graph.anchors)
     layout = Layout(graph, capacities.size, packed)
   }
 

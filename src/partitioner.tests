@@ -1,4 +1,5 @@
 import ./aircraft
+import ./anchoring { Anchored }
 import ./plain/graphs { Graph }
 import ./plain/moves
 import ./samples { Sketch, graph_of, plain_cost, plain_loads }
@@ -135,4 +136,15 @@ test "the search gives the plain version's answer on a tangle" {
   set_time_limit(120s)
   seed = each(0..4)
   expect_plain_answer(samples.tangle(400, seed), 2 + seed, 3, u64(seed))
+}
+
+test "no step of the search moves an anchor" (seed: u16, bays: samples.Small) {
+  graph = samples.tangle(10 + seed % 500, seed)
+  count = 2 + bays % 4
+  capacities = List.filled(count, even_capacity(graph.total_weight(), count, u32(bays / 4)))
+  rest = Anchored(graph, capacities, samples.some_bays(graph, count, 20, seed))
+  searched = search(rest.graph, rest.rooms, seed)
+  expect searched.assignment()[..rest.graph.anchors.size] == rest.graph.anchors
+  fitted = made_to_fit(rest.graph, rest.rooms, seed, searched) catch _ { return }
+  expect fitted.assignment()[..rest.graph.anchors.size] == rest.graph.anchors
 }

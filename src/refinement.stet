@@ -115,6 +115,7 @@ fn Crew.propose(
 
     worker.region.receive(outboxes)
     worker.region.draw(seed, sparseness, edit worker.parts)
+    worker.parts.remove_range(0, worker.parts.partition_point(part => part < graph.anchors.size))
     worker.moves.clear()
     worker.prober.propose(graph, layout, worker.parts, edit worker.region, edit worker.moves)
   })

@@ -86,3 +86,11 @@ pub fn tangle(part_count: Int, seed: Int, density: Int = 1) -> Hypergraph {
 
   graph_of(part_weights, nets)
 }
+
+// Gives about one part in `one_in` a bay.
+pub fn some_bays(graph: Hypergraph, bay_count: Int, one_in: Int, seed: Int) -> List<Bay?> {
+  var rng = random.new(seed)
+  List.filled_by(graph.part_count(), _ => {
+    if rng.below(one_in) == 0 { Bay(rng.below(bay_count)) } else { none }
+  })
+}

@@ -20,7 +20,10 @@ pub fn trade(graph: Hypergraph, capacities: [Int], edit layout: Layout) {
   claim layout.has_true_loads(graph)
 
   var parts_in = List.filled(capacities.size, List<Part>())
-  for part, bay in layout.assignment() { parts_in[bay].push(Part(part)) }
+  for part in graph.anchors.size..graph.part_count() {
+    parts_in[layout.bay_of(part)].push(Part(part))
+  }
+
   var stocks = parallel.map(parts_in, parts => Stock(graph, parts))
 
   var rooms = Rooms(List.filled_by(capacities.size, bay => capacities[bay] - layout.loads[bay]))
