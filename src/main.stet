@@ -6,10 +6,12 @@ import system
 import ./aircraft
 import ./grammar { wiring_in }
 import ./hmetis { piece_size }
-import ./hypergraph { Hypergraph }
+import ./hypergraph { Bay, Hypergraph }
 import ./partitioner
+import ./placements
 import ./printing { plan_text, report_text }
 import ./scanning { Piece }
+import ./terms { Terms }
 import ./wiring { Wiring, is_valid }
 
 const default_slack_percent = 3
@@ -30,6 +32,7 @@ data Partition {
   bays: BayCount,              // how many bays
   capacities: List<Capacity>,  // the most that a bay holds: give one for all, or one for each
   slack: u32?,                 // or else how much more than an even share it holds (3 by default)
+  fixed: cli.File?,            // the bay that each part must be in, or -1 for a free part
   seed: u64 = 1,               // the same input and seed give the same plan
   threads: ThreadCount?,       // use at most this many threads
   out: cli.File?,              // where to write the plan, if not to standard output
@@ -88,7 +91,10 @@ fn run_partition(options: Partition) {
   // The plan that's written is valid for the input that was read, and for the options' capacities.
   claim before write(out, pieces) {
     last read_hypergraph returned graph
-      and last partitioner.partition(_, capacities, seed) returned found
+      and last partitioner.partition(_, capacities, seed, used) returned found
+      and last read_terms returned given
+      and used == given
+      and used.allow(found.bay_of)
       and out == options.out
       and seed == options.seed
       and options.asks_for(capacities, graph.wiring())
@@ -100,7 +106,7 @@ fn run_partition(options: Partition) {
   claim before write_report(report) {
     write returned _
       and last read_hypergraph returned graph
-      and last partitioner.partition(_, capacities, _) returned found
+      and last partitioner.partition(_, capacities, _, _) returned found
       and report == report_text(graph.wiring(), capacities, found.bay_of)
   }
 
@@ -109,15 +115,16 @@ fn run_partition(options: Partition) {
     and partitioner.partition.calls.size <= 1
     and write.calls.size <= 1
   claim if succeeds { write_report returned _ }
-  claim never uses files except [read_hypergraph, write]
+  claim never uses files except [read_hypergraph, read_terms, write]
   claim never uses Stdout except [write]
   claim never uses Stderr except [write, write_report]
 
   if options.threads is some(count) { cores.at_most(count) }
   graph = read_hypergraph(options)
   capacities = options.capacities_for(graph)
-  found = partitioner.partition(graph, capacities, options.seed) catch reason {
-    fail Stop { exit: :no_plan, message: "found no plan: {reason.message}" }
+  terms = read_terms(options, graph.part_count())
+  found = partitioner.partition(graph, capacities, options.seed, terms) catch reason {
+    fail Stop { exit: :no_plan, message: "found no plan: {reason.message()}" }
   }
 
   write(options.out, printing.format_assignment(found.bay_of, capacities.size))
@@ -217,6 +224,34 @@ fn scan_piece(file: io.File, from: Int, to: Int) -> Piece {
   }
 
   scanning.scan(file.read_exact(from, to - from) else fail file.error(:changed))
+}
+
+fn read_terms(options: Partition, part_count: Int) -> Terms {
+  claim never uses files except [files.read]
+
+  var terms = Terms {}
+  if options.fixed is some(file) {
+    terms.fixed = read_places(options, "--fixed", file.path(), part_count)
+  }
+
+  terms
+}
+
+fn read_places(options: Partition, option: Str, path: Path, part_count: Int) -> List<Bay?> {
+  text = {
+    if options.out is some(out) and io.is_same_file(path, out.path()) {
+      fail Stop { exit: :bad_input, message: "--out is the {option} file" }
+    }
+
+    io.reader(path).read_all()
+  } catch io.Error(error) {
+    fail Stop { exit: :bad_input, message: "{error}" }
+  }
+
+  placements.parse(text, part_count, options.bays) catch error {
+    line = if error.line_number is some(number) { "line {number}: " } else { "" }
+    fail Stop { exit: :bad_input, message: "\"{path.display()}\": {line}{error.problem.message}" }
+  }
 }
 
 fn Partition.capacities_for(self, graph: Hypergraph) -> List<Int> {

@@ -1,7 +1,7 @@
 // These tests run the real main on a simulated machine.
 import random { Rng }
 import system { FakeDisk }
-import server/scenarios { CommandResult, check_all_or_nothing, read_file, run_command }
+import server/scenarios { CommandResult, check_all_or_nothing, read_file, run_command, write_file }
 
 // Parts 1, 2 and 3 are wired tightly, and so are 4 and 5. One light net joins the two groups.
 const five_parts = "4 5 11\n9 1 2 3\n9 4 5\n2 3 4\n5 1 3\n2\n2\n2\n2\n2\n"
@@ -48,7 +48,7 @@ fn refused(exit_code: u8, message: Str) -> CommandResult {
 test "if there's no plan, it says so and writes nothing" with scenarios {
   with_tool(() => {
     expect run_command("partition in -k 2 -o old")
-      == refused(1, "found no plan: {partitioner.NoPlan.not_found.message}")
+      == refused(1, "found no plan: {partitioner.NoPlan.not_found.message()}")
     expect read_file("old") == "0\n"
     expect run_command("partition in -k 2 -c 4")
       == refused(1, "found no plan: the parts weigh more than all of the bays can hold")
@@ -65,6 +65,37 @@ test "bad input and bad options are refused" with scenarios {
     for options in ["", "-k 0", "-k 65536", "-k 3 -c 9 -c 9", "-k 2 -c 9 --slack 1", "-k 1 -t 0"] {
       expect run_command("partition in {options}") is CommandResult { exit_code: 2, stdout: "", .. }
     }
+  })
+}
+
+test "a fixed part stays in its bay, and draws its group there" with scenarios {
+  with_tool(() => {
+    write_file("fixed", "1 % the radar\n\n-1\n-1\n-1\n-1\n")
+    result = run_command("partition -k 2 -c 6 --fixed fixed", input: five_parts)
+    expect result.stdout == "1\n1\n1\n0\n0\n" and result.stderr.ends_with("\nwiring cost 2\n")
+    write_file("fixed", "0\n-1\n-1\n-1\n-1\n")
+    expect run_command("partition in -k 2 -c 6 --fixed fixed").stdout == "0\n0\n0\n1\n1\n"
+    write_file("fixed", "2\n2\n2\n1\n1\n")
+    expect run_command("partition in -k 4 -c 3 --fixed fixed")
+      == refused(1, "found no plan: the parts fixed in bay 1 weigh 4, over its capacity of 3")
+  })
+}
+
+test "a bad file of bays is refused by name, and a good one isn't overwritten" with scenarios {
+  option = "--fixed"
+  command = "partition in -k 2 -c 6 {option} bays"
+  with_tool(() => {
+    expect run_command(command) == refused(2, "\"bays\": no such file or folder")
+    write_file("bays", "0\n")
+    expect run_command(command) == refused(2, "\"bays\": there are fewer lines than parts")
+    write_file("bays", "0\n".repeat(6))
+    expect run_command(command) == refused(2, "\"bays\": line 6: there are more lines than parts")
+    write_file("bays", "0\n\n2\n0\n0\n0\n")
+    expect run_command(command)
+      == refused(2, "\"bays\": line 3: bays are numbered from 0 to one less than --bays")
+    write_file("bays", "-1\n".repeat(5))
+    expect run_command("{command} -o ./bays") == refused(2, "--out is the {option} file")
+    expect read_file("bays") == "-1\n".repeat(5)
   })
 }
 

@@ -1,6 +1,7 @@
 // Finds a plan by the multilevel method: it coarsens the hypergraph until it's small, partitions
 // that, and then rebalances and refines the assignment at each level on the way back.
 import parallel
+import ./anchoring { Anchored }
 import ./bisection
 import ./coarsening
 import ./halves
@@ -11,6 +12,7 @@ import ./packing
 import ./plan { Plan }
 import ./rebalancing
 import ./refinement
+import ./terms { Terms, count_loads }
 import ./trading
 import ./wiring { is_valid }
 
@@ -21,17 +23,28 @@ const smallest_parts_per_bay = 160
 const max_starts = 4
 const size_of_all_starts = 400_000
 
-// The first two show that there's no plan. After `not_found` there may still be one.
-pub table NoPlan  | message: LogLine {
-  part_too_heavy  | "a part is heavier than the largest capacity"
-  total_too_heavy | "the parts weigh more than all of the bays can hold"
-  not_found       | "the parts didn't fit in any way that was tried, though there may be one"
+// All but the last show that there's no plan. After `not_found` there may still be one.
+pub type NoPlan = part_too_heavy | total_too_heavy | fixed_too_heavy(Overload) | not_found
+
+pub data Overload { bay: Int, load: Int, capacity: Int }
+
+pub fn NoPlan.message(self) -> Text {
+  match self {
+    :part_too_heavy => "a part is heavier than the largest capacity"
+    :total_too_heavy => "the parts weigh more than all of the bays can hold"
+    :fixed_too_heavy(Overload { bay, load, capacity }) => {
+      "the parts fixed in bay {bay} weigh {load}, over its capacity of {capacity}"
+    }
+    :not_found => "the parts didn't fit in any way that was tried, though there may be one"
+  }
 }
 
 // It uses no port, so it can't see the time or the number of threads.
-pub fn partition(graph: Hypergraph, capacities: [Int], seed: u64) -> Plan uses nothing {
+pub fn partition(graph: Hypergraph, capacities: [Int], seed: u64, terms: Terms = Terms {}) -> Plan
+    uses nothing {
   require 1 <= capacities.size <= hypergraph.max_bays, capacities.all(capacity => capacity >= 0)
   claim if succeeds { plan.is_true_account(result, graph.wiring(), capacities) }
+  claim if succeeds { terms.allow(result.bay_of) }
   claim if fails :part_too_heavy or fails :total_too_heavy {
     every bay_of: List<Bay> { not is_valid(graph.wiring().weights, capacities, bay_of) }
   }
@@ -45,10 +58,40 @@ pub fn partition(graph: Hypergraph, capacities: [Int], seed: u64) -> Plan uses n
   claim if fails :not_found { packing.pack returned none }
 
   if obstacle(graph, capacities) is some(reason) { fail reason }
-  layout = made_to_fit(graph, capacities, seed, search(graph, capacities, seed))
-  found = plan.audit(graph, capacities, layout.assignment()) else panic("the assignment is invalid")
-  if found.cost != layout.cost { panic("the running cost differs from a fresh count") }
+  if overloads(graph, capacities, terms.fixed).first() is some(overload) {
+    fail NoPlan.fixed_too_heavy(overload)
+  }
+
+  (bay_of, cost) = around_fixed_parts(graph, capacities, seed, terms)
+  found = plan.audit(graph, capacities, bay_of) else panic("the assignment is invalid")
+  if found.cost != cost { panic("the running cost differs from a fresh count") }
+  if not terms.are_met_by(found.bay_of) { panic("the assignment breaks its terms") }
   found
+}
+
+// Returns an assignment, and its running cost.
+fn around_fixed_parts(
+  graph: Hypergraph,
+  capacities: [Int],
+  seed: u64,
+  terms: Terms,
+) -> (List<Bay>, Int) {
+  claim if fails { fails :not_found and packing.pack returned none }
+
+  if terms.fixed.all(bay => bay is none) {
+    layout = from_scratch(graph, capacities, seed)
+    return (layout.assignment(), layout.cost)
+  }
+
+  rest = Anchored(graph, capacities, terms.fixed)
+  layout = from_scratch(rest.graph, rest.rooms, seed)
+  (rest.expand(layout.assignment()), layout.cost)
+}
+
+fn from_scratch(graph: Hypergraph, capacities: [Int], seed: u64) -> Layout {
+  claim if fails { fails :not_found and packing.pack returned none }
+
+  made_to_fit(graph, capacities, seed, search(graph, capacities, seed))
 }
 
 // The result may have overfull bays. A coarse level's often does, until its clusters come apart.
@@ -154,6 +197,18 @@ fn obstacle(graph: Hypergraph, capacities: [Int]) -> NoPlan? {
   if capacities.all(capacity => capacity < heaviest) { return :part_too_heavy }
   if graph.total_weight() > capacities.sum(capacity => i128(capacity)) { return :total_too_heavy }
   none
+}
+
+// Returns the bays that are overfilled by the parts that have a place, in order.
+pub fn overloads(graph: Hypergraph, capacities: [Int], places: [Bay?]) -> List<Overload> {
+  var found = List<Overload>()
+  for bay, load in count_loads(graph.weights, places, capacities.size) {
+    if load > capacities[bay] {
+      found.push(Overload { bay, load, capacity: capacities[bay] })
+    }
+  }
+
+  found
 }
 
 spec fn has_too_heavy_part(weights: [Int], capacities: [Int]) -> Bool {

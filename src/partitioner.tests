@@ -148,3 +148,13 @@ test "no step of the search moves an anchor" (seed: u16, bays: samples.Small) {
   fitted = made_to_fit(rest.graph, rest.rooms, seed, searched) catch _ { return }
   expect fitted.assignment()[..rest.graph.anchors.size] == rest.graph.anchors
 }
+
+test "fixing no part changes nothing, and fixing some as a good plan has them costs little" {
+  graph = aircraft.generate(3000, 1)
+  capacities = List.filled(4, even_capacity(graph.total_weight(), 4, 3))
+  good = partition(graph, capacities, 2)
+  var fixed = List.filled_by<Bay?>(3000, _ => none)
+  expect partition(graph, capacities, 2, Terms { fixed }) == good
+  for part in 0..3000 by each(1, 2, 100, 3000) { fixed[part] = good.bay_of[part] }
+  expect partition(graph, capacities, 1, Terms { fixed }).cost <= good.cost * 125 / 100
+}

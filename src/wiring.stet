@@ -20,6 +20,17 @@ pub spec fn load_of(bay: Int, weights: [Int], bay_of: [Bay]) -> Int {
   })
 }
 
+// Each part that was given a place is in it.
+pub spec fn agrees_with(places: [Bay?], bay_of: [Bay]) -> Bool {
+  every part, place in places { place is not some(bay) or bay_of.get(part) == bay }
+}
+
+pub spec fn placed_load(bay: Int, weights: [Int], places: [Bay?]) -> Int {
+  range_list(0, places.size).sum(part => {
+    if places[part] is some(home) and home == bay { weights.get(part) else 0 } else { 0 }
+  })
+}
+
 pub spec fn cost_of(nets: [PlainNet], bay_of: [Bay]) -> Int {
   nets.sum(net => cost_of_net(net.weight, net.pins, bay_of))
 }
