@@ -2,6 +2,7 @@
 // wiring, and their weight comes off that bay's capacity.
 import ./contraction
 import ./hypergraph { Bay, Hypergraph, Part }
+import ./layout { Gains, Layout }
 
 // `part_for` has what each of the original parts has become. The free ones keep their order.
 pub data Anchored { graph: Hypergraph, rooms: List<Int>, part_for: List<Part> }
@@ -29,3 +30,31 @@ pub fn Anchored.new(graph: Hypergraph, capacities: [Int], fixed: [Bay?]) -> Anch
 
 // Returns the bays of the original parts.
 pub fn Anchored.expand(self, bay_of: [Bay]) -> List<Bay> { @part_for.map(part => bay_of[part]) }
+
+// Grows all the bays from their anchors at once. Each round places the quarter of the waiting parts
+// that are most surely drawn to one. The result may overfill some bays.
+pub fn grown(graph: Hypergraph, bay_count: Size) -> List<Bay> {
+  require graph.anchors.size > 0
+
+  // The parts wait in one more bay.
+  first = graph.anchors.size
+  var waiting = List.filled_by(graph.part_count() - first, index => Part(first + index))
+  var layout = Layout(graph, bay_count + 1, graph.anchors + waiting.map(_ => Bay(bay_count)))
+  var gains = Gains(bay_count + 1)
+  while not waiting.is_empty() {
+    var pulls = waiting.map(part => {
+      gains.estimate(graph, layout, part)
+      bay = gains.best_neighbor(_ => true) else graph.anchors[part % first]
+      pull = gains.of_moving_to(bay) - gains.of_leaving
+      Pull { part, bay, sureness: F64(pull) / F64(1 - gains.of_leaving) }
+    })
+
+    pulls.sort_by(pull => -pull.sureness)
+    waiting = pulls.split_off(pulls.size.ceil_div(4)).map(pull => pull.part)
+    for pull in pulls { layout.move(graph, pull.part, pull.bay) }
+  }
+
+  layout.assignment()
+}
+
+type Pull { part: Part, bay: Bay, sureness: F64 }

@@ -112,7 +112,15 @@ fn best_start(graph: Hypergraph, capacities: [Int], seed: u64) -> Layout {
   claim result.has_true_loads(graph)
 
   count = (size_of_all_starts / (graph.part_count() + graph.pin_count() + 1)).clamp(1, max_starts)
-  starts = parallel.filled_by(count, number => one_start(graph, capacities, mix(seed, 4 + number)))
+  var starts =
+    parallel.filled_by(count, number => one_start(graph, capacities, mix(seed, 4 + number)))
+
+  // Bisection supposes that bays with close numbers are neighbors, which anchors may not allow.
+  if not graph.anchors.is_empty() {
+    grown = Layout(graph, capacities.size, anchoring.grown(graph, capacities.size))
+    starts.push(improved(graph, capacities, seed, grown))
+  }
+
   loose = loosened(capacities, graph)
   starts.min_by(layout => (not layout.fits(loose), layout.cost))
     else panic("there's at least one start")

@@ -158,3 +158,9 @@ test "fixing no part changes nothing, and fixing some as a good plan has them co
   for part in 0..3000 by each(1, 2, 100, 3000) { fixed[part] = good.bay_of[part] }
   expect partition(graph, capacities, 1, Terms { fixed }).cost <= good.cost * 125 / 100
 }
+
+test "that holds however the fixed parts' bays are numbered" {
+  stripes = List.filled_by(640, part => Bay(part / 80 * 3 % 8))
+  fixed = List.filled_by<Bay?>(640, part => if part % 7 == 0 { stripes[part] } else { none })
+  expect partition(samples.grid(8, 80), List.filled(8, 84), 1, Terms { fixed }).cost <= 60
+}
