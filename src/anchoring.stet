@@ -3,6 +3,7 @@
 import ./contraction
 import ./hypergraph { Bay, Hypergraph, Part }
 import ./layout { Gains, Layout }
+import ./terms { Terms, count_forced }
 
 // `part_for` has what each of the original parts has become. The free ones keep their order.
 pub data Anchored { graph: Hypergraph, rooms: List<Int>, part_for: List<Part> }
@@ -26,6 +27,21 @@ pub fn Anchored.new(graph: Hypergraph, capacities: [Int], fixed: [Bay?]) -> Anch
   var rest = contraction.contract(graph, part_for, weights)
   rest.anchors = anchors
   Anchored { graph: rest, rooms, part_for }
+}
+
+// Returns the earlier plan for the rest, and the moves that the fixed parts have left for it.
+pub fn Anchored.terms_left(self, terms: Terms) -> Terms {
+  given = terms.earlier else return Terms {}
+  var earlier = List<Bay?>()
+  for bay in @graph.anchors { earlier.push(bay) }
+  for part, place in given {
+    if terms.fixed[part] is none { earlier.push(place) }
+  }
+
+  Terms {
+    earlier,
+    max_moves: terms.max_moves.map(limit => limit - count_forced(given, terms.fixed)),
+  }
 }
 
 // Returns the bays of the original parts.

@@ -33,16 +33,20 @@ data Partition {
   capacities: List<Capacity>,  // the most that a bay holds: give one for all, or one for each
   slack: u32?,                 // or else how much more than an even share it holds (3 by default)
   fixed: cli.File?,            // the bay that each part must be in, or -1 for a free part
+  from: cli.File?,             // an earlier plan to start from, with -1 for a new part
+  max_moves: MoveCount?,       // the most parts that may leave their earlier bays
   seed: u64 = 1,               // the same input and seed give the same plan
   threads: ThreadCount?,       // use at most this many threads
   out: cli.File?,              // where to write the plan, if not to standard output
 }
   where capacities.size <= 1 or capacities.size == bays,
     "give --capacity once, or once for each bay",
-    capacities.is_empty() or slack is none, "give --capacity or --slack, but not both"
+    capacities.is_empty() or slack is none, "give --capacity or --slack, but not both",
+    max_moves is none or from is not none, "--max-moves needs --from"
 
 type BayCount = Int where 1 <= it <= hypergraph.max_bays
 type Capacity = Int where it >= 0
+type MoveCount = Int where it >= 0
 type ThreadCount = Int where it >= 1
 
 Command is cli.Cli
@@ -63,13 +67,16 @@ table Exit    | code: u8 {
   lost_output | 3
 }
 
-type Stop { exit: Exit, message: Text }
+// The details are lines that follow the message.
+type Stop { exit: Exit, message: Text, details: List<Text> = [] }
 
 fn main() -> u8 {
   cores.use_huge_pages()
   command = cli.read<Command>("bays") catch error { return cli.report(error) }
   run(command) catch stop {
-    return io.report(stop.exit.code, "bays: {system.unquoted_line(stop.message)}")
+    Log.line("bays: {system.unquoted_line(stop.message)}")
+    for line in stop.details { Log.line(system.unquoted_line(line)) }
+    return stop.exit.code
   }
 
   0
@@ -106,8 +113,8 @@ fn run_partition(options: Partition) {
   claim before write_report(report) {
     write returned _
       and last read_hypergraph returned graph
-      and last partitioner.partition(_, capacities, _, _) returned found
-      and report == report_text(graph.wiring(), capacities, found.bay_of)
+      and last partitioner.partition(_, capacities, _, used) returned found
+      and report == report_text(graph.wiring(), capacities, found.bay_of, used.earlier)
   }
 
   claim before read_hypergraph(given) { given == options }
@@ -124,11 +131,22 @@ fn run_partition(options: Partition) {
   capacities = options.capacities_for(graph)
   terms = read_terms(options, graph.part_count())
   found = partitioner.partition(graph, capacities, options.seed, terms) catch reason {
-    fail Stop { exit: :no_plan, message: "found no plan: {reason.message()}" }
+    fail refusal(reason, graph, capacities, terms)
   }
 
   write(options.out, printing.format_assignment(found.bay_of, capacities.size))
-  write_report(printing.summary(graph, capacities, found))
+  write_report(printing.summary(graph, capacities, found, terms.earlier))
+}
+
+fn refusal(reason: partitioner.NoPlan, graph: Hypergraph, capacities: [Int], terms: Terms) -> Stop {
+  var stop = Stop { exit: :no_plan, message: "found no plan: {reason.message()}" }
+  if reason is :not_found and terms.earlier is some(earlier) {
+    stop.details = partitioner.overloads(graph, capacities, earlier).map(full => {
+      "in the earlier plan, bay {full.bay} holds {full.load} of {full.capacity}"
+    })
+  }
+
+  stop
 }
 
 fn read_hypergraph(options: Partition) -> Hypergraph {
@@ -229,9 +247,13 @@ fn scan_piece(file: io.File, from: Int, to: Int) -> Piece {
 fn read_terms(options: Partition, part_count: Int) -> Terms {
   claim never uses files except [files.read]
 
-  var terms = Terms {}
+  var terms = Terms { max_moves: options.max_moves.map(count => Int(count)) }
   if options.fixed is some(file) {
     terms.fixed = read_places(options, "--fixed", file.path(), part_count)
+  }
+
+  if options.from is some(file) {
+    terms.earlier = read_places(options, "--from", file.path(), part_count)
   }
 
   terms

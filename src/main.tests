@@ -82,7 +82,7 @@ test "a fixed part stays in its bay, and draws its group there" with scenarios {
 }
 
 test "a bad file of bays is refused by name, and a good one isn't overwritten" with scenarios {
-  option = "--fixed"
+  option = each("--fixed", "--from")
   command = "partition in -k 2 -c 6 {option} bays"
   with_tool(() => {
     expect run_command(command) == refused(2, "\"bays\": no such file or folder")
@@ -96,6 +96,51 @@ test "a bad file of bays is refused by name, and a good one isn't overwritten" w
     write_file("bays", "-1\n".repeat(5))
     expect run_command("{command} -o ./bays") == refused(2, "--out is the {option} file")
     expect read_file("bays") == "-1\n".repeat(5)
+  })
+}
+
+// Revises a plan for two bays. The files are given with spaces for newlines.
+fn revision(input: Str, options: Str, earlier: Str, fixed: Str = "") -> CommandResult {
+  write_file("old", earlier.replace(" ", "\n"))
+  write_file("fixed", fixed.replace(" ", "\n"))
+  more = if fixed.is_empty() { "" } else { " --fixed fixed" }
+  run_command("partition -k 2 --from old {options}{more}", input: input)
+}
+
+fn expect_plan(result: CommandResult, bays: Str, cost: Int, moved: Int) {
+  expect result.exit_code == 0 and result.stdout.lines().join(" ") == bays
+  expect result.stderr.ends_with("\nwiring cost {cost}\nparts moved {moved}\n")
+}
+
+test "an earlier plan is costed, and kept unless a cheaper one is found" with scenarios {
+  with_tool(() => {
+    expect_plan(revision(five_parts, "-c 6 --max-moves 0", "0 1 0 1 0"), "0 1 0 1 0", 20, 0)
+    expect_plan(revision(five_parts, "-c 6", "1 1 1 0 0"), "1 1 1 0 0", 2, 0)
+    expect_plan(revision("0 0", "-c 6", ""), "", 0, 0)
+    expect revision(five_parts, "-c 6 --max-moves -1", "1 1 1 0 0").exit_code == 2
+    expect run_command("partition in -k 2 -c 6 --max-moves 0").exit_code == 2
+  })
+}
+
+test "a forced move counts, and placing a new part doesn't" with scenarios {
+  input = "5 6 11\n9 1 2 3\n9 4 5\n2 3 4\n5 1 3\n4 6 1\n2\n2\n2\n2\n2\n2\n"
+  (earlier, fixed) = ("0 0 0 1 1 -1", "-1 -1 1 -1 -1 -1")
+  with_tool(() => {
+    expect_plan(revision(input, "-c 8 --max-moves 1", earlier, fixed), "0 0 1 1 1 0", 14, 1)
+    expect revision(input, "-c 8 --max-moves 0", earlier, fixed)
+      == refused(1, "found no plan: fixed parts force 1 moves, and the limit is 0")
+    expect revision(five_parts, "-c 6 -c 4 --max-moves 2", "0 0 0 1 1", "1 1 1 -1 -1")
+      == refused(1, "found no plan: the parts fixed in bay 1 weigh 6, over its capacity of 4")
+  })
+}
+
+test "fitting comes first, and an overfull bay is named if it can't be relieved" with scenarios {
+  input = "4 6 11\n5 1 2\n1 3 6\n1 4 6\n1 5 6\n7\n3\n1\n1\n1\n7\n"
+  reason = partitioner.NoPlan.not_found.message()
+  with_tool(() => {
+    expect_plan(revision(input, "-c 10 --max-moves 1", "0 0 0 0 0 1"), "0 1 0 0 0 1", 8, 1)
+    expect revision(input, "-c 10 --max-moves 0", "0 0 0 0 0 1")
+      == refused(1, "found no plan: {reason}\nin the earlier plan, bay 0 holds 13 of 10")
   })
 }
 

@@ -12,7 +12,8 @@ import ./packing
 import ./plan { Plan }
 import ./rebalancing
 import ./refinement
-import ./terms { Terms, count_loads }
+import ./revising
+import ./terms { Terms, count_forced, count_loads, count_moves }
 import ./trading
 import ./wiring { is_valid }
 
@@ -24,7 +25,12 @@ const max_starts = 4
 const size_of_all_starts = 400_000
 
 // All but the last show that there's no plan. After `not_found` there may still be one.
-pub type NoPlan = part_too_heavy | total_too_heavy | fixed_too_heavy(Overload) | not_found
+pub type NoPlan =
+  | part_too_heavy
+  | total_too_heavy
+  | fixed_too_heavy(Overload)
+  | too_many_moves(forced: Int, limit: Int)
+  | not_found
 
 pub data Overload { bay: Int, load: Int, capacity: Int }
 
@@ -35,6 +41,7 @@ pub fn NoPlan.message(self) -> Text {
     :fixed_too_heavy(Overload { bay, load, capacity }) => {
       "the parts fixed in bay {bay} weigh {load}, over its capacity of {capacity}"
     }
+    :too_many_moves(forced, limit) => "fixed parts force {forced} moves, and the limit is {limit}"
     :not_found => "the parts didn't fit in any way that was tried, though there may be one"
   }
 }
@@ -55,11 +62,40 @@ pub fn partition(graph: Hypergraph, capacities: [Int], seed: u64, terms: Terms =
   claim if fails :not_found { graph.wiring().weights.sum() <= capacities.sum() }
 
   // It doesn't give up before its last resort.
-  claim if fails :not_found { packing.pack returned none }
+  claim if fails :not_found and terms.max_moves is none { packing.pack returned none }
 
   if obstacle(graph, capacities) is some(reason) { fail reason }
   if overloads(graph, capacities, terms.fixed).first() is some(overload) {
     fail NoPlan.fixed_too_heavy(overload)
+  }
+
+  if terms.earlier is some(earlier) and terms.max_moves is some(limit) {
+    forced = count_forced(earlier, terms.fixed)
+    if forced > limit { fail NoPlan.too_many_moves(forced, limit) }
+  }
+
+  kept = sound_earlier_plan(graph, capacities, terms)
+    else return audited_search(graph, capacities, seed, terms)
+  if terms.max_moves == 0 { return kept }
+  found = audited_search(graph, capacities, seed, terms) catch _ { return kept }
+  if found.cost < kept.cost { found } else { kept }
+}
+
+// Returns the earlier plan, if it places every part, fits, and agrees with the fixed parts.
+fn sound_earlier_plan(graph: Hypergraph, capacities: [Int], terms: Terms) -> Plan? {
+  earlier = try terms.earlier
+  if earlier.any(bay => bay is none) { return none }
+  bay_of = earlier.filter_map(bay => bay)
+  if terms.are_met_by(bay_of) { plan.audit(graph, capacities, bay_of) } else { none }
+}
+
+fn audited_search(graph: Hypergraph, capacities: [Int], seed: u64, terms: Terms) -> Plan {
+  claim if succeeds {
+    plan.is_true_account(result, graph.wiring(), capacities) and terms.allow(result.bay_of)
+  }
+
+  claim if fails {
+    fails :not_found and (terms.max_moves is not none or packing.pack returned none)
   }
 
   (bay_of, cost) = around_fixed_parts(graph, capacities, seed, terms)
@@ -76,16 +112,35 @@ fn around_fixed_parts(
   seed: u64,
   terms: Terms,
 ) -> (List<Bay>, Int) {
-  claim if fails { fails :not_found and packing.pack returned none }
+  claim if fails {
+    fails :not_found and (terms.max_moves is not none or packing.pack returned none)
+  }
 
   if terms.fixed.all(bay => bay is none) {
-    layout = from_scratch(graph, capacities, seed)
+    layout = arranged(graph, capacities, seed, terms)
     return (layout.assignment(), layout.cost)
   }
 
   rest = Anchored(graph, capacities, terms.fixed)
-  layout = from_scratch(rest.graph, rest.rooms, seed)
+  layout = arranged(rest.graph, rest.rooms, seed, rest.terms_left(terms))
   (rest.expand(layout.assignment()), layout.cost)
+}
+
+// A revision that finds nothing starts again from scratch, if that's within the limit on moves.
+fn arranged(graph: Hypergraph, capacities: [Int], seed: u64, terms: Terms) -> Layout {
+  claim if fails {
+    fails :not_found and (terms.max_moves is not none or packing.pack returned none)
+  }
+
+  earlier = terms.earlier else return from_scratch(graph, capacities, seed)
+  limit = terms.max_moves else graph.part_count()
+  if revising.revise(graph, capacities, seed, earlier, limit) is some(revised) { return revised }
+  fresh = from_scratch(graph, capacities, seed)
+  if terms.max_moves is some(most) and count_moves(earlier, fresh.assignment()) > most {
+    fail NoPlan.not_found
+  }
+
+  fresh
 }
 
 fn from_scratch(graph: Hypergraph, capacities: [Int], seed: u64) -> Layout {
@@ -95,7 +150,7 @@ fn from_scratch(graph: Hypergraph, capacities: [Int], seed: u64) -> Layout {
 }
 
 // The result may have overfull bays. A coarse level's often does, until its clusters come apart.
-fn search(graph: Hypergraph, capacities: [Int], seed: u64) -> Layout {
+pub fn search(graph: Hypergraph, capacities: [Int], seed: u64) -> Layout {
   claim result.has_true_loads(graph)
 
   enough = smallest_parts_per_bay * capacities.size
@@ -144,7 +199,7 @@ fn improved(graph: Hypergraph, capacities: [Int], seed: u64, take layout: Layout
 }
 
 // Tries ever blunter ways to get every bay within its capacity.
-fn made_to_fit(graph: Hypergraph, capacities: [Int], seed: u64, take layout: Layout) -> Layout {
+pub fn made_to_fit(graph: Hypergraph, capacities: [Int], seed: u64, take layout: Layout) -> Layout {
   proved require layout.has_true_loads(graph)
   claim if fails { fails :not_found and packing.pack returned none }
 

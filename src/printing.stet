@@ -3,7 +3,8 @@ import parallel
 import ./grammar { lines_of, numbers_in }
 import ./hypergraph { Bay, Hypergraph }
 import ./plan { Plan, is_true_account }
-import ./wiring { Wiring, cost_of, load_of, pin_count_of }
+import ./terms
+import ./wiring { Wiring, cost_of, load_of, moves_from, pin_count_of }
 
 const parts_per_piece = 65_536
 
@@ -57,9 +58,9 @@ fn format_piece(bays: [Bay], lines: [u64], longest: Size) -> List<u8> {
   text
 }
 
-pub fn summary(graph: Hypergraph, capacities: [Int], found: Plan) -> Text {
+pub fn summary(graph: Hypergraph, capacities: [Int], found: Plan, earlier: List<Bay?>?) -> Text {
   proved require graph.nets.is_packed(), is_true_account(found, graph.wiring(), capacities)
-  claim result == report_text(graph.wiring(), capacities, found.bay_of)
+  claim result == report_text(graph.wiring(), capacities, found.bay_of, earlier)
 
   var text = "parts {graph.part_count()}, nets {graph.net_count()}, pins {graph.pin_count()}\n"
   for bay, load in found.loads {
@@ -69,7 +70,12 @@ pub fn summary(graph: Hypergraph, capacities: [Int], found: Plan) -> Text {
     text.add("bay {bay} holds {load} of {capacities[bay]}\n")
   }
 
-  text + "wiring cost {found.cost}"
+  text.add("wiring cost {found.cost}")
+  if earlier is some(places) {
+    text.add("\nparts moved {terms.count_moves(places, found.bay_of)}")
+  }
+
+  text
 }
 
 // Line i has the bay of part i.
@@ -78,11 +84,22 @@ pub spec fn plan_text(bay_of: [Bay]) -> [u8] { bay_of.flat_map(bay => line_for(b
 spec fn line_for(bay: Int) -> [u8] { signed_decimal(bay) + ['\n'] }
 
 // Every figure is counted from the input and the plan.
-pub spec fn report_text(wiring: Wiring, capacities: [Int], bay_of: [Bay]) -> [u8] {
+pub spec fn report_text(
+  wiring: Wiring,
+  capacities: [Int],
+  bay_of: [Bay],
+  earlier: List<Bay?>?,
+) -> [u8] {
   counts_line(wiring)
     + load_lines(wiring, capacities, bay_of, capacities.size)
     + "wiring cost ".bytes
     + signed_decimal(cost_of(wiring.nets, bay_of))
+    + moves_line(earlier, bay_of)
+}
+
+spec fn moves_line(earlier: List<Bay?>?, bay_of: [Bay]) -> [u8] {
+  places = earlier else return []
+  "\nparts moved ".bytes + signed_decimal(moves_from(places, bay_of))
 }
 
 spec fn counts_line(wiring: Wiring) -> [u8] {

@@ -8,23 +8,26 @@ const parts_per_piece = 4096
 
 type Candidate { part: Part, loss_per_weight: F64 }
 
+// In a revision, taking a part out of its earlier bay counts as this much more wiring.
+pub data Toll { earlier: [Bay?], price: F64 }
+
 // It never adds to a bay beyond its capacity. It ends when no part of an overfull bay fits in any
 // other bay, so some may still be overfull.
-pub fn rebalance(graph: Hypergraph, capacities: [Int], edit layout: Layout) {
+pub fn rebalance(graph: Hypergraph, capacities: [Int], edit layout: Layout, toll: Toll? = none) {
   proved require layout.has_true_loads(graph)
   claim layout.has_true_loads(graph)
 
-  while not layout.fits(capacities) and move_out(graph, capacities, edit layout) {}
+  while not layout.fits(capacities) and move_out(graph, capacities, edit layout, toll) {}
 }
 
 // Tries each part of the overfull bays once. Returns whether any moved.
-fn move_out(graph: Hypergraph, capacities: [Int], edit layout: Layout) -> Bool {
+fn move_out(graph: Hypergraph, capacities: [Int], edit layout: Layout, toll: Toll?) -> Bool {
   proved require layout.has_true_loads(graph)
   claim layout.has_true_loads(graph)
 
   var rooms = Rooms(List.filled_by(capacities.size, bay => capacities[bay] - layout.loads[bay]))
   var gains = Gains(capacities.size), has_moved = false
-  for Candidate { part, .. } in rank_candidates(graph, capacities, layout, rooms) {
+  for Candidate { part, .. } in rank_candidates(graph, capacities, layout, rooms, toll) {
     (from, weight) = (layout.bay_of(part), graph.weights.of(part))
     if rooms.of(from) >= 0 { continue }
 
@@ -46,6 +49,7 @@ fn rank_candidates(
   capacities: [Int],
   layout: Layout,
   rooms: Rooms,
+  toll: Toll?,
 ) -> List<Candidate> {
   buffers = parallel.filled_by(graph.part_count().ceil_div(parts_per_piece), piece => {
     var gains = Gains(capacities.size), candidates = List<Candidate>()
@@ -54,7 +58,14 @@ fn rank_candidates(
       if rooms.of(layout.bay_of(part)) >= 0 or weight == 0 { continue }
       gains.estimate(graph, layout, part)
       to = destination(weight, gains, rooms) else continue
-      loss_per_weight = F64(-gains.of_moving_to(to)) / F64(weight)
+      (from, loss) = (layout.bay_of(part), F64(-gains.of_moving_to(to)))
+      loss_per_weight = if toll is some(Toll { earlier, price }) {
+        // Weight beyond the bay's excess saves no moves.
+        (loss + price * F64(Int(earlier[part] == from))) / F64(min(weight, -rooms.of(from)))
+      } else {
+        loss / F64(weight)
+      }
+
       candidates.push(Candidate { part: Part(part), loss_per_weight })
     }
 

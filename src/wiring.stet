@@ -25,6 +25,17 @@ pub spec fn agrees_with(places: [Bay?], bay_of: [Bay]) -> Bool {
   every part, place in places { place is not some(bay) or bay_of.get(part) == bay }
 }
 
+// A new part had no earlier bay, so it hasn't moved.
+pub spec fn moves_from(earlier: [Bay?], bay_of: [Bay]) -> Int {
+  range_list(0, earlier.size).count(part => earlier[part] is some(bay) and bay_of.get(part) != bay)
+}
+
+pub spec fn forced_moves(earlier: [Bay?], fixed: [Bay?]) -> Int {
+  range_list(0, earlier.size).count(part => {
+    part < fixed.size and earlier[part] is some(was) and fixed[part] is some(bay) and was != bay
+  })
+}
+
 pub spec fn placed_load(bay: Int, weights: [Int], places: [Bay?]) -> Int {
   range_list(0, places.size).sum(part => {
     if places[part] is some(home) and home == bay { weights.get(part) else 0 } else { 0 }

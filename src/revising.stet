@@ -1,0 +1,121 @@
+// Revises an earlier plan: it places the new parts, makes the plan fit, and then saves what wiring
+// it can with the moves that are left.
+import parallel
+import ./anchoring { Anchored }
+import ./draft { Draft }
+import ./hypergraph { Bay, Hypergraph }
+import ./layout { Layout }
+import ./partitioner
+import ./rebalancing { Toll }
+import ./refinement
+import ./trading
+
+// What a move is taken to cost in each try at fitting, in nets of average weight. The last is so
+// high that only the parts' weights count.
+const prices = [0.01, 0.25, 1.0, 4.0, 32.0, 1.0e13]
+
+// The result fits, and is within the limit on moves.
+pub fn revise(
+  graph: Hypergraph,
+  capacities: [Int],
+  seed: u64,
+  earlier: [Bay?],
+  limit: Int,
+) -> Layout? {
+  start = Layout(graph, capacities.size, with_new_parts(graph, capacities, seed, earlier))
+  fits = ways_to_fit(graph, capacities, earlier, limit, start)
+  drafts = parallel.map(fits, bay_of => cheapened(graph, capacities, seed, earlier, limit, bay_of))
+  (try drafts.min_by(draft => draft.rank())).layout
+}
+
+// Places the new parts as if all the others were fixed. The result may overfill some bays.
+fn with_new_parts(graph: Hypergraph, capacities: [Int], seed: u64, earlier: [Bay?]) -> List<Bay> {
+  if earlier.all(bay => bay is not none) { return earlier.filter_map(bay => bay) }
+
+  rest = Anchored(graph, capacities, earlier)
+  searched = partitioner.search(rest.graph, rest.rooms, seed)
+  bay_of = partitioner.made_to_fit(rest.graph, rest.rooms, seed, searched).assignment() catch _ {
+    with_bulky_parts(rest, capacities, searched.assignment())
+  }
+
+  rest.expand(bay_of)
+}
+
+// Old parts have to make way for a new one that no bay has room for. So such parts are dealt out,
+// from the heaviest down, to the roomiest bays that could hold them.
+fn with_bulky_parts(rest: Anchored, capacities: [Int], take bay_of: List<Bay>) -> List<Bay> {
+  (weights, most) = (rest.graph.weights.list(), rest.rooms.max() else 0)
+  var waiting = capacities.sorted_indexes((a, b) => a < b), open = Heap<(Int, Int)>()
+  for part in weights.sorted_indexes((a, b) => a > b) {
+    if weights[part] <= most { break }
+    while waiting.last() is some(bay) and capacities[bay] >= weights[part] {
+      open.push((rest.rooms[bay], Int(bay)), (a, b) => a > b)
+      waiting.pop()
+    }
+
+    (room, roomiest) = open.pop((a, b) => a > b) else continue
+    bay_of[part] = Bay(roomiest)
+    open.push((room - weights[part], roomiest), (a, b) => a > b)
+  }
+
+  bay_of
+}
+
+// Of the tries that fit within the limit, returns the cheapest and the one with the fewest moves.
+fn ways_to_fit(
+  graph: Hypergraph,
+  capacities: [Int],
+  earlier: [Bay?],
+  limit: Int,
+  start: Layout,
+) -> List<List<Bay>> {
+  proved require start.has_true_loads(graph)
+
+  if start.fits(capacities) { return [start.assignment()] }
+  tries = parallel
+    .filled_by(prices.size + 1, number => {
+      var layout = copy start
+
+      // One trade of heavy parts may do the work of many light ones, so the last try begins there.
+      if number == prices.size { trading.trade(graph, capacities, edit layout) }
+      toll = Toll { earlier, price: prices[min(number, prices.size - 1)] * mean_net_weight(graph) }
+      rebalancing.rebalance(graph, capacities, edit layout, toll)
+      if not layout.fits(capacities) {
+        trading.trade(graph, capacities, edit layout)
+        rebalancing.rebalance(graph, capacities, edit layout, toll)
+      }
+
+      Draft(layout, capacities, earlier)
+    })
+    .filter(draft => draft.layout.fits(capacities) and draft.moved <= limit)
+
+  cheapest = tries.find_min_by(draft => draft.rank()) else return []
+  fewest = tries.find_min_by(draft => (draft.moved, draft.layout.cost)) else return []
+  Set.of([cheapest, fewest]).map(index => tries[index].layout.assignment())
+}
+
+// It's never 0.
+fn mean_net_weight(graph: Hypergraph) -> F64 {
+  var total = 1
+  graph.nets.each((net, _) => { total += graph.nets.weight(net) })
+  F64(total) / F64(graph.net_count() + 1)
+}
+
+fn cheapened(
+  graph: Hypergraph,
+  capacities: [Int],
+  seed: u64,
+  earlier: [Bay?],
+  limit: Int,
+  bay_of: [Bay],
+) -> Draft {
+  // Refinement doesn't count its moves, so its work is dropped if it has made too many.
+  var layout = Layout(graph, capacities.size, bay_of)
+  refinement.refine(graph, capacities, seed, edit layout)
+  var draft = Draft(layout, capacities, earlier)
+  if draft.moved > limit {
+    draft = Draft(Layout(graph, capacities.size, bay_of), capacities, earlier)
+  }
+
+  draft
+}

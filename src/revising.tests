@@ -1,0 +1,55 @@
+import random
+import ./samples { Sketch, graph_of, plain_cost, plain_loads, random_bays, some_bays }
+import ./terms { Terms }
+
+fn plain_moves(earlier: [Bay?], bay_of: [Bay]) -> Int {
+  var count = 0
+  for part, bay in bay_of { count += Int(earlier[part] is some(was) and was != bay) }
+  count
+}
+
+test "a revision keeps to its terms, and with no limit succeeds if a fresh plan does" (
+  sketch: Sketch,
+  seed: u16,
+) {
+  graph = sketch.graph()
+  var rng = random.new(seed), earlier = some_bays(graph, 3, 1, seed + 1)
+  for edit bay in earlier {
+    if rng.below(5) == 0 { bay = none }
+  }
+
+  capacities = List.filled_by(3, _ => graph.total_weight() / 3 + rng.below(9))
+  fixed = some_bays(graph, 3, 8, seed + 2)
+  max_moves: Int? = if rng.below(3) == 0 { none } else { rng.below(8) }
+  found = partitioner.partition(graph, capacities, seed, Terms {
+    fixed,
+    earlier,
+    max_moves,
+  }) catch _ {
+    _ = partitioner.partition(graph, capacities, seed, Terms { fixed }) catch _ { return }
+    expect max_moves is not none
+    return
+  }
+
+  for part, bay in fixed { expect bay is none or bay == found.bay_of[part] }
+  for bay, load in plain_loads(graph, found.bay_of, 3) { expect load <= capacities[bay] }
+  expect max_moves is not some(limit) or plain_moves(earlier, found.bay_of) <= limit
+}
+
+test "a sound plan gets cheaper, or stays as it is" (sketch: Sketch, seed: u16) {
+  graph = sketch.graph()
+  before = random_bays(graph, 3, seed)
+  capacities = plain_loads(graph, before, 3).map(load => load + seed % 7)
+  earlier = List.filled_by<Bay?>(before.size, part => before[part])
+  fixed = List.filled_by<Bay?>(before.size, part => if part % 5 == 4 { before[part] } else { none })
+  terms = Terms { fixed, earlier, max_moves: each(0, 2, 1000) }
+  after = partitioner.partition(graph, capacities, seed, terms).bay_of
+  expect after == before or plain_cost(graph, after) < plain_cost(graph, before)
+}
+
+test "scarce moves go to a trade, or make way for a bulky new part" {
+  graph = graph_of([9, 1, 1, 1, 1, 5], [])
+  expect revise(graph, [9, 9], 1, [0, 0, 0, 0, 0, 1], 2)?.assignment() == [1, 0, 0, 0, 0, 0]
+  bulky = graph_of([2, 2, 2, 2, 2, 6], [(9, [0, 5])])
+  expect revise(bulky, [8, 8], 1, [0, 0, 0, 1, 1, none], 1)?.bay_of(5) == 1
+}
