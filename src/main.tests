@@ -122,6 +122,13 @@ test "an earlier plan is costed, and kept unless a cheaper one is found" with sc
   })
 }
 
+test "a scarce move goes to the largest saving" with scenarios {
+  input = "4 6 11\n20 1 2\n20 4 5\n3 3 4\n7 6 1\n5\n1\n1\n5\n1\n1\n"
+  with_tool(() => {
+    expect_plan(revision(input, "-c 8 --max-moves 1", "0 0 0 1 1 1"), "0 0 0 1 1 0", 3, 1)
+  })
+}
+
 test "a forced move counts, and placing a new part doesn't" with scenarios {
   input = "5 6 11\n9 1 2 3\n9 4 5\n2 3 4\n5 1 3\n4 6 1\n2\n2\n2\n2\n2\n2\n"
   (earlier, fixed) = ("0 0 0 1 1 -1", "-1 -1 1 -1 -1 -1")

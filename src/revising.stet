@@ -8,6 +8,7 @@ import ./layout { Layout }
 import ./partitioner
 import ./rebalancing { Toll }
 import ./refinement
+import ./saving
 import ./trading
 
 // What a move is taken to cost in each try at fitting, in nets of average weight. The last is so
@@ -24,8 +25,18 @@ pub fn revise(
 ) -> Layout? {
   start = Layout(graph, capacities.size, with_new_parts(graph, capacities, seed, earlier))
   fits = ways_to_fit(graph, capacities, earlier, limit, start)
-  drafts = parallel.map(fits, bay_of => cheapened(graph, capacities, seed, earlier, limit, bay_of))
-  (try drafts.min_by(draft => draft.rank())).layout
+
+  // Refinement finds savings faster, but doesn't count its moves. So each way to fit is tried both
+  // with it and without.
+  drafts = parallel.filled_by(2 * fits.size, number => {
+    var layout = Layout(graph, capacities.size, fits[number / 2])
+    if number % 2 == 1 { refinement.refine(graph, capacities, seed, edit layout) }
+    var draft = Draft(layout, capacities, earlier)
+    saving.save(graph, earlier, limit, edit draft)
+    draft
+  })
+
+  (try drafts.filter(draft => draft.moved <= limit).min_by(draft => draft.rank())).layout
 }
 
 // Places the new parts as if all the others were fixed. The result may overfill some bays.
@@ -99,23 +110,4 @@ fn mean_net_weight(graph: Hypergraph) -> F64 {
   var total = 1
   graph.nets.each((net, _) => { total += graph.nets.weight(net) })
   F64(total) / F64(graph.net_count() + 1)
-}
-
-fn cheapened(
-  graph: Hypergraph,
-  capacities: [Int],
-  seed: u64,
-  earlier: [Bay?],
-  limit: Int,
-  bay_of: [Bay],
-) -> Draft {
-  // Refinement doesn't count its moves, so its work is dropped if it has made too many.
-  var layout = Layout(graph, capacities.size, bay_of)
-  refinement.refine(graph, capacities, seed, edit layout)
-  var draft = Draft(layout, capacities, earlier)
-  if draft.moved > limit {
-    draft = Draft(Layout(graph, capacities.size, bay_of), capacities, earlier)
-  }
-
-  draft
 }

@@ -1,4 +1,5 @@
 import random
+import ./aircraft
 import ./samples { Sketch, graph_of, plain_cost, plain_loads, random_bays, some_bays }
 import ./terms { Terms }
 
@@ -52,4 +53,40 @@ test "scarce moves go to a trade, or make way for a bulky new part" {
   expect revise(graph, [9, 9], 1, [0, 0, 0, 0, 0, 1], 2)?.assignment() == [1, 0, 0, 0, 0, 0]
   bulky = graph_of([2, 2, 2, 2, 2, 6], [(9, [0, 5])])
   expect revise(bulky, [8, 8], 1, [0, 0, 0, 1, 1, none], 1)?.bay_of(5) == 1
+}
+
+// Tries every assignment, and returns the lowest cost of those that fit and are within the limit.
+fn best_cost(graph: Hypergraph, capacities: [Int], earlier: [Bay?], limit: Int) -> Int? {
+  count = capacities.size
+  var costs = List<Int>()
+  for code in 0..count.pow(graph.part_count()) {
+    bay_of = List.filled_by(graph.part_count(), part => Bay(code / count.pow(part) % count))
+    if plain_moves(earlier, bay_of) > limit { continue }
+    loads = plain_loads(graph, bay_of, count)
+    if every bay in 0..count { loads[bay] <= capacities[bay] } {
+      costs.push(plain_cost(graph, bay_of))
+    }
+  }
+
+  costs.min()
+}
+
+test "on tiny, tight inputs, it's close to trying every assignment" {
+  limit = each(0, 1, 2, 4)
+  var possible = 0, found = 0, best_total = 0, found_total = 0
+  for seed in 0..100 {
+    (graph, count) = (aircraft.generate(7, u64(seed)), 2 + seed % 2)
+    capacities = List.filled(count, partitioner.even_capacity(graph.total_weight(), count, 15))
+    var earlier = some_bays(graph, count, 1, seed)
+    if seed % 3 == 0 { earlier[0] = none }
+    best = best_cost(graph, capacities, earlier, limit) else continue
+    possible += 1
+    terms = Terms { earlier, max_moves: limit }
+    found_total += partitioner.partition(graph, capacities, 1, terms).cost catch _ { continue }
+    found += 1
+    best_total += best
+  }
+
+  expect possible >= 10 and found >= possible * 95 / 100
+  expect best_total <= found_total <= best_total * 105 / 100
 }
