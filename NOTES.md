@@ -31,3 +31,5 @@ None.
   mistake in either is reported before any reason that there's no plan.
 - A bay's load "in the earlier plan" is what the parts that that plan put there weigh today. It
   leaves out new parts, and takes no account of `--fixed`.
+- A revision stays near the earlier plan. It takes a plan from scratch, which moves most parts, only
+  if the limit on moves allows that, and it found no other or its own costs over a quarter more.

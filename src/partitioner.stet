@@ -126,7 +126,8 @@ fn around_fixed_parts(
   (rest.expand(layout.assignment()), layout.cost)
 }
 
-// A revision that finds nothing starts again from scratch, if that's within the limit on moves.
+// A revision that finds nothing, or stays near a poor plan, gives way to a plan from scratch if
+// that's within the limit on moves.
 fn arranged(graph: Hypergraph, capacities: [Int], seed: u64, terms: Terms) -> Layout {
   claim if fails {
     fails :not_found and (terms.max_moves is not none or packing.pack returned none)
@@ -134,13 +135,20 @@ fn arranged(graph: Hypergraph, capacities: [Int], seed: u64, terms: Terms) -> La
 
   earlier = terms.earlier else return from_scratch(graph, capacities, seed)
   limit = terms.max_moves else graph.part_count()
-  if revising.revise(graph, capacities, seed, earlier, limit) is some(revised) { return revised }
-  fresh = from_scratch(graph, capacities, seed)
-  if terms.max_moves is some(most) and count_moves(earlier, fresh.assignment()) > most {
-    fail NoPlan.not_found
+  revised = revising.revise(graph, capacities, seed, earlier, limit) else {
+    fresh = from_scratch(graph, capacities, seed)
+    if terms.max_moves is some(most) and count_moves(earlier, fresh.assignment()) > most {
+      fail NoPlan.not_found
+    }
+
+    return fresh
   }
 
-  fresh
+  // A plan from scratch moves most of the parts, which only a large saving is worth.
+  if limit < graph.part_count() / 2 { return revised }
+  fresh = from_scratch(graph, capacities, seed) catch _ { return revised }
+  is_far_cheaper = revised.cost - fresh.cost > fresh.cost / 4
+  if is_far_cheaper and count_moves(earlier, fresh.assignment()) <= limit { fresh } else { revised }
 }
 
 fn from_scratch(graph: Hypergraph, capacities: [Int], seed: u64) -> Layout {

@@ -55,6 +55,19 @@ test "scarce moves go to a trade, or make way for a bulky new part" {
   expect revise(bulky, [8, 8], 1, [0, 0, 0, 1, 1, none], 1)?.bay_of(5) == 1
 }
 
+test "with no limit, a good plan changes little, and a poor one is replaced" {
+  set_time_limit(120s)
+  graph = aircraft.generate(1000, 1)
+  capacities = List.filled(4, partitioner.even_capacity(graph.total_weight(), 4, 3))
+  good = partitioner.partition(graph, capacities, 2)
+  earlier = List.filled_by<Bay?>(1000, part => good.bay_of[part])
+  revised = partitioner.partition(graph, capacities, 1, Terms { earlier })
+  expect revised.cost <= good.cost and plain_moves(earlier, revised.bay_of) <= 100
+
+  poor = Terms { earlier: some_bays(graph, each(1, 4), 1, 1) }
+  expect partitioner.partition(graph, capacities, 2, poor).cost <= good.cost * 125 / 100
+}
+
 // Tries every assignment, and returns the lowest cost of those that fit and are within the limit.
 fn best_cost(graph: Hypergraph, capacities: [Int], earlier: [Bay?], limit: Int) -> Int? {
   count = capacities.size
