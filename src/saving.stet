@@ -9,6 +9,9 @@ import ./layout { Gains, largest_small_net }
 const max_rounds = 12
 const negligible_share = 100
 
+// In a poor plan nearly every part has a lead, which makes each round slow, so it gets fewer.
+const max_leads = 1_500_000
+
 const longest_chain = 12
 const parts_per_piece = 4096
 
@@ -42,9 +45,13 @@ pub fn save(graph: Hypergraph, earlier: [Bay?], limit: Int, edit draft: Draft) {
   claim draft.layout.has_true_loads(graph)
 
   first_cost = draft.layout.cost
+  var lead_count = 0
   for _ in 0..max_rounds {
     (cost, moved) = draft.rank()
-    save_once(graph, earlier, max(limit, draft.moved), edit draft)
+    found = survey(graph, earlier, draft)
+    lead_count += found.leads.size
+    take_offers(graph, earlier, max(limit, moved), found, edit draft)
+    if lead_count > max_leads { break }
     if cost - draft.layout.cost <= (first_cost - cost) / negligible_share
         and moved - draft.moved <= moved / negligible_share {
       break
@@ -52,11 +59,16 @@ pub fn save(graph: Hypergraph, earlier: [Bay?], limit: Int, edit draft: Draft) {
   }
 }
 
-fn save_once(graph: Hypergraph, earlier: [Bay?], limit: Int, edit draft: Draft) {
+fn take_offers(
+  graph: Hypergraph,
+  earlier: [Bay?],
+  limit: Int,
+  take found: Survey,
+  edit draft: Draft,
+) {
   proved require draft.layout.has_true_loads(graph)
   claim draft.layout.has_true_loads(graph)
 
-  found = survey(graph, earlier, draft)
   var round = Round(earlier, limit, draft, found), offers = take found.offers
   var leads = take found.leads
   leads.sort_by_int(((pull, _)) => -pull)
