@@ -5,7 +5,7 @@ fail() {
   exit 1
 }
 
-# An optimized build takes two seconds at most for any run here. The limit leaves room for a slow
+# An optimized build takes a few seconds at most for any run here. The limit leaves room for a slow
 # machine, or for the quick build that's tested without --thorough.
 bays() {
   timeout 30 "$PROGRAM" "$@"
