@@ -118,6 +118,7 @@ fn run_partition(options: Partition) {
   }
 
   claim before read_hypergraph(given) { given == options }
+  claim before read_terms(given, _) { given == options }
   claim read_hypergraph.calls.size <= 1
     and partitioner.partition.calls.size <= 1
     and write.calls.size <= 1
@@ -246,6 +247,25 @@ fn scan_piece(file: io.File, from: Int, to: Int) -> Piece {
 
 fn read_terms(options: Partition, part_count: Int) -> Terms {
   claim never uses files except [files.read]
+
+  // Each option reaches the search, and the two files aren't mixed up.
+  claim if succeeds {
+    result.max_moves == options.max_moves
+      and (result.earlier is none) == (options.from is none)
+      and (options.fixed is not none or result.fixed.is_empty())
+  }
+
+  claim if succeeds and options.fixed is some(file) {
+    any read_places(_, _, path, _) returned places {
+      path == file.path() and result.fixed == places
+    }
+  }
+
+  claim if succeeds and options.from is some(file) {
+    any read_places(_, _, path, _) returned places {
+      path == file.path() and result.earlier == places
+    }
+  }
 
   var terms = Terms { max_moves: options.max_moves.map(count => Int(count)) }
   if options.fixed is some(file) {

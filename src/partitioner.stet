@@ -15,7 +15,7 @@ import ./refinement
 import ./revising
 import ./terms { Terms, count_forced, count_loads, count_moves }
 import ./trading
-import ./wiring { is_valid }
+import ./wiring { agrees_with, cost_of, forced_moves, is_valid, load_of, placed_load }
 
 // Coarsening stops at this size.
 const smallest_parts_per_bay = 160
@@ -61,8 +61,60 @@ pub fn partition(graph: Hypergraph, capacities: [Int], seed: u64, terms: Terms =
   claim if fails :total_too_heavy { graph.wiring().weights.sum() > capacities.sum() }
   claim if fails :not_found { graph.wiring().weights.sum() <= capacities.sum() }
 
+  // Each later reason is given only if none before it applies.
+  spec weights = graph.wiring().weights
+  claim if fails :fixed_too_heavy(Overload { bay, load, capacity }) {
+    weights.sum() <= capacities.sum()
+      and capacities.get(bay) == capacity
+      and load == placed_load(bay, weights, terms.fixed)
+      and load > capacity
+      and have_room(weights, capacities[..bay], terms.fixed)
+  }
+
+  claim if fails :too_many_moves(forced, limit) {
+    weights.sum() <= capacities.sum()
+      and have_room(weights, capacities, terms.fixed)
+      and terms.earlier is some(earlier)
+      and terms.max_moves == limit
+      and forced == forced_moves(earlier, terms.fixed)
+      and forced > limit
+  }
+
+  claim if fails :not_found {
+    have_room(weights, capacities, terms.fixed)
+      and (terms.earlier is not some(earlier)
+        or terms.max_moves is not some(limit)
+        or forced_moves(earlier, terms.fixed) <= limit)
+  }
+
+  // A sound earlier plan is never refused, and is only changed for a cheaper one.
+  claim every before: List<Bay> {
+    if terms.has_sound_plan(before, weights, capacities) {
+      succeeds and (result.bay_of == before or result.cost < cost_of(graph.wiring().nets, before))
+    }
+  }
+
   // It doesn't give up before its last resort.
   claim if fails :not_found and terms.max_moves is none { packing.pack returned none }
+
+  // Nobody is told that the fixed parts leave no plan when there is one.
+  claim if fails :fixed_too_heavy(_) or fails :too_many_moves(_, _) {
+    every bay_of: List<Bay> {
+      not (is_valid(weights, capacities, bay_of) and terms.allow(bay_of))
+    }
+  }
+
+  prove every bay_of: List<Bay> {
+    if is_valid(weights, capacities, bay_of) and agrees_with(terms.fixed, bay_of) {
+      have_room(weights, capacities, terms.fixed)
+    }
+  } by {
+    prove every bay in 0..capacities.size {
+      placed_load(bay, weights, terms.fixed) <= load_of(bay, weights, bay_of)
+    } by {
+      wiring.placed_parts_weigh_no_more(bay, weights, terms.fixed, bay_of)
+    }
+  }
 
   if obstacle(graph, capacities) is some(reason) { fail reason }
   if overloads(graph, capacities, terms.fixed).first() is some(overload) {
@@ -83,6 +135,16 @@ pub fn partition(graph: Hypergraph, capacities: [Int], seed: u64, terms: Terms =
 
 // Returns the earlier plan, if it places every part, fits, and agrees with the fixed parts.
 fn sound_earlier_plan(graph: Hypergraph, capacities: [Int], terms: Terms) -> Plan? {
+  claim if result is some(kept) {
+    plan.is_true_account(kept, graph.wiring(), capacities) and terms.allow(kept.bay_of)
+  }
+
+  claim every before: List<Bay> {
+    if terms.has_sound_plan(before, graph.wiring().weights, capacities) {
+      result is some(kept) and kept.bay_of == before
+    }
+  }
+
   earlier = try terms.earlier
   if earlier.any(bay => bay is none) { return none }
   bay_of = earlier.filter_map(bay => bay)
@@ -272,6 +334,15 @@ fn obstacle(graph: Hypergraph, capacities: [Int]) -> NoPlan? {
 
 // Returns the bays that are overfilled by the parts that have a place, in order.
 pub fn overloads(graph: Hypergraph, capacities: [Int], places: [Bay?]) -> List<Overload> {
+  spec weights = graph.wiring().weights
+  claim result.is_empty() == have_room(weights, capacities, places)
+  claim if result.first() is some(Overload { bay, load, capacity }) {
+    capacities.get(bay) == capacity
+      and load == placed_load(bay, weights, places)
+      and load > capacity
+      and have_room(weights, capacities[..bay], places)
+  }
+
   var found = List<Overload>()
   for bay, load in count_loads(graph.weights, places, capacities.size) {
     if load > capacities[bay] {
@@ -280,6 +351,10 @@ pub fn overloads(graph: Hypergraph, capacities: [Int], places: [Bay?]) -> List<O
   }
 
   found
+}
+
+spec fn have_room(weights: [Int], capacities: [Int], places: [Bay?]) -> Bool {
+  every bay, capacity in capacities { placed_load(bay, weights, places) <= capacity }
 }
 
 spec fn has_too_heavy_part(weights: [Int], capacities: [Int]) -> Bool {

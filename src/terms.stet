@@ -1,7 +1,7 @@
 // What a plan has to honor, besides the capacities.
 import ./hypergraph { Bay }
 import ./weights { Weights }
-import ./wiring { agrees_with, forced_moves, moves_from, placed_load }
+import ./wiring { agrees_with, forced_moves, is_valid, moves_from, placed_load }
 
 // `fixed` has an item for each part, or else is empty. `earlier` is the plan to revise.
 pub data Terms { fixed: List<Bay?> = [], earlier: List<Bay?>? = none, max_moves: Int? = none }
@@ -23,6 +23,16 @@ pub spec fn Terms.allow(self, bay_of: [Bay]) -> Bool {
     and (@earlier is not some(earlier)
       or @max_moves is not some(limit)
       or moves_from(earlier, bay_of) <= limit)
+}
+
+// The earlier plan is `before`, which places every part, fits, and agrees with the fixed parts.
+pub spec fn Terms.has_sound_plan(self, before: [Bay], weights: [Int], capacities: [Int]) -> Bool {
+  @earlier is some(earlier)
+    and earlier.size == before.size
+    and (every part, bay in before { earlier[part] == bay })
+    and is_valid(weights, capacities, before)
+    and agrees_with(@fixed, before)
+    and (@max_moves else 0) >= 0
 }
 
 pub fn count_moves(earlier: [Bay?], bay_of: [Bay]) -> Int {

@@ -95,3 +95,17 @@ pub proof fn valid_plans_need_room(weights: [Int], capacities: [Int], bay_of: [B
 
   loads_add_up(weights, capacities.size, bay_of)
 }
+
+// The parts that are fixed in a bay are among those that any plan which honors them puts there.
+pub proof fn placed_parts_weigh_no_more(bay: Int, weights: [Int], places: [Bay?], bay_of: [Bay]) {
+  require agrees_with(places, bay_of), every weight in weights { weight >= 0 }
+  decreases places.size + weights.size
+  claim placed_load(bay, weights, places) <= load_of(bay, weights, bay_of)
+
+  if places.size > weights.size {
+    placed_parts_weigh_no_more(bay, weights, places[..places.size - 1], bay_of)
+  } else if weights.size > 0 {
+    last = weights.size - 1
+    placed_parts_weigh_no_more(bay, weights[..last], places[..min(places.size, last)], bay_of)
+  }
+}
