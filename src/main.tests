@@ -151,6 +151,18 @@ test "fitting comes first, and an overfull bay is named if it can't be relieved"
   })
 }
 
+test "only the last reason lists the overfull bays, all of them and in order" with scenarios {
+  lines = "in the earlier plan, bay 0 holds 4 of 2\nin the earlier plan, bay 2 holds 4 of 3"
+  command = "partition in -k 3 --from old --max-moves 1"
+  with_tool(() => {
+    write_file("old", "2\n2\n-1\n0\n0\n")
+    expect run_command("{command} -c 2 -c 9 -c 3")
+      == refused(1, "found no plan: {partitioner.NoPlan.not_found.message()}\n{lines}")
+    expect run_command("{command} -c 3")
+      == refused(1, "found no plan: the parts weigh more than all of the bays can hold")
+  })
+}
+
 // An input as its author thinks of it. Each net is its weight and its parts, numbered from 1.
 type Given { weights: List<Int>, nets: List<(Int, List<Int>)>, code: Int }
 

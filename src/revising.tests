@@ -37,6 +37,20 @@ test "a revision keeps to its terms, and with no limit succeeds if a fresh plan 
   expect max_moves is not some(limit) or plain_moves(earlier, found.bay_of) <= limit
 }
 
+test "large nets and huge weights are revised within their terms too" {
+  set_time_limit(120s)
+  seed = each(0..4)
+  graph = samples.tangle(80, seed)
+  capacities = List.filled(3, partitioner.even_capacity(graph.total_weight(), 3, 10))
+  var earlier = some_bays(graph, 3, 1, seed)
+  earlier[..8].fill(none)
+  fixed = some_bays(graph, 3, 10, seed + 1)
+  found = partitioner.partition(graph, capacities, 1, Terms { fixed, earlier, max_moves: 20 })
+  for part, bay in fixed { expect bay is none or bay == found.bay_of[part] }
+  for bay, load in plain_loads(graph, found.bay_of, 3) { expect load <= capacities[bay] }
+  expect found.cost == plain_cost(graph, found.bay_of) and plain_moves(earlier, found.bay_of) <= 20
+}
+
 test "a sound plan gets cheaper, or stays as it is" (sketch: Sketch, seed: u16) {
   graph = sketch.graph()
   before = random_bays(graph, 3, seed)
