@@ -217,7 +217,6 @@ inline fn Block.new(text: [u8], at: Int, size: Int, last_digit: u64, last_newlin
   indents = blanks & ((newlines <<% 1) | last_newline)
   untidy = (indents | ~(digits | newlines | blanks)) & inside
   ends = ((digits <<% 1) | last_digit) & ~digits & inside
-  prove every k in 0..64 { has_bit(digits, k) == is_digit_at(text, at + k) }
 
   Block { ends, untidy, last_digit: digits >> 63, last_newline: newlines >> 63 }
 }

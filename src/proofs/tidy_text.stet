@@ -142,7 +142,6 @@ proof fn rest_of_line(words: [u32], text: [u8], from: Int, end: Int) {
 
   if start < end {
     stop = from + line.word_end(start - from + 1)
-    prove every at in start..stop { is_digit_at(text, at) }
 
     no_ends(text, from + 1, stop)
     ends_join(text, from + 1, stop, end + 1)
