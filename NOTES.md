@@ -1,7 +1,10 @@
 # Notes
 
 ## Open questions
-None.
+- What should `--in-order` do where the new numbers would break rule 3, 7 or 8? The ticket doesn't
+  say, but a bay's number also picks its capacity, and is what `--fixed` and `--from` refer to. For
+  now those rules win: I get the plan that I'd get without the option, and a line that says so. It
+  could order just the bays that are free to swap numbers, or refuse.
 
 ## Rules that must always hold
 1. My colleague gets exactly my plan from the same input, options and seed, on any number of threads.
@@ -16,6 +19,8 @@ None.
 8. Revising a complete plan that fits and agrees with my fixed parts never fails, and moves nothing
    unless the wiring gets cheaper.
 9. A seed keeps its plan from release to release.
+10. `--in-order` never changes which parts share a bay, or the wiring cost.
+11. Each load in the report is that of the parts that my plan puts in the bay with that number.
 
 ## Other rules
 - A bay may be left empty. Fewer bays need less wiring, so spare capacity isn't spread evenly.
@@ -33,3 +38,7 @@ None.
   leaves out new parts, and takes no account of `--fixed`.
 - A revision stays near the earlier plan. It takes a plan from scratch, which moves most parts, only
   if the limit on moves allows that, and it found no other or its own costs over a quarter more.
+- `--in-order` numbers the bays by their first parts, with empty bays last, unless that would break
+  rule 3, 7 or 8. Then no number changes, and the exit code is still 0.
+- Capacities stay with their numbers under `--in-order`, and a part whose bay gets a new number has
+  moved. So a revision that's put in order may report many moves, though never more than the limit.
