@@ -7,6 +7,7 @@ import ./aircraft
 import ./grammar { wiring_in }
 import ./hmetis { piece_size }
 import ./hypergraph { Bay, Hypergraph }
+import ./numbering
 import ./partitioner
 import ./placements
 import ./printing { plan_text, report_text }
@@ -35,6 +36,7 @@ data Partition {
   fixed: cli.File?,            // the bay that each part must be in, or -1 for a free part
   from: cli.File?,             // an earlier plan to start from, with -1 for a new part
   max_moves: MoveCount?,       // the most parts that may leave their earlier bays
+  in_order: Bool,              // number the bays in the order of their first parts
   seed: u64 = 1,               // the same input and seed give the same plan
   threads: ThreadCount?,       // use at most this many threads
   out: cli.File?,              // where to write the plan, if not to standard output
@@ -98,12 +100,13 @@ fn run_partition(options: Partition) {
   // The plan that's written is valid for the input that was read, and for the options' capacities.
   claim before write(out, pieces) {
     last read_hypergraph returned graph
-      and last partitioner.partition(_, capacities, seed, used) returned found
+      and last partitioner.partition(_, capacities, seed, used, in_order) returned found
       and last read_terms returned given
       and used == given
       and used.allow(found.bay_of)
       and out == options.out
       and seed == options.seed
+      and in_order == options.in_order
       and options.asks_for(capacities, graph.wiring())
       and is_valid(graph.wiring().weights, capacities, found.bay_of)
       and pieces.flat_map(piece => piece) == plan_text(found.bay_of)
@@ -113,7 +116,7 @@ fn run_partition(options: Partition) {
   claim before write_report(report) {
     write returned _
       and last read_hypergraph returned graph
-      and last partitioner.partition(_, capacities, _, used) returned found
+      and last partitioner.partition(_, capacities, _, used, _) returned found
       and report == report_text(graph.wiring(), capacities, found.bay_of, used.earlier)
   }
 
@@ -131,11 +134,17 @@ fn run_partition(options: Partition) {
   graph = read_hypergraph(options)
   capacities = options.capacities_for(graph)
   terms = read_terms(options, graph.part_count())
-  found = partitioner.partition(graph, capacities, options.seed, terms) catch reason {
+  found = partitioner.partition(
+    graph, capacities, options.seed, terms, options.in_order,
+  ) catch reason {
     fail refusal(reason, graph, capacities, terms)
   }
 
   write(options.out, printing.format_assignment(found.bay_of, capacities.size))
+  if options.in_order and numbering.in_order(found.bay_of, capacities.size) != found.bay_of {
+    Log.line("bays: not put in order, as that would overfill a bay or move parts that must stay")
+  }
+
   write_report(printing.summary(graph, capacities, found, terms.earlier))
 }
 

@@ -163,6 +163,88 @@ test "only the last reason lists the overfull bays, all of them and in order" wi
   })
 }
 
+fn expect_in_order(options: Str, input: Str, bays: Str, report_line: Str) {
+  result = run_command("partition {options} --in-order", input: input)
+  expect result.exit_code == 0 and result.stdout.lines().join(" ") == bays
+  expect result.stderr.starts_with("parts ") and result.stderr.lines().has(report_line)
+}
+
+test "--in-order numbers the bays by their first parts, in the plan and the report" with scenarios {
+  three_pairs = "5 6 11\n9 1 3\n9 2 5\n9 4 6\n1 3 5\n2 5 6\n3\n4\n3\n2\n3\n3\n"
+  four_pairs = "4 8\n1 8\n2 3\n4 7\n5 6\n"
+  with_tool(() => {
+    plain = run_command("partition -k 2 -c 6 --seed 2", input: five_parts)
+    expect plain.stdout == "1\n1\n1\n0\n0\n" and plain.stderr.contains("bay 0 holds 4 of 6")
+    expect_in_order("-k 2 -c 6 --seed 2", five_parts, "0 0 0 1 1", "bay 0 holds 6 of 6")
+    expect_in_order("-k 3 -c 7 --seed 1", three_pairs, "0 1 0 2 1 2", "bay 2 holds 5 of 7")
+    expect_in_order("-k 4 --slack 0 --seed 1", four_pairs, "0 1 1 2 3 3 2 0", "wiring cost 0")
+    expect run_command("partition --in-order in -k 2 -c 6 --seed 2 -o old").stderr
+      == "parts 5, nets 4, pins 9\nbay 0 holds 6 of 6\nbay 1 holds 4 of 6\nwiring cost 2\n"
+    expect read_file("old") == "0\n0\n0\n1\n1\n"
+    expect run_command("partition -k 2 -c 4 --in-order", input: five_parts)
+      == refused(1, "found no plan: the parts weigh more than all of the bays can hold")
+    expect run_command("partition --help").stdout.contains("--in-order")
+  })
+}
+
+test "empty bays come last, and weightless and unwired parts count" with scenarios {
+  two_pairs = "3 4 11\n9 1 4\n9 2 3\n1 1 2\n2\n3\n3\n3\n"
+  weightless = "3 4 11\n9 1 4\n9 2 3\n1 3 4\n0\n3\n3\n5\n"
+  with_tool(() => {
+    expect_in_order("-k 4 -c 6 --seed 1", two_pairs, "0 1 1 0", "bay 3 holds 0 of 6")
+    expect_in_order("-k 2 -c 6 -c 6 --seed 1", weightless, "0 1 1 0", "bay 0 holds 5 of 6")
+    expect_in_order("-k 2 -c 5 --seed 1", "1 3 10\n2 3\n4\n2\n3\n", "0 1 1", "bay 1 holds 5 of 5")
+    expect_in_order("-k 2", "0 0", "", "wiring cost 0")
+  })
+}
+
+const not_in_order =
+  "bays: not put in order, as that would overfill a bay or move parts that must stay\n"
+
+// Expects `--in-order` to change nothing in a plan for the five parts, and to say so.
+fn expect_numbers_kept(options: Str, bays: Str) {
+  plain = run_command("partition in {options}")
+  expect plain.exit_code == 0 and plain.stdout.lines().join(" ") == bays
+  expect run_command("partition in {options} --in-order")
+    == CommandResult { ..plain, stderr: not_in_order + plain.stderr }
+}
+
+test "unequal bays are put in order just if their parts still fit" with scenarios {
+  with_tool(() => {
+    expect_numbers_kept("-k 2 -c 4 -c 6", "1 1 1 0 0")
+    expect run_command("partition in -k 2 -c 6 -c 7 --seed 2").stdout == "1\n1\n1\n0\n0\n"
+    expect_in_order("-k 2 -c 6 -c 7 --seed 2", five_parts, "0 0 0 1 1", "bay 1 holds 4 of 7")
+  })
+}
+
+test "bays are put in order just if no fixed part leaves its bay" with scenarios {
+  with_tool(() => {
+    write_file("fixed", "1\n-1\n-1\n-1\n-1\n")
+    expect_numbers_kept("-k 2 -c 6 --fixed fixed", "1 1 1 0 0")
+    write_file("fixed", "-1\n-1\n-1\n1\n-1\n")
+    options = "-k 3 -c 6 -c 4 -c 7 --fixed fixed"
+    expect run_command("partition in {options}").stdout == "2\n2\n2\n1\n1\n"
+    expect_in_order(options, five_parts, "0 0 0 1 1", "bay 2 holds 0 of 7")
+  })
+}
+
+test "new numbers count as moves, which need a saving and stay within the limit" with scenarios {
+  with_tool(() => {
+    write_file("old", "1\n1\n1\n0\n0\n")
+    for limit in ["", " --max-moves 0", " --max-moves 5"] {
+      expect_numbers_kept("-k 2 -c 6 --from old{limit}", "1 1 1 0 0")
+    }
+
+    write_file("old", "1\n1\n0\n0\n0\n")
+    expect_numbers_kept("-k 2 -c 6 --from old --max-moves 3", "1 1 1 0 0")
+    options = "-c 6 --in-order"
+    expect_plan(revision(five_parts, "{options} --max-moves 4", "1 1 0 0 0"), "0 0 0 1 1", 2, 4)
+    expect_plan(revision(five_parts, options, "1 1 1 0 -1"), "0 0 0 1 1", 2, 4)
+    write_file("old", "0\n0\n0\n1\n1\n")
+    expect_in_order("-k 2 -c 6 --from old", five_parts, "0 0 0 1 1", "parts moved 0")
+  })
+}
+
 // An input as its author thinks of it. Each net is its weight and its parts, numbered from 1.
 type Given { weights: List<Int>, nets: List<(Int, List<Int>)>, code: Int }
 
@@ -223,9 +305,15 @@ test "the printed plan fits, and its report is a fresh count over what was given
   capacities = List.filled_by(count, bay => least + bay + 1)
   options = capacities.map(capacity => "-c {capacity}").join(" ")
   with_tool(() => {
-    result = run_command("partition -k {count} {options} --seed {seed}", input: text)
+    command = "partition -k {count} {options} --seed {seed}"
+    result = run_command(command, input: text)
     bay_of = result.stdout.lines().map(line => line.to_int() else -1)
     expect result.exit_code == 0 and result.stderr == given.report(bay_of, capacities)
+
+    ordered = run_command("{command} --in-order", input: text)
+    numbers = ordered.stdout.lines().map(line => line.to_int() else -1)
+    expect ordered.exit_code == 0
+    expect ordered.stderr.trim_prefix(not_in_order) == given.report(numbers, capacities)
   })
 }
 

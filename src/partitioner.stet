@@ -8,6 +8,7 @@ import ./halves
 import ./hypergraph { Bay, Hypergraph }
 import ./layout { Layout }
 import ./mixing { mix }
+import ./numbering
 import ./packing
 import ./plan { Plan }
 import ./rebalancing
@@ -47,8 +48,13 @@ pub fn NoPlan.message(self) -> Text {
 }
 
 // It uses no port, so it can't see the time or the number of threads.
-pub fn partition(graph: Hypergraph, capacities: [Int], seed: u64, terms: Terms = Terms {}) -> Plan
-    uses nothing {
+pub fn partition(
+  graph: Hypergraph,
+  capacities: [Int],
+  seed: u64,
+  terms: Terms = Terms {},
+  in_order: Bool = false,
+) -> Plan uses nothing {
   require 1 <= capacities.size <= hypergraph.max_bays, capacities.all(capacity => capacity >= 0)
   claim if succeeds { plan.is_true_account(result, graph.wiring(), capacities) }
   claim if succeeds { terms.allow(result.bay_of) }
@@ -126,11 +132,22 @@ pub fn partition(graph: Hypergraph, capacities: [Int], seed: u64, terms: Terms =
     if forced > limit { fail NoPlan.too_many_moves(forced, limit) }
   }
 
-  kept = sound_earlier_plan(graph, capacities, terms)
-    else return audited_search(graph, capacities, seed, terms)
-  if terms.max_moves == 0 { return kept }
-  found = audited_search(graph, capacities, seed, terms) catch _ { return kept }
-  if found.cost < kept.cost { found } else { kept }
+  // An earlier plan that's kept isn't put in order, since that would move parts for no saving.
+  sound = sound_earlier_plan(graph, capacities, terms)
+  if sound is some(kept) and terms.max_moves == 0 { return kept }
+  found = audited_search(graph, capacities, seed, terms) catch reason {
+    return sound else fail reason
+  }
+
+  if sound is some(kept) and found.cost >= kept.cost { return kept }
+  if in_order { renumbered(graph, capacities, terms, found) } else { found }
+}
+
+// Puts the bays in order, if the plan then still fits and meets its terms. It may not, since the
+// capacities, the fixed parts and the earlier plan all go by the bays' numbers.
+fn renumbered(graph: Hypergraph, capacities: [Int], terms: Terms, take found: Plan) -> Plan {
+  bay_of = numbering.in_order(found.bay_of, capacities.size)
+  if terms.are_met_by(bay_of) { plan.audit(graph, capacities, bay_of) else found } else { found }
 }
 
 // Returns the earlier plan, if it places every part, fits, and agrees with the fixed parts.

@@ -117,3 +117,44 @@ test "on tiny, tight inputs, it's close to trying every assignment" {
   expect possible >= 10 and found >= possible * 95 / 100
   expect best_total <= found_total <= best_total * 105 / 100
 }
+
+test "putting bays in order changes only their numbers, and does unless that breaks a rule" (
+  sketch: Sketch,
+  seed: u16,
+) {
+  graph = sketch.graph()
+  var rng = random.new(seed), terms = Terms {}
+  capacities = List.filled_by(3, _ => graph.total_weight() / 2 + rng.below(9))
+  if rng.below(3) == 0 { terms.fixed = some_bays(graph, 3, 8, seed + 1) }
+  if rng.below(2) == 0 {
+    terms.earlier = some_bays(graph, 3, 1 + rng.below(2), seed + 2)
+    if rng.below(2) == 0 { terms.max_moves = rng.below(8) }
+  }
+
+  plain = partitioner.partition(graph, capacities, seed, terms) catch reason {
+    _ = partitioner.partition(graph, capacities, seed, terms, in_order: true) catch again {
+      expect again == reason
+      return
+    }
+
+    panic("it was only refused without the option")
+  }
+
+  firsts = Set.of(plain.bay_of).keys()
+  wanted = plain.bay_of.map(bay => Bay(firsts.find(bay) else panic("it's in the plan")))
+  var is_allowed = every bay, load in plain_loads(graph, wanted, 3) { load <= capacities[bay] }
+  if not every part, bay in terms.fixed { bay is none or bay == wanted[part] } {
+    is_allowed = false
+  }
+
+  if terms.earlier is some(earlier) {
+    was_kept = every part, bay in earlier { bay == plain.bay_of[part] }
+    if was_kept or plain_moves(earlier, wanted) > (terms.max_moves else wanted.size) {
+      is_allowed = false
+    }
+  }
+
+  found = partitioner.partition(graph, capacities, seed, terms, in_order: true)
+  expect found.bay_of == if is_allowed { wanted } else { plain.bay_of }
+  expect found.cost == plain.cost and found.loads == plain_loads(graph, found.bay_of, 3)
+}
