@@ -8,7 +8,7 @@ import ./halves
 import ./hypergraph { Bay, Hypergraph }
 import ./layout { Layout }
 import ./mixing { mix }
-import ./numbering
+import ./numbering { group_alike, is_in_order }
 import ./packing
 import ./plan { Plan }
 import ./rebalancing
@@ -100,6 +100,19 @@ pub fn partition(
     }
   }
 
+  // Any other plan is the search's, in which nothing but the bays' numbers may have changed.
+  claim if succeeds {
+    (last sound_earlier_plan returned sound and sound == result)
+      or (last audited_search returned found
+        and group_alike(result.bay_of, found.bay_of)
+        and result.cost == found.cost
+        and if in_order {
+          last renumbered returned numbered and result == numbered
+        } else {
+          result == found
+        })
+  }
+
   // It doesn't give up before its last resort.
   claim if fails :not_found and terms.max_moves is none { packing.pack returned none }
 
@@ -146,7 +159,19 @@ pub fn partition(
 // Puts the bays in order, if the plan then still fits and meets its terms. It may not, since the
 // capacities, the fixed parts and the earlier plan all go by the bays' numbers.
 fn renumbered(graph: Hypergraph, capacities: [Int], terms: Terms, take found: Plan) -> Plan {
+  proved require plan.is_true_account(found, graph.wiring(), capacities), terms.allow(found.bay_of)
+  claim plan.is_true_account(result, graph.wiring(), capacities) and terms.allow(result.bay_of)
+  claim group_alike(result.bay_of, old found.bay_of) and result.cost == old found.cost
+
+  spec wanted = numbering.in_order(old found.bay_of, capacities.size)
+  claim if is_valid(graph.wiring().weights, capacities, wanted) and terms.allow(wanted) {
+    is_in_order(result.bay_of)
+  } else {
+    result == old found
+  }
+
   bay_of = numbering.in_order(found.bay_of, capacities.size)
+  proof numbering.numbers_cost_nothing(graph.wiring().nets, bay_of, found.bay_of)
   if terms.are_met_by(bay_of) { plan.audit(graph, capacities, bay_of) else found } else { found }
 }
 
