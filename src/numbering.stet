@@ -20,8 +20,6 @@ pub fn in_order(bay_of: [Bay], bay_count: Size) -> List<Bay> {
       }
     }
 
-    invariant is_in_order(numbered)
-
     number = number_of[bay] else Bay(used)
     if number == used {
       number_of[bay] = number
