@@ -40,3 +40,13 @@ even_share() {
   awk -v bays="$2" 'NR == 1 { nets = $1 } NR > nets + 1 { total += $1 }
     END { printf "%.0f\n", int((total + bays - 1) / bays) }' "$1"
 }
+
+cost_in() {
+  sed -n 's/^wiring cost //p' "$1"
+}
+
+# Takes an input and an awk expression, and prints the input with that as the weight of each `part`.
+# Parts are numbered from 1, and $1 is the weight that it had.
+reweighed() {
+  awk 'NR == 1 { last = $1 + 1 } NR > last { part = NR - last; $1 = sprintf("%.0f", '"$2"') } 1' "$1"
+}

@@ -3,10 +3,6 @@
 set -eu
 . "$(dirname "$0")/helpers.sh"
 
-cost_in() {
-  sed -n 's/^wiring cost //p' "$1"
-}
-
 # Prints how many parts a plan has in another bay than a file of bays gives them.
 differences() {
   paste "$1" "$2" | awk '$2 != -1 && $1 != $2 { count++ } END { print count + 0 }'
