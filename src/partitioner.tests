@@ -164,3 +164,18 @@ test "that holds however the fixed parts' bays are numbered" {
   fixed = List.filled_by<Bay?>(640, part => if part % 7 == 0 { stripes[part] } else { none })
   expect partition(samples.grid(8, 80), List.filled(8, 84), 1, Terms { fixed }).cost <= 60
 }
+
+// Ignoring the wiring costs about five times as much as the planted plan.
+test "whatever its heavy parts, a plan costs about as little as one that's known to fit" {
+  set_time_limit(120s)
+  seed = each(0..40)
+  samples.Planted { graph, capacities, bay_of } = samples.with_heavy_parts(14, seed)
+  var terms = Terms {}
+  if seed % 4 == 0 {
+    terms.fixed = List.filled_by<Bay?>(bay_of.size, part => {
+      if part % 50 == 0 { bay_of[part] } else { none }
+    })
+  }
+
+  expect partition(graph, capacities, u64(seed), terms).cost <= 2 * plain_cost(graph, bay_of)
+}

@@ -94,3 +94,42 @@ pub fn some_bays(graph: Hypergraph, bay_count: Int, one_in: Int, seed: Int) -> L
     if rng.below(one_in) == 0 { Bay(rng.below(bay_count)) } else { none }
   })
 }
+
+// A plan that fits, and has little wiring.
+pub data Planted { graph: Hypergraph, capacities: List<Int>, bay_of: List<Bay> }
+
+// Each bay has a square of a grid, whose parts are shuffled. Up to three of a square's parts are
+// heavy, and may weigh far more than the rest. The bays may be unequal, and have little to spare.
+pub fn with_heavy_parts(side: Int, seed: Int) -> Planted {
+  var rng = random.new(seed)
+  (count, area) = (rng.between(3, 8), side * side)
+  var part_at = List.filled_by(count * area, part => Part(part))
+  rng.shuffle(edit part_at)
+
+  var bay_of = part_at.map(_ => Bay(0)), weights = part_at.map(_ => rng.between(1, 3))
+  for place, part in part_at { bay_of[part] = Bay(place / area) }
+  (heavy, spread) = (area * [1, 4, 1000][rng.below(3)], rng.below(2))
+  is_even = rng.below(2) == 0
+  heavy_count = rng.between(1, 3)
+  for bay in 0..count {
+    for _ in 0..if is_even { heavy_count } else { rng.below(4) } {
+      weights[part_at[bay * area + rng.below(area)]] = heavy + spread * rng.below(heavy)
+    }
+  }
+
+  // Some are wired so tightly that the search would rather have them in one bay.
+  var nets = listed(grid(side, count * side).nets)
+    .map(((weight, places)) => { (weight, places.map(place => part_at[place])) })
+
+  if rng.below(2) == 0 {
+    nets.push((side, part_at.filter(part => weights[part] >= heavy)))
+  }
+
+  nets.retain(((_, pins)) => not pins.is_empty())
+
+  graph = graph_of(weights, nets)
+  spare_percent = [1, 3, 10][rng.below(3)]
+  loads = plain_loads(graph, bay_of, count)
+  capacities = loads.map(load => load + 3 + load * spare_percent / 100)
+  Planted { graph, capacities, bay_of }
+}
