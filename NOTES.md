@@ -18,9 +18,11 @@
    the reported moves match a fresh count.
 8. Revising a complete plan that fits and agrees with my fixed parts never fails, and moves nothing
    unless the wiring gets cheaper.
-9. A seed keeps its plan from release to release.
+9. A seed keeps its plan from release to release. It may change only on input with trouble that has
+   been mended: heavy parts that spoiled the plan.
 10. `--in-order` never changes which parts share a bay, or the wiring cost.
 11. Each load in the report is that of the parts that my plan puts in the bay with that number.
+12. A few heavy parts that fit easily never get me a plan that ignores the wiring.
 
 ## Other rules
 - A bay may be left empty. Fewer bays need less wiring, so spare capacity isn't spread evenly.

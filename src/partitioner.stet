@@ -14,6 +14,7 @@ import ./plan { Plan }
 import ./rebalancing
 import ./refinement
 import ./revising
+import ./seating
 import ./terms { Terms, count_forced, count_loads, count_moves }
 import ./trading
 import ./wiring { agrees_with, cost_of, forced_moves, is_valid, load_of, placed_load }
@@ -315,18 +316,57 @@ pub fn made_to_fit(graph: Hypergraph, capacities: [Int], seed: u64, take layout:
   proved require layout.has_true_loads(graph)
   claim if fails { fails :not_found and packing.pack returned none }
 
-  if layout.fits(capacities) { return layout }
+  if relieve(graph, capacities, seed, edit layout) { return layout }
+
+  // Packing ignores the wiring, but may fit where nothing else does, or be lucky on a small input.
+  seated = around_heavy_parts(graph, capacities, seed, layout)
+  var bay_of = packing.pack(graph.weights.list(), capacities) else {
+    return seated else fail NoPlan.not_found
+  }
+
+  bay_of[..graph.anchors.size].copy_from(graph.anchors)
+  var packed = Layout(graph, capacities.size, bay_of)
+  refinement.refine(graph, capacities, mix(seed, 3), edit packed)
+  if seated is some(other) and other.cost < packed.cost { other } else { packed }
+}
+
+// Moves parts out of overfull bays, or else trades them. Returns whether the layout then fits.
+fn relieve(graph: Hypergraph, capacities: [Int], seed: u64, edit layout: Layout) -> Bool {
+  proved require layout.has_true_loads(graph)
+  claim layout.has_true_loads(graph)
+
+  if layout.fits(capacities) { return true }
 
   rebalancing.rebalance(graph, capacities, edit layout)
   if not layout.fits(capacities) { trading.trade(graph, capacities, edit layout) }
-  if not layout.fits(capacities) {
-    var packed = packing.pack(graph.weights.list(), capacities) else fail NoPlan.not_found
-    packed[..graph.anchors.size].copy_from(graph.anchors)
-    layout = Layout(graph, capacities.size, packed)
+  if not layout.fits(capacities) { return false }
+  refinement.refine(graph, capacities, mix(seed, 3), edit layout)
+  true
+}
+
+// Seats the heavy parts, and searches again as if they were fixed there. The result fits.
+fn around_heavy_parts(
+  graph: Hypergraph,
+  capacities: [Int],
+  seed: u64,
+  take layout: Layout,
+) -> Layout? {
+  proved require layout.has_true_loads(graph)
+
+  heavy = seating.heavy_parts(graph, capacities)
+  if heavy.is_empty() or not seating.seat(graph, capacities, heavy, edit layout) { return none }
+  var fixed = List.filled_by<Bay?>(graph.part_count(), part => graph.anchors.get(part))
+  for part in heavy { fixed[part] = layout.bay_of(part) }
+
+  rest = Anchored(graph, capacities, fixed)
+  var light = search(rest.graph, rest.rooms, seed)
+  if not relieve(rest.graph, rest.rooms, seed, edit light) {
+    light = try around_heavy_parts(rest.graph, rest.rooms, seed, light)
   }
 
-  refinement.refine(graph, capacities, mix(seed, 3), edit layout)
-  layout
+  var whole = Layout(graph, capacities.size, rest.expand(light.assignment()))
+  refinement.refine(graph, capacities, mix(seed, 3), edit whole)
+  whole
 }
 
 // Parts can't move among bays that are all nearly full. So while it searches, each bay gets a

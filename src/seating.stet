@@ -1,0 +1,114 @@
+// Finds bays for the heavy parts, as if the light ones would all make way. Rebalancing can't, since
+// it only moves a part to where there's room already.
+import ./hypergraph { Bay, Hypergraph, Part }
+import ./layout { Gains, Layout }
+import ./packing
+import ./rooms { Rooms }
+
+// A part that has to move looks at this many bays, besides those that it's wired to.
+const breadth = 256
+
+// A part stands out if fewer than this many like it make up a bay's share of the lighter parts.
+const parts_per_share = 100
+
+// Returns the parts that rebalancing may find no room for, from the heaviest down. Some bay always
+// has room for an even share of what's spare.
+pub fn heavy_parts(graph: Hypergraph, capacities: [Int]) -> List<Part> {
+  spare = max(capacities.sum(capacity => i128(capacity)) - graph.total_weight(), 0)
+  var parts = List.filled_by(graph.part_count(), part => Part(part))
+  parts.retain(part => graph.weights.of(part) > spare / capacities.size)
+  parts.sort_by_int(part => -graph.weights.of(part))
+
+  // With next to nothing spare, that's most of the parts. If a few stand out, it's just those.
+  var rest = graph.total_weight()
+  for index, part in parts {
+    weight = graph.weights.of(part)
+    if weight <= rest / capacities.size / parts_per_share {
+      if index > 0 { parts.truncate(index) }
+      break
+    }
+
+    rest -= weight
+  }
+
+  parts
+}
+
+// Moves heavy parts until those in each bay are within its capacity, and returns whether it could.
+// `heavy` lists them from the heaviest down. The others stay, so bays may be overfull afterward.
+pub fn seat(graph: Hypergraph, capacities: [Int], heavy: [Part], edit layout: Layout) -> Bool {
+  proved require layout.has_true_loads(graph)
+  claim layout.has_true_loads(graph)
+
+  var seats = Seats(graph, capacities, heavy, layout), gains = Gains(capacities.size)
+  for alike in heavy.chunks_by(part => graph.weights.of(part)) {
+    weight = graph.weights.of(alike[0])
+
+    // Those that would lose most by leaving get the first chance to stay.
+    var leavers = List<Part>()
+    ranked = alike.map(part => (best_gain(graph, layout, part, edit gains), part)).sorted()
+    for (_, part) in ranked {
+      bay = layout.bay_of(part)
+      if seats.free.of(bay) >= weight { seats.free.add(bay, -weight) } else { leavers.push(part) }
+    }
+
+    for part in leavers {
+      gains.estimate(graph, layout, part)
+      from = layout.bay_of(part)
+      to = seats.best_for(weight, from, gains)
+        else return repack(graph, capacities, heavy, edit layout)
+      layout.move(graph, part, to)
+      seats.free.add(to, -weight)
+      seats.beside_heavy[from] += weight
+      seats.beside_heavy[to] -= weight
+    }
+  }
+
+  true
+}
+
+fn best_gain(graph: Hypergraph, layout: Layout, part: Part, edit gains: Gains) -> Int {
+  gains.estimate(graph, layout, part)
+  gains.best_neighbor(_ => true).map(bay => gains.of_moving_to(bay)) else gains.of_leaving
+}
+
+// Packing may fit the heavy parts where keeping most of them in their bays doesn't.
+fn repack(graph: Hypergraph, capacities: [Int], heavy: [Part], edit layout: Layout) -> Bool {
+  proved require layout.has_true_loads(graph)
+  claim layout.has_true_loads(graph)
+
+  bays = packing.pack(heavy.map(part => graph.weights.of(part)), capacities) else return false
+  for index, part in heavy { layout.move(graph, part, bays[index]) }
+  true
+}
+
+type Seats {
+  // Each bay's capacity, less the parts that have been seated in it.
+  free: Rooms,
+  // Its capacity less all of its heavy parts, even those whose turn hasn't come.
+  beside_heavy: List<Int>,
+  light_loads: List<Int>,
+}
+
+fn Seats.new(graph: Hypergraph, capacities: [Int], heavy: [Part], layout: Layout) -> Seats {
+  var seats = Seats { free: Rooms(capacities), beside_heavy: capacities, light_loads: layout.loads }
+  for part in heavy {
+    seats.beside_heavy[layout.bay_of(part)] -= graph.weights.of(part)
+    seats.light_loads[layout.bay_of(part)] -= graph.weights.of(part)
+  }
+
+  seats
+}
+
+// It unseats as little of other heavy parts as it can, and then goes by the wiring and the room.
+fn Seats.best_for(self, weight: Int, from: Bay, gains: Gains) -> Bay? {
+  count = @beside_heavy.size
+  var bays = List.filled_by(min(count, breadth), step => Bay((from + step) % count))
+  bays.extend(gains.neighbors)
+  bays.push(try @free.roomiest_for(weight))
+  bays.retain(bay => @free.of(bay) >= weight)
+  bays.min_by(bay => {
+    unseated = max(weight - @beside_heavy[bay], 0)
+    (unseated, -gains.of_moving_to(bay), @light_loads[bay] - @beside_heavy[bay])
+  })
+}
