@@ -151,6 +151,17 @@ test "fitting comes first, and an overfull bay is named if it can't be relieved"
   })
 }
 
+test "light parts make way for a heavy one that has to move" with scenarios {
+  wires = List.filled_by(13, at => "{at + 1} {at + 2}\n").join("")
+  input = "13 14 10\n{wires}5\n5\n" + "1\n".repeat(12)
+  with_tool(() => {
+    write_file("old", "2\n2\n" + "0\n".repeat(6) + "1\n".repeat(6))
+    command = "partition -k 3 -c 8 --from old --max-moves {each(4, 8)} -o new"
+    result = run_command(command, input: input)
+    expect result.exit_code == 0 and result.stdout == "" and result.stderr.contains("parts moved")
+  })
+}
+
 test "only the last reason lists the overfull bays, all of them and in order" with scenarios {
   lines = "in the earlier plan, bay 0 holds 4 of 2\nin the earlier plan, bay 2 holds 4 of 3"
   command = "partition in -k 3 --from old --max-moves 1"

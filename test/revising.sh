@@ -55,6 +55,13 @@ check million.hgr 16 fixed '' ''
   fail "the plan with fixed parts costs $(cost_in report)"
 check_same million.hgr 4044938790 1 13
 
+# Parts 8 and 9 can no longer share a bay, so light parts have to make way for one of them.
+reweighed million.hgr 'part == 8 || part == 9 ? 420000 : $1' > two.hgr
+for limit in 500000 100000; do
+  check two.hgr 16 '' first $limit
+  [ "$(cost_in report)" -le 100000 ] || fail "$options: it costs $(cost_in report)"
+done
+
 # The time doesn't grow much faster than the moves, even if every part starts in one bay.
 "$PROGRAM" generate --parts 250000 --out medium.hgr
 yes 0 | head -n 250000 > heap
