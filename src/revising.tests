@@ -158,3 +158,46 @@ test "putting bays in order changes only their numbers, and does unless that bre
   expect found.bay_of == if is_allowed { wanted } else { plain.bay_of }
   expect found.cost == plain.cost and found.loads == plain_loads(graph, found.bay_of, 3)
 }
+
+// It starts from a plan that fits, with heavy parts in some bays. For the earlier plan, some of
+// them are crowded into other bays, and light parts take the room that they leave.
+test "a revision whose heavy parts have to move is found, given twice the moves that it needs" (
+  seed: u64,
+) {
+  var rng = random.new(seed)
+  (count, size) = (rng.between(2, 6), [8, 20, 60][rng.below(3)])
+  (heavy_count, heaviest_light) = (rng.between(2, count), rng.between(1, 1 + size / 20))
+  var weights = List.filled_by(heavy_count, _ => rng.between(size / 2 + 1, size - 1))
+  var known = List.filled_by(heavy_count, part => Bay(part)), capacities = List<Int>()
+  for bay in 0..count {
+    capacities.push(if bay < heavy_count { size } else { size - rng.below(size / 2) })
+    var room = capacities[bay] - (weights[..heavy_count].get(bay) else 0) - rng.below(2)
+    while room >= heaviest_light {
+      weights.push(rng.between(1, heaviest_light))
+      known.push(Bay(bay))
+      room -= weights[weights.size - 1]
+    }
+  }
+
+  var earlier = List.filled_by<Bay?>(known.size, part => known[part])
+  for heavy in 1..heavy_count {
+    if heavy > 1 and rng.below(2) == 0 { continue }
+    earlier[heavy] = Bay((heavy + rng.between(1, count - 1)) % count)
+    var room = weights[heavy]
+    for part in heavy_count..known.size {
+      if earlier[part] == earlier[heavy] and weights[part] <= room {
+        earlier[part] = Bay(heavy)
+        room -= weights[part]
+      }
+    }
+  }
+
+  wires = List.filled_by(weights.size, _ => {
+    (rng.between(1, 9), List.filled_by(2, _ => hypergraph.Part(rng.below(weights.size))))
+  })
+
+  limit = 2 * plain_moves(earlier, known)
+  terms = Terms { earlier, max_moves: limit }
+  found = partitioner.partition(graph_of(weights, wires), capacities, 1, terms)
+  expect plain_moves(earlier, found.bay_of) <= limit
+}
