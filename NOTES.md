@@ -19,7 +19,7 @@
 8. Revising a complete plan that fits and agrees with my fixed parts never fails, and moves nothing
    unless the wiring gets cheaper.
 9. A seed keeps its plan from release to release. It may change only on input with trouble that has
-   been mended: heavy parts that spoiled the plan.
+   been mended: heavy parts that spoiled the plan, or got a revision refused.
 10. `--in-order` never changes which parts share a bay, or the wiring cost.
 11. Each load in the report is that of the parts that my plan puts in the bay with that number.
 12. A few heavy parts that fit easily never get me a plan that ignores the wiring.
@@ -39,7 +39,9 @@
 - A bay's load "in the earlier plan" is what the parts that that plan put there weigh today. It
   leaves out new parts, and takes no account of `--fixed`.
 - A revision stays near the earlier plan. It takes a plan from scratch, which moves most parts, only
-  if the limit on moves allows that, and it found no other or its own costs over a quarter more.
+  if the limit on moves allows that, and its own costs over a quarter more or doesn't fit.
+- Light parts make way for a heavy one that has to move, before a revision is refused. That's tried
+  after the plan from scratch, so with no limit on moves such a revision may move most parts.
 - `--in-order` numbers the bays by their first parts, with empty bays last, unless that would break
   rule 3, 7 or 8. Then no number changes, and the exit code is still 0.
 - Capacities stay with their numbers under `--in-order`, and a part whose bay gets a new number has

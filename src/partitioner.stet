@@ -232,7 +232,7 @@ fn around_fixed_parts(
 }
 
 // A revision that finds nothing, or stays near a poor plan, gives way to a plan from scratch if
-// that's within the limit on moves.
+// that's within the limit on moves. If it isn't, light parts may yet make way for heavy ones.
 fn arranged(graph: Hypergraph, capacities: [Int], seed: u64, terms: Terms) -> Layout {
   claim if fails {
     fails :not_found and (terms.max_moves is not none or packing.pack returned none)
@@ -241,12 +241,13 @@ fn arranged(graph: Hypergraph, capacities: [Int], seed: u64, terms: Terms) -> La
   earlier = terms.earlier else return from_scratch(graph, capacities, seed)
   limit = terms.max_moves else graph.part_count()
   revised = revising.revise(graph, capacities, seed, earlier, limit) else {
-    fresh = from_scratch(graph, capacities, seed)
-    if terms.max_moves is some(most) and count_moves(earlier, fresh.assignment()) > most {
-      fail NoPlan.not_found
+    fresh: Layout? = from_scratch(graph, capacities, seed) catch _ { none }
+    if fresh is some(found)
+        and (terms.max_moves is none or count_moves(earlier, found.assignment()) <= limit) {
+      return found
     }
 
-    return fresh
+    return revising.make_way(graph, capacities, seed, earlier, limit) else fail NoPlan.not_found
   }
 
   // A plan from scratch moves most of the parts, which only a large saving is worth.

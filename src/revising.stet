@@ -3,28 +3,31 @@
 import parallel
 import ./anchoring { Anchored }
 import ./draft { Draft }
-import ./hypergraph { Bay, Hypergraph }
+import ./hypergraph { Bay, Hypergraph, Part }
 import ./layout { Layout }
 import ./partitioner
 import ./rebalancing { Toll }
 import ./refinement
 import ./saving
+import ./seating
 import ./trading
 
 // What a move is taken to cost in each try at fitting, in nets of average weight. The last is so
 // high that only the parts' weights count.
 const prices = [0.01, 0.25, 1.0, 4.0, 32.0, 1.0e13]
 
-// The result fits, and is within the limit on moves.
+// The result fits, and is within the limit on moves. Lighter parts make way for those in `heavy`,
+// which lists them from the heaviest down.
 pub fn revise(
   graph: Hypergraph,
   capacities: [Int],
   seed: u64,
   earlier: [Bay?],
   limit: Int,
+  heavy: [Part] = [],
 ) -> Layout? {
   start = Layout(graph, capacities.size, with_new_parts(graph, capacities, seed, earlier))
-  fits = ways_to_fit(graph, capacities, earlier, limit, start)
+  fits = ways_to_fit(graph, capacities, earlier, limit, heavy, start)
 
   // Refinement finds savings faster, but doesn't count its moves. So each way to fit is tried both
   // with it and without.
@@ -37,6 +40,25 @@ pub fn revise(
   })
 
   (try drafts.filter(draft => draft.moved <= limit).min_by(draft => draft.rank())).layout
+}
+
+// Revises a plan whose heavy parts have to go where there's no room yet. Seating only the heaviest
+// usually takes fewer moves, but may leave no room for the others.
+pub fn make_way(
+  graph: Hypergraph,
+  capacities: [Int],
+  seed: u64,
+  earlier: [Bay?],
+  limit: Int,
+) -> Layout? {
+  heavy = seating.heavy_parts(graph, capacities)
+  heaviest = heavy.filter(part => 2 * graph.weights.of(part) > graph.heaviest_weight())
+  if heaviest.size < heavy.size
+      and revise(graph, capacities, seed, earlier, limit, heaviest) is some(found) {
+    return found
+  }
+
+  if heavy.is_empty() { none } else { revise(graph, capacities, seed, earlier, limit, heavy) }
 }
 
 // Places the new parts as if all the others were fixed. The result may overfill some bays.
@@ -78,6 +100,7 @@ fn ways_to_fit(
   capacities: [Int],
   earlier: [Bay?],
   limit: Int,
+  heavy: [Part],
   start: Layout,
 ) -> List<List<Bay>> {
   proved require start.has_true_loads(graph)
@@ -86,10 +109,13 @@ fn ways_to_fit(
   tries = parallel
     .filled_by(prices.size + 1, number => {
       var layout = copy start
+      toll = Toll { earlier, price: prices[min(number, prices.size - 1)] * mean_net_weight(graph) }
+      if not heavy.is_empty() {
+        _ = seating.seat(graph, capacities, heavy, edit layout, toll)
+      }
 
       // One trade of heavy parts may do the work of many light ones, so the last try begins there.
       if number == prices.size { trading.trade(graph, capacities, edit layout) }
-      toll = Toll { earlier, price: prices[min(number, prices.size - 1)] * mean_net_weight(graph) }
       rebalancing.rebalance(graph, capacities, edit layout, toll)
       if not layout.fits(capacities) {
         trading.trade(graph, capacities, edit layout)

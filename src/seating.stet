@@ -3,6 +3,7 @@
 import ./hypergraph { Bay, Hypergraph, Part }
 import ./layout { Gains, Layout }
 import ./packing
+import ./rebalancing { Toll }
 import ./rooms { Rooms }
 
 // A part that has to move looks at this many bays, besides those that it's wired to.
@@ -36,7 +37,13 @@ pub fn heavy_parts(graph: Hypergraph, capacities: [Int]) -> List<Part> {
 
 // Moves heavy parts until those in each bay are within its capacity, and returns whether it could.
 // `heavy` lists them from the heaviest down. The others stay, so bays may be overfull afterward.
-pub fn seat(graph: Hypergraph, capacities: [Int], heavy: [Part], edit layout: Layout) -> Bool {
+pub fn seat(
+  graph: Hypergraph,
+  capacities: [Int],
+  heavy: [Part],
+  edit layout: Layout,
+  toll: Toll? = none,
+) -> Bool {
   proved require layout.has_true_loads(graph)
   claim layout.has_true_loads(graph)
 
@@ -46,8 +53,8 @@ pub fn seat(graph: Hypergraph, capacities: [Int], heavy: [Part], edit layout: La
 
     // Those that would lose most by leaving get the first chance to stay.
     var leavers = List<Part>()
-    ranked = alike.map(part => (best_gain(graph, layout, part, edit gains), part)).sorted()
-    for (_, part) in ranked {
+    ranked = alike.map(part => (loss_of_leaving(graph, layout, part, toll, edit gains), part))
+    for (_, part) in ranked.sorted_by(((loss, _)) => -loss) {
       bay = layout.bay_of(part)
       if seats.free.of(bay) >= weight { seats.free.add(bay, -weight) } else { leavers.push(part) }
     }
@@ -55,7 +62,7 @@ pub fn seat(graph: Hypergraph, capacities: [Int], heavy: [Part], edit layout: La
     for part in leavers {
       gains.estimate(graph, layout, part)
       from = layout.bay_of(part)
-      to = seats.best_for(weight, from, gains)
+      to = seats.best_for(weight, from, gains, toll?.price else 0.0)
         else return repack(graph, capacities, heavy, edit layout)
       layout.move(graph, part, to)
       seats.free.add(to, -weight)
@@ -67,9 +74,20 @@ pub fn seat(graph: Hypergraph, capacities: [Int], heavy: [Part], edit layout: La
   true
 }
 
-fn best_gain(graph: Hypergraph, layout: Layout, part: Part, edit gains: Gains) -> Int {
+fn loss_of_leaving(
+  graph: Hypergraph,
+  layout: Layout,
+  part: Part,
+  toll: Toll?,
+  edit gains: Gains,
+) -> F64 {
   gains.estimate(graph, layout, part)
-  gains.best_neighbor(_ => true).map(bay => gains.of_moving_to(bay)) else gains.of_leaving
+  gain = gains.best_neighbor(_ => true).map(bay => gains.of_moving_to(bay)) else gains.of_leaving
+  if toll is some(Toll { earlier, price }) and earlier[part] == layout.bay_of(part) {
+    price - F64(gain)
+  } else {
+    F64(-gain)
+  }
 }
 
 // Packing may fit the heavy parts where keeping most of them in their bays doesn't.
@@ -88,27 +106,42 @@ type Seats {
   // Its capacity less all of its heavy parts, even those whose turn hasn't come.
   beside_heavy: List<Int>,
   light_loads: List<Int>,
+  light_counts: List<Int>,
 }
 
 fn Seats.new(graph: Hypergraph, capacities: [Int], heavy: [Part], layout: Layout) -> Seats {
-  var seats = Seats { free: Rooms(capacities), beside_heavy: capacities, light_loads: layout.loads }
-  for part in heavy {
-    seats.beside_heavy[layout.bay_of(part)] -= graph.weights.of(part)
-    seats.light_loads[layout.bay_of(part)] -= graph.weights.of(part)
+  var beside_heavy = capacities.list(), light_loads = copy layout.loads
+  var light_counts = List.filled(capacities.size, 0)
+  for part in 0..graph.part_count() {
+    light_counts[layout.bay_of(part)] += Int(graph.weights.of(part) > 0)
   }
 
-  seats
+  for part in heavy {
+    bay = layout.bay_of(part)
+    beside_heavy[bay] -= graph.weights.of(part)
+    light_loads[bay] -= graph.weights.of(part)
+    light_counts[bay] -= 1
+  }
+
+  Seats { free: Rooms(capacities), beside_heavy, light_loads, light_counts }
 }
 
-// It unseats as little of other heavy parts as it can, and then goes by the wiring and the room.
-fn Seats.best_for(self, weight: Int, from: Bay, gains: Gains) -> Bay? {
+// It unseats as little of other heavy parts as it can. Then it goes by the wiring, with this price
+// for each light part that has to make way.
+fn Seats.best_for(self, weight: Int, from: Bay, gains: Gains, price: F64) -> Bay? {
   count = @beside_heavy.size
   var bays = List.filled_by(min(count, breadth), step => Bay((from + step) % count))
   bays.extend(gains.neighbors)
   bays.push(try @free.roomiest_for(weight))
   bays.retain(bay => @free.of(bay) >= weight)
   bays.min_by(bay => {
-    unseated = max(weight - @beside_heavy[bay], 0)
-    (unseated, -gains.of_moving_to(bay), @light_loads[bay] - @beside_heavy[bay])
+    (unseated, moves) = (max(weight - @beside_heavy[bay], 0), @moves_to_make_way(bay, weight))
+    (unseated, price * moves - F64(gains.of_moving_to(bay)), moves)
   })
+}
+
+// About how many more of a bay's light parts would have to leave, if it took this weight.
+fn Seats.moves_to_make_way(self, bay: Bay, weight: Int) -> F64 {
+  displaced = weight - (@beside_heavy[bay] - @light_loads[bay]).clamp(0, weight)
+  F64(displaced) * F64(@light_counts[bay]) / F64(max(@light_loads[bay], 1))
 }

@@ -22,6 +22,14 @@ test "the heavy part that's least tied to its bay leaves, for one that it's wire
   expect seated(graph, [8, 8, 8], [0, 1], [0, 0, 0, 1, 2]) == [2, 0, 0, 1, 2]
 }
 
+test "if moves have a price, it goes where the fewest parts have to make way" {
+  graph = graph_of([9, 3, 3, 3] + List.filled(9, 1), [(2, [0, 4])])
+  var layout = Layout(graph, 3, [Bay(0), 1, 1, 1] + List.filled(9, Bay(2)))
+  (price, bay) = each((0.1, 2), (1.0, 1))
+  toll = Toll { earlier: List.filled_by<Bay?>(13, part => layout.bay_of(part)), price }
+  expect seat(graph, [8, 9, 9], [0], edit layout, toll) and layout.bay_of(0) == bay
+}
+
 test "a lighter heavy part is unseated only if it has to be" {
   graph = graph_of([9, 5], [(9, [0, 1])])
   expect seated(graph, [6, 9, 9], [0, 1], [0, 1]) == [2, 1]

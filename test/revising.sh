@@ -61,6 +61,7 @@ for limit in 500000 100000; do
   check two.hgr 16 '' first $limit
   [ "$(cost_in report)" -le 100000 ] || fail "$options: it costs $(cost_in report)"
 done
+check_same two.hgr 4113012811 3
 
 # The time doesn't grow much faster than the moves, even if every part starts in one bay.
 "$PROGRAM" generate --parts 250000 --out medium.hgr
