@@ -174,6 +174,9 @@ test "only the last reason lists the overfull bays, all of them and in order" wi
   })
 }
 
+const two_pairs = "3 4 11\n9 1 4\n9 2 3\n1 1 2\n2\n3\n3\n3\n"
+const three_pairs = "5 6 11\n9 1 3\n9 2 5\n9 4 6\n1 3 5\n2 5 6\n3\n4\n3\n2\n3\n3\n"
+
 fn expect_in_order(options: Str, input: Str, bays: Str, report_line: Str) {
   result = run_command("partition {options} --in-order", input: input)
   expect result.exit_code == 0 and result.stdout.lines().join(" ") == bays
@@ -181,7 +184,6 @@ fn expect_in_order(options: Str, input: Str, bays: Str, report_line: Str) {
 }
 
 test "--in-order numbers the bays by their first parts, in the plan and the report" with scenarios {
-  three_pairs = "5 6 11\n9 1 3\n9 2 5\n9 4 6\n1 3 5\n2 5 6\n3\n4\n3\n2\n3\n3\n"
   four_pairs = "4 8\n1 8\n2 3\n4 7\n5 6\n"
   with_tool(() => {
     plain = run_command("partition -k 2 -c 6 --seed 2", input: five_parts)
@@ -199,7 +201,6 @@ test "--in-order numbers the bays by their first parts, in the plan and the repo
 }
 
 test "empty bays come last, and weightless and unwired parts count" with scenarios {
-  two_pairs = "3 4 11\n9 1 4\n9 2 3\n1 1 2\n2\n3\n3\n3\n"
   weightless = "3 4 11\n9 1 4\n9 2 3\n1 3 4\n0\n3\n3\n5\n"
   with_tool(() => {
     expect_in_order("-k 4 -c 6 --seed 1", two_pairs, "0 1 1 0", "bay 3 holds 0 of 6")
@@ -209,48 +210,67 @@ test "empty bays come last, and weightless and unwired parts count" with scenari
   })
 }
 
-const not_in_order =
-  "bays: not put in order, as that would overfill a bay or move parts that must stay\n"
+const not_in_order = "bays: not put in order"
+
+// Expects this plan with `--in-order`, and a line before the report to say that it isn't in order.
+fn expect_partly_in_order(options: Str, input: Str, bays: Str, report_line: Str) {
+  result = run_command("partition {options} --in-order", input: input)
+  expect result.exit_code == 0 and result.stdout.lines().join(" ") == bays
+  lines = result.stderr.lines()
+  expect lines[0].starts_with(not_in_order) and lines[1].starts_with("parts ")
+  expect lines.has(report_line)
+}
 
 // Expects `--in-order` to change nothing in a plan for the five parts, and to say so.
 fn expect_numbers_kept(options: Str, bays: Str) {
   plain = run_command("partition in {options}")
   expect plain.exit_code == 0 and plain.stdout.lines().join(" ") == bays
-  expect run_command("partition in {options} --in-order")
-    == CommandResult { ..plain, stderr: not_in_order + plain.stderr }
+  ordered = run_command("partition in {options} --in-order")
+  (note, report) = ordered.stderr.cut('\n')
+  expect note.starts_with(not_in_order)
+  expect CommandResult { ..ordered, stderr: report else "" } == plain
 }
 
-test "unequal bays are put in order just if their parts still fit" with scenarios {
+test "only bays of equal capacity trade numbers" with scenarios {
+  uneven_pairs = "5 6 11\n9 1 3\n9 2 5\n9 4 6\n1 3 5\n2 5 6\n3\n4\n4\n2\n3\n2\n"
   with_tool(() => {
     expect_numbers_kept("-k 2 -c 4 -c 6", "1 1 1 0 0")
-    expect run_command("partition in -k 2 -c 6 -c 7 --seed 2").stdout == "1\n1\n1\n0\n0\n"
-    expect_in_order("-k 2 -c 6 -c 7 --seed 2", five_parts, "0 0 0 1 1", "bay 1 holds 4 of 7")
+    expect_numbers_kept("-k 2 -c 6 -c 7 --seed 2", "1 1 1 0 0")
+    expect_partly_in_order("-k 3 -c 4 -c 7 -c 7", uneven_pairs, "1 2 1 0 2 0", "bay 0 holds 4 of 4")
+    expect_in_order("-k 2 -c 6 -c 4", five_parts, "0 0 0 1 1", "bay 1 holds 4 of 4")
   })
 }
 
-test "bays are put in order just if no fixed part leaves its bay" with scenarios {
+test "a bay that has a fixed part keeps its number, and the others are put in order"
+    with scenarios {
   with_tool(() => {
     write_file("fixed", "1\n-1\n-1\n-1\n-1\n")
     expect_numbers_kept("-k 2 -c 6 --fixed fixed", "1 1 1 0 0")
     write_file("fixed", "-1\n-1\n-1\n1\n-1\n")
-    options = "-k 3 -c 6 -c 4 -c 7 --fixed fixed"
-    expect run_command("partition in {options}").stdout == "2\n2\n2\n1\n1\n"
-    expect_in_order(options, five_parts, "0 0 0 1 1", "bay 2 holds 0 of 7")
+    expect_numbers_kept("-k 3 -c 6 -c 4 -c 7 --fixed fixed", "2 2 2 1 1")
+    expect_in_order("-k 3 -c 6 --fixed fixed", five_parts, "0 0 0 1 1", "bay 2 holds 0 of 6")
+    write_file("fixed", "-1\n-1\n-1\n1\n-1\n-1\n")
+    expect_partly_in_order("-k 3 -c 7 --fixed fixed", three_pairs, "0 2 0 1 2 1", "wiring cost 3")
+    write_file("fixed", "-1\n0\n-1\n-1\n")
+    expect_partly_in_order("-k 4 -c 6 --fixed fixed", two_pairs, "1 0 0 1", "bay 1 holds 5 of 6")
   })
 }
 
-test "new numbers count as moves, which need a saving and stay within the limit" with scenarios {
+test "a bay of the earlier plan keeps its number, so no more parts move" with scenarios {
   with_tool(() => {
-    write_file("old", "1\n1\n1\n0\n0\n")
-    for limit in ["", " --max-moves 0", " --max-moves 5"] {
-      expect_numbers_kept("-k 2 -c 6 --from old{limit}", "1 1 1 0 0")
+    for earlier in ["1 1 1 0 0", "1 1 0 0 0", "1 1 1 0 -1"] {
+      write_file("old", earlier.replace(" ", "\n"))
+      for limit in ["", " --max-moves 3", " --max-moves 5"] {
+        expect_numbers_kept("-k 2 -c 6 --from old{limit}", "1 1 1 0 0")
+      }
     }
 
+    write_file("old", "1\n1\n1\n0\n0\n")
+    expect_numbers_kept("-k 2 -c 6 --from old --max-moves 0", "1 1 1 0 0")
     write_file("old", "1\n1\n0\n0\n0\n")
-    expect_numbers_kept("-k 2 -c 6 --from old --max-moves 3", "1 1 1 0 0")
-    options = "-c 6 --in-order"
-    expect_plan(revision(five_parts, "{options} --max-moves 4", "1 1 0 0 0"), "0 0 0 1 1", 2, 4)
-    expect_plan(revision(five_parts, options, "1 1 1 0 -1"), "0 0 0 1 1", 2, 4)
+    expect_partly_in_order("-k 2 -c 6 --from old", five_parts, "1 1 1 0 0", "parts moved 1")
+    write_file("old", "2\n-1\n2\n-1\n-1\n-1\n")
+    expect_partly_in_order("-k 3 -c 7 --from old", three_pairs, "2 0 2 1 0 1", "parts moved 0")
     write_file("old", "0\n0\n0\n1\n1\n")
     expect_in_order("-k 2 -c 6 --from old", five_parts, "0 0 0 1 1", "parts moved 0")
   })
@@ -313,7 +333,7 @@ test "the printed plan fits, and its report is a fresh count over what was given
   // Each bay has room to waste a part's weight, so there's always a plan.
   count = rng.between(1, 5)
   least = given.weights.sum() / count + (given.weights.max() else 0)
-  capacities = List.filled_by(count, bay => least + bay + 1)
+  capacities = List.filled_by(count, bay => least + bay % (1 + Int(seed % 5)) + 1)
   options = capacities.map(capacity => "-c {capacity}").join(" ")
   with_tool(() => {
     command = "partition -k {count} {options} --seed {seed}"
@@ -324,7 +344,11 @@ test "the printed plan fits, and its report is a fresh count over what was given
     ordered = run_command("{command} --in-order", input: text)
     numbers = ordered.stdout.lines().map(line => line.to_int() else -1)
     expect ordered.exit_code == 0
-    expect ordered.stderr.trim_prefix(not_in_order) == given.report(numbers, capacities)
+    is_in_order = every number, bay in Set.of(numbers).keys() { bay == number }
+    (note, rest) = ordered.stderr.cut('\n')
+    expect note.starts_with(not_in_order) == not is_in_order
+    report = given.report(numbers, capacities)
+    expect if is_in_order { ordered.stderr == report } else { rest == report }
   })
 }
 
