@@ -17,7 +17,7 @@ import ./revising
 import ./seating
 import ./terms { Terms, count_forced, count_loads, count_moves }
 import ./trading
-import ./wiring { agrees_with, cost_of, forced_moves, is_valid, load_of, placed_load }
+import ./wiring { agrees_with, cost_of, forced_moves, is_valid, load_of, moves_from, placed_load }
 
 // Coarsening stops at this size.
 const smallest_parts_per_bay = 160
@@ -106,6 +106,7 @@ pub fn partition(
     (last sound_earlier_plan returned sound and sound == result)
       or (last audited_search returned found
         and group_alike(result.bay_of, found.bay_of)
+        and ask_the_same(result.bay_of, found.bay_of, capacities, terms)
         and result.cost == found.cost
         and if in_order {
           last renumbered returned numbered and result == numbered
@@ -157,12 +158,21 @@ pub fn partition(
   if in_order { renumbered(graph, capacities, terms, found) } else { found }
 }
 
+// Both plans move as many parts, and give each part a bay of the same capacity.
+spec fn ask_the_same(one: [Bay], other: [Bay], capacities: [Int], terms: Terms) -> Bool {
+  (terms.earlier is not some(earlier) or moves_from(earlier, one) == moves_from(earlier, other))
+    and every part, bay in one {
+      other.get(part) is some(its_other) and capacities.get(bay) == capacities.get(its_other)
+    }
+}
+
 // Puts the bays in order, if the plan then still fits and meets its terms. It may not, since the
 // capacities, the fixed parts and the earlier plan all go by the bays' numbers.
 fn renumbered(graph: Hypergraph, capacities: [Int], terms: Terms, take found: Plan) -> Plan {
   proved require plan.is_true_account(found, graph.wiring(), capacities), terms.allow(found.bay_of)
   claim plan.is_true_account(result, graph.wiring(), capacities) and terms.allow(result.bay_of)
   claim group_alike(result.bay_of, old found.bay_of) and result.cost == old found.cost
+  claim ask_the_same(result.bay_of, old found.bay_of, capacities, terms)
 
   spec wanted = numbering.in_order(old found.bay_of, capacities.size)
   claim if is_valid(graph.wiring().weights, capacities, wanted) and terms.allow(wanted) {

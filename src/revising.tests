@@ -118,16 +118,18 @@ test "on tiny, tight inputs, it's close to trying every assignment" {
   expect best_total <= found_total <= best_total * 105 / 100
 }
 
-test "putting bays in order changes only their numbers, and does unless that breaks a rule" (
+test "putting bays in order only trades the numbers of equal bays that no file names" (
   sketch: Sketch,
   seed: u16,
 ) {
   graph = sketch.graph()
   var rng = random.new(seed), terms = Terms {}
-  capacities = List.filled_by(3, _ => graph.total_weight() / 2 + rng.below(9))
-  if rng.below(3) == 0 { terms.fixed = some_bays(graph, 3, 8, seed + 1) }
+  count = rng.between(3, 6)
+  (least, extra) = (graph.total_weight() / (count - 1) + rng.below(9), rng.below(9))
+  capacities = List.filled_by(count, _ => least + extra * rng.below(2))
+  if rng.below(3) == 0 { terms.fixed = some_bays(graph, count, 8, seed + 1) }
   if rng.below(2) == 0 {
-    terms.earlier = some_bays(graph, 3, 1 + rng.below(2), seed + 2)
+    terms.earlier = some_bays(graph, count, [1, 2, 8][rng.below(3)], seed + 2)
     if rng.below(2) == 0 { terms.max_moves = rng.below(8) }
   }
 
@@ -140,23 +142,25 @@ test "putting bays in order changes only their numbers, and does unless that bre
     panic("it was only refused without the option")
   }
 
-  firsts = Set.of(plain.bay_of).keys()
-  wanted = plain.bay_of.map(bay => Bay(firsts.find(bay) else panic("it's in the plan")))
-  var is_allowed = every bay, load in plain_loads(graph, wanted, 3) { load <= capacities[bay] }
-  if not every part, bay in terms.fixed { bay is none or bay == wanted[part] } {
-    is_allowed = false
-  }
-
-  if terms.earlier is some(earlier) {
-    was_kept = every part, bay in earlier { bay == plain.bay_of[part] }
-    if was_kept or plain_moves(earlier, wanted) > (terms.max_moves else wanted.size) {
-      is_allowed = false
-    }
-  }
+  named = terms.fixed + (terms.earlier else [])
+  wanted = plain.bay_of.map(bay => {
+    if named.has(bay) { return bay }
+    alike = List
+      .filled_by(count, other => Bay(other))
+      .filter(other => capacities[other] == capacities[bay] and not named.has(other))
+    alike[
+      Set.of(plain.bay_of).keys().filter(used => alike.has(used)).find(bay) else panic("it's used")
+    ]
+  })
 
   found = partitioner.partition(graph, capacities, seed, terms, in_order: true)
-  expect found.bay_of == if is_allowed { wanted } else { plain.bay_of }
-  expect found.cost == plain.cost and found.loads == plain_loads(graph, found.bay_of, 3)
+  expect found.bay_of.map(bay => capacities[bay]) == plain.bay_of.map(bay => capacities[bay])
+  if terms.earlier is some(earlier) {
+    expect plain_moves(earlier, found.bay_of) == plain_moves(earlier, plain.bay_of)
+  }
+
+  expect found.bay_of == wanted
+  expect found.cost == plain.cost and found.loads == plain_loads(graph, found.bay_of, count)
 }
 
 // It starts from a plan that fits, with heavy parts in some bays. For the earlier plan, some of
