@@ -1,10 +1,7 @@
 # Notes
 
 ## Open questions
-- What should `--in-order` do where the new numbers would break rule 3, 7 or 8? The ticket doesn't
-  say, but a bay's number also picks its capacity, and is what `--fixed` and `--from` refer to. For
-  now those rules win: I get the plan that I'd get without the option, and a line that says so. It
-  could order just the bays that are free to swap numbers, or refuse.
+None.
 
 ## Rules that must always hold
 1. My colleague gets exactly my plan from the same input, options and seed, on any number of threads.
@@ -19,8 +16,10 @@
 8. Revising a complete plan that fits and agrees with my fixed parts never fails, and moves nothing
    unless the wiring gets cheaper.
 9. A seed keeps its plan from release to release. It may change only on input with trouble that has
-   been mended: heavy parts that spoiled the plan, or got a revision refused.
-10. `--in-order` never changes which parts share a bay, or the wiring cost.
+   been mended: heavy parts that spoiled the plan or got a revision refused, and `--in-order` with
+   unequal bays, fixed parts or an earlier plan.
+10. `--in-order` never changes which parts share a bay, the wiring cost, the number of parts moved,
+    or the capacity of the bay that any part is in.
 11. Each load in the report is that of the parts that my plan puts in the bay with that number.
 12. A few heavy parts that fit easily never get me a plan that ignores the wiring.
 
@@ -42,7 +41,3 @@
   if the limit on moves allows that, and its own costs over a quarter more or doesn't fit.
 - Light parts make way for a heavy one that has to move, before a revision is refused. That's tried
   after the plan from scratch, so with no limit on moves such a revision may move most parts.
-- `--in-order` numbers the bays by their first parts, with empty bays last, unless that would break
-  rule 3, 7 or 8. Then no number changes, and the exit code is still 0.
-- Capacities stay with their numbers under `--in-order`, and a part whose bay gets a new number has
-  moved. So a revision that's put in order may report many moves, though never more than the limit.

@@ -141,8 +141,8 @@ fn run_partition(options: Partition) {
   }
 
   write(options.out, printing.format_assignment(found.bay_of, capacities.size))
-  if options.in_order and numbering.in_order(found.bay_of, capacities.size) != found.bay_of {
-    Log.line("bays: not put in order, as that would overfill a bay or move parts that must stay")
+  if options.in_order and not numbering.is_in_order(found.bay_of) {
+    Log.line("bays: not put in order, as only equal bays that no file names can trade numbers")
   }
 
   write_report(printing.summary(graph, capacities, found, terms.earlier))

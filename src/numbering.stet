@@ -2,41 +2,124 @@
 import ./hypergraph { Bay, Part }
 import ./wiring { PlainNet, bays_reached, cost_of }
 
-// Bays that hold no part are left with the last numbers.
-pub fn in_order(bay_of: [Bay], bay_count: Size) -> List<Bay> {
-  claim is_in_order(result) and group_alike(result, bay_of)
+// A bay only trades numbers with others of its kind. Among those, the ones that hold no part are
+// left with the last numbers.
+pub fn in_order(bay_of: [Bay], kinds: [Int]) -> List<Bay> {
+  require kinds.size <= hypergraph.max_bays
+  claim group_alike(result, bay_of) and keep_kinds(result, bay_of, kinds)
+  claim is_in_order_by_kind(result, kinds)
 
-  var number_of = List.filled_by<Bay?>(bay_count, _ => none), used = 0
+  (next_alike, firsts) = chained(kinds)
+  var lowest_free = firsts, number_of = List.filled_by<Bay?>(kinds.size, _ => none)
   var numbered = List<Bay>()
   numbered.reserve(bay_of.size)
   for done, bay in bay_of {
-    invariant numbered.size == done and used >= 0 and number_of.size == bay_count
+    invariant numbered.size == done and number_of.size == kinds.size
     invariant every part in 0..done { number_of.get(bay_of[part]) == some(numbered[part]) }
-    invariant every given in number_of { given is not some(number) or number < used }
-    invariant used == 0 or numbered.has(Bay(used - 1))
-    invariant every a in 0..bay_count {
-      every b in 0..bay_count {
+    invariant every other, kind in kinds {
+      lowest_free.get(kind) is some(free)
+        and is_end_or_of_kind(free, kind, kinds)
+        and (other < free) == numbered.has(Bay(other))
+    }
+
+    invariant every other, given in number_of {
+      given is not some(number) or (kinds.get(number) == kinds[other] and numbered.has(number))
+    }
+
+    invariant every a in 0..kinds.size {
+      every b in 0..kinds.size {
         a == b or number_of[a] is none or number_of[a] != number_of[b]
       }
     }
 
-    number = number_of[bay] else Bay(used)
-    if number == used {
-      number_of[bay] = number
-      used += 1
-    }
+    invariant is_in_order_by_kind(numbered, kinds)
 
-    numbered.push(number)
+    if number_of[bay] is some(number) {
+      numbered.push(number)
+    } else {
+      free = lowest_free.get(kinds[bay]) else panic("every kind has a first bay")
+      lowest_free[kinds[bay]] = next_alike[free]
+      number_of[bay] = Bay(free)
+      numbered.push(Bay(free))
+    }
   }
 
   numbered
 }
 
-// No bay but the first is used until the one before it has been.
-pub spec fn is_in_order(bay_of: [Bay]) -> Bool {
+// Returns the next bay of each one's kind, or else the number of bays, and each kind's first bay.
+fn chained(kinds: [Int]) -> (List<Int>, Map<Int, Int>) {
+  claim result.0.size == kinds.size
+  claim every bay, kind in kinds {
+    is_first_from(bay + 1, result.0[bay], kind, kinds)
+      and result.1.get(kind) is some(first)
+      and is_first_from(0, first, kind, kinds)
+  }
+
+  var next_alike = List.filled(kinds.size, 0), firsts = Map<Int, Int>()
+  for bay, kind in reverse kinds {
+    invariant next_alike.size == kinds.size
+    invariant every later in bay..kinds.size {
+      is_first_from(later + 1, next_alike[later], kinds[later], kinds)
+    }
+
+    invariant every other in kinds {
+      is_first_from(bay, firsts.get(other) else kinds.size, other, kinds)
+    }
+
+    next_alike[bay] = firsts.get(kind) else kinds.size
+    firsts[kind] = bay
+  }
+
+  (next_alike, firsts)
+}
+
+spec fn is_first_from(start: Int, found: Int, kind: Int, kinds: [Int]) -> Bool {
+  start <= found
+    and is_end_or_of_kind(found, kind, kinds)
+    and every between in start..found { kinds.get(between) != kind }
+}
+
+spec fn is_end_or_of_kind(bay: Int, kind: Int, kinds: [Int]) -> Bool {
+  bay == kinds.size or kinds.get(bay) == kind
+}
+
+// No bay is used until all of the lower ones of its kind have been.
+pub spec fn is_in_order_by_kind(bay_of: [Bay], kinds: [Int]) -> Bool {
   every part, bay in bay_of {
+    every lower in 0..Int(bay) {
+      kinds.get(lower) != kinds.get(bay) or any before in 0..part { bay_of[before] == lower }
+    }
+  }
+}
+
+// Each part's bay is of the same kind in both plans.
+pub spec fn keep_kinds(one: [Bay], other: [Bay], kinds: [Int]) -> Bool {
+  every part, bay in one {
+    other.get(part) is some(its_other)
+      and bay < kinds.size
+      and kinds.get(bay) == kinds.get(its_other)
+  }
+}
+
+pub fn is_in_order(bay_of: [Bay]) -> Bool {
+  // No bay but the first is used until the one before it has been.
+  claim result == every part, bay in bay_of {
     bay == 0 or any before in 0..part { bay_of[before] == bay - 1 }
   }
+
+  var used = 0
+  for done, bay in bay_of {
+    invariant every part in 0..done { bay_of[part] < used }
+    invariant every lower in 0..used {
+      any before in 0..done { bay_of[before] == lower }
+    }
+
+    if bay > used { return false }
+    if bay == used { used += 1 }
+  }
+
+  true
 }
 
 // The same parts share a bay in both plans.

@@ -8,14 +8,14 @@ import ./halves
 import ./hypergraph { Bay, Hypergraph }
 import ./layout { Layout }
 import ./mixing { mix }
-import ./numbering { group_alike, is_in_order }
+import ./numbering { group_alike }
 import ./packing
 import ./plan { Plan }
 import ./rebalancing
 import ./refinement
 import ./revising
 import ./seating
-import ./terms { Terms, count_forced, count_loads, count_moves }
+import ./terms { Terms, count_forced, count_loads, count_moves, has_bay }
 import ./trading
 import ./wiring { agrees_with, cost_of, forced_moves, is_valid, load_of, moves_from, placed_load }
 
@@ -147,7 +147,7 @@ pub fn partition(
     if forced > limit { fail NoPlan.too_many_moves(forced, limit) }
   }
 
-  // An earlier plan that's kept isn't put in order, since that would move parts for no saving.
+  // An earlier plan that's kept names all the bays that it uses, so none could get a new number.
   sound = sound_earlier_plan(graph, capacities, terms)
   if sound is some(kept) and terms.max_moves == 0 { return kept }
   found = audited_search(graph, capacities, seed, terms) catch reason {
@@ -166,24 +166,55 @@ spec fn ask_the_same(one: [Bay], other: [Bay], capacities: [Int], terms: Terms) 
     }
 }
 
-// Puts the bays in order, if the plan then still fits and meets its terms. It may not, since the
-// capacities, the fixed parts and the earlier plan all go by the bays' numbers.
-fn renumbered(graph: Hypergraph, capacities: [Int], terms: Terms, take found: Plan) -> Plan {
+// Puts the bays in order, as far as they're free to trade numbers.
+fn renumbered(graph: Hypergraph, capacities: [Int], terms: Terms, found: Plan) -> Plan {
+  require capacities.size <= hypergraph.max_bays
+  proved require every capacity in capacities { capacity >= 0 }
   proved require plan.is_true_account(found, graph.wiring(), capacities), terms.allow(found.bay_of)
   claim plan.is_true_account(result, graph.wiring(), capacities) and terms.allow(result.bay_of)
-  claim group_alike(result.bay_of, old found.bay_of) and result.cost == old found.cost
-  claim ask_the_same(result.bay_of, old found.bay_of, capacities, terms)
+  claim group_alike(result.bay_of, found.bay_of) and result.cost == found.cost
+  claim ask_the_same(result.bay_of, found.bay_of, capacities, terms)
 
-  spec wanted = numbering.in_order(old found.bay_of, capacities.size)
-  claim if is_valid(graph.wiring().weights, capacities, wanted) and terms.allow(wanted) {
-    is_in_order(result.bay_of)
-  } else {
-    result == old found
+  // A bay that's named keeps its number. No other is used before a lower one that it could be.
+  claim every part, bay in found.bay_of { not terms.name(bay) or result.bay_of[part] == bay }
+  claim every part, bay in result.bay_of {
+    terms.name(bay) or every lower in 0..Int(bay) {
+      terms.name(lower)
+        or capacities[lower] != capacities[bay]
+        or any before in 0..part { result.bay_of[before] == lower }
+    }
   }
 
-  bay_of = numbering.in_order(found.bay_of, capacities.size)
+  bay_of = numbering.in_order(found.bay_of, kinds_of_bays(capacities, terms))
   proof numbering.numbers_cost_nothing(graph.wiring().nets, bay_of, found.bay_of)
-  if terms.are_met_by(bay_of) { plan.audit(graph, capacities, bay_of) else found } else { found }
+  plan.audit(graph, capacities, bay_of) else panic("the renumbered assignment is invalid")
+}
+
+// A bay's kind is its capacity. One that the terms name is a kind of its own, which is negative.
+fn kinds_of_bays(capacities: [Int], terms: Terms) -> List<Int> {
+  claim result.size == capacities.size
+  claim every bay, kind in result {
+    kind == if terms.name(bay) { -1 - bay } else { capacities[bay] }
+  }
+
+  var kinds = capacities.list()
+  set_apart(terms.fixed, edit kinds)
+  if terms.earlier is some(earlier) { set_apart(earlier, edit kinds) }
+  kinds
+}
+
+fn set_apart(places: [Bay?], edit kinds: [Int]) {
+  claim every bay, kind in kinds {
+    kind == if has_bay(places, bay) { -1 - bay } else { (old kinds)[bay] }
+  }
+
+  for done, place in places {
+    invariant every bay, kind in kinds {
+      kind == if has_bay(places[..done], bay) { -1 - bay } else { (old kinds)[bay] }
+    }
+
+    if place is some(bay) { kinds[bay] = -1 - Int(bay) }
+  }
 }
 
 // Returns the earlier plan, if it places every part, fits, and agrees with the fixed parts.

@@ -25,6 +25,15 @@ pub spec fn Terms.allow(self, bay_of: [Bay]) -> Bool {
       or moves_from(earlier, bay_of) <= limit)
 }
 
+// Whether the fixed parts or the earlier plan have this bay.
+pub spec fn Terms.name(self, bay: Int) -> Bool {
+  has_bay(@fixed, bay) or (@earlier is some(earlier) and has_bay(earlier, bay))
+}
+
+pub spec fn has_bay(places: [Bay?], bay: Int) -> Bool {
+  any place in places { place is some(given) and given == bay }
+}
+
 // The earlier plan is `before`, which places every part, fits, and agrees with the fixed parts.
 pub spec fn Terms.has_sound_plan(self, before: [Bay], weights: [Int], capacities: [Int]) -> Bool {
   @earlier is some(earlier)
