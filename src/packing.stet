@@ -8,12 +8,22 @@ pub fn pack(weights: [Int], capacities: [Int]) -> List<Bay>? {
   var parts = List.filled_by(weights.size, part => Part(part))
   parts.sort_by_int(part => -weights[part])
 
-  var rooms = Rooms(capacities), bay_of = List.filled(weights.size, Bay(0))
-  for part in parts {
-    bay = try rooms.first_for(weights[part])
-    bay_of[part] = bay
-    rooms.add(bay, -weights[part])
+  var bay_of = List.filled(weights.size, Bay(0))
+  for index, bay in try first_fit(parts.map(part => weights[part]), capacities) {
+    bay_of[parts[index]] = bay
   }
 
   bay_of
+}
+
+// Does the same for weights that are in order already.
+pub fn first_fit(weights: [Int], capacities: [Int]) -> List<Bay>? {
+  var rooms = Rooms(capacities), bays = List<Bay>()
+  for weight in weights {
+    bay = try rooms.first_for(weight)
+    bays.push(bay)
+    rooms.add(bay, -weight)
+  }
+
+  bays
 }

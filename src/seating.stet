@@ -95,7 +95,7 @@ fn repack(graph: Hypergraph, capacities: [Int], heavy: [Part], edit layout: Layo
   proved require layout.has_true_loads(graph)
   claim layout.has_true_loads(graph)
 
-  bays = packing.pack(heavy.map(part => graph.weights.of(part)), capacities) else return false
+  bays = packing.first_fit(heavy.map(part => graph.weights.of(part)), capacities) else return false
   for index, part in heavy { layout.move(graph, part, bays[index]) }
   true
 }
