@@ -1,0 +1,20 @@
+#!/bin/sh
+# Runs the built program, $PROGRAM, on revisions whose work could grow much faster than their size.
+# Each has to end within the time that helpers.sh allows.
+set -eu
+. "$(dirname "$0")/helpers.sh"
+
+# Takes an input, the highest acceptable cost and some options. It revises the plan in `old`.
+check() {
+  input=$1 most=$2
+  shift 2
+  bays partition "$input" --from old "$@" --out plan 2> report || fail "$input $*: it exited with $?"
+  [ "$(cost_in report)" -le "$most" ] || fail "$input $*: it costs $(cost_in report)"
+}
+
+# A million parts are in a chain, and each is on a power net and a ground net.
+awk 'BEGIN { n = 1000000; print n + 1, n; for (p = 1; p < n; p++) print p, p + 1
+  for (bus = 0; bus < 2; bus++) { for (p = 1; p < n; p++) printf "%d ", p; print n } }' > buses.hgr
+bays partition buses.hgr -k 16 --out old 2> report
+check buses.hgr 45 -k 16
+cmp old plan
