@@ -1,7 +1,7 @@
 // The parts of an aircraft and the nets that join them. Both are numbered from 0, and a net's
 // parts are called its pins.
 import ./incidence { Incidence }
-import ./nets { Net, Nets }
+import ./nets { Net, Nets, long_size, short_size }
 import ./weights { Weights }
 import ./wiring { Wiring }
 
@@ -45,7 +45,13 @@ pub inline fn Hypergraph.net_count(self) -> Int { @nets.count }
 
 pub inline fn Hypergraph.pin_count(self) -> Int { @nets.pin_count() }
 
-pub inline fn Hypergraph.pins(self, net: Int) -> [Part] { @nets.pins(net) }
+// Finding where a long net ends takes as long as reading it, which is too slow to do for each of
+// its parts. So only code that goes through the nets once may ask, by `Nets.pins`.
+pub inline fn Hypergraph.pins(self, net: Int) -> [Part] {
+  require short_size(@nets.words[net]) < long_size
+
+  @nets.pins(net)
+}
 
 pub inline fn Hypergraph.nets_of(self, part: Int) -> [Net] { @incidence.of(part) }
 

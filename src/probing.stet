@@ -285,7 +285,7 @@ pub simd fn nudge_notable(graph: Hypergraph, layout: Layout, nets: [Net], edit o
       for pin in 1..=4 { layout.places.prefetch(words[later + pin] & ~head_bit) }
     }
 
-    (pins, weight) = (graph.pins(net), graph.nets.weight(net))
+    (pins, weight) = (graph.nets.pins(net), graph.nets.weight(net))
     if pins.size > largest_small_net {
       is_cut = layout.spread(net).bays.size > 1
       for pin in pins { outbox.nudge(pin, 1 + weight, is_cut) }

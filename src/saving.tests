@@ -58,3 +58,12 @@ test "saving does no harm, and keeps a true count of its moves" (sketch: Sketch,
   expect draft.moved <= max(seed % 7, count_moves(earlier, before))
   for bay, load in plain_loads(graph, after, 3) { expect load <= capacities[bay] }
 }
+
+test "nets of any size are left out of chains, and don't hide a saving" {
+  size = each(largest_small_net + 1, 126, 127, 400)
+  bus = (1, List.filled_by(size, part => Part(part)))
+  graph = graph_of(List.filled(size, 1), [bus, (9, [1, 2]), (3, [0, 1]), (3, [0, 2])])
+  earlier = List.filled_by(size, part => Bay(Int(part == 1 or part == 2 or part == size - 1)))
+  after = saved(graph, [size - 1, 3], earlier, earlier, 2)
+  expect plain_cost(graph, after) == 1
+}
