@@ -18,3 +18,9 @@ awk 'BEGIN { n = 1000000; print n + 1, n; for (p = 1; p < n; p++) print p, p + 1
 bays partition buses.hgr -k 16 --out old 2> report
 check buses.hgr 45 -k 16
 cmp old plan
+
+# The aircraft's weights get five more digits, so that few are equal, and bay 0 shrinks.
+"$PROGRAM" generate --out million.hgr
+reweighed million.hgr '$1 * 100000 + part % 100000' > fine.hgr
+bays partition fine.hgr -k 2 --out old 2> report
+check fine.hgr 2783 -k 2 -c 120000000000 -c 1120000000000
