@@ -10,7 +10,8 @@ None.
 4. The wiring cost that I'm told is what a fresh count over my original nets gives.
 5. A batch of refinement moves never leaves the wiring worse than it was, or takes a bay over the
    limit that the search is working to. That limit may be up to 1% over the bay's capacity.
-6. A million parts take seconds, unless most of their nets are large.
+6. A million parts take seconds to plan or to revise, whatever they weigh, unless most of their nets
+   are large.
 7. In any plan I get, every fixed part is in its bay, no more parts have moved than I allowed, and
    the reported moves match a fresh count.
 8. Revising a complete plan that fits and agrees with my fixed parts never fails, and moves nothing

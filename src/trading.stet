@@ -3,6 +3,7 @@
 // of a bay's parts may be traded, so one trade mustn't look through them all.
 import parallel
 import ./hypergraph { Bay, Hypergraph, Part }
+import ./ladder { Ladder, Place }
 import ./layout { Layout }
 import ./rooms { Rooms }
 
@@ -61,53 +62,52 @@ pub fn trade(graph: Hypergraph, capacities: [Int], edit layout: Layout) {
 // bay's trades since. A partner's trades never raise the relief that it offers for any weight. So
 // if none that has been taken since can match the last trade, the search resumes where that was
 // found.
-fn next_trade(givers: [Int], takers: [Int], excess: Int, room: Int, recent: [Trade]) -> Trade? {
+fn next_trade(givers: Ladder, takers: Ladder, excess: Int, room: Int, recent: [Trade]) -> Trade? {
   is_worth_resuming = recent.size <= min(givers.size, takers.size)
   if is_worth_resuming and recent.first() is some(last) and last.relief() <= excess {
-    rest = givers[givers.partition_point(weight => weight < last.given)..]
-    if recent.all(made => first_trade([made.taken], takers, last.relief(), room) is none)
-        and first_trade(rest, takers, last.relief(), room) is some(found) {
+    if not can_be_traded_again(recent, takers, last.relief(), room)
+        and best_trade(givers, last.given, takers, last.relief(), room) is some(found)
+        and found.relief() >= last.relief() {
       return found
     }
   }
 
-  best_trade(givers, takers, excess, room)
+  best_trade(givers, 0, takers, excess, room)
 }
 
-// Returns the trade of the lightest giver that gets at least this relief.
-fn first_trade(givers: [Int], takers: [Int], relief: Int, room: Int) -> Trade? {
-  found = try best_trade(givers, takers, relief, room)
-  if found.relief() >= relief { found } else { none }
+// Whether a part that one of these trades took could be given for at least this relief.
+fn can_be_traded_again(trades: [Trade], takers: Ladder, relief: Int, room: Int) -> Bool {
+  var taker = Place(), previous = 0
+  for Trade { taken: given, .. } in trades {
+    if given < previous { taker = Place() }
+    previous = given
+    taken = takers.climb(edit taker, weight => given - weight > room) else continue
+    if given - taken >= relief { return true }
+  }
+
+  false
 }
 
-// Both lists are of rising weights. It finds the most relief that fits in the room, but settles for
-// any that covers the excess.
-fn best_trade(givers: [Int], takers: [Int], excess: Int, room: Int) -> Trade? {
-  var best: Trade? = none, giver = 0, taker = 0
-  while giver < givers.size {
-    taker += count_leading(takers[taker..], weight => givers[giver] - weight > room)
-    taken = takers.get(taker) else break
+// It finds the most relief that fits in the room, but settles for any that covers the excess. It
+// prefers lighter givers, and leaves out those under `lightest`.
+fn best_trade(givers: Ladder, lightest: Int, takers: Ladder, excess: Int, room: Int) -> Trade? {
+  var best: Trade? = none, giver = Place(), taker = Place()
+  var next = givers.climb(edit giver, weight => weight < lightest)
+  while next is some(first) {
+    taken = takers.climb(edit taker, weight => first - weight > room) else break
 
     // A whole run of givers would choose this taker, and only one of them can win.
-    run = givers[giver..][..count_leading(givers[giver..], weight => weight - taken <= room)]
-    given = run[min(run.partition_point(weight => weight - taken < excess), run.size - 1)]
+    next = givers.climb(edit giver, weight => weight - taken < min(excess, room))
+    if next is some(given) and given - taken <= room { return Trade { given, taken } }
+    given = givers.below(giver)
     if given - taken > (best?.relief() else 0) { best = Trade { given, taken } }
-    if given - taken >= min(excess, room) { break }
-    giver += run.size
   }
 
   best
 }
 
-// Gives the same as `partition_point`, in a time that depends only on the answer.
-inline fn count_leading(weights: [Int], test: fn(Int) -> Bool) -> Int {
-  var end = 1
-  while end <= weights.size and test(weights[end - 1]) { end *= 2 }
-  end / 2 + weights[end / 2..min(end - 1, weights.size)].partition_point(test)
-}
-
-// A bay's different weights in rising order, and the parts of each in the order that they came.
-type Stock { weights: List<Int> = [], parts: Map<Int, Deque<Part>> = Map() }
+// A bay's different weights, and the parts of each in the order that they came.
+type Stock { weights: Ladder = Ladder(), parts: Map<Int, Deque<Part>> = Map() }
 
 fn Stock.new(graph: Hypergraph, take parts: List<Part>) -> Stock {
   parts.sort_by_int(part => graph.weights.of(part))
@@ -117,7 +117,7 @@ fn Stock.new(graph: Hypergraph, take parts: List<Part>) -> Stock {
 }
 
 fn Stock.add(edit self, weight: Int, part: Part) {
-  if not @parts.has(weight) { @weights.insert(@position_of(weight), weight) }
+  if not @parts.has(weight) { @weights.add(weight) }
   @parts.get_or_insert(weight, Deque()).push_back(part)
 }
 
@@ -127,10 +127,8 @@ fn Stock.remove(edit self, weight: Int) -> Part {
   part = parts.pop_front() else panic("a weight in stock has a part")
   if parts.is_empty() {
     _ = @parts.swap_remove(weight)
-    @weights.remove(@position_of(weight))
+    @weights.remove(weight)
   }
 
   part
 }
-
-fn Stock.position_of(self, weight: Int) -> Int { @weights.partition_point(other => other < weight) }

@@ -36,5 +36,7 @@ test "parts that come in a few sizes are traded as the plain version does it" (s
 
 test "a weight that came from another partner isn't skipped when the search resumes" {
   recent = [Trade { given: 21, taken: 20 }, Trade { given: 13, taken: 12 }]
-  expect next_trade([12, 21], [10, 20, 21], 9, 5, recent) == Trade { given: 12, taken: 10 }
+  graph = graph_of([12, 21, 10, 20, 21], [])
+  (givers, takers) = (Stock(graph, [0, 1]), Stock(graph, [2, 3, 4]))
+  expect next_trade(givers.weights, takers.weights, 9, 5, recent) == Trade { given: 12, taken: 10 }
 }
