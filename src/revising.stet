@@ -110,8 +110,8 @@ fn ways_to_fit(
     .filled_by(prices.size + 1, number => {
       var layout = copy start
       toll = Toll { earlier, price: prices[min(number, prices.size - 1)] * mean_net_weight(graph) }
-      if not heavy.is_empty() {
-        _ = seating.seat(graph, capacities, heavy, edit layout, toll)
+      if not heavy.is_empty() and not seating.seat(graph, capacities, heavy, edit layout, toll) {
+        return Draft(layout, capacities, earlier)
       }
 
       // One trade of heavy parts may do the work of many light ones, so the last try begins there.
