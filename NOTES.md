@@ -1,7 +1,10 @@
 # Notes
 
 ## Open questions
-None.
+- Does a plan count as spoiled by heavy parts if they're all much alike, and the bays so tight that
+  they were packed by weight alone? Rule 9 lets it change only if so. For now it does count when it
+  costs over a quarter more than the plan with the heaviest seated first. If some part weighs over
+  three times the average, any saving counts.
 
 ## Rules that must always hold
 1. My colleague gets exactly my plan from the same input, options and seed, on any number of threads.

@@ -369,7 +369,14 @@ pub fn made_to_fit(graph: Hypergraph, capacities: [Int], seed: u64, take layout:
   bay_of[..graph.anchors.size].copy_from(graph.anchors)
   var packed = Layout(graph, capacities.size, bay_of)
   refinement.refine(graph, capacities, mix(seed, 3), edit packed)
-  if seated is some(other) and other.cost < packed.cost { other } else { packed }
+  if seated is some(other) and is_spoiled(graph, packed.cost, other.cost) { other } else { packed }
+}
+
+// A seed keeps its packed plan, unless heavy parts have spoiled it. If they're all much alike, only
+// a large saving shows that.
+fn is_spoiled(graph: Hypergraph, packed_cost: Int, seated_cost: Int) -> Bool {
+  has_outlier = graph.heaviest_weight() * graph.part_count() > 3 * graph.total_weight()
+  packed_cost - seated_cost > if has_outlier { 0 } else { seated_cost / 4 }
 }
 
 // Moves parts out of overfull bays, or else trades them. Returns whether the layout then fits.

@@ -179,3 +179,36 @@ test "whatever its heavy parts, a plan costs about as little as one that's known
 
   expect partition(graph, capacities, u64(seed), terms).cost <= 2 * plain_cost(graph, bay_of)
 }
+
+test "wiring that no plan can avoid doesn't excuse ignoring the rest" {
+  // No two of the first three parts fit in a bay, and a net of a billion joins them.
+  plain = aircraft.generate(600, 1)
+  var weights = plain.weights.list()
+  weights[..3].fill(4000)
+  graph = graph_of(weights, samples.listed(plain.nets) + [(hypergraph.max_weight, [0, 1, 2])])
+  capacities = List.filled(3, even_capacity(graph.total_weight(), 3, 3))
+  usual = partition(plain, List.filled(3, even_capacity(plain.total_weight(), 3, 3)), 1).cost
+  expect partition(graph, capacities, each(u64(1), 2, 3)).cost
+    <= 2 * hypergraph.max_weight + 2 * usual
+}
+
+test "parts that are much alike keep the packed plan that earlier releases gave" {
+  graph = graph_of(
+    [1, 3, 2, 2, 0, 0, 2, 2, 2, 1, 1, 2],
+    [
+      (1, [3, 6]),
+      (2, [1, 2, 4, 5, 6, 7, 8, 9]),
+      (8, [2, 7]),
+      (4, [4, 5]),
+      (1, [7, 8, 9, 10, 11]),
+      (1, [7, 8, 11]),
+      (5, [0, 9, 10]),
+      (2, [3, 9, 11]),
+      (2, [3, 11]),
+      (8, [1, 2]),
+      (4, [0, 1, 2, 3, 4, 5, 6, 10, 11]),
+      (5, [1, 3, 4, 7]),
+    ],
+  )
+  expect partition(graph, List.filled(7, 3), 1545).bay_of == [1, 0, 1, 2, 0, 0, 3, 4, 5, 3, 2, 6]
+}
