@@ -175,8 +175,12 @@ fn renumbered(graph: Hypergraph, capacities: [Int], terms: Terms, found: Plan) -
   claim group_alike(result.bay_of, found.bay_of) and result.cost == found.cost
   claim ask_the_same(result.bay_of, found.bay_of, capacities, terms)
 
-  // A bay that's named keeps its number. No other is used before a lower one that it could be.
-  claim every part, bay in found.bay_of { not terms.name(bay) or result.bay_of[part] == bay }
+  // A bay that's named neither loses its number nor, if it's empty, gives it up.
+  claim every part, bay in found.bay_of {
+    result.bay_of[part] == bay or not (terms.name(bay) or terms.name(result.bay_of[part]))
+  }
+
+  // No other is used before a lower one that it could trade with.
   claim every part, bay in result.bay_of {
     terms.name(bay) or every lower in 0..Int(bay) {
       terms.name(lower)
