@@ -42,6 +42,6 @@
 - A bay's load "in the earlier plan" is what the parts that that plan put there weigh today. It
   leaves out new parts, and takes no account of `--fixed`.
 - A revision stays near the earlier plan. It takes a plan from scratch, which moves most parts, only
-  if the limit on moves allows that, and its own costs over a quarter more or doesn't fit.
-- Light parts make way for a heavy one that has to move, before a revision is refused. That's tried
-  after the plan from scratch, so with no limit on moves such a revision may move most parts.
+  if the limit on moves allows that, and it found no other or its own costs over a quarter more.
+- Light parts make way for a heavy one that has to move, before a revision is refused. That's only
+  tried if a plan from scratch won't do, so with no limit on moves most parts may move.

@@ -13,7 +13,7 @@ check() {
   reweighed million.hgr "part <= $count ? $weight : \$1" > heavy.hgr
   for seed in $more_seeds "$@"; do
     run="$count parts of $weight, seed $seed"
-    bays partition heavy.hgr -k 16 --seed $seed --out plan 2> report || fail "$run: it exited with $?"
+    bays partition heavy.hgr -k 16 --seed $seed -o plan 2> report || fail "$run: it exited with $?"
     [ "$(cost_in report)" -le 50000 ] || fail "$run: it costs $(cost_in report)"
   done
 }

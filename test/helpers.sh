@@ -48,5 +48,6 @@ cost_in() {
 # Takes an input and an awk expression, and prints the input with that as the weight of each `part`.
 # Parts are numbered from 1, and $1 is the weight that it had.
 reweighed() {
-  awk 'NR == 1 { last = $1 + 1 } NR > last { part = NR - last; $1 = sprintf("%.0f", '"$2"') } 1' "$1"
+  awk 'NR == 1 { last = $1 + 1 } NR > last { part = NR - last; $1 = sprintf("%.0f", '"$2"') }
+    1' "$1"
 }
