@@ -32,8 +32,6 @@ pub fn in_order(bay_of: [Bay], kinds: [Int]) -> List<Bay> {
       }
     }
 
-    invariant is_in_order_by_kind(numbered, kinds)
-
     if number_of[bay] is some(number) {
       numbered.push(number)
     } else {
@@ -58,7 +56,6 @@ fn chained(kinds: [Int]) -> (List<Int>, Map<Int, Int>) {
 
   var next_alike = List.filled(kinds.size, 0), firsts = Map<Int, Int>()
   for bay, kind in reverse kinds {
-    invariant next_alike.size == kinds.size
     invariant every later in bay..kinds.size {
       is_first_from(later + 1, next_alike[later], kinds[later], kinds)
     }

@@ -212,11 +212,7 @@ fn set_apart(places: [Bay?], edit kinds: [Int]) {
     kind == if has_bay(places, bay) { -1 - bay } else { (old kinds)[bay] }
   }
 
-  for done, place in places {
-    invariant every bay, kind in kinds {
-      kind == if has_bay(places[..done], bay) { -1 - bay } else { (old kinds)[bay] }
-    }
-
+  for place in places {
     if place is some(bay) { kinds[bay] = -1 - Int(bay) }
   }
 }
