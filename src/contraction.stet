@@ -4,7 +4,7 @@ import parallel
 import ./gathering { block, store_block }
 import ./hypergraph { Hypergraph, Part }
 import ./nets { Nets, head_bit }
-import ./rewriting { Outbox }
+import ./rewriting { GroupedNets }
 
 // The groups set the order of the nets, and so which plan a seed gives. Their number comes from the
 // input's size alone, so the result can't depend on the threads.
@@ -23,12 +23,12 @@ pub data Clustering { cluster_of: List<Part>, weights: List<Int> }
 pub fn contract(graph: Hypergraph, cluster_of: [Part], take weights: List<Int>) -> Hypergraph {
   group_count = (graph.pin_count() / pins_per_group).clamp(1, max_groups)
   bounds = graph.nets.bounds(words_per_share)
-  outboxes = parallel.filled_by(bounds.size - 1, share => {
-    rewriting.rewrite(graph.nets, bounds[share], bounds[share + 1], cluster_of, group_count)
+  shares = parallel.filled_by(bounds.size - 1, number => {
+    rewriting.rewrite(graph.nets, bounds[number], bounds[number + 1], cluster_of, group_count)
   })
 
-  groups = parallel.filled_by(group_count, group => merge(outboxes, group))
-  _ = take outboxes
+  groups = parallel.filled_by(group_count, group => merge(shares, group))
+  _ = take shares
   nets = Nets.joined(groups)
   _ = take groups
   Hypergraph(weights, nets)
@@ -36,23 +36,23 @@ pub fn contract(graph: Hypergraph, cluster_of: [Part], take weights: List<Int>) 
 
 // Finds equal nets by a hash table with open addressing. A slot is 0 if it's vacant. Otherwise its
 // low bits say where a merged net's pins are, and the rest come from that net's hash.
-simd fn merge(outboxes: [Outbox], group: Int) -> Nets {
-  net_count = outboxes.sum(outbox => outbox.firsts[group + 1] - outbox.firsts[group])
-  word_count = outboxes.sum(outbox => outbox.starts[group + 1] - outbox.starts[group] - block)
+simd fn merge(shares: [GroupedNets], group: Int) -> Nets {
+  net_count = shares.sum(share => share.firsts[group + 1] - share.firsts[group])
+  word_count = shares.sum(share => share.starts[group + 1] - share.starts[group] - block)
   place_mask = u32((1 << word_count.bit_width()) - 1)
   var slots = List.filled(1 << (3 * net_count).bit_width(), u32(0))
   mask = slots.size - 1
   var merged = Nets { words: List.filled(word_count + block, u32(0)) }, used = 0
-  for index, outbox in outboxes {
-    if outboxes.get(index + 1) is some(later) { prefetch_group(later, group) }
-    words = outbox.nets.words[..]
-    hashes = outbox.hashes[outbox.firsts[group]..outbox.firsts[group + 1]]
+  for index, share in shares {
+    if shares.get(index + 1) is some(later) { prefetch_group(later, group) }
+    words = share.nets.words[..]
+    hashes = share.hashes[share.firsts[group]..share.firsts[group + 1]]
     for hash in hashes.first_items(8) { slots.prefetch(hash & mask) }
 
-    var net = outbox.starts[group]
+    var net = share.starts[group]
     for number, hash in hashes {
       if hashes.get(number + 8) is some(later) { slots.prefetch(later & mask) }
-      size = outbox.nets.size_of(net)
+      size = share.nets.size_of(net)
       tag = (hash *% 0x9e37_79b1) & ~place_mask
       var at = hash & mask
       loop {
@@ -60,8 +60,8 @@ simd fn merge(outboxes: [Outbox], group: Int) -> Nets {
         if slot == 0 {
           slots[at] = tag | u32(used + 1)
           copy_net(words[net..], size, edit merged.words[used..])
-          if not outbox.nets.heavy_weights.is_empty() {
-            merged.set_weight(used, outbox.nets.weight(net))
+          if not share.nets.heavy_weights.is_empty() {
+            merged.set_weight(used, share.nets.weight(net))
           }
 
           merged.count += 1
@@ -72,7 +72,7 @@ simd fn merge(outboxes: [Outbox], group: Int) -> Nets {
 
         earlier = Int(slot & place_mask) - 1
         if slot & ~place_mask == tag and has_same_pins(merged, earlier, words[net..], size) {
-          merged.set_weight(earlier, merged.weight(earlier) + outbox.nets.weight(net))
+          merged.set_weight(earlier, merged.weight(earlier) + share.nets.weight(net))
           break
         }
 
@@ -87,13 +87,13 @@ simd fn merge(outboxes: [Outbox], group: Int) -> Nets {
   merged
 }
 
-inline fn prefetch_group(outbox: Outbox, group: Int) {
-  for at in outbox.starts[group]..outbox.starts[group + 1] by 16 {
-    if at > outbox.starts[group] + 512 { break }
-    outbox.nets.words.prefetch(at)
+inline fn prefetch_group(share: GroupedNets, group: Int) {
+  for at in share.starts[group]..share.starts[group + 1] by 16 {
+    if at > share.starts[group] + 512 { break }
+    share.nets.words.prefetch(at)
   }
 
-  for line in 0..4 { outbox.hashes.prefetch(outbox.firsts[group] + 16 * line) }
+  for line in 0..4 { share.hashes.prefetch(share.firsts[group] + 16 * line) }
 }
 
 // It may overwrite up to a block more.

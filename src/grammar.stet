@@ -60,9 +60,9 @@ pub spec fn nets_on(lines: [[Int]], has_weights: Bool) -> [PlainNet] {
 
 pub spec fn net_on(line: [Int], has_weight: Bool) -> PlainNet {
   if has_weight and line.size > 0 {
-    PlainNet { weight: line[0], pins: in_order(parts_named(line[1..])) }
+    PlainNet { weight: line[0], pins: sorted_distinct(parts_named(line[1..])) }
   } else {
-    PlainNet { weight: 1, pins: in_order(parts_named(line)) }
+    PlainNet { weight: 1, pins: sorted_distinct(parts_named(line)) }
   }
 }
 
@@ -72,13 +72,13 @@ pub spec fn parts_named(numbers: [Int]) -> [Part] {
 }
 
 // A part that's named twice counts once.
-pub spec fn in_order(parts: [Part]) -> [Part] {
+pub spec fn sorted_distinct(parts: [Part]) -> [Part] {
   claim result.strictly_sorted((a, b) => a < b)
   claim every part in result { parts.has(part) }
   claim every part in parts { result.has(part) }
 
   last = parts.last() else return []
-  earlier = in_order(parts[..parts.size - 1])
+  earlier = sorted_distinct(parts[..parts.size - 1])
   earlier.filter(part => part < last) + [last] + earlier.filter(part => part > last)
 }
 
@@ -108,9 +108,9 @@ pub proof fn first_line(text: [u8], end: Int) {
   claim lines_of(text) == unless_blank(text[..end]) + lines_of(text[min(end + 1, text.size)..])
 }
 
-pub proof fn rising_parts_are_in_order(parts: [Part]) {
+pub proof fn rising_parts_are_sorted(parts: [Part]) {
   require every at in 1..parts.size { parts[at - 1] < parts[at] }
-  claim in_order(parts) == parts
+  claim sorted_distinct(parts) == parts
 
-  same_members_sorted(parts, in_order(parts), (a, b) => a < b)
+  same_members_sorted(parts, sorted_distinct(parts), (a, b) => a < b)
 }

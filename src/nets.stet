@@ -4,7 +4,7 @@
 part proofs/nets
 
 import parallel
-import ./grammar { in_order }
+import ./grammar { sorted_distinct }
 import ./wiring { PlainNet, pin_count_of }
 
 pub type Part = u32
@@ -204,11 +204,11 @@ fn Nets.copy_heavy_weights(self, first: Int, edit heavy_weights: List<Int>) {
 
 // Puts a net's pins in the form that `Nets.add` needs.
 pub fn sort_and_dedup(edit pins: List<Part>) {
-  claim pins == in_order(old pins)
+  claim pins == sorted_distinct(old pins)
 
   pins.sort()
   pins.dedup()
-  proof same_members_sorted(pins, in_order(old pins), (a, b) => a < b)
+  proof same_members_sorted(pins, sorted_distinct(old pins), (a, b) => a < b)
 }
 
 // What the words stand for.

@@ -14,7 +14,7 @@ pub const left_out: Part = 0xffff_ffff
 
 // Group g's nets begin at starts[g], and their hashes are hashes[firsts[g]..firsts[g + 1]]. A block
 // of words that mean nothing follows each group. A net with under two pins left is dropped.
-pub data Outbox { nets: Nets, starts: List<Int>, hashes: List<u32>, firsts: List<Int> }
+pub data GroupedNets { nets: Nets, starts: List<Int>, hashes: List<u32>, firsts: List<Int> }
 
 // The lists but for `clusters` and `columns` have an item for each net, and then some spare ones.
 type Rewriter {
@@ -31,13 +31,19 @@ type Rewriter {
   groups: List<u32>,
 }
 
-pub fn rewrite(nets: Nets, first: Int, end: Int, cluster_of: [Part], group_count: Size) -> Outbox {
+pub fn rewrite(
+  nets: Nets,
+  first: Int,
+  end: Int,
+  cluster_of: [Part],
+  group_count: Size,
+) -> GroupedNets {
   var rewriter = Rewriter(nets.words[first..end], cluster_of, group_count)
   var longer = rewriter.rewrite_shortest()
   longer = rewriter.rewrite_listed<8>(longer)
   longer = rewriter.rewrite_listed<16>(longer)
   for net in longer { rewriter.rewrite_long(net) }
-  rewriter.outbox(nets, first)
+  rewriter.grouped(nets, first)
 }
 
 simd fn Rewriter.new(words: [u32], cluster_of: [Part], group_count: Size) -> Rewriter {
@@ -213,7 +219,7 @@ fn Rewriter.rewrite_long(edit self, net: Int) {
 }
 
 // Does a counting sort of the nets by group. The share begins at word `first` of the originals.
-simd fn Rewriter.outbox(self, originals: Nets, first: Int) -> Outbox {
+simd fn Rewriter.grouped(self, originals: Nets, first: Int) -> GroupedNets {
   use_vectors()
   (sizes, groups) = (@sizes[..@count], @groups[..@count])
   var kept = List.filled(@count + 1, u32(0)), kept_count = 0
@@ -259,7 +265,7 @@ simd fn Rewriter.outbox(self, originals: Nets, first: Int) -> Outbox {
     }
   }
 
-  Outbox { nets, starts, hashes, firsts }
+  GroupedNets { nets, starts, hashes, firsts }
 }
 
 // Where a group's next net goes, among the words and among the hashes.

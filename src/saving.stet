@@ -22,18 +22,18 @@ const breadth = 12
 // A round stops looking for chains once it has gone through this many of their parts' nets.
 const effort_per_round = 1_000_000
 
-// `toll` is how many more parts the step leaves away from their earlier bays.
-type Step { part: Part, to: Bay, gain: Int, toll: Int }
+// `extra_moves` is how many more parts the step leaves away from their earlier bays.
+type Step { part: Part, to: Bay, gain: Int, extra_moves: Int }
 
 // `worth` is the wiring that's saved for each move that's spent.
 type Offer { first: Step, length: Int, worth: F64 }
 
 // One part's best step to a bay with room, its best to any that it's wired to, and its step home.
-type Outlook { fitting: Step? = none, wired: Step? = none, home: Step? = none }
+type BestSteps { fitting: Step? = none, wired: Step? = none, home: Step? = none }
 
 // The offers are of single steps. A lead is a step that may begin a chain, with what it would save
 // if it left nothing behind. The others are parts with their gains from leaving, or going home.
-type Survey {
+type Prospects {
   offers: List<Offer> = [],
   leads: List<(Int, Step)> = [],
   leavers: List<(Int, Part)> = [],
@@ -49,7 +49,7 @@ pub fn save(graph: Hypergraph, earlier: [Bay?], limit: Int, edit draft: Draft) {
   var lead_count = 0
   for _ in 0..max_rounds {
     (cost, moved) = draft.rank()
-    found = survey(graph, earlier, draft)
+    found = find_prospects(graph, earlier, draft)
     lead_count += found.leads.size
     take_offers(graph, earlier, max(limit, moved), found, edit draft)
     if lead_count > max_leads { break }
@@ -64,7 +64,7 @@ fn take_offers(
   graph: Hypergraph,
   earlier: [Bay?],
   limit: Int,
-  take found: Survey,
+  take found: Prospects,
   edit draft: Draft,
 ) {
   proved require draft.layout.has_true_loads(graph)
@@ -95,18 +95,18 @@ fn take_offers(
 }
 
 // Returns none unless it saves wiring, or else saves moves and costs no wiring.
-fn worth_of(saving: Int, toll: Int) -> F64? {
-  if (-saving, toll) < (0, 0) { F64(saving) / max(F64(toll), 0.5) } else { none }
+fn worth_of(saving: Int, extra_moves: Int) -> F64? {
+  if (-saving, extra_moves) < (0, 0) { F64(saving) / max(F64(extra_moves), 0.5) } else { none }
 }
 
-fn survey(graph: Hypergraph, earlier: [Bay?], draft: Draft) -> Survey {
+fn find_prospects(graph: Hypergraph, earlier: [Bay?], draft: Draft) -> Prospects {
   pieces = parallel.filled_by(graph.part_count().ceil_div(parts_per_piece), piece => {
-    var gains = Gains(draft.layout.loads.size), found = Survey {}
+    var gains = Gains(draft.layout.loads.size), found = Prospects {}
     first = max(piece * parts_per_piece, graph.anchors.size)
     for number in first..min((piece + 1) * parts_per_piece, graph.part_count()) {
       part = Part(number)
-      Outlook { fitting, wired, home } = outlook_of(graph, earlier, draft, part, edit gains)
-      if fitting is some(step) and worth_of(step.gain, step.toll) is some(worth) {
+      BestSteps { fitting, wired, home } = best_steps_of(graph, earlier, draft, part, edit gains)
+      if fitting is some(step) and worth_of(step.gain, step.extra_moves) is some(worth) {
         found.offers.push(Offer { first: step, length: 1, worth })
       }
 
@@ -124,7 +124,7 @@ fn survey(graph: Hypergraph, earlier: [Bay?], draft: Draft) -> Survey {
     found
   })
 
-  var all = Survey {}
+  var all = Prospects {}
   for piece in take pieces {
     all.offers.extend(piece.offers)
     all.leads.extend(piece.leads)
@@ -135,37 +135,37 @@ fn survey(graph: Hypergraph, earlier: [Bay?], draft: Draft) -> Survey {
   all
 }
 
-fn outlook_of(
+fn best_steps_of(
   graph: Hypergraph,
   earlier: [Bay?],
   draft: Draft,
   part: Part,
   edit gains: Gains,
-) -> Outlook {
+) -> BestSteps {
   gains.estimate(graph, draft.layout, part)
   (from, weight) = (draft.layout.bay_of(part), graph.weights.of(part))
-  var outlook = Outlook {}
+  var best = BestSteps {}
   if gains.best_neighbor(_ => true) is some(to) {
-    outlook.wired = step_to(to, part, from, earlier, gains)
+    best.wired = step_to(to, part, from, earlier, gains)
   }
 
   to = gains.best_neighbor(bay => draft.rooms.of(bay) >= weight)
     else draft.rooms.roomiest_for(weight)
-  if to is some(bay) and bay != from { outlook.fitting = step_to(bay, part, from, earlier, gains) }
+  if to is some(bay) and bay != from { best.fitting = step_to(bay, part, from, earlier, gains) }
   if earlier[part] is some(bay) and bay != from {
     home = step_to(bay, part, from, earlier, gains)
-    outlook.home = home
-    if draft.rooms.of(bay) >= weight and home.gain >= (outlook.fitting?.gain else home.gain) {
-      outlook.fitting = home
+    best.home = home
+    if draft.rooms.of(bay) >= weight and home.gain >= (best.fitting?.gain else home.gain) {
+      best.fitting = home
     }
   }
 
-  outlook
+  best
 }
 
 fn step_to(to: Bay, part: Part, from: Bay, earlier: [Bay?], gains: Gains) -> Step {
-  toll = Int(earlier[part] == from) - Int(earlier[part] == to)
-  Step { part, to, gain: gains.of_moving_to(to), toll }
+  extra_moves = Int(earlier[part] == from) - Int(earlier[part] == to)
+  Step { part, to, gain: gains.of_moving_to(to), extra_moves }
 }
 
 type Round {
@@ -180,7 +180,7 @@ type Round {
   effort: Int = 0,
 }
 
-fn Round.new(earlier: [Bay?], limit: Int, draft: Draft, found: Survey) -> Round {
+fn Round.new(earlier: [Bay?], limit: Int, draft: Draft, found: Prospects) -> Round {
   from earlier
 
   var leavers = List.filled(draft.layout.loads.size, List<(Int, Part)>())
@@ -262,20 +262,20 @@ fn Round.next_step(
     if part < graph.anchors.size or chain.any(made => made.part == part) { continue }
     if overfull is some(bay) and draft.layout.bay_of(part) != bay { continue }
     @effort += 1 + graph.nets_of(part).size
-    outlook = outlook_of(graph, @earlier, draft, part, edit @gains)
+    best = best_steps_of(graph, @earlier, draft, part, edit @gains)
     choice = if overfull is not none {
-      outlook.fitting
+      best.fitting
     } else if draft.moved > @limit {
-      outlook.home
+      best.home
     } else {
-      outlook.wired
+      best.wired
     }
 
     if choice is some(step) { steps.push(step) }
   }
 
   excess = overfull.map(bay => -draft.rooms.of(bay)) else 0
-  steps.sort_by(step => (graph.weights.of(step.part) < excess, -step.gain, step.toll))
+  steps.sort_by(step => (graph.weights.of(step.part) < excess, -step.gain, step.extra_moves))
   nearby = steps.first_items(breadth).map(step => step.part)
   steps.first()
 }

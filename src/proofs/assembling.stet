@@ -66,7 +66,7 @@ proof fn packed_line(packed: [u32], words: [u32], part_count: Int, net: Int) {
   pins = packed[net + 1..end]
   prove parts_named(line[1..]) == pins
 
-  grammar.rising_parts_are_in_order(pins)
+  grammar.rising_parts_are_sorted(pins)
 }
 
 // The lines of several runs are those of their words, end to end.
