@@ -10,7 +10,7 @@ pub type Draft { pub readonly layout: Layout, pub readonly rooms: Rooms, pub rea
 pub fn Draft.new(take layout: Layout, capacities: [Int], earlier: [Bay?]) -> Draft {
   claim result.layout == old layout
 
-  rooms = Rooms(List.filled_by(capacities.size, bay => capacities[bay] - layout.loads[bay]))
+  rooms = layout.rooms(capacities)
   Draft { moved: count_moves(earlier, layout.assignment()), layout, rooms }
 }
 

@@ -1,7 +1,7 @@
 // The parts of an aircraft and the nets that join them. Both are numbered from 0, and a net's
 // parts are called its pins.
 import ./incidence { Incidence }
-import ./nets { Net, Nets, long_size, short_size }
+import ./nets { Net, Nets, long_size }
 import ./weights { Weights }
 import ./wiring { Wiring }
 
@@ -48,7 +48,7 @@ pub inline fn Hypergraph.pin_count(self) -> Int { @nets.pin_count() }
 // Finding where a long net ends takes as long as reading it, which is too slow to do for each of
 // its parts. So only code that goes through the nets once may ask, by `Nets.pins`.
 pub inline fn Hypergraph.pins(self, net: Int) -> [Part] {
-  require short_size(@nets.words[net]) < long_size
+  require not @nets.has_more_pins_than(net, long_size - 1)
 
   @nets.pins(net)
 }

@@ -5,7 +5,8 @@ part proofs/layout
 import masks
 import parallel
 import ./hypergraph { Bay, Hypergraph, Part }
-import ./nets { Net, Nets, head_bit, is_head, long_size, short_size }
+import ./nets { Net, Nets, head_bit, is_head, long_size }
+import ./rooms { Rooms }
 import ./rows { lanes, load, look_up_pins, row_of, store, use_vectors }
 import ./weights { Weights }
 import ./wiring { load_of }
@@ -290,6 +291,10 @@ pub fn Layout.fits(self, capacities: [Int]) -> Bool {
   every bay in 0..@loads.size { @loads[bay] <= capacities[bay] }
 }
 
+pub fn Layout.rooms(self, capacities: [Int]) -> Rooms {
+  Rooms(List.filled_by(capacities.size, bay => capacities[bay] - @loads[bay]))
+}
+
 pub fn Layout.move(edit self, graph: Hypergraph, part: Part, to: Bay) {
   proved require @has_true_loads(graph)
   claim @has_true_loads(graph)
@@ -297,7 +302,7 @@ pub fn Layout.move(edit self, graph: Hypergraph, part: Part, to: Bay) {
   from = @bay_of(part)
   var rise = 0
   for net in graph.nets_of(part) {
-    more_bays = if short_size(graph.nets.words[net]) > largest_small_net {
+    more_bays = if graph.nets.has_more_pins_than(net, largest_small_net) {
       @move_pin(net, from, to)
     } else {
       pins = graph.pins(net)
@@ -435,7 +440,7 @@ pub fn Gains.estimate(edit self, graph: Hypergraph, layout: Layout, part: Int) {
   for net in graph.nets_of(part) {
     weight = graph.nets.weight(net)
     if weight == 0 { continue }
-    if short_size(graph.nets.words[net]) <= largest_small_net {
+    if not graph.nets.has_more_pins_than(net, largest_small_net) {
       @add_small(graph.pins(net), weight, layout, home)
     } else if layout.spread(net).bays.size <= widest_estimated_net {
       if layout.spread(net).pins_in(home) > 1 { @of_leaving -= weight }

@@ -5,9 +5,8 @@ part proofs/nets
 
 import parallel
 import ./grammar { sorted_distinct }
+import ./hypergraph { Part }
 import ./wiring { PlainNet, pin_count_of }
-
-pub type Part = u32
 
 // A net is named by where its head is. Every net has a pin, so two billion pins leave room for it.
 pub type Net = u32
@@ -57,6 +56,13 @@ pub inline fn Nets.size_of(self, net: Int) -> Int {
 
   size = short_size(@words[net])
   if size < long_size { size } else { @next_head(net + long_size) - net - 1 }
+}
+
+// It looks only at the net's head, so it's quick however long the net is.
+pub inline fn Nets.has_more_pins_than(self, net: Int, count: Int) -> Bool {
+  require count < long_size
+
+  short_size(@words[net]) > count
 }
 
 pub inline fn Nets.pins(self, net: Int) -> [Part] {

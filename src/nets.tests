@@ -7,6 +7,9 @@ test "nets read back as they were added, whatever their weights and sizes" {
   var nets = Nets()
   for (its_weight, pins) in expected { nets.add(its_weight, pins) }
   expect listed(nets) == expected and nets.pin_count() == size + 1
+  for count in [0, 1, long_size - 2, long_size - 1] {
+    expect nets.has_more_pins_than(0, count) == (size > count)
+  }
 
   joined = Nets.joined([nets, Nets(), nets])
   expect listed(joined) == expected + expected and joined.count == 4

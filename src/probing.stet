@@ -270,7 +270,7 @@ pub simd fn Prober.measure(
 
 // A margin supposes the worst of a large net, so the pins' margins stay as they are.
 fn wake_pins(graph: Hypergraph, net: Net, edit outbox: Outbox) {
-  if short_size(graph.nets.words[net]) > largest_waking_net { return }
+  if graph.nets.has_more_pins_than(net, largest_waking_net) { return }
   for pin in graph.pins(net) { outbox.nudge(pin, 0, true) }
 }
 

@@ -25,7 +25,7 @@ fn move_out(graph: Hypergraph, capacities: [Int], edit layout: Layout, toll: Tol
   proved require layout.has_true_loads(graph)
   claim layout.has_true_loads(graph)
 
-  var rooms = Rooms(List.filled_by(capacities.size, bay => capacities[bay] - layout.loads[bay]))
+  var rooms = layout.rooms(capacities)
   var gains = Gains(capacities.size), has_moved = false
   for Candidate { part, .. } in rank_candidates(graph, capacities, layout, rooms, toll) {
     (from, weight) = (layout.bay_of(part), graph.weights.of(part))

@@ -4,7 +4,6 @@ import parallel
 import ./draft { Draft }
 import ./hypergraph { Bay, Hypergraph, Part }
 import ./layout { Gains, largest_small_net }
-import ./nets { short_size }
 
 // It ends after a round that saves under a share of the wiring saved so far, and of the moves.
 const max_rounds = 12
@@ -246,7 +245,7 @@ fn Round.next_step(
   edit nearby: List<Part>,
 ) -> Step? {
   for net in graph.nets_of(chain[chain.size - 1].part) {
-    if short_size(graph.nets.words[net]) <= largest_small_net { nearby.extend(graph.pins(net)) }
+    if not graph.nets.has_more_pins_than(net, largest_small_net) { nearby.extend(graph.pins(net)) }
   }
 
   if overfull is some(bay) {

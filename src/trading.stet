@@ -5,7 +5,6 @@ import parallel
 import ./hypergraph { Bay, Hypergraph, Part }
 import ./ladder { Ladder, Place }
 import ./layout { Layout }
-import ./rooms { Rooms }
 
 // An overfull bay gives up after this many partners with which no trade helps.
 const patience = 16
@@ -27,7 +26,7 @@ pub fn trade(graph: Hypergraph, capacities: [Int], edit layout: Layout) {
 
   var stocks = parallel.map(parts_in, parts => Stock(graph, parts))
 
-  var rooms = Rooms(List.filled_by(capacities.size, bay => capacities[bay] - layout.loads[bay]))
+  var rooms = layout.rooms(capacities)
   for index in 0..capacities.size {
     full = Bay(index)
 
