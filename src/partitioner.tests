@@ -2,7 +2,7 @@ import ./aircraft
 import ./anchoring { Anchored }
 import ./plain/graphs { Graph }
 import ./plain/moves
-import ./samples { Sketch, graph_of, plain_cost, plain_loads }
+import ./samples { Sketch, best_cost, even_capacities, graph_of, plain_cost, plain_loads }
 
 test "any plan is within its capacities, and has the cost that it states" (
   sketch: Sketch,
@@ -65,43 +65,24 @@ test "a grid's plan is close to the four squares that cost 80" {
 
 test "bays with no room to spare cost little more wiring than roomy ones" {
   graph = aircraft.generate(3000, 1)
-  cost_at = [u32(0), 3].map(slack => {
-    partition(graph, List.filled(4, even_capacity(graph.total_weight(), 4, slack)), 1).cost
-  })
-
+  cost_at = [u32(0), 3].map(slack => partition(graph, even_capacities(graph, 4, slack), 1).cost)
   expect cost_at[0] <= cost_at[1] * 120 / 100
 }
 
 test "heavy parts fill their bays exactly, where plain packing fails" {
   weights = List.filled_by(400, part => 500 + part * part % 499)
-  capacities = List.filled(4, even_capacity(weights.sum(), 4, 0))
+  graph = Hypergraph(weights, samples.grid(20, 20).nets)
+  capacities = even_capacities(graph, 4, 0)
   expect packing.pack(weights, capacities) is none
-  expect partition(Hypergraph(weights, samples.grid(20, 20).nets), capacities, 1).cost < 100
-}
-
-// Tries every assignment, and returns the lowest cost of those that fit.
-fn best_cost(graph: Hypergraph, capacities: [Int]) -> Int? {
-  count = capacities.size
-  costs = List.filled_by(count.pow(graph.part_count()), code => {
-    bay_of =
-      List.filled_by(graph.part_count(), part => hypergraph.Bay(code / count.pow(part) % count))
-    loads = plain_loads(graph, bay_of, count)
-    if every bay in 0..count { loads[bay] <= capacities[bay] } {
-      plain_cost(graph, bay_of)
-    } else {
-      none
-    }
-  })
-
-  costs.filter_map(cost => cost).min()
+  expect partition(graph, capacities, 1).cost < 100
 }
 
 test "on tiny, tight inputs, it's close to trying every assignment" {
   var possible = 0, found = 0, best_total = 0, found_total = 0
   for seed in 0..100 {
     graph = aircraft.generate(7, u64(seed))
-    capacities = List.filled(3, even_capacity(graph.total_weight(), 3, 10))
-    best = best_cost(graph, capacities)
+    capacities = even_capacities(graph, 3, 10)
+    best = best_cost(graph, capacities, _ => true)
     possible += Int(best is not none)
     cost = partition(graph, capacities, 1).cost catch reason {
       expect reason == :not_found or best is none
@@ -118,7 +99,7 @@ test "on tiny, tight inputs, it's close to trying every assignment" {
 }
 
 fn expect_plain_answer(graph: Hypergraph, bay_count: Int, slack: u32, seed: u64) {
-  capacities = List.filled(bay_count, even_capacity(graph.total_weight(), bay_count, slack))
+  capacities = even_capacities(graph, bay_count, slack)
   expect search(graph, capacities, seed).assignment()
     == moves.search(Graph.of(graph), capacities, seed)
 }
@@ -141,7 +122,7 @@ test "the search gives the plain version's answer on a tangle" {
 test "no step of the search moves an anchor" (seed: u16, bays: samples.Small) {
   graph = samples.tangle(10 + seed % 500, seed)
   count = 2 + bays % 4
-  capacities = List.filled(count, even_capacity(graph.total_weight(), count, u32(bays / 4)))
+  capacities = even_capacities(graph, count, u32(bays / 4))
   rest = Anchored(graph, capacities, samples.some_bays(graph, count, 20, seed))
   searched = search(rest.graph, rest.rooms, seed)
   expect searched.assignment()[..rest.graph.anchors.size] == rest.graph.anchors
@@ -151,7 +132,7 @@ test "no step of the search moves an anchor" (seed: u16, bays: samples.Small) {
 
 test "fixing no part changes nothing, and fixing some as a good plan has them costs little" {
   graph = aircraft.generate(3000, 1)
-  capacities = List.filled(4, even_capacity(graph.total_weight(), 4, 3))
+  capacities = even_capacities(graph, 4, 3)
   good = partition(graph, capacities, 2)
   var fixed = List.filled_by<Bay?>(3000, _ => none)
   expect partition(graph, capacities, 2, Terms { fixed }) == good
@@ -186,8 +167,8 @@ test "wiring that no plan can avoid doesn't excuse ignoring the rest" {
   var weights = plain.weights.list()
   weights[..3].fill(4000)
   graph = graph_of(weights, samples.listed(plain.nets) + [(hypergraph.max_weight, [0, 1, 2])])
-  capacities = List.filled(3, even_capacity(graph.total_weight(), 3, 3))
-  usual = partition(plain, List.filled(3, even_capacity(plain.total_weight(), 3, 3)), 1).cost
+  capacities = even_capacities(graph, 3, 3)
+  usual = partition(plain, even_capacities(plain, 3, 3), 1).cost
   expect partition(graph, capacities, each(u64(1), 2, 3)).cost
     <= 2 * hypergraph.max_weight + 2 * usual
 }

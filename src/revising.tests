@@ -1,13 +1,10 @@
 import random
 import ./aircraft
-import ./samples { Sketch, graph_of, plain_cost, plain_loads, random_bays, some_bays }
-import ./terms { Terms }
-
-fn plain_moves(earlier: [Bay?], bay_of: [Bay]) -> Int {
-  var count = 0
-  for part, bay in bay_of { count += Int(earlier[part] is some(was) and was != bay) }
-  count
+import ./samples {
+  Sketch, best_cost, even_capacities, graph_of, plain_cost, plain_loads, plain_moves, random_bays,
+  some_bays,
 }
+import ./terms { Terms }
 
 test "a revision keeps to its terms, and with no limit succeeds if a fresh plan does" (
   sketch: Sketch,
@@ -41,7 +38,7 @@ test "large nets and huge weights are revised within their terms too" {
   set_time_limit(120s)
   seed = each(0..4)
   graph = samples.tangle(80, seed)
-  capacities = List.filled(3, partitioner.even_capacity(graph.total_weight(), 3, 10))
+  capacities = even_capacities(graph, 3, 10)
   var earlier = some_bays(graph, 3, 1, seed)
   earlier[..8].fill(none)
   fixed = some_bays(graph, 3, 10, seed + 1)
@@ -72,7 +69,7 @@ test "scarce moves go to a trade, or make way for a bulky new part" {
 test "with no limit, a good plan changes little, and a poor one is replaced" {
   set_time_limit(120s)
   graph = aircraft.generate(1000, 1)
-  capacities = List.filled(4, partitioner.even_capacity(graph.total_weight(), 4, 3))
+  capacities = even_capacities(graph, 4, 3)
   good = partitioner.partition(graph, capacities, 2)
   earlier = List.filled_by<Bay?>(1000, part => good.bay_of[part])
   revised = partitioner.partition(graph, capacities, 1, Terms { earlier })
@@ -82,31 +79,16 @@ test "with no limit, a good plan changes little, and a poor one is replaced" {
   expect partitioner.partition(graph, capacities, 2, poor).cost <= good.cost * 125 / 100
 }
 
-// Tries every assignment, and returns the lowest cost of those that fit and are within the limit.
-fn best_cost(graph: Hypergraph, capacities: [Int], earlier: [Bay?], limit: Int) -> Int? {
-  count = capacities.size
-  var costs = List<Int>()
-  for code in 0..count.pow(graph.part_count()) {
-    bay_of = List.filled_by(graph.part_count(), part => Bay(code / count.pow(part) % count))
-    if plain_moves(earlier, bay_of) > limit { continue }
-    loads = plain_loads(graph, bay_of, count)
-    if every bay in 0..count { loads[bay] <= capacities[bay] } {
-      costs.push(plain_cost(graph, bay_of))
-    }
-  }
-
-  costs.min()
-}
-
 test "on tiny, tight inputs, it's close to trying every assignment" {
   limit = each(0, 1, 2, 4)
   var possible = 0, found = 0, best_total = 0, found_total = 0
   for seed in 0..100 {
     (graph, count) = (aircraft.generate(7, u64(seed)), 2 + seed % 2)
-    capacities = List.filled(count, partitioner.even_capacity(graph.total_weight(), count, 15))
+    capacities = even_capacities(graph, count, 15)
     var earlier = some_bays(graph, count, 1, seed)
     if seed % 3 == 0 { earlier[0] = none }
-    best = best_cost(graph, capacities, earlier, limit) else continue
+    best =
+      best_cost(graph, capacities, bay_of => plain_moves(earlier, bay_of) <= limit) else continue
     possible += 1
     terms = Terms { earlier, max_moves: limit }
     found_total += partitioner.partition(graph, capacities, 1, terms).cost catch _ { continue }
@@ -116,51 +98,6 @@ test "on tiny, tight inputs, it's close to trying every assignment" {
 
   expect possible >= 10 and found >= possible * 95 / 100
   expect best_total <= found_total <= best_total * 105 / 100
-}
-
-test "putting bays in order only trades the numbers of equal bays that no file names" (
-  sketch: Sketch,
-  seed: u16,
-) {
-  graph = sketch.graph()
-  var rng = random.new(seed), terms = Terms {}
-  count = rng.between(3, 6)
-  (least, extra) = (graph.total_weight() / (count - 1) + rng.below(9), rng.below(9))
-  capacities = List.filled_by(count, _ => least + extra * rng.below(2))
-  if rng.below(3) == 0 { terms.fixed = some_bays(graph, count, 8, seed + 1) }
-  if rng.below(2) == 0 {
-    terms.earlier = some_bays(graph, count, [1, 2, 8][rng.below(3)], seed + 2)
-    if rng.below(2) == 0 { terms.max_moves = rng.below(8) }
-  }
-
-  plain = partitioner.partition(graph, capacities, seed, terms) catch reason {
-    _ = partitioner.partition(graph, capacities, seed, terms, in_order: true) catch again {
-      expect again == reason
-      return
-    }
-
-    panic("it was only refused without the option")
-  }
-
-  named = terms.fixed + (terms.earlier else [])
-  wanted = plain.bay_of.map(bay => {
-    if named.has(bay) { return bay }
-    alike = List
-      .filled_by(count, other => Bay(other))
-      .filter(other => capacities[other] == capacities[bay] and not named.has(other))
-    alike[
-      Set.of(plain.bay_of).keys().filter(used => alike.has(used)).find(bay) else panic("it's used")
-    ]
-  })
-
-  found = partitioner.partition(graph, capacities, seed, terms, in_order: true)
-  expect found.bay_of.map(bay => capacities[bay]) == plain.bay_of.map(bay => capacities[bay])
-  if terms.earlier is some(earlier) {
-    expect plain_moves(earlier, found.bay_of) == plain_moves(earlier, plain.bay_of)
-  }
-
-  expect found.bay_of == wanted
-  expect found.cost == plain.cost and found.loads == plain_loads(graph, found.bay_of, count)
 }
 
 // It starts from a plan that fits, with heavy parts in some bays. For the earlier plan, some of

@@ -1,7 +1,8 @@
-// Hypergraphs for the tests of other modules.
+// Hypergraphs and slow counts for the tests of other modules.
 import random
 import ./hypergraph { Bay, Hypergraph, Part }
 import ./nets { Nets }
+import ./partitioner { even_capacity }
 
 // Each net is given as its weight and its pins.
 pub fn graph_of(part_weights: [Int], nets: [(Int, List<Part>)]) -> Hypergraph {
@@ -34,7 +35,12 @@ pub fn random_bays(graph: Hypergraph, bay_count: Int, seed: Int) -> List<Bay> {
   List.filled_by(graph.part_count(), _ => Bay(rng.below(bay_count)))
 }
 
-// These two are the slow and obvious counts, which share nothing with the program's.
+// The capacities that `--slack` gives.
+pub fn even_capacities(graph: Hypergraph, bay_count: Int, slack_percent: u32) -> List<Int> {
+  List.filled(bay_count, even_capacity(graph.total_weight(), bay_count, slack_percent))
+}
+
+// These three are the slow and obvious counts, which share nothing with the program's.
 pub fn plain_cost(graph: Hypergraph, bay_of: [Bay]) -> Int {
   var cost = 0
   for (weight, pins) in listed(graph.nets) {
@@ -53,6 +59,28 @@ pub fn plain_loads(graph: Hypergraph, bay_of: [Bay], bay_count: Int) -> List<Int
 
     load
   })
+}
+
+pub fn plain_moves(earlier: [Bay?], bay_of: [Bay]) -> Int {
+  var count = 0
+  for part, bay in bay_of { count += Int(earlier[part] is some(was) and was != bay) }
+  count
+}
+
+// Tries every assignment, and returns the lowest cost of those that are allowed and fit.
+pub fn best_cost(graph: Hypergraph, capacities: [Int], is_allowed: fn([Bay]) -> Bool) -> Int? {
+  count = capacities.size
+  var costs = List<Int>()
+  for code in 0..count.pow(graph.part_count()) {
+    bay_of = List.filled_by(graph.part_count(), part => Bay(code / count.pow(part) % count))
+    if not is_allowed(bay_of) { continue }
+    loads = plain_loads(graph, bay_of, count)
+    if every bay in 0..count { loads[bay] <= capacities[bay] } {
+      costs.push(plain_cost(graph, bay_of))
+    }
+  }
+
+  costs.min()
 }
 
 // Each part weighs 1, and is wired to those beside, above and below it.
