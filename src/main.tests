@@ -99,6 +99,19 @@ test "a bad file of bays is refused by name, and a good one isn't overwritten" w
   })
 }
 
+const not_in_order = "bays: not put in order"
+
+// Expects a plan with these bays, given with spaces for newlines, and returns its report. Only the
+// line that says that they aren't in order may come before that.
+fn checked_report(result: CommandResult, bays: Str, says_not_in_order: Bool = false) -> Text {
+  expect result.exit_code == 0 and result.stdout.lines().join(" ") == bays
+  (first, rest) = result.stderr.cut('\n')
+  expect first.starts_with(not_in_order) == says_not_in_order
+  report: Str = if says_not_in_order { rest else "" } else { result.stderr }
+  expect report.starts_with("parts ")
+  report
+}
+
 // Revises a plan for two bays. The files are given with spaces for newlines.
 fn revision(input: Str, options: Str, earlier: Str, fixed: Str = "") -> CommandResult {
   write_file("old", earlier.replace(" ", "\n"))
@@ -107,16 +120,15 @@ fn revision(input: Str, options: Str, earlier: Str, fixed: Str = "") -> CommandR
   run_command("partition -k 2 --from old {options}{more}", input: input)
 }
 
-fn expect_plan(result: CommandResult, bays: Str, cost: Int, moved: Int) {
-  expect result.exit_code == 0 and result.stdout.lines().join(" ") == bays
-  expect result.stderr.ends_with("\nwiring cost {cost}\nparts moved {moved}\n")
+fn expect_revised(result: CommandResult, bays: Str, cost: Int, moved: Int) {
+  expect checked_report(result, bays).ends_with("\nwiring cost {cost}\nparts moved {moved}\n")
 }
 
 test "an earlier plan is costed, and kept unless a cheaper one is found" with scenarios {
   with_tool(() => {
-    expect_plan(revision(five_parts, "-c 6 --max-moves 0", "0 1 0 1 0"), "0 1 0 1 0", 20, 0)
-    expect_plan(revision(five_parts, "-c 6", "1 1 1 0 0"), "1 1 1 0 0", 2, 0)
-    expect_plan(revision("0 0", "-c 6", ""), "", 0, 0)
+    expect_revised(revision(five_parts, "-c 6 --max-moves 0", "0 1 0 1 0"), "0 1 0 1 0", 20, 0)
+    expect_revised(revision(five_parts, "-c 6", "1 1 1 0 0"), "1 1 1 0 0", 2, 0)
+    expect_revised(revision("0 0", "-c 6", ""), "", 0, 0)
     expect revision(five_parts, "-c 6 --max-moves -1", "1 1 1 0 0").exit_code == 2
     expect run_command("partition in -k 2 -c 6 --max-moves 0").exit_code == 2
   })
@@ -125,7 +137,7 @@ test "an earlier plan is costed, and kept unless a cheaper one is found" with sc
 test "a scarce move goes to the largest saving" with scenarios {
   input = "4 6 11\n20 1 2\n20 4 5\n3 3 4\n7 6 1\n5\n1\n1\n5\n1\n1\n"
   with_tool(() => {
-    expect_plan(revision(input, "-c 8 --max-moves 1", "0 0 0 1 1 1"), "0 0 0 1 1 0", 3, 1)
+    expect_revised(revision(input, "-c 8 --max-moves 1", "0 0 0 1 1 1"), "0 0 0 1 1 0", 3, 1)
   })
 }
 
@@ -133,7 +145,7 @@ test "a forced move counts, and placing a new part doesn't" with scenarios {
   input = "5 6 11\n9 1 2 3\n9 4 5\n2 3 4\n5 1 3\n4 6 1\n2\n2\n2\n2\n2\n2\n"
   (earlier, fixed) = ("0 0 0 1 1 -1", "-1 -1 1 -1 -1 -1")
   with_tool(() => {
-    expect_plan(revision(input, "-c 8 --max-moves 1", earlier, fixed), "0 0 1 1 1 0", 14, 1)
+    expect_revised(revision(input, "-c 8 --max-moves 1", earlier, fixed), "0 0 1 1 1 0", 14, 1)
     expect revision(input, "-c 8 --max-moves 0", earlier, fixed)
       == refused(1, "found no plan: fixed parts force 1 moves, and the limit is 0")
     expect revision(five_parts, "-c 6 -c 4 --max-moves 2", "0 0 0 1 1", "1 1 1 -1 -1")
@@ -145,7 +157,7 @@ test "fitting comes first, and an overfull bay is named if it can't be relieved"
   input = "4 6 11\n5 1 2\n1 3 6\n1 4 6\n1 5 6\n7\n3\n1\n1\n1\n7\n"
   reason = partitioner.NoPlan.not_found.message()
   with_tool(() => {
-    expect_plan(revision(input, "-c 10 --max-moves 1", "0 0 0 0 0 1"), "0 1 0 0 0 1", 8, 1)
+    expect_revised(revision(input, "-c 10 --max-moves 1", "0 0 0 0 0 1"), "0 1 0 0 0 1", 8, 1)
     expect revision(input, "-c 10 --max-moves 0", "0 0 0 0 0 1")
       == refused(1, "found no plan: {reason}\nin the earlier plan, bay 0 holds 13 of 10")
   })
@@ -177,10 +189,12 @@ test "only the last reason lists the overfull bays, all of them and in order" wi
 const two_pairs = "3 4 11\n9 1 4\n9 2 3\n1 1 2\n2\n3\n3\n3\n"
 const three_pairs = "5 6 11\n9 1 3\n9 2 5\n9 4 6\n1 3 5\n2 5 6\n3\n4\n3\n2\n3\n3\n"
 
-fn expect_in_order(options: Str, input: Str, bays: Str, report_line: Str) {
+// How far `--in-order` can put a plan in order.
+type Order = wholly | partly
+
+fn expect_in_order(options: Str, input: Str, bays: Str, report_line: Str, order: Order = :wholly) {
   result = run_command("partition {options} --in-order", input: input)
-  expect result.exit_code == 0 and result.stdout.lines().join(" ") == bays
-  expect result.stderr.starts_with("parts ") and result.stderr.lines().has(report_line)
+  expect checked_report(result, bays, order == :partly).lines().has(report_line)
 }
 
 test "--in-order numbers the bays by their first parts, in the plan and the report" with scenarios {
@@ -210,25 +224,12 @@ test "empty bays come last, and weightless and unwired parts count" with scenari
   })
 }
 
-const not_in_order = "bays: not put in order"
-
-// Expects this plan with `--in-order`, and a line before the report to say that it isn't in order.
-fn expect_partly_in_order(options: Str, input: Str, bays: Str, report_line: Str) {
-  result = run_command("partition {options} --in-order", input: input)
-  expect result.exit_code == 0 and result.stdout.lines().join(" ") == bays
-  lines = result.stderr.lines()
-  expect lines[0].starts_with(not_in_order) and lines[1].starts_with("parts ")
-  expect lines.has(report_line)
-}
-
 // Expects `--in-order` to change nothing in a plan for the five parts, and to say so.
 fn expect_numbers_kept(options: Str, bays: Str) {
   plain = run_command("partition in {options}")
-  expect plain.exit_code == 0 and plain.stdout.lines().join(" ") == bays
   ordered = run_command("partition in {options} --in-order")
-  (note, report) = ordered.stderr.cut('\n')
-  expect note.starts_with(not_in_order)
-  expect CommandResult { ..ordered, stderr: report else "" } == plain
+  expect ordered.stdout == plain.stdout
+  expect checked_report(ordered, bays, says_not_in_order: true) == checked_report(plain, bays)
 }
 
 test "only bays of equal capacity trade numbers" with scenarios {
@@ -236,7 +237,13 @@ test "only bays of equal capacity trade numbers" with scenarios {
   with_tool(() => {
     expect_numbers_kept("-k 2 -c 4 -c 6", "1 1 1 0 0")
     expect_numbers_kept("-k 2 -c 6 -c 7 --seed 2", "1 1 1 0 0")
-    expect_partly_in_order("-k 3 -c 4 -c 7 -c 7", uneven_pairs, "1 2 1 0 2 0", "bay 0 holds 4 of 4")
+    expect_in_order(
+      "-k 3 -c 4 -c 7 -c 7",
+      uneven_pairs,
+      "1 2 1 0 2 0",
+      "bay 0 holds 4 of 4",
+      :partly,
+    )
     expect_in_order("-k 2 -c 6 -c 4", five_parts, "0 0 0 1 1", "bay 1 holds 4 of 4")
   })
 }
@@ -250,9 +257,9 @@ test "a bay that has a fixed part keeps its number, and the others are put in or
     expect_numbers_kept("-k 3 -c 6 -c 4 -c 7 --fixed fixed", "2 2 2 1 1")
     expect_in_order("-k 3 -c 6 --fixed fixed", five_parts, "0 0 0 1 1", "bay 2 holds 0 of 6")
     write_file("fixed", "-1\n-1\n-1\n1\n-1\n-1\n")
-    expect_partly_in_order("-k 3 -c 7 --fixed fixed", three_pairs, "0 2 0 1 2 1", "wiring cost 3")
+    expect_in_order("-k 3 -c 7 --fixed fixed", three_pairs, "0 2 0 1 2 1", "wiring cost 3", :partly)
     write_file("fixed", "-1\n0\n-1\n-1\n")
-    expect_partly_in_order("-k 4 -c 6 --fixed fixed", two_pairs, "1 0 0 1", "bay 1 holds 5 of 6")
+    expect_in_order("-k 4 -c 6 --fixed fixed", two_pairs, "1 0 0 1", "bay 1 holds 5 of 6", :partly)
   })
 }
 
@@ -268,9 +275,9 @@ test "a bay of the earlier plan keeps its number, so no more parts move" with sc
     write_file("old", "1\n1\n1\n0\n0\n")
     expect_numbers_kept("-k 2 -c 6 --from old --max-moves 0", "1 1 1 0 0")
     write_file("old", "1\n1\n0\n0\n0\n")
-    expect_partly_in_order("-k 2 -c 6 --from old", five_parts, "1 1 1 0 0", "parts moved 1")
+    expect_in_order("-k 2 -c 6 --from old", five_parts, "1 1 1 0 0", "parts moved 1", :partly)
     write_file("old", "2\n-1\n2\n-1\n-1\n-1\n")
-    expect_partly_in_order("-k 3 -c 7 --from old", three_pairs, "2 0 2 1 0 1", "parts moved 0")
+    expect_in_order("-k 3 -c 7 --from old", three_pairs, "2 0 2 1 0 1", "parts moved 0", :partly)
     write_file("old", "0\n0\n0\n1\n1\n")
     expect_in_order("-k 2 -c 6 --from old", five_parts, "0 0 0 1 1", "parts moved 0")
   })
