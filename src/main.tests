@@ -16,6 +16,8 @@ test "generate prints or saves the aircraft of its seed" with scenarios {
     expect run_command("generate -n 20 --seed 7") == CommandResult { stdout: expected }
     expect run_command("generate -n 20 --seed 7 -o parts") == CommandResult {}
     expect read_file("parts") == expected
+    expect run_command("generate -n 5 --seed 7").stdout
+      == "4 5 11\n1 1 5\n1 3 5\n1 2 3\n1 2 3\n18\n3\n4\n15\n18\n"
     expect run_command("generate -n 1").exit_code == 2
     expect run_command("generate -n 20 -o missing/parts").exit_code == 3
   })
@@ -50,6 +52,8 @@ test "if there's no plan, it says so and writes nothing" with scenarios {
     expect run_command("partition in -k 2 -o old")
       == refused(1, "found no plan: {partitioner.NoPlan.not_found.message()}")
     expect read_file("old") == "0\n"
+    expect run_command("partition in -k 2 -c 1")
+      == refused(1, "found no plan: a part is heavier than the largest capacity")
     expect run_command("partition in -k 2 -c 4")
       == refused(1, "found no plan: the parts weigh more than all of the bays can hold")
   })
@@ -60,6 +64,8 @@ test "bad input and bad options are refused" with scenarios {
     expect run_command("partition x -k 2") == refused(2, "\"x\": no such file or folder")
     expect run_command("partition -k 2", input: "1 2\n1 3\n")
       == refused(2, "line 2: parts are numbered from 1 to the number in the header")
+    expect run_command("partition -k 2", input: "% a comment\n2 3\n1 2\n\n2 4\n")
+      == refused(2, "line 5: parts are numbered from 1 to the number in the header")
     expect run_command("partition in -k 1 -o ./in") == refused(2, "--out is the input file")
     expect read_file("in") == five_parts
     for options in ["", "-k 0", "-k 65536", "-k 3 -c 9 -c 9", "-k 2 -c 9 --slack 1", "-k 1 -t 0"] {
@@ -131,6 +137,8 @@ test "an earlier plan is costed, and kept unless a cheaper one is found" with sc
     expect_revised(revision("0 0", "-c 6", ""), "", 0, 0)
     expect revision(five_parts, "-c 6 --max-moves -1", "1 1 1 0 0").exit_code == 2
     expect run_command("partition in -k 2 -c 6 --max-moves 0").exit_code == 2
+    expect revision(five_parts, "-c 6 -o old", "0 0 0 1 1")
+      == refused(2, "--out is the --from file")
   })
 }
 
@@ -148,6 +156,8 @@ test "a forced move counts, and placing a new part doesn't" with scenarios {
     expect_revised(revision(input, "-c 8 --max-moves 1", earlier, fixed), "0 0 1 1 1 0", 14, 1)
     expect revision(input, "-c 8 --max-moves 0", earlier, fixed)
       == refused(1, "found no plan: fixed parts force 1 moves, and the limit is 0")
+    expect revision(five_parts, "-c 6 --max-moves 1", "0 0 0 -1 1", "1 1 -1 0 1")
+      == refused(1, "found no plan: fixed parts force 2 moves, and the limit is 1")
     expect revision(five_parts, "-c 6 -c 4 --max-moves 2", "0 0 0 1 1", "1 1 1 -1 -1")
       == refused(1, "found no plan: the parts fixed in bay 1 weigh 6, over its capacity of 4")
   })
@@ -171,6 +181,13 @@ test "light parts make way for a heavy one that has to move" with scenarios {
     command = "partition -k 3 -c 8 --from old --max-moves {each(4, 8)} -o new"
     result = run_command(command, input: input)
     expect result.exit_code == 0 and result.stdout == "" and result.stderr.contains("parts moved")
+  })
+}
+
+test "old parts make way for a new one that no bay has room for" with scenarios {
+  input = "2 6 11\n9 1 6\n4 4 5\n2\n2\n2\n2\n2\n6\n"
+  with_tool(() => {
+    expect_revised(revision(input, "-c 8 --max-moves 2", "0 0 0 1 1 -1"), "0 1 1 1 1 0", 0, 2)
   })
 }
 
@@ -221,6 +238,15 @@ test "empty bays come last, and weightless and unwired parts count" with scenari
     expect_in_order("-k 2 -c 6 -c 6 --seed 1", weightless, "0 1 1 0", "bay 0 holds 5 of 6")
     expect_in_order("-k 2 -c 5 --seed 1", "1 3 10\n2 3\n4\n2\n3\n", "0 1 1", "bay 1 holds 5 of 5")
     expect_in_order("-k 2", "0 0", "", "wiring cost 0")
+  })
+}
+
+test "a plan with a bay that's exactly full is put in order too" with scenarios {
+  chain = "7 8 11\n9 1 2\n2 2 3\n1 3 4\n2 4 5\n4 5 6\n2 6 7\n3 7 8\n6\n7\n5\n2\n2\n2\n2\n1\n"
+  untidy = "% two parts\r\n2 2 10\r\n\r\n2 1 2 % part 2 is named twice\r\n1\r\n53\r\n46\r\n"
+  with_tool(() => {
+    expect_in_order("-k 3 -c 9", chain, "0 1 2 1 2 2 0 0", "wiring cost 16")
+    expect_in_order("-k 2 --slack 7", untidy, "0 1", "bay 0 holds 53 of 53")
   })
 }
 
