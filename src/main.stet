@@ -4,6 +4,7 @@ import cores
 import io
 import system
 import ./aircraft
+import ./capacity { even_capacity, even_capacity_for }
 import ./grammar { wiring_in }
 import ./hmetis { piece_size }
 import ./hypergraph { Bay, Hypergraph }
@@ -11,6 +12,7 @@ import ./numbering
 import ./partitioner
 import ./placements
 import ./printing { plan_text, report_text }
+import ./refusals { NoPlan }
 import ./scanning { Piece }
 import ./terms { Terms }
 import ./wiring { Wiring, is_valid }
@@ -148,10 +150,10 @@ fn run_partition(options: Partition) {
   write_report(printing.summary(graph, capacities, found, terms.earlier))
 }
 
-fn refusal(reason: partitioner.NoPlan, graph: Hypergraph, capacities: [Int], terms: Terms) -> Stop {
+fn refusal(reason: NoPlan, graph: Hypergraph, capacities: [Int], terms: Terms) -> Stop {
   var stop = Stop { exit: :no_plan, message: "found no plan: {reason.message()}" }
   if reason is :not_found and terms.earlier is some(earlier) {
-    stop.details = partitioner.overloads(graph, capacities, earlier).map(full => {
+    stop.details = refusals.overloads(graph, capacities, earlier).map(full => {
       "in the earlier plan, bay {full.bay} holds {full.load} of {full.capacity}"
     })
   }
@@ -311,7 +313,7 @@ fn Partition.capacities_for(self, graph: Hypergraph) -> List<Int> {
   match @capacities {
     [] => {
       slack = @slack else default_slack_percent
-      List.filled(@bays, partitioner.even_capacity(graph.total_weight(), @bays, slack))
+      List.filled(@bays, even_capacity(graph.total_weight(), @bays, slack))
     }
     [for_all] => List.filled(@bays, Int(for_all))
     else => @capacities.map(capacity => Int(capacity))
@@ -320,7 +322,7 @@ fn Partition.capacities_for(self, graph: Hypergraph) -> List<Int> {
 
 // Each bay has the capacity that was given for it or for all, or else an even share and a margin.
 spec fn Partition.asks_for(self, capacities: [Int], wiring: Wiring) -> Bool {
-  even = partitioner.even_capacity_for(wiring.weights.sum(), @bays, @slack else 3)
+  even = even_capacity_for(wiring.weights.sum(), @bays, @slack else 3)
   capacities.size == @bays and every bay, capacity in capacities {
     capacity == (@capacities.get(bay) else @capacities.first() else even)
   }

@@ -50,7 +50,7 @@ fn refused(exit_code: u8, message: Str) -> CommandResult {
 test "if there's no plan, it says so and writes nothing" with scenarios {
   with_tool(() => {
     expect run_command("partition in -k 2 -o old")
-      == refused(1, "found no plan: {partitioner.NoPlan.not_found.message()}")
+      == refused(1, "found no plan: {NoPlan.not_found.message()}")
     expect read_file("old") == "0\n"
     expect run_command("partition in -k 2 -c 1")
       == refused(1, "found no plan: a part is heavier than the largest capacity")
@@ -165,7 +165,7 @@ test "a forced move counts, and placing a new part doesn't" with scenarios {
 
 test "fitting comes first, and an overfull bay is named if it can't be relieved" with scenarios {
   input = "4 6 11\n5 1 2\n1 3 6\n1 4 6\n1 5 6\n7\n3\n1\n1\n1\n7\n"
-  reason = partitioner.NoPlan.not_found.message()
+  reason = NoPlan.not_found.message()
   with_tool(() => {
     expect_revised(revision(input, "-c 10 --max-moves 1", "0 0 0 0 0 1"), "0 1 0 0 0 1", 8, 1)
     expect revision(input, "-c 10 --max-moves 0", "0 0 0 0 0 1")
@@ -197,7 +197,7 @@ test "only the last reason lists the overfull bays, all of them and in order" wi
   with_tool(() => {
     write_file("old", "2\n2\n-1\n0\n0\n")
     expect run_command("{command} -c 2 -c 9 -c 3")
-      == refused(1, "found no plan: {partitioner.NoPlan.not_found.message()}\n{lines}")
+      == refused(1, "found no plan: {NoPlan.not_found.message()}\n{lines}")
     expect run_command("{command} -c 3")
       == refused(1, "found no plan: the parts weigh more than all of the bays can hold")
   })

@@ -1,10 +1,63 @@
 // Numbers a plan's bays in the order of their first parts, so that plans can be compared.
-import ./hypergraph { Bay, Part }
-import ./wiring { PlainNet, bays_reached, cost_of }
+import ./hypergraph { Bay, Hypergraph, Part }
+import ./plan { Plan }
+import ./terms { Terms, has_bay }
+import ./wiring { PlainNet, bays_reached, cost_of, moves_from }
+
+// Puts the bays in order, as far as they're free to trade numbers.
+pub fn renumbered(graph: Hypergraph, capacities: [Int], terms: Terms, found: Plan) -> Plan {
+  require capacities.size <= hypergraph.max_bays
+  proved require every capacity in capacities { capacity >= 0 }
+  proved require plan.is_true_account(found, graph.wiring(), capacities), terms.allow(found.bay_of)
+  claim plan.is_true_account(result, graph.wiring(), capacities) and terms.allow(result.bay_of)
+  claim group_alike(result.bay_of, found.bay_of) and result.cost == found.cost
+  claim ask_the_same(result.bay_of, found.bay_of, capacities, terms)
+
+  // A bay that's named neither loses its number nor, if it's empty, gives it up.
+  claim every part, bay in found.bay_of {
+    result.bay_of[part] == bay or not (terms.name(bay) or terms.name(result.bay_of[part]))
+  }
+
+  // No other is used before a lower one that it could trade with.
+  claim every part, bay in result.bay_of {
+    terms.name(bay) or every lower in 0..Int(bay) {
+      terms.name(lower)
+        or capacities[lower] != capacities[bay]
+        or any before in 0..part { result.bay_of[before] == lower }
+    }
+  }
+
+  bay_of = in_order(found.bay_of, kinds_of_bays(capacities, terms))
+  proof numbers_cost_nothing(graph.wiring().nets, bay_of, found.bay_of)
+  plan.audit(graph, capacities, bay_of) else panic("the renumbered assignment is invalid")
+}
+
+// A bay's kind is its capacity. One that the terms name is a kind of its own, which is negative.
+fn kinds_of_bays(capacities: [Int], terms: Terms) -> List<Int> {
+  claim result.size == capacities.size
+  claim every bay, kind in result {
+    kind == if terms.name(bay) { -1 - bay } else { capacities[bay] }
+  }
+
+  var kinds = capacities.list()
+  set_apart(terms.fixed, edit kinds)
+  if terms.earlier is some(earlier) { set_apart(earlier, edit kinds) }
+  kinds
+}
+
+fn set_apart(places: [Bay?], edit kinds: [Int]) {
+  claim every bay, kind in kinds {
+    kind == if has_bay(places, bay) { -1 - bay } else { (old kinds)[bay] }
+  }
+
+  for place in places {
+    if place is some(bay) { kinds[bay] = -1 - Int(bay) }
+  }
+}
 
 // A bay only trades numbers with others of its kind. Among those, the ones that hold no part are
 // left with the last numbers.
-pub fn in_order(bay_of: [Bay], kinds: [Int]) -> List<Bay> {
+fn in_order(bay_of: [Bay], kinds: [Int]) -> List<Bay> {
   require kinds.size <= hypergraph.max_bays
   claim group_alike(result, bay_of) and keep_kinds(result, bay_of, kinds)
   claim is_in_order_by_kind(result, kinds)
@@ -82,7 +135,7 @@ spec fn is_end_or_of_kind(bay: Int, kind: Int, kinds: [Int]) -> Bool {
 }
 
 // No bay is used until all of the lower ones of its kind have been.
-pub spec fn is_in_order_by_kind(bay_of: [Bay], kinds: [Int]) -> Bool {
+spec fn is_in_order_by_kind(bay_of: [Bay], kinds: [Int]) -> Bool {
   every part, bay in bay_of {
     every lower in 0..Int(bay) {
       kinds.get(lower) != kinds.get(bay) or any before in 0..part { bay_of[before] == lower }
@@ -91,7 +144,7 @@ pub spec fn is_in_order_by_kind(bay_of: [Bay], kinds: [Int]) -> Bool {
 }
 
 // Each part's bay is of the same kind in both plans.
-pub spec fn keep_kinds(one: [Bay], other: [Bay], kinds: [Int]) -> Bool {
+spec fn keep_kinds(one: [Bay], other: [Bay], kinds: [Int]) -> Bool {
   every part, bay in one {
     other.get(part) is some(its_other)
       and bay < kinds.size
@@ -126,7 +179,15 @@ pub spec fn group_alike(one: [Bay], other: [Bay]) -> Bool {
   }
 }
 
-pub proof fn numbers_cost_nothing(nets: [PlainNet], one: [Bay], other: [Bay]) {
+// Both plans move as many parts, and give each part a bay of the same capacity.
+pub spec fn ask_the_same(one: [Bay], other: [Bay], capacities: [Int], terms: Terms) -> Bool {
+  (terms.earlier is not some(earlier) or moves_from(earlier, one) == moves_from(earlier, other))
+    and every part, bay in one {
+      other.get(part) is some(its_other) and capacities.get(bay) == capacities.get(its_other)
+    }
+}
+
+proof fn numbers_cost_nothing(nets: [PlainNet], one: [Bay], other: [Bay]) {
   require group_alike(one, other)
   claim cost_of(nets, one) == cost_of(nets, other)
 

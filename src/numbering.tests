@@ -1,7 +1,6 @@
 import random
 import ./partitioner
 import ./samples { Sketch, plain_loads, plain_moves, some_bays }
-import ./terms { Terms }
 
 test "bays are numbered in the order of their first parts" {
   expect in_order([2, 0, 2, 1, 0], [7; 3]) == [0, 1, 0, 2, 1]

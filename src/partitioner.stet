@@ -3,21 +3,23 @@
 import parallel
 import ./anchoring { Anchored }
 import ./bisection
+import ./capacity { spare_room }
 import ./coarsening
 import ./halves
 import ./hypergraph { Bay, Hypergraph }
 import ./layout { Layout }
 import ./mixing { mix }
-import ./numbering { group_alike }
+import ./numbering { ask_the_same, group_alike }
 import ./packing
 import ./plan { Plan }
 import ./rebalancing
 import ./refinement
+import ./refusals { NoPlan, Overload, has_too_heavy_part, have_room }
 import ./revising
 import ./seating
-import ./terms { Terms, count_forced, count_loads, count_moves, has_bay }
+import ./terms { Terms, count_forced, count_moves }
 import ./trading
-import ./wiring { agrees_with, cost_of, forced_moves, is_valid, load_of, moves_from, placed_load }
+import ./wiring { agrees_with, cost_of, forced_moves, is_valid, load_of, placed_load }
 
 // Coarsening stops at this size.
 const smallest_parts_per_bay = 160
@@ -25,28 +27,6 @@ const smallest_parts_per_bay = 160
 // The smallest hypergraph is partitioned several times, as long as its parts and pins are few.
 const max_starts = 4
 const size_of_all_starts = 400_000
-
-// All but the last show that there's no plan. After `not_found` there may still be one.
-pub type NoPlan =
-  | part_too_heavy
-  | total_too_heavy
-  | fixed_too_heavy(Overload)
-  | too_many_moves(forced: Int, limit: Int)
-  | not_found
-
-pub data Overload { bay: Int, load: Int, capacity: Int }
-
-pub fn NoPlan.message(self) -> Text {
-  match self {
-    :part_too_heavy => "a part is heavier than the largest capacity"
-    :total_too_heavy => "the parts weigh more than all of the bays can hold"
-    :fixed_too_heavy(Overload { bay, load, capacity }) => {
-      "the parts fixed in bay {bay} weigh {load}, over its capacity of {capacity}"
-    }
-    :too_many_moves(forced, limit) => "fixed parts force {forced} moves, and the limit is {limit}"
-    :not_found => "the parts didn't fit in any way that was tried, though there may be one"
-  }
-}
 
 // It uses no port, so it can't see the time or the number of threads.
 pub fn partition(
@@ -109,7 +89,7 @@ pub fn partition(
         and ask_the_same(result.bay_of, found.bay_of, capacities, terms)
         and result.cost == found.cost
         and if in_order {
-          last renumbered returned numbered and result == numbered
+          last numbering.renumbered returned numbered and result == numbered
         } else {
           result == found
         })
@@ -137,8 +117,8 @@ pub fn partition(
     }
   }
 
-  if obstacle(graph, capacities) is some(reason) { fail reason }
-  if overloads(graph, capacities, terms.fixed).first() is some(overload) {
+  if refusals.obstacle(graph, capacities) is some(reason) { fail reason }
+  if refusals.overloads(graph, capacities, terms.fixed).first() is some(overload) {
     fail NoPlan.fixed_too_heavy(overload)
   }
 
@@ -155,66 +135,7 @@ pub fn partition(
   }
 
   if sound is some(kept) and found.cost >= kept.cost { return kept }
-  if in_order { renumbered(graph, capacities, terms, found) } else { found }
-}
-
-// Both plans move as many parts, and give each part a bay of the same capacity.
-spec fn ask_the_same(one: [Bay], other: [Bay], capacities: [Int], terms: Terms) -> Bool {
-  (terms.earlier is not some(earlier) or moves_from(earlier, one) == moves_from(earlier, other))
-    and every part, bay in one {
-      other.get(part) is some(its_other) and capacities.get(bay) == capacities.get(its_other)
-    }
-}
-
-// Puts the bays in order, as far as they're free to trade numbers.
-fn renumbered(graph: Hypergraph, capacities: [Int], terms: Terms, found: Plan) -> Plan {
-  require capacities.size <= hypergraph.max_bays
-  proved require every capacity in capacities { capacity >= 0 }
-  proved require plan.is_true_account(found, graph.wiring(), capacities), terms.allow(found.bay_of)
-  claim plan.is_true_account(result, graph.wiring(), capacities) and terms.allow(result.bay_of)
-  claim group_alike(result.bay_of, found.bay_of) and result.cost == found.cost
-  claim ask_the_same(result.bay_of, found.bay_of, capacities, terms)
-
-  // A bay that's named neither loses its number nor, if it's empty, gives it up.
-  claim every part, bay in found.bay_of {
-    result.bay_of[part] == bay or not (terms.name(bay) or terms.name(result.bay_of[part]))
-  }
-
-  // No other is used before a lower one that it could trade with.
-  claim every part, bay in result.bay_of {
-    terms.name(bay) or every lower in 0..Int(bay) {
-      terms.name(lower)
-        or capacities[lower] != capacities[bay]
-        or any before in 0..part { result.bay_of[before] == lower }
-    }
-  }
-
-  bay_of = numbering.in_order(found.bay_of, kinds_of_bays(capacities, terms))
-  proof numbering.numbers_cost_nothing(graph.wiring().nets, bay_of, found.bay_of)
-  plan.audit(graph, capacities, bay_of) else panic("the renumbered assignment is invalid")
-}
-
-// A bay's kind is its capacity. One that the terms name is a kind of its own, which is negative.
-fn kinds_of_bays(capacities: [Int], terms: Terms) -> List<Int> {
-  claim result.size == capacities.size
-  claim every bay, kind in result {
-    kind == if terms.name(bay) { -1 - bay } else { capacities[bay] }
-  }
-
-  var kinds = capacities.list()
-  set_apart(terms.fixed, edit kinds)
-  if terms.earlier is some(earlier) { set_apart(earlier, edit kinds) }
-  kinds
-}
-
-fn set_apart(places: [Bay?], edit kinds: [Int]) {
-  claim every bay, kind in kinds {
-    kind == if has_bay(places, bay) { -1 - bay } else { (old kinds)[bay] }
-  }
-
-  for place in places {
-    if place is some(bay) { kinds[bay] = -1 - Int(bay) }
-  }
+  if in_order { numbering.renumbered(graph, capacities, terms, found) } else { found }
 }
 
 // Returns the earlier plan, if it places every part, fits, and agrees with the fixed parts.
@@ -428,88 +349,7 @@ fn loosened(capacities: [Int], graph: Hypergraph) -> List<Int> {
     }
   }
 
-  spare = (capacities.sum(capacity => i128(capacity)) - graph.total_weight()) / capacities.size
+  spare = spare_room(graph, capacities) / capacities.size
   heaviest = graph.heaviest_weight()
   capacities.map(capacity => capacity + Int(max(halves.leeway(capacity, heaviest) - spare, 0)))
-}
-
-fn obstacle(graph: Hypergraph, capacities: [Int]) -> NoPlan? {
-  require capacities.size > 0
-  proved require every capacity in capacities { capacity >= 0 }
-
-  // Nobody is told that there can't be a plan when there is one.
-  claim if result is not none {
-    every bay_of: List<Bay> { not is_valid(graph.wiring().weights, capacities, bay_of) }
-  }
-
-  spec weights = graph.wiring().weights
-  claim (result == :part_too_heavy) == has_too_heavy_part(weights, capacities)
-  claim result == :part_too_heavy
-    or if weights.sum() > capacities.sum() { result == :total_too_heavy } else { result is none }
-
-  prove every bay_of: List<Bay> {
-    if is_valid(weights, capacities, bay_of) {
-      weights.sum() <= capacities.sum() and every weight in weights {
-        any capacity in capacities { weight <= capacity }
-      }
-    }
-  } by {
-    wiring.valid_plans_need_room(weights, capacities, bay_of)
-  }
-
-  heaviest = graph.heaviest_weight()
-  if capacities.all(capacity => capacity < heaviest) { return :part_too_heavy }
-  if graph.total_weight() > capacities.sum(capacity => i128(capacity)) { return :total_too_heavy }
-  none
-}
-
-// Returns the bays that are overfilled by the parts that have a place, in order.
-pub fn overloads(graph: Hypergraph, capacities: [Int], places: [Bay?]) -> List<Overload> {
-  spec weights = graph.wiring().weights
-  claim result.is_empty() == have_room(weights, capacities, places)
-  claim if result.first() is some(Overload { bay, load, capacity }) {
-    capacities.get(bay) == capacity
-      and load == placed_load(bay, weights, places)
-      and load > capacity
-      and have_room(weights, capacities[..bay], places)
-  }
-
-  var found = List<Overload>()
-  for bay, load in count_loads(graph.weights, places, capacities.size) {
-    if load > capacities[bay] {
-      found.push(Overload { bay, load, capacity: capacities[bay] })
-    }
-  }
-
-  found
-}
-
-spec fn have_room(weights: [Int], capacities: [Int], places: [Bay?]) -> Bool {
-  every bay, capacity in capacities { placed_load(bay, weights, places) <= capacity }
-}
-
-spec fn has_too_heavy_part(weights: [Int], capacities: [Int]) -> Bool {
-  any weight in weights {
-    every capacity in capacities { weight > capacity }
-  }
-}
-
-// Returns an even share of the weight, rounded up, plus a percentage of that, rounded down. It's
-// never above the whole weight, since no bay could use more.
-pub fn even_capacity(total_weight: Int, bay_count: Int, slack_percent: u32) -> Int {
-  require total_weight >= 0, bay_count >= 1
-  claim result == even_capacity_for(total_weight, bay_count, slack_percent)
-
-  // Rounding never leaves too little room, or adds more than one unit before the margin.
-  claim result * bay_count >= total_weight
-  claim 100 * result <= (total_weight / bay_count + 1) * (100 + slack_percent)
-
-  share = i128(total_weight.ceil_div(bay_count))
-  Int(min(share + share * slack_percent / 100, i128(total_weight)))
-}
-
-pub spec fn even_capacity_for(total_weight: Int, bay_count: Int, slack_percent: Int) -> Int {
-  if bay_count < 1 { return 0 }
-  share = (total_weight + bay_count - 1) / bay_count
-  min(share * (100 + slack_percent) / 100, total_weight)
 }

@@ -42,11 +42,6 @@ test "no parts, weightless parts and huge numbers all get a plan" {
   expect partition(graph, List.filled(3, Int.max_value()), 1).cost == 0
 }
 
-test "an even capacity has room for every part" {
-  expect even_capacity(1000, 4, 3) == 257 and even_capacity(7, 2, 0) == 4
-  expect even_capacity(1000, 4, u32.max_value()) == 1000 and even_capacity(0, 4, 3) == 0
-}
-
 test "groups that are wired loosely to each other get a bay each" {
   // Part p is in group p % 4. Each group is a ring with chords, and a light net joins it to the
   // next.

@@ -1,8 +1,8 @@
 // Hypergraphs and slow counts for the tests of other modules.
 import random
+import ./capacity
 import ./hypergraph { Bay, Hypergraph, Part }
 import ./nets { Nets }
-import ./partitioner { even_capacity }
 
 // Each net is given as its weight and its pins.
 pub fn graph_of(part_weights: [Int], nets: [(Int, List<Part>)]) -> Hypergraph {
@@ -37,7 +37,7 @@ pub fn random_bays(graph: Hypergraph, bay_count: Int, seed: Int) -> List<Bay> {
 
 // The capacities that `--slack` gives.
 pub fn even_capacities(graph: Hypergraph, bay_count: Int, slack_percent: u32) -> List<Int> {
-  List.filled(bay_count, even_capacity(graph.total_weight(), bay_count, slack_percent))
+  List.filled(bay_count, capacity.even_capacity(graph.total_weight(), bay_count, slack_percent))
 }
 
 // These three are the slow and obvious counts, which share nothing with the program's.

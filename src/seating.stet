@@ -1,5 +1,6 @@
 // Finds bays for the heavy parts, as if the light ones would all make way. Rebalancing can't, since
 // it only moves a part to where there's room already.
+import ./capacity { spare_room }
 import ./hypergraph { Bay, Hypergraph, Part }
 import ./layout { Gains, Layout }
 import ./packing
@@ -15,7 +16,7 @@ const parts_per_share = 100
 // Returns the parts that rebalancing may find no room for, from the heaviest down. Some bay always
 // has room for an even share of what's spare.
 pub fn heavy_parts(graph: Hypergraph, capacities: [Int]) -> List<Part> {
-  spare = max(capacities.sum(capacity => i128(capacity)) - graph.total_weight(), 0)
+  spare = max(spare_room(graph, capacities), 0)
   var parts = List.filled_by(graph.part_count(), part => Part(part))
   parts.retain(part => graph.weights.of(part) > spare / capacities.size)
   parts.sort_by_int(part => -graph.weights.of(part))
