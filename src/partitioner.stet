@@ -1,32 +1,19 @@
 // Finds a plan by the multilevel method: it coarsens the hypergraph until it's small, partitions
 // that, and then rebalances and refines the assignment at each level on the way back.
-import parallel
 import ./anchoring { Anchored }
-import ./bisection
-import ./capacity { spare_room }
-import ./coarsening
-import ./halves
 import ./hypergraph { Bay, Hypergraph }
 import ./layout { Layout }
-import ./mixing { mix }
+import ./multilevel
 import ./numbering { ask_the_same, group_alike }
 import ./packing
 import ./plan { Plan }
 import ./rebalancing
-import ./refinement
 import ./refusals { NoPlan, Overload, has_too_heavy_part, have_room }
 import ./revising
 import ./seating
 import ./terms { Terms, count_forced, count_moves }
 import ./trading
 import ./wiring { agrees_with, cost_of, forced_moves, is_valid, load_of, placed_load }
-
-// Coarsening stops at this size.
-const smallest_parts_per_bay = 160
-
-// The smallest hypergraph is partitioned several times, as long as its parts and pins are few.
-const max_starts = 4
-const size_of_all_starts = 400_000
 
 // It uses no port, so it can't see the time or the number of threads.
 pub fn partition(
@@ -222,56 +209,7 @@ fn arranged(graph: Hypergraph, capacities: [Int], seed: u64, terms: Terms) -> La
 fn from_scratch(graph: Hypergraph, capacities: [Int], seed: u64) -> Layout {
   claim if fails { fails :not_found and packing.pack returned none }
 
-  made_to_fit(graph, capacities, seed, search(graph, capacities, seed))
-}
-
-// The result may have overfull bays. A coarse level's often does, until its clusters come apart.
-pub fn search(graph: Hypergraph, capacities: [Int], seed: u64) -> Layout {
-  claim result.has_true_loads(graph)
-
-  enough = smallest_parts_per_bay * capacities.size
-  level =
-    coarsening.coarsen(graph, enough, mix(seed, 0)) else return best_start(graph, capacities, seed)
-  coarse = search(level.graph, capacities, mix(seed, 1))
-  cluster_of = take level.cluster_of
-  _ = take level.graph
-  improved(graph, capacities, mix(seed, 2), coarse.expanded(graph, cluster_of))
-}
-
-// Finer levels only adjust the boundaries that are drawn here, so it's worth several tries.
-fn best_start(graph: Hypergraph, capacities: [Int], seed: u64) -> Layout {
-  claim result.has_true_loads(graph)
-
-  count = (size_of_all_starts / (graph.part_count() + graph.pin_count() + 1)).clamp(1, max_starts)
-  var starts =
-    parallel.filled_by(count, number => one_start(graph, capacities, mix(seed, 4 + number)))
-
-  // Bisection supposes that bays with close numbers are neighbors, which anchors may not allow.
-  if not graph.anchors.is_empty() {
-    grown = Layout(graph, capacities.size, anchoring.grown(graph, capacities.size))
-    starts.push(improved(graph, capacities, seed, grown))
-  }
-
-  loose = loosened(capacities, graph)
-  starts.min_by(layout => (not layout.fits(loose), layout.cost))
-    else panic("there's at least one start")
-}
-
-fn one_start(graph: Hypergraph, capacities: [Int], seed: u64) -> Layout {
-  claim result.has_true_loads(graph)
-
-  bay_of = bisection.assign(graph, capacities, seed)
-  improved(graph, capacities, seed, Layout(graph, capacities.size, bay_of))
-}
-
-fn improved(graph: Hypergraph, capacities: [Int], seed: u64, take layout: Layout) -> Layout {
-  proved require layout.has_true_loads(graph)
-  claim result.has_true_loads(graph)
-
-  loose = loosened(capacities, graph)
-  rebalancing.rebalance(graph, loose, edit layout)
-  refinement.refine(graph, loose, seed, edit layout)
-  layout
+  made_to_fit(graph, capacities, seed, multilevel.search(graph, capacities, seed))
 }
 
 // Tries ever blunter ways to get every bay within its capacity.
@@ -289,7 +227,7 @@ pub fn made_to_fit(graph: Hypergraph, capacities: [Int], seed: u64, take layout:
 
   bay_of[..graph.anchors.size].copy_from(graph.anchors)
   var packed = Layout(graph, capacities.size, bay_of)
-  refinement.refine(graph, capacities, mix(seed, 3), edit packed)
+  multilevel.polish(graph, capacities, seed, edit packed)
   if seated is some(other) and is_spoiled(graph, packed.cost, other.cost) { other } else { packed }
 }
 
@@ -310,7 +248,7 @@ fn relieve(graph: Hypergraph, capacities: [Int], seed: u64, edit layout: Layout)
   rebalancing.rebalance(graph, capacities, edit layout)
   if not layout.fits(capacities) { trading.trade(graph, capacities, edit layout) }
   if not layout.fits(capacities) { return false }
-  refinement.refine(graph, capacities, mix(seed, 3), edit layout)
+  multilevel.polish(graph, capacities, seed, edit layout)
   true
 }
 
@@ -329,27 +267,12 @@ fn around_heavy_parts(
   for part in heavy { fixed[part] = layout.bay_of(part) }
 
   rest = Anchored(graph, capacities, fixed)
-  var light = search(rest.graph, rest.rooms, seed)
+  var light = multilevel.search(rest.graph, rest.rooms, seed)
   if not relieve(rest.graph, rest.rooms, seed, edit light) {
     light = try around_heavy_parts(rest.graph, rest.rooms, seed, light)
   }
 
   var whole = Layout(graph, capacities.size, rest.expand(light.assignment()))
-  refinement.refine(graph, capacities, mix(seed, 3), edit whole)
+  multilevel.polish(graph, capacities, seed, edit whole)
   whole
-}
-
-// Parts can't move among bays that are all nearly full. So while it searches, each bay gets a
-// little room beyond its share of the weight, even if that's over its capacity.
-fn loosened(capacities: [Int], graph: Hypergraph) -> List<Int> {
-  claim result.size == capacities.size
-  claim if graph.wiring().weights.sum() <= capacities.sum() {
-    every bay, capacity in capacities {
-      capacity < 0 or capacity <= result[bay] <= capacity + capacity / 100
-    }
-  }
-
-  spare = spare_room(graph, capacities) / capacities.size
-  heaviest = graph.heaviest_weight()
-  capacities.map(capacity => capacity + Int(max(halves.leeway(capacity, heaviest) - spare, 0)))
 }

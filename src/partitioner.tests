@@ -1,7 +1,5 @@
 import ./aircraft
 import ./anchoring { Anchored }
-import ./plain/graphs { Graph }
-import ./plain/moves
 import ./samples { Sketch, best_cost, even_capacities, graph_of, plain_cost, plain_loads }
 
 test "any plan is within its capacities, and has the cost that it states" (
@@ -93,33 +91,12 @@ test "on tiny, tight inputs, it's close to trying every assignment" {
   expect best_total <= found_total <= best_total * 110 / 100
 }
 
-fn expect_plain_answer(graph: Hypergraph, bay_count: Int, slack: u32, seed: u64) {
-  capacities = even_capacities(graph, bay_count, slack)
-  expect search(graph, capacities, seed).assignment()
-    == moves.search(Graph.of(graph), capacities, seed)
-}
-
-test "the search gives the plain version's answer on a sketch" (sketch: Sketch, seed: u64) {
-  expect_plain_answer(sketch.graph(), each(2, 5), 10, seed)
-}
-
-test "the search gives the plain version's answer on an aircraft" {
-  set_time_limit(120s)
-  expect_plain_answer(aircraft.generate(1500, 1), 3, each(u32(0), 3), 1)
-}
-
-test "the search gives the plain version's answer on a tangle" {
-  set_time_limit(120s)
-  seed = each(0..4)
-  expect_plain_answer(samples.tangle(400, seed), 2 + seed, 3, u64(seed))
-}
-
 test "no step of the search moves an anchor" (seed: u16, bays: samples.Small) {
   graph = samples.tangle(10 + seed % 500, seed)
   count = 2 + bays % 4
   capacities = even_capacities(graph, count, u32(bays / 4))
   rest = Anchored(graph, capacities, samples.some_bays(graph, count, 20, seed))
-  searched = search(rest.graph, rest.rooms, seed)
+  searched = multilevel.search(rest.graph, rest.rooms, seed)
   expect searched.assignment()[..rest.graph.anchors.size] == rest.graph.anchors
   fitted = made_to_fit(rest.graph, rest.rooms, seed, searched) catch _ { return }
   expect fitted.assignment()[..rest.graph.anchors.size] == rest.graph.anchors

@@ -5,6 +5,7 @@ import ./anchoring { Anchored }
 import ./draft { Draft }
 import ./hypergraph { Bay, Hypergraph, Part }
 import ./layout { Layout }
+import ./multilevel
 import ./partitioner
 import ./rebalancing { Toll }
 import ./refinement
@@ -66,7 +67,7 @@ fn with_new_parts(graph: Hypergraph, capacities: [Int], seed: u64, earlier: [Bay
   if earlier.all(bay => bay is not none) { return earlier.filter_map(bay => bay) }
 
   rest = Anchored(graph, capacities, earlier)
-  searched = partitioner.search(rest.graph, rest.rooms, seed)
+  searched = multilevel.search(rest.graph, rest.rooms, seed)
   bay_of = partitioner.made_to_fit(rest.graph, rest.rooms, seed, searched).assignment() catch _ {
     with_bulky_parts(rest, capacities, searched.assignment())
   }
