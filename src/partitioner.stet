@@ -1,18 +1,17 @@
-// Finds a plan by the multilevel method: it coarsens the hypergraph until it's small, partitions
-// that, and then rebalances and refines the assignment at each level on the way back.
+// Decides which plan the user gets: none, the earlier one, a revision of it or one from scratch.
+// Its claims are the promises about that plan, which hold whatever the search comes up with.
 import ./anchoring { Anchored }
+import ./choosing
+import ./fitting
 import ./hypergraph { Bay, Hypergraph }
 import ./layout { Layout }
 import ./multilevel
 import ./numbering { ask_the_same, group_alike }
 import ./packing
 import ./plan { Plan }
-import ./rebalancing
 import ./refusals { NoPlan, Overload, has_too_heavy_part, have_room }
 import ./revising
-import ./seating
 import ./terms { Terms, count_forced, count_moves }
-import ./trading
 import ./wiring { agrees_with, cost_of, forced_moves, is_valid, load_of, placed_load }
 
 // It uses no port, so it can't see the time or the number of threads.
@@ -171,108 +170,53 @@ fn around_fixed_parts(
   }
 
   if terms.fixed.all(bay => bay is none) {
-    layout = arranged(graph, capacities, seed, terms)
+    layout = revised_or_fresh(graph, capacities, seed, terms)
     return (layout.assignment(), layout.cost)
   }
 
   rest = Anchored(graph, capacities, terms.fixed)
-  layout = arranged(rest.graph, rest.rooms, seed, rest.terms_left(terms))
+  layout = revised_or_fresh(rest.graph, rest.rooms, seed, rest.terms_left(terms))
   (rest.expand(layout.assignment()), layout.cost)
 }
 
-// A revision that finds nothing, or stays near a poor plan, gives way to a plan from scratch if
-// that's within the limit on moves. If it isn't, light parts may yet make way for heavy ones.
-fn arranged(graph: Hypergraph, capacities: [Int], seed: u64, terms: Terms) -> Layout {
+// Without an earlier plan, it makes one from scratch. With one, it takes the first of these.
+// 1. A revision, unless it's far dearer than a plan from scratch that's within the limit on moves.
+// 2. A plan from scratch that's within the limit.
+// 3. A revision in which light parts make way for heavy ones.
+fn revised_or_fresh(graph: Hypergraph, capacities: [Int], seed: u64, terms: Terms) -> Layout {
   claim if fails {
     fails :not_found and (terms.max_moves is not none or packing.pack returned none)
   }
 
   earlier = terms.earlier else return from_scratch(graph, capacities, seed)
   limit = terms.max_moves else graph.part_count()
-  revised = revising.revise(graph, capacities, seed, earlier, limit) else {
-    fresh: Layout? = from_scratch(graph, capacities, seed) catch _ { none }
-    if fresh is some(found)
-        and (terms.max_moves is none or count_moves(earlier, found.assignment()) <= limit) {
-      return found
-    }
-
-    return revising.make_way(graph, capacities, seed, earlier, limit) else fail NoPlan.not_found
+  if revising.revise(graph, capacities, seed, earlier, limit) is some(revised) {
+    if not choosing.lets_most_parts_move(limit, graph.part_count()) { return revised }
+    fresh = from_scratch_within(graph, capacities, seed, terms) else return revised
+    return if choosing.is_far_dearer(revised.cost, fresh.cost) { fresh } else { revised }
   }
 
-  // A plan from scratch moves most of the parts, which only a large saving is worth.
-  if limit < graph.part_count() / 2 { return revised }
-  fresh = from_scratch(graph, capacities, seed) catch _ { return revised }
-  is_far_cheaper = revised.cost - fresh.cost > fresh.cost / 4
-  if is_far_cheaper and count_moves(earlier, fresh.assignment()) <= limit { fresh } else { revised }
+  from_scratch_within(graph, capacities, seed, terms)
+    else revising.make_way(graph, capacities, seed, earlier, limit)
+    else fail NoPlan.not_found
+}
+
+// Returns none if no plan is found, or if it moves more parts than the terms allow.
+fn from_scratch_within(graph: Hypergraph, capacities: [Int], seed: u64, terms: Terms) -> Layout? {
+  claim if result is none and terms.max_moves is none { packing.pack returned none }
+
+  fresh = from_scratch(graph, capacities, seed) catch _ { return none }
+  if terms.earlier is some(earlier)
+      and terms.max_moves is some(limit)
+      and count_moves(earlier, fresh.assignment()) > limit {
+    return none
+  }
+
+  fresh
 }
 
 fn from_scratch(graph: Hypergraph, capacities: [Int], seed: u64) -> Layout {
   claim if fails { fails :not_found and packing.pack returned none }
 
-  made_to_fit(graph, capacities, seed, multilevel.search(graph, capacities, seed))
-}
-
-// Tries ever blunter ways to get every bay within its capacity.
-pub fn made_to_fit(graph: Hypergraph, capacities: [Int], seed: u64, take layout: Layout) -> Layout {
-  proved require layout.has_true_loads(graph)
-  claim if fails { fails :not_found and packing.pack returned none }
-
-  if relieve(graph, capacities, seed, edit layout) { return layout }
-
-  // Packing ignores the wiring, but may fit where nothing else does, or be lucky on a small input.
-  seated = around_heavy_parts(graph, capacities, seed, layout)
-  var bay_of = packing.pack(graph.weights.list(), capacities) else {
-    return seated else fail NoPlan.not_found
-  }
-
-  bay_of[..graph.anchors.size].copy_from(graph.anchors)
-  var packed = Layout(graph, capacities.size, bay_of)
-  multilevel.polish(graph, capacities, seed, edit packed)
-  if seated is some(other) and is_spoiled(graph, packed.cost, other.cost) { other } else { packed }
-}
-
-// A seed keeps its packed plan, unless heavy parts have spoiled it. If they're all much alike, only
-// a large saving shows that.
-fn is_spoiled(graph: Hypergraph, packed_cost: Int, seated_cost: Int) -> Bool {
-  has_outlier = graph.heaviest_weight() * graph.part_count() > 3 * graph.total_weight()
-  packed_cost - seated_cost > if has_outlier { 0 } else { seated_cost / 4 }
-}
-
-// Moves parts out of overfull bays, or else trades them. Returns whether the layout then fits.
-fn relieve(graph: Hypergraph, capacities: [Int], seed: u64, edit layout: Layout) -> Bool {
-  proved require layout.has_true_loads(graph)
-  claim layout.has_true_loads(graph)
-
-  if layout.fits(capacities) { return true }
-
-  rebalancing.rebalance(graph, capacities, edit layout)
-  if not layout.fits(capacities) { trading.trade(graph, capacities, edit layout) }
-  if not layout.fits(capacities) { return false }
-  multilevel.polish(graph, capacities, seed, edit layout)
-  true
-}
-
-// Seats the heavy parts, and searches again as if they were fixed there. The result fits.
-fn around_heavy_parts(
-  graph: Hypergraph,
-  capacities: [Int],
-  seed: u64,
-  take layout: Layout,
-) -> Layout? {
-  proved require layout.has_true_loads(graph)
-
-  heavy = seating.heavy_parts(graph, capacities)
-  if heavy.is_empty() or not seating.seat(graph, capacities, heavy, edit layout) { return none }
-  var fixed = List.filled_by<Bay?>(graph.part_count(), part => graph.anchors.get(part))
-  for part in heavy { fixed[part] = layout.bay_of(part) }
-
-  rest = Anchored(graph, capacities, fixed)
-  var light = multilevel.search(rest.graph, rest.rooms, seed)
-  if not relieve(rest.graph, rest.rooms, seed, edit light) {
-    light = try around_heavy_parts(rest.graph, rest.rooms, seed, light)
-  }
-
-  var whole = Layout(graph, capacities.size, rest.expand(light.assignment()))
-  multilevel.polish(graph, capacities, seed, edit whole)
-  whole
+  fitting.made_to_fit(graph, capacities, seed, multilevel.search(graph, capacities, seed))
 }

@@ -3,10 +3,10 @@
 import parallel
 import ./anchoring { Anchored }
 import ./draft { Draft }
+import ./fitting
 import ./hypergraph { Bay, Hypergraph, Part }
 import ./layout { Layout }
 import ./multilevel
-import ./partitioner
 import ./rebalancing { Toll }
 import ./refinement
 import ./saving
@@ -68,7 +68,7 @@ fn with_new_parts(graph: Hypergraph, capacities: [Int], seed: u64, earlier: [Bay
 
   rest = Anchored(graph, capacities, earlier)
   searched = multilevel.search(rest.graph, rest.rooms, seed)
-  bay_of = partitioner.made_to_fit(rest.graph, rest.rooms, seed, searched).assignment() catch _ {
+  bay_of = fitting.made_to_fit(rest.graph, rest.rooms, seed, searched).assignment() catch _ {
     with_bulky_parts(rest, capacities, searched.assignment())
   }
 

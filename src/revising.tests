@@ -1,5 +1,6 @@
 import random
 import ./aircraft
+import ./partitioner
 import ./samples {
   Sketch, best_cost, even_capacities, graph_of, plain_cost, plain_loads, plain_moves, random_bays,
   some_bays,
