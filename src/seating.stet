@@ -1,5 +1,10 @@
-// Finds bays for the heavy parts, as if the light ones would all make way. Rebalancing can't, since
-// it only moves a part to where there's room already.
+// Finds bays for parts that have no room, as if the others would make way. Rebalancing can't, since
+// it only moves a part to where there's room already. There are two ways, for two different jobs.
+// - `seat` is for a whole layout that moves and trades couldn't fit. It may move any heavy part,
+//   goes by the wiring and the moves, and fails if the heavy parts don't fit among themselves.
+// - `with_bulky_parts` gives a revision's new parts their first bays. The old parts are anchors by
+//   then, so it can't move them or tell which are heavy. It goes by room alone, and never fails.
+import ./anchoring { Anchored }
 import ./capacity { spare_room }
 import ./hypergraph { Bay, Hypergraph, Part }
 import ./layout { Gains, Layout }
@@ -34,6 +39,15 @@ pub fn heavy_parts(graph: Hypergraph, capacities: [Int]) -> List<Part> {
   }
 
   parts
+}
+
+// Returns the lists of heavy parts for a revision to seat, in the order to try them. Seating only
+// those of over half the greatest weight usually takes fewer moves, but may leave the rest no room.
+pub fn groups_to_seat(graph: Hypergraph, capacities: [Int]) -> List<List<Part>> {
+  heavy = heavy_parts(graph, capacities)
+  if heavy.is_empty() { return [] }
+  heaviest = heavy.filter(part => 2 * graph.weights.of(part) > graph.heaviest_weight())
+  if heaviest.size < heavy.size { [heaviest, heavy] } else { [heavy] }
 }
 
 // Moves heavy parts until those in each bay are within its capacity, and returns whether it could.
@@ -145,4 +159,24 @@ fn Seats.best_for(self, weight: Int, from: Bay, gains: Gains, price: F64) -> Bay
 fn Seats.moves_to_make_way(self, bay: Bay, weight: Int) -> F64 {
   displaced = weight - (@beside_heavy[bay] - @light_loads[bay]).clamp(0, weight)
   F64(displaced) * F64(@light_counts[bay]) / F64(max(@light_loads[bay], 1))
+}
+
+// Old parts have to make way for a new one that no bay has room for. So such parts are dealt out,
+// from the heaviest down, to the roomiest bays that could hold them.
+pub fn with_bulky_parts(rest: Anchored, capacities: [Int], take bay_of: List<Bay>) -> List<Bay> {
+  (weights, most) = (rest.graph.weights.list(), rest.rooms.max() else 0)
+  var waiting = capacities.sorted_indexes((a, b) => a < b), open = Heap<(Int, Int)>()
+  for part in weights.sorted_indexes((a, b) => a > b) {
+    if weights[part] <= most { break }
+    while waiting.last() is some(bay) and capacities[bay] >= weights[part] {
+      open.push((rest.rooms[bay], Int(bay)), (a, b) => a > b)
+      waiting.pop()
+    }
+
+    (room, roomiest) = open.pop((a, b) => a > b) else continue
+    bay_of[part] = Bay(roomiest)
+    open.push((room - weights[part], roomiest), (a, b) => a > b)
+  }
+
+  bay_of
 }

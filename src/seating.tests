@@ -12,6 +12,12 @@ test "with no room to spare, it's just the parts that stand out, if any do" {
   expect heavy_parts(graph_of(List.filled(960, 1), []), [480, 480]).size == 960
 }
 
+test "a revision seats the heaviest parts first, and then all the heavy ones" {
+  expect groups_to_seat(graph_of([4, 8, 1, 5], []), [11, 11]) == [[1, 3], [1, 3, 0]]
+  expect groups_to_seat(graph_of([8, 1, 5], []), [9, 9]) == [[0, 2]]
+  expect groups_to_seat(graph_of([8, 1, 5], []), [99, 99]).is_empty()
+}
+
 fn seated(graph: Hypergraph, capacities: [Int], heavy: [Part], bay_of: [Bay]) -> List<Bay>? {
   var layout = Layout(graph, capacities.size, bay_of)
   if seat(graph, capacities, heavy, edit layout) { layout.assignment() } else { none }
