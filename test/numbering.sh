@@ -3,31 +3,38 @@
 set -eu
 . "$(dirname "$0")/helpers.sh"
 
-# Takes a number of bays and a seed. It leaves the plan that's in order in `plan`.
-check() {
-  bays partition million.hgr -k "$1" --seed "$2" --out plain 2> plain_report
-  bays partition million.hgr -k "$1" --seed "$2" --in-order --out plan 2> report
+# Takes some options, and runs them without --in-order and then with it. The first run's results are
+# left in `plain` and `plain_report`.
+partition_both_ways() {
+  partition million.hgr "$@"
+  mv plan plain
+  mv report plain_report
+  partition million.hgr "$@" --in-order
+}
+
+expect_same_plan_in_order() {
   awk '!($1 in number) { number[$1] = used++ } { print number[$1] }' plain | cmp - plan ||
-    fail "$*: it isn't the same plan in order"
-  recount million.hgr plan "$1" $(($(even_share million.hgr "$1") * 103 / 100)) | diff - report
-  [ "$(tail -n 1 report)" = "$(tail -n 1 plain_report)" ] || fail "$*: the cost has changed"
+    fail "$run: it isn't the same plan in order"
+  expect_valid_plan
+  [ "$(cost_in report)" = "$(cost_in plain_report)" ] || fail "$run: the cost has changed"
 }
 
 "$PROGRAM" generate --out million.hgr
-check 4 1
+partition_both_ways -k 4 --seed 1
+expect_same_plan_in_order
 mv plan first
-check 4 2
-[ "$(paste first plan | awk '$1 != $2 { count++ } END { print count }')" = 53354 ] ||
-  fail "the two seeds' plans don't differ on 53,354 lines"
+partition_both_ways -k 4 --seed 2
+expect_same_plan_in_order
+[ "$(differences first)" = 53354 ] || fail "the two seeds' plans don't differ on 53,354 lines"
 
 # A revision's bays all have their numbers already.
-bays partition million.hgr -k 16 --out old 2> report
-bays partition million.hgr -k 16 --from old --out plain 2> plain_report
-bays partition million.hgr -k 16 --from old --in-order --out plan 2> report
+partition million.hgr -k 16
+mv plan old
+partition_both_ways -k 16 --from old
 cmp -s plain plan || fail "with --in-order, the revision has $(tail -n 1 report)"
 head -n 1 report | grep -q '^bays: not put in order' || fail "it doesn't say that it isn't in order"
 tail -n +2 report | diff - plain_report
 
-check 300 1
-(export STET_CORES=3; bays partition -k 300 --in-order < million.hgr 2> again) | cmp - plan
-diff report again
+partition_both_ways -k 300 --seed 1
+expect_same_plan_in_order
+expect_same_on_threads 3 '-k 300 --in-order < million.hgr'

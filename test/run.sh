@@ -1,51 +1,53 @@
 #!/bin/sh
-# Runs the built program, $PROGRAM, on a million parts. Only here does it have real threads.
+# Runs the built program, $PROGRAM, on plans from scratch of up to a million parts.
 set -eu
 . "$(dirname "$0")/helpers.sh"
 
-# Takes an input, a number of bays, their capacity, the highest acceptable cost and the checksum of
-# the plan that earlier releases gave.
-check() {
-  bays partition "$1" -k "$2" -c "$3" --threads 1 --out plan 2> report
-  recount "$1" plan "$2" "$3" > expected || fail "$*: the plan is invalid"
-  diff expected report
-  [ "$(sed -n 's/^wiring cost //p' report)" -le "$4" ] || fail "$*: $(tail -n 1 report)"
-  [ "$(cksum < plan | cut -d ' ' -f 1)" = "$5" ] || fail "$*: the seed's plan has changed"
+# Makes a plan for a number of bays with this percentage of slack, on one thread. Then it expects
+# the same on several, with the input redirected.
+expect_reproducible() {
+  input=$1 bay_count=$2 slack=$3
+  options="-k $bay_count -c $(capacity_for "$input" "$bay_count" "$slack")"
+  partition "$input" $options --threads 1
+  expect_valid_plan
+  expect_same_on_threads '2 3 4 13' "$options < $input"
+}
 
-  for threads in 2 3 4 13; do
-    (export STET_CORES=$threads; bays partition -k "$2" -c "$3" < "$1" > again 2> report)
-    cmp plan again || fail "$*: the plan differs on $threads threads"
-    diff expected report
-  done
+# Takes an exit code, a part of the message, and a command line that mustn't write a plan.
+expect_refusal() {
+  expected_code=$1 message=$2 code=0
+  shift 2
+  bays partition "$@" --out none 2> report || code=$?
+  [ "$code" = "$expected_code" ] && [ ! -e none ] && grep -q "$message" report ||
+    fail "$*: it exited with $code, and said: $(cat report)"
 }
 
 "$PROGRAM" generate --out million.hgr
 STET_CORES=1 "$PROGRAM" generate | cmp - million.hgr
-check million.hgr 16 $(($(even_share million.hgr 16) * 103 / 100)) 40000 886079969
+expect_reproducible million.hgr 16 3
+expect_cost_at_most 40000
+expect_checksum 886079969
 
 # With many bays, clusters fill up early, and some buses reach too many bays to be estimated.
-bays partition million.hgr -k 256 --out plan 2> report
-[ "$(cksum < plan | cut -d ' ' -f 1)" = 3324317241 ] || fail "the plan for 256 bays has changed"
+partition million.hgr -k 256
+expect_checksum 3324317241
 
 # A large file is read in pieces, which mustn't mind comments or lose a mistake's line.
-bays partition million.hgr -k 3 --out plan 2> expected
+partition million.hgr -k 3
 sed '5000s/$/ % a comment/; 900000s/^/  /' million.hgr > untidy.hgr
-bays partition untidy.hgr -k 3 2> report | cmp - plan
-diff expected report
+bays partition untidy.hgr -k 3 2> untidy_report | cmp - plan
+diff report untidy_report
 
-code=0
 sed '700000s/$/ 1000001/' million.hgr > damaged.hgr
-bays partition damaged.hgr -k 3 --out none 2> report || code=$?
-[ "$code" = 2 ] && [ ! -e none ] && grep -q 'line 700000: parts are numbered' report ||
-  fail "expected a mistake on line 700000"
+expect_refusal 2 'line 700000: parts are numbered' damaged.hgr -k 3
 
 # With no room to spare, rebalancing has work to do as well.
 "$PROGRAM" generate --parts 100000 --seed 2 --out small.hgr
-check small.hgr 37 "$(even_share small.hgr 37)" 13500 674346882
+expect_reproducible small.hgr 37 0
+expect_cost_at_most 13500
+expect_checksum 674346882
 
-code=0
-bays partition small.hgr -k 2 -c 1000 --out none 2> report || code=$?
-[ "$code" = 1 ] && [ ! -e none ] && grep -q 'found no plan' report || fail "expected no plan"
+expect_refusal 1 'found no plan' small.hgr -k 2 -c 1000
 
 # Makes up what an aircraft lacks: weights too large for a net's head, pins that are out of order, a
 # part that's on very many nets, and a net that has every part.
@@ -66,12 +68,6 @@ tangle() {
 }
 
 tangle 300000 > tangle.hgr
-check tangle.hgr 9 $(($(even_share tangle.hgr 9) * 101 / 100)) 6000000000000 329370928
-
-# A million parts take seconds even if they won't coarsen, as when they're all wired to just one.
-awk 'BEGIN { print 999999, 1000000, 11
-  for (part = 2; part <= 1000000; part++) print 1, 1, part
-  for (part = 1; part <= 1000000; part++) print 1 }' > star.hgr
-bays partition star.hgr -k 16 -c 62500 --out plan 2> report
-recount star.hgr plan 16 62500 | diff - report
-grep -qx 'wiring cost 937500' report || fail "the star's hub isn't in a full bay"
+expect_reproducible tangle.hgr 9 1
+expect_cost_at_most 6000000000000
+expect_checksum 329370928

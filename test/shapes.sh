@@ -3,28 +3,30 @@
 set -eu
 . "$(dirname "$0")/helpers.sh"
 
-# Prints a chain of a million parts. It takes an awk expression for the weight of each `part`.
-chain() {
-  awk 'BEGIN { print 999999, 1000000, 11
-    for (part = 1; part < 1000000; part++) print 1, part, part + 1
-    for (part = 0; part < 1000000; part++) printf "%d\n", '"$1"' }'
-}
-
-# Takes such an expression, and the checksum of the plan that earlier releases gave for two bays.
-check_trades() {
-  chain "$1" > alike.hgr
-  share=$(even_share alike.hgr 2)
-  bays partition alike.hgr -k 2 -c "$share" --out plan 2> report || fail "$1: it exited with $?"
-  recount alike.hgr plan 2 "$share" > expected || fail "$1: the plan is invalid"
-  diff expected report
-  [ "$(cksum < plan | cut -d ' ' -f 1)" = "$2" ] || fail "$1: the seed's plan has changed"
+# Takes an awk expression for the weight of each `part` of a chain, and fills two bays exactly.
+split_chain() {
+  reweighed chain.hgr "$1" > alike.hgr
+  partition alike.hgr -k 2 -c "$(capacity_for alike.hgr 2 0)"
+  expect_valid_plan
 }
 
 # With no room to spare, heavy parts that differ very little need very many trades. That takes
 # seconds whether there are two weights, a range of them, or many sizes with two weights each.
-check_trades '1000000000 - int(part / 500000)' 943234173
-check_trades '900000000 + int(part / 100)' 3602001932
-check_trades '100000 * (1 + part % 9999) + int(part / 500000)' 3779969898
+chain 11 > chain.hgr
+split_chain '1000000000 - (part > 500000)'
+expect_checksum 943234173
+split_chain '900000000 + int((part - 1) / 100)'
+expect_checksum 3602001932
+split_chain '100000 * (1 + (part - 1) % 9999) + (part > 500000)'
+expect_checksum 3779969898
+
+# A million parts take seconds even if they won't coarsen, as when they're all wired to just one.
+awk 'BEGIN { print 999999, 1000000, 11
+  for (part = 2; part <= 1000000; part++) print 1, 1, part
+  for (part = 1; part <= 1000000; part++) print 1 }' > star.hgr
+partition star.hgr -k 16 -c 62500
+expect_valid_plan
+[ "$(cost_in report)" = 937500 ] || fail "the star's hub isn't in a full bay"
 
 # Prints a hub that's wired to each of 19,999 other parts, and is on many buses with this many more.
 hub() {
@@ -40,11 +42,9 @@ hub() {
 
 # A hub's time doesn't grow with its nets times the bays, whether those nets are small or large.
 for others in 10 16; do
-  hub $others > hub.hgr
+  hub $others > hub_$others.hgr
   for count in 100 20000; do
-    bays partition hub.hgr -k $count -c $((20000 / count)) --out plan 2> report ||
-      fail "hub $others in $count bays: it exited with $?"
-    recount hub.hgr plan $count $((20000 / count)) > expected || fail "a hub's plan is invalid"
-    diff expected report
+    partition hub_$others.hgr -k $count -c $((20000 / count))
+    expect_valid_plan
   done
 done
