@@ -7,7 +7,8 @@ fail() {
 }
 
 # An optimized build takes a few seconds at most for any run here. The limit leaves room for a slow
-# machine, or for the quick build that's tested without --thorough.
+# machine. The quick build that's tested without --thorough may need its script to be run alone, by
+# --only. A run that's out of time exits with 124.
 bays() {
   timeout 30 "$PROGRAM" "$@"
 }
@@ -61,8 +62,9 @@ expect_checksum() {
 # another way to ask for that plan, such as with the input redirected.
 expect_same_on_threads() {
   for threads in $1; do
-    (export STET_CORES=$threads; eval "bays partition ${2:-$run}") > plan_again 2> report_again &&
-      cmp plan plan_again && diff report report_again || fail "$run: it differs on $threads threads"
+    (export STET_CORES=$threads; eval "bays partition ${2:-$run}") > plan_again 2> report_again ||
+      fail "$run: it exited with $? on $threads threads"
+    cmp plan plan_again && diff report report_again || fail "$run: it differs on $threads threads"
   done
 }
 
