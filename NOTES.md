@@ -20,12 +20,12 @@
 
 ## Other rules
 - A bay may be left empty. Fewer bays need less wiring, so spare capacity isn't spread evenly.
-- `--slack` rounds the even share up and the margin down, and never gives more than the total weight.
+- `--slack` rounds the even share up and the margin down, and never gives more than the total
+  weight.
 - A part that's named twice on a net counts once. A net with no parts is refused.
 - `--out` can't be the input file, even one that's given by `< FILE`. If no plan is found, an
   earlier file of that name is left alone.
 - If only the report can't be written, the plan has still been saved.
-- `generate` makes from 2 to 400 million parts.
 - In the files of `--fixed` and `--from`, only `-1` itself means no bay, and a bay has no sign. A
   mistake in either is reported before any reason that there's no plan.
 - A bay's load "in the earlier plan" is what the parts that that plan put there weigh today. It
